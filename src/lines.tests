@@ -1,0 +1,41 @@
+test "a line has a keyword, names and fields" {
+  lines =
+    parse("\u{feff}# notes\r\n\r\n  door \"Café #2 = side\"\ta b width=850 threshold=? # ok\r\n")
+  expect lines.size == 1
+  line = lines[0]
+  expect line.number == 3 and line.keyword == "door"
+  expect line.names == ["Café #2 = side", "a", "b"]
+  expect line.length("width") == 850
+  expect line.length("threshold") is none and line.length("rise") is none
+}
+
+test "a malformed line is refused, with its number" {
+  (source, message) = each(
+    (`room "gym`, "a quote isn't closed"),
+    (`room " "`, "a name can't be blank"),
+    ("room a\u{1b}[2J", "a name can't contain control characters"),
+    ("room a width=? width=2", "width is given twice"),
+  )
+  expect parse("\n{source}") fails InputError { line_number: 2, message }
+}
+
+test "a value that isn't a whole number is refused, and not taken as missing" {
+  value = each("", "-5", "+5", "91.5", "36in", "1,200", "9223372036854775808")
+  line = parse("path a width={value} slope={value}")[0]
+  expect line.length("width") fails InputError { .. }
+  expect line.slope("slope") fails InputError { .. }
+}
+
+test "a run of 0 is refused" {
+  expect parse("path run=0")[0].run("run") fails InputError {
+    line_number: 1,
+    message: "run can't be 0",
+  }
+}
+
+test "a misspelled field is refused" {
+  expect parse("door widht=900")[0].allow_fields(["width", "threshold"]) fails InputError {
+    line_number: 1,
+    message: "door has no field 'widht' (it has width, threshold)",
+  }
+}
