@@ -1,0 +1,95 @@
+// The county's access limits. None has a default, so a check can't be turned off by an oversight.
+import ./lines { InputError, Line }
+import ./slope { Length, Slope }
+
+pub data Limits {
+  parking: ParkingLimits,
+  landing: FloorLimits,
+  room: FloorLimits,
+  path: WayLimits,
+  ramp: WayLimits,
+  door: DoorLimits,
+  rise: RiseLimits,
+}
+
+pub data ParkingLimits { min_width: Length, min_aisle: Length, max_slope: Slope }
+pub data FloorLimits { min_width: Length, min_length: Length, max_slope: Slope }
+pub data WayLimits { min_width: Length, max_slope: Slope, max_cross_slope: Slope }
+pub data DoorLimits { min_width: Length, max_threshold: Length }
+
+// A path or a ramp that's no steeper than `exempt_up_to` adds nothing to the rise between landings.
+pub data RiseLimits { max_between_landings: Length, exempt_up_to: Slope? }
+
+type Section = parking | landing | room | path | ramp | door | rise
+
+pub fn parse(text: Str) -> Limits {
+  var sections = Map<Section, Line>()
+  for line in lines.parse(text) {
+    section = Section.from_name(line.keyword)
+      else fail line.error("there are no limits for '{line.keyword}'")
+    if sections.has(section) {
+      fail line.error("the limits for {section.name} are given twice")
+    }
+
+    if line.names.first() is some(name) { fail line.error("expected name=value, not '{name}'") }
+    sections[section] = line
+  }
+
+  Limits {
+    parking: parking_limits(line_for(sections, :parking)),
+    landing: floor_limits(line_for(sections, :landing)),
+    room: floor_limits(line_for(sections, :room)),
+    path: way_limits(line_for(sections, :path)),
+    ramp: way_limits(line_for(sections, :ramp)),
+    door: door_limits(line_for(sections, :door)),
+    rise: rise_limits(line_for(sections, :rise)),
+  }
+}
+
+fn line_for(sections: Map<Section, Line>, section: Section) -> read Line {
+  sections.get(section)
+    else fail InputError { message: "the limits for {section.name} are missing" }
+}
+
+fn parking_limits(line: Line) -> ParkingLimits {
+  line.allow_fields(["min_width", "min_aisle", "max_slope"])
+  ParkingLimits {
+    min_width: line.required_length("min_width"),
+    min_aisle: line.required_length("min_aisle"),
+    max_slope: line.required_slope("max_slope"),
+  }
+}
+
+fn floor_limits(line: Line) -> FloorLimits {
+  line.allow_fields(["min_width", "min_length", "max_slope"])
+  FloorLimits {
+    min_width: line.required_length("min_width"),
+    min_length: line.required_length("min_length"),
+    max_slope: line.required_slope("max_slope"),
+  }
+}
+
+fn way_limits(line: Line) -> WayLimits {
+  line.allow_fields(["min_width", "max_slope", "max_cross_slope"])
+  WayLimits {
+    min_width: line.required_length("min_width"),
+    max_slope: line.required_slope("max_slope"),
+    max_cross_slope: line.required_slope("max_cross_slope"),
+  }
+}
+
+fn door_limits(line: Line) -> DoorLimits {
+  line.allow_fields(["min_width", "max_threshold"])
+  DoorLimits {
+    min_width: line.required_length("min_width"),
+    max_threshold: line.required_length("max_threshold"),
+  }
+}
+
+fn rise_limits(line: Line) -> RiseLimits {
+  line.allow_fields(["max_between_landings", "exempt_up_to"])
+  RiseLimits {
+    max_between_landings: line.required_length("max_between_landings"),
+    exempt_up_to: line.slope("exempt_up_to"),
+  }
+}

@@ -1,0 +1,50 @@
+import ./samples { limits_text }
+
+fn one_in(run: slope.Run) -> Slope { Slope { rise: 1, run } }
+
+test "each limit goes where it belongs" {
+  text = """
+    rise max_between_landings=1 exempt_up_to=1:2
+    door min_width=3 max_threshold=4
+    ramp min_width=5 max_slope=1:6 max_cross_slope=1:7
+    path min_width=8 max_slope=1:9 max_cross_slope=1:10
+    room min_width=11 min_length=12 max_slope=1:13
+    landing min_width=14 min_length=15 max_slope=1:16
+    parking min_width=17 min_aisle=18 max_slope=1:19
+    """
+  expect parse(text) == Limits {
+    rise: RiseLimits { max_between_landings: 1, exempt_up_to: one_in(2) },
+    door: DoorLimits { min_width: 3, max_threshold: 4 },
+    ramp: WayLimits { min_width: 5, max_slope: one_in(6), max_cross_slope: one_in(7) },
+    path: WayLimits { min_width: 8, max_slope: one_in(9), max_cross_slope: one_in(10) },
+    room: FloorLimits { min_width: 11, min_length: 12, max_slope: one_in(13) },
+    landing: FloorLimits { min_width: 14, min_length: 15, max_slope: one_in(16) },
+    parking: ParkingLimits { min_width: 17, min_aisle: 18, max_slope: one_in(19) },
+  }
+}
+
+test "no slope is exempt unless the county says so" {
+  expect parse(limits_text.replace("exempt_up_to=1:20", "")).rise.exempt_up_to is none
+}
+
+test "a limit that's missing, misspelled or repeated is refused" {
+  (from, to, message) = each(
+    ("door ", "# door ", "the limits for door are missing"),
+    ("min_aisle=1525", "", "parking needs min_aisle"),
+    ("max_threshold=13", "max_threshold=?", "door needs max_threshold"),
+    (
+      "exempt_up_to",
+      "exempt",
+      "rise has no field 'exempt' (it has max_between_landings, exempt_up_to)",
+    ),
+    ("door ", "gate ", "there are no limits for 'gate'"),
+    ("door ", "door front ", "expected name=value, not 'front'"),
+    ("room ", "landing ", "the limits for landing are given twice"),
+  )
+  _ = parse(limits_text.replace(from, to)) catch e {
+    expect e.message == message
+    return
+  }
+
+  panic("the limits were accepted")
+}
