@@ -1,0 +1,54 @@
+// A surveyed polling place: a network of places, and the links between them. A measurement that
+// wasn't taken is none.
+import ./slope { Length, Run, Slope }
+
+pub type PlaceId = index of Site.places
+pub type LinkId = index of Site.links
+
+pub data Site {
+  name: Text,
+  places: List<Place>,
+  links: List<Link>,
+  arrivals: List<PlaceId>,
+  check_ins: List<PlaceId>,
+  booths: List<PlaceId>,
+}
+
+pub data Place { name: Text, kind: PlaceKind }
+
+// A junction is only a point where links meet, so it has nothing to measure.
+pub type PlaceKind = parking(Parking) | landing(Floor) | room(Floor) | junction
+
+pub data Parking { width: Length?, aisle: Length?, slope: Slope? }
+pub data Floor { width: Length?, length: Length?, slope: Slope? }
+
+pub data Link { name: Text, from: PlaceId, to: PlaceId, kind: LinkKind }
+pub type LinkKind = path(Way) | ramp(Way) | door(Door) | steps(Steps)
+
+pub data Way { width: Length?, rise: Length?, run: Run?, cross_slope: Slope? }
+pub data Door { width: Length?, threshold: Length?, voting_day: Lock? }
+pub data Steps { width: Length?, rise: Length? }
+
+// A one-way door opens only for someone going from its link's `from` to its `to`.
+pub type Lock = unlocked | locked | one_way
+
+// What a place or a link is, without its measurements. These are a survey's keywords.
+pub type Feature = parking | landing | room | junction | path | ramp | door | steps
+
+pub fn Place.feature(self) -> Feature {
+  match @kind {
+    :parking(_) => :parking
+    :landing(_) => :landing
+    :room(_) => :room
+    :junction => :junction
+  }
+}
+
+pub fn Link.feature(self) -> Feature {
+  match @kind {
+    :path(_) => :path
+    :ramp(_) => :ramp
+    :door(_) => :door
+    :steps(_) => :steps
+  }
+}

@@ -1,0 +1,70 @@
+import ./slope { Slope }
+
+const hall = """
+  site "Town Hall"
+  arrive lot curb
+  check_in hall
+  vote hall
+  path walk lot curb width=1 rise=2 run=3 cross_slope=4:5
+  ramp side curb porch width=?
+  steps front curb porch width=6 rise=7
+  door main porch hall width=8 threshold=9 voting_day=one_way
+  parking lot width=10 aisle=11 slope=12:13
+  junction curb
+  landing porch width=14 length=15 slope=16:17
+  room hall
+  """
+
+test "each measurement goes where it belongs, and one that's left out is none" {
+  (lot, curb, porch, room) = (PlaceId(0), PlaceId(1), PlaceId(2), PlaceId(3))
+  site = parse(hall)
+  expect site.name == "Town Hall"
+  expect site.arrivals == [lot, curb] and site.check_ins == [room] and site.booths == [room]
+  expect site.places.map(place => place.name) == ["lot", "curb", "porch", "hall"]
+  expect site.places.map(place => place.kind) == [
+    :parking(Parking { width: 10, aisle: 11, slope: Slope { rise: 12, run: 13 } }),
+    :junction,
+    :landing(Floor { width: 14, length: 15, slope: Slope { rise: 16, run: 17 } }),
+    :room(Floor { width: none, length: none, slope: none }),
+  ]
+  expect site.links.map(link => (link.from, link.to))
+    == [(lot, curb), (curb, porch), (curb, porch), (porch, room)]
+  expect site.links.map(link => link.kind) == [
+    :path(Way { width: 1, rise: 2, run: 3, cross_slope: Slope { rise: 4, run: 5 } }),
+    :ramp(Way { width: none, rise: none, run: none, cross_slope: none }),
+    :steps(Steps { width: 6, rise: 7 }),
+    :door(Door { width: 8, threshold: 9, voting_day: :one_way }),
+  ]
+}
+
+test "a mistake in a line is refused, with the line's number" {
+  (line, message) = each(
+    ("site Annex", "a survey has only one site line"),
+    ("lift up curb porch", "a survey's line can't begin with 'lift'"),
+    ("room hall", "there's already a place named 'hall'"),
+    ("room voting room", "room takes one name, in quotes if it has spaces"),
+    ("junction bend width=900", "junction has no field 'width' (it has none)"),
+    ("door main porch hall", "there's already a link named 'main'"),
+    ("door back porch", "door takes a name and the two places that it joins"),
+    ("door back porch gym", "there's no place named 'gym'"),
+    ("door back hall hall", "'back' has to join two different places"),
+    (
+      "door back porch hall voting_day=yes",
+      "voting_day has to be unlocked, locked or one_way, not 'yes'",
+    ),
+    ("vote", "vote takes one or more places"),
+    ("vote gym", "there's no place named 'gym'"),
+    ("vote curb", "the place to vote, 'curb', has to be a room"),
+    ("check_in porch", "the place to check in, 'porch', has to be a room"),
+    ("arrive hall", "the place to arrive, 'hall', can't be a room"),
+  )
+  expect parse("{hall}\n{line}") fails InputError { line_number: 13, message }
+}
+
+test "a survey needs a site, an arrival, a check-in and a booth" {
+  keyword = each("site", "arrive", "check_in", "vote")
+  expect parse(hall.replace("{keyword} ", "# ")) fails InputError {
+    line_number: none,
+    message: "the survey has no {keyword} line",
+  }
+}
