@@ -1,6 +1,27 @@
 // Inputs that several modules' tests share.
 import ./limits { Limits }
+import ./site { Site }
+import ./survey
 
 pub const limits_text: Str = embed "../examples/county.limits"
 
 pub fn county_limits() -> Limits { limits.parse(limits_text) }
+
+// Measurements that are right at the county's limits.
+pub const good_floor = "width=1525 length=1525 slope=1:48"
+pub const good_parking = "width=2440 aisle=1525 slope=1:48"
+pub const good_door = "width=815 threshold=13"
+
+// A site with a parking space named lot, a room named hall for check-in and voting, and these
+// further lines.
+pub fn site_with(lines: Str) -> Site {
+  survey.parse("""
+    site Sample
+    parking lot {good_parking}
+    room hall {good_floor}
+    arrive lot
+    check_in hall
+    vote hall
+    {lines}
+    """)
+}

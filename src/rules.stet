@@ -1,0 +1,67 @@
+// What it means to be accessible, in the spec's terms. Nothing here runs, or calls the code that's
+// proved against it.
+import ./limits { FloorLimits, Limits, WayLimits }
+import ./site { Floor, Link, Place, Way }
+import ./slope { Length, Slope }
+
+// Each of these three is false of a missing measurement.
+spec fn at_least(measured: Length?, limit: Int) -> Bool { measured is some(n) and n >= limit }
+
+spec fn at_most(measured: Length?, limit: Int) -> Bool { measured is some(n) and n <= limit }
+
+spec fn no_steeper(measured: Slope?, limit: Slope) -> Bool {
+  measured is some(slope) and slope.rise * limit.run <= limit.rise * slope.run
+}
+
+spec fn way_no_steeper(way: Way, limit: Slope) -> Bool {
+  way.rise is some(rise) and way.run is some(run) and rise * limit.run <= limit.rise * run
+}
+
+pub spec fn floor_meets(floor: Floor, limits: FloorLimits) -> Bool {
+  at_least(floor.width, limits.min_width)
+    and at_least(floor.length, limits.min_length)
+    and no_steeper(floor.slope, limits.max_slope)
+}
+
+pub spec fn place_meets(place: Place, limits: Limits) -> Bool {
+  match place.kind {
+    :parking(space) => at_least(space.width, limits.parking.min_width)
+      and at_least(space.aisle, limits.parking.min_aisle)
+      and no_steeper(space.slope, limits.parking.max_slope)
+    :landing(floor) => floor_meets(floor, limits.landing)
+    :room(floor) => floor_meets(floor, limits.room)
+    :junction => true
+  }
+}
+
+pub spec fn way_meets(way: Way, limits: WayLimits) -> Bool {
+  at_least(way.width, limits.min_width)
+    and way_no_steeper(way, limits.max_slope)
+    and no_steeper(way.cross_slope, limits.max_cross_slope)
+}
+
+// What a link adds to the rise between landings, as far as it's known.
+pub spec fn rise_of(link: Link, limits: Limits) -> Int {
+  claim result >= 0
+
+  match link.kind {
+    :path(way) | :ramp(way) => {
+      is_exempt = limits.rise.exempt_up_to is some(gentle) and way_no_steeper(way, gentle)
+      if is_exempt { 0 } else { way.rise else 0 }
+    }
+    :steps(steps) => steps.rise else 0
+    :door(_) => 0
+  }
+}
+
+// Whether a link meets every limit that's the same in both directions.
+pub spec fn link_meets(link: Link, limits: Limits) -> Bool {
+  rise_of(link, limits) <= limits.rise.max_between_landings and match link.kind {
+    :path(way) => way_meets(way, limits.path)
+    :ramp(way) => way_meets(way, limits.ramp)
+    :door(door) => at_least(door.width, limits.door.min_width)
+      and at_most(door.threshold, limits.door.max_threshold)
+      and (door.voting_day == :unlocked or door.voting_day == :one_way)
+    :steps(_) => false
+  }
+}
