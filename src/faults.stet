@@ -55,6 +55,18 @@ pub fn counted_rise(link: Link, limits: Limits) -> Length {
   }
 }
 
+// Whether the rise between landings starts again at this place. A landing that misses its limits
+// still counts, so that it's one barrier and not two. Its own faults keep the route from passing.
+pub fn is_landing(place: Place, limits: Limits) -> Bool {
+  claim if rules.place_meets(place, limits) { result == rules.is_measured_landing(place, limits) }
+
+  match place.kind {
+    :landing(_) => true
+    :room(floor) => of_floor(floor, limits.landing).is_empty()
+    :parking(_) | :junction => false
+  }
+}
+
 fn is_exempt(way: Way, limits: Limits) -> Bool {
   limits.rise.exempt_up_to is some(gentle)
     and way.rise is some(rise)

@@ -1,7 +1,8 @@
 // What it means to be accessible, in the spec's terms. Nothing here runs, or calls the code that's
 // proved against it.
 import ./limits { FloorLimits, Limits, WayLimits }
-import ./site { Floor, Link, Place, Way }
+import ./route { Route }
+import ./site { Floor, Link, Place, PlaceId, Site, Way }
 import ./slope { Length, Slope }
 
 // Each of these three is false of a missing measurement.
@@ -64,4 +65,52 @@ pub spec fn link_meets(link: Link, limits: Limits) -> Bool {
       and (door.voting_day == :unlocked or door.voting_day == :one_way)
     :steps(_) => false
   }
+}
+
+// Whether a link takes a voter from one place to the other, without going backward through a
+// one-way door.
+pub spec fn leads(link: Link, from: PlaceId, to: PlaceId) -> Bool {
+  is_one_way = link.kind is :door(door) and door.voting_day == :one_way
+  (link.from == from and link.to == to) or (link.from == to and link.to == from and not is_one_way)
+}
+
+pub spec fn is_measured_landing(place: Place, limits: Limits) -> Bool {
+  (place.kind is :landing(floor) | :room(floor)) and floor_meets(floor, limits.landing)
+}
+
+// No part of a route rises more than `limit` without a landing. `rises[i]` is between the stops
+// i and i + 1.
+pub spec fn has_enough_landings(rises: [Int], is_landing: [Bool], limit: Int) -> Bool {
+  is_landing.size == rises.size + 1 and every to in 0..=rises.size {
+    every from in 0..to {
+      rises[from..to].sum() <= limit or any stop in from + 1..to { is_landing[stop] }
+    }
+  }
+}
+
+// The route starts at an arrival, visits check-in and then a booth, and ends where it started.
+pub spec fn is_round_trip(route: Route, site: Site) -> Bool {
+  route.places.size == route.links.size + 1
+    and route.check_in_at <= route.vote_at < route.places.size
+    and site.arrivals.has(route.places[0])
+    and site.check_ins.has(route.places[route.check_in_at])
+    and site.booths.has(route.places[route.vote_at])
+    and route.places[route.links.size] == route.places[0]
+}
+
+pub spec fn is_usable(route: Route, site: Site, limits: Limits) -> Bool {
+  is_round_trip(route, site)
+    and every id in route.places {
+      Int(id) < site.places.size and place_meets(site.places[id], limits)
+    }
+    and every i, id in route.links {
+      Int(id) < site.links.size
+        and leads(site.links[id], route.places[i], route.places[i + 1])
+        and link_meets(site.links[id], limits)
+    }
+    and has_enough_landings(
+      route.links.map(id => rise_of(site.links[id], limits)),
+      route.places.map(id => is_measured_landing(site.places[id], limits)),
+      limits.rise.max_between_landings,
+    )
 }
