@@ -14,6 +14,9 @@ pub type Fault =
   | steps
   | locked
   | lock_unknown
+  // These two depend on the route.
+  | wrong_way
+  | no_landing(rise: i128, limit: Length)
 
 pub fn of_place(place: Place, limits: Limits) -> List<Fault> {
   claim result.is_empty() == rules.place_meets(place, limits)

@@ -12,6 +12,11 @@ pub const good_floor = "width=1525 length=1525 slope=1:48"
 pub const good_parking = "width=2440 aisle=1525 slope=1:48"
 pub const good_door = "width=815 threshold=13"
 
+// A ramp of 1:12 that meets the county's limits, unless it rises too far.
+pub fn ramp(name_and_ends: Str, rise: Int) -> Text {
+  "ramp {name_and_ends} width=915 rise={rise} run={rise * 12} cross_slope=0:1"
+}
+
 // A site with a parking space named lot, a room named hall for check-in and voting, and these
 // further lines.
 pub fn site_with(lines: Str) -> Site {

@@ -1,0 +1,182 @@
+// Finds the round trip with the fewest barriers.
+//
+// A barrier counts once however often it's met, so what a link costs depends on the trip so far,
+// and a plain shortest path won't do. The search extends the cheapest trip first, as Dijkstra's
+// does, but each trip carries the set of obstacles that it has met, and a place keeps every trip
+// that no earlier one beats.
+import bitset { BitSet }
+import ./faults { Fault }
+import ./limits { Limits }
+import ./route { Route }
+import ./site { LinkId, PlaceId, Site }
+import ./slope { Length }
+
+// The route would be usable if it had no faults, and had a landing at each of `missing_landings`.
+pub data Found { route: Route, missing_landings: Set<PlaceId> }
+
+pub type Leg = to_check_in | to_booth | back
+
+// No arrival is connected to the end of this leg, even through barriers.
+pub data Unconnected { leg: Leg }
+
+// Barriers that are always met together, such as all the faults of one door.
+type Obstacle { id: Size, barriers: Int }
+
+// `obstacles` has those of the link, and those of the place where it ends.
+type Move { link: LinkId, to: PlaceId, rise: Length, obstacles: List<Obstacle> }
+
+// A place as the search sees it. `no_landing` is none where there's a landing already.
+type Node {
+  obstacles: List<Obstacle>,
+  no_landing: Obstacle?,
+  is_check_in: Bool = false,
+  is_booth: Bool = false,
+  moves: List<Move> = [],
+}
+
+type Position { arrival: PlaceId, leg: Leg, place: PlaceId }
+
+type Trip {
+  position: Position,
+  risen: Length = 0,  // Since the last landing.
+  met: BitSet = BitSet.new(),
+  barriers: Int = 0,
+  link_count: Int = 0,
+  last_move: (Size, LinkId)? = none,  // The kept trip that this one extends, and by which link.
+}
+
+type Search {
+  max_rise: Length,
+  nodes: SideTable<PlaceId, Node> = SideTable.new(),
+  obstacle_count: Size = 0,
+  waiting: Heap<Trip> = Heap(),
+  kept: List<Trip> = [],
+  kept_at: Map<Position, List<Size>> = Map(),
+}
+
+pub fn fewest_barriers(site: Site, limits: Limits) -> Found {
+  var search = Search(site, limits), farthest = Leg.to_check_in
+  for arrival in site.arrivals {
+    var trip = Trip { position: Position { arrival, leg: :to_check_in, place: arrival } }
+    for obstacle in search.nodes[arrival].obstacles { trip.meet(obstacle) }
+    search.waiting.push(trip, is_cheaper)
+  }
+
+  while search.waiting.pop(is_cheaper) is some(trip) {
+    position = trip.position
+    if position.leg is :back and position.place == position.arrival { return search.found(trip) }
+    if position.leg is :to_booth { farthest = :to_booth }
+    if not search.is_beaten(trip) { search.extend(trip) }
+  }
+
+  fail Unconnected { leg: farthest }
+}
+
+fn is_cheaper(a: Trip, b: Trip) -> Bool { (a.barriers, a.link_count) < (b.barriers, b.link_count) }
+
+fn Trip.meet(edit self, obstacle: Obstacle) {
+  if @met.add(obstacle.id) { @barriers += obstacle.barriers }
+}
+
+fn Search.new(site: Site, limits: Limits) -> Search {
+  var search = Search { max_rise: limits.rise.max_between_landings }
+  for place in site.places {
+    obstacles = search.obstacles_for(faults.of_place(place, limits))
+    no_landing = if faults.is_landing(place, limits) { none } else { search.new_obstacle(1) }
+    search.nodes.push(Node { obstacles, no_landing })
+  }
+
+  for id in site.check_ins { search.nodes[id].is_check_in = true }
+  for id in site.booths { search.nodes[id].is_booth = true }
+  for id: LinkId, link in site.links {
+    both_ways = search.obstacles_for(faults.of_link(link, limits))
+
+    // A link that's too high by itself has a fault for that, and can't be mended at its ends.
+    rise = min(faults.counted_rise(link, limits), search.max_rise)
+    for from in [link.from, link.to] {
+      to = link.other_end(from)
+      var obstacles = both_ways + search.nodes[to].obstacles
+      if link.is_wrong_way_from(from) { obstacles.append(search.obstacles_for([:wrong_way])) }
+      search.nodes[from].moves.push(Move { link: id, to, rise, obstacles })
+    }
+  }
+
+  search
+}
+
+fn Search.obstacles_for(edit self, found: [Fault]) -> List<Obstacle> {
+  if found.is_empty() { [] } else { [@new_obstacle(found.size)] }
+}
+
+fn Search.new_obstacle(edit self, barriers: Int) -> Obstacle {
+  obstacle = Obstacle { id: @obstacle_count, barriers }
+  @obstacle_count += 1
+  obstacle
+}
+
+// Having met fewer barriers isn't enough to beat a trip, which may meet its own again for free.
+fn Search.is_beaten(self, trip: Trip) -> Bool {
+  rivals = @kept_at.get(trip.position) else return false
+  rivals.any(rival => @kept[rival].risen <= trip.risen and trip.met.has_all(@kept[rival].met))
+}
+
+fn Search.extend(edit self, trip: Trip) {
+  index = @kept.size
+  @kept.push(trip)
+  @kept_at.get_or_insert(trip.position, []).push(index)
+
+  var ready = trip
+  if @nodes[trip.position.place].no_landing is some(no_landing) and trip.risen > 0 {
+    // A landing here is tried even if the next link fits, since the way back may need it here.
+    @queue_moves(trip, index)
+    ready.meet(no_landing)
+  }
+
+  ready.risen = 0
+  @queue_moves(ready, index)
+}
+
+fn Search.queue_moves(edit self, trip: Trip, index: Size) {
+  for move in @nodes[trip.position.place].moves {
+    if move.rise > @max_rise - trip.risen { continue }
+    leg = trip.position.leg.after_reaching(@nodes[move.to])
+    var next = Trip {
+      ..trip,
+      position: Position { ..trip.position, leg, place: move.to },
+      risen: trip.risen + move.rise,
+      link_count: trip.link_count + 1,
+      last_move: (index, move.link),
+    }
+
+    for obstacle in move.obstacles { next.meet(obstacle) }
+    @waiting.push(next, is_cheaper)
+  }
+}
+
+fn Leg.after_reaching(self, node: Node) -> Leg {
+  if self is :to_check_in and not node.is_check_in { return :to_check_in }
+  if self is :back or node.is_booth { :back } else { :to_booth }
+}
+
+fn Search.found(self, trip: Trip) -> Found {
+  var positions: List<Position> = [trip.position], links = List<LinkId>(), move = trip.last_move
+  while move is some((index, link)) {
+    positions.push(@kept[index].position)
+    links.push(link)
+    move = @kept[index].last_move
+  }
+
+  positions.reverse()
+  route = Route {
+    places: positions.map(position => position.place),
+    links: links.reversed(),
+    check_in_at: positions.count(position => position.leg is :to_check_in),
+    vote_at: positions.count(position => position.leg is not :back),
+  }
+
+  missing_landings = route.places.filter(id => {
+    @nodes[id].no_landing is some(obstacle) and trip.met.has(obstacle.id)
+  })
+
+  Found { route, missing_landings: Set.of(missing_landings) }
+}

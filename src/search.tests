@@ -1,0 +1,86 @@
+import ./samples { county_limits, good_door, good_floor, good_parking, ramp, site_with }
+
+// The names of the links on the best route.
+fn best(lines: Str) -> Text {
+  site = site_with(lines)
+  found = fewest_barriers(site, county_limits())
+  found.route.links.map(id => site.links[id].name).join(" ")
+}
+
+fn missing_landings(lines: Str) -> List<Text> {
+  site = site_with(lines)
+  fewest_barriers(site, county_limits()).missing_landings.map(id => site.places[id].name)
+}
+
+const open = "{good_door} voting_day=unlocked"
+const one_way = "{good_door} voting_day=one_way"
+
+test "a longer route with no barriers beats a short one with steps" {
+  expect best("""
+    steps front lot hall
+    junction yard
+    {ramp("slope lot yard", 300)}
+    door side yard hall {open}
+    """)
+    == "slope side side slope"
+}
+
+test "the way out can differ from the way in" {
+  expect best("door out hall lot {one_way}\ndoor in lot hall {one_way}") == "in out"
+}
+
+test "a barrier that's met in both directions counts once" {
+  // Counting each meeting would give 4 for the main door, and 3 for the other two.
+  expect best("""
+    door in lot hall width=1 threshold=99 voting_day=one_way
+    door out hall lot width=1 threshold=0 voting_day=one_way
+    door main lot hall width=1 threshold=99 voting_day=unlocked
+    """)
+    == "out out"
+}
+
+test "a dearer way in wins if it's also the only good way out" {
+  expect best("""
+    junction porch
+    door a lot porch {one_way}
+    door b porch hall width=1 threshold=0 voting_day=one_way
+    door main lot hall width=1 threshold=99 voting_day=unlocked
+    """)
+    == "main main"
+}
+
+test "the voter has to get back to the same arrival" {
+  links = best("""
+    parking other {good_parking}
+    arrive other
+    door in lot hall {one_way}
+    door out hall other {one_way}
+    door gate other lot {open}
+    """)
+
+  // The loop is as good from either space.
+  expect links == "in out gate" or links == "gate in out"
+}
+
+test "a detour to a landing is taken when the rise calls for one" {
+  expect best("""
+    junction bend
+    landing rest {good_floor}
+    {ramp("low lot bend", 500)}
+    {ramp("high bend hall", 500)}
+    path aside bend rest width=915 rise=0 run=900 cross_slope=0:1
+    """)
+    == "low aside aside high high aside aside low"
+}
+
+test "one new landing serves the way up and the way down" {
+  ramps = [ramp("a lot p", 300), ramp("b p q", 300), ramp("c q hall", 300)].join("\n")
+  expect missing_landings("junction p\njunction q\n{ramps}").size == 1
+}
+
+test "a site that isn't connected has no route" {
+  expect best("") fails Unconnected { leg: :to_check_in }
+  var site = site_with("door main lot hall\nroom annex")
+  site.booths = [PlaceId(2)]
+  expect fewest_barriers(site, county_limits()) fails Unconnected { leg: :to_booth }
+}
