@@ -1,0 +1,30 @@
+// Decides whether a site passes. The search proposes a route, and the proved check has the last
+// word.
+import ./barriers { Barrier }
+import ./limits { Limits }
+import ./route { Route }
+import ./rules
+import ./search { Leg }
+import ./site { Site }
+
+pub type Verdict = passes(Route) | blocked(Blocked) | unconnected(Leg)
+pub data Blocked { route: Route, barriers: List<Barrier> }
+
+pub fn of(site: Site, limits: Limits) -> Verdict {
+  claim if result is :passes(route) { rules.is_usable(route, site, limits) }
+  claim if result is :blocked(blocked) {
+    blocked.barriers.size > 0 and not rules.is_usable(blocked.route, site, limits)
+  }
+
+  found = search.fewest_barriers(site, limits) catch e { return :unconnected(e.leg) }
+  named = barriers.on_route(found, site, limits)
+  if found.route.is_usable(site, limits) != named.is_empty() {
+    panic("a route is usable exactly when it has no barriers")
+  }
+
+  if named.is_empty() {
+    :passes(found.route)
+  } else {
+    :blocked(Blocked { route: found.route, barriers: named })
+  }
+}

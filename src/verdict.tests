@@ -1,0 +1,68 @@
+import ./faults { Fault }
+import ./samples { county_limits, good_door, ramp, site_with }
+
+// Each barrier, with the name of its place or link.
+fn barriers_of(lines: [Text]) -> List<(Text, Fault)> {
+  site = site_with(lines.join("\n"))
+  :blocked(blocked) = of(site, county_limits()) else return []
+  blocked.barriers.map(barrier => match barrier.spot {
+    :place(id) => (site.places[id].name, barrier.fault)
+    :link(id) => (site.links[id].name, barrier.fault)
+  })
+}
+
+test "a site passes with one good route, whatever else it has" {
+  site = site_with("steps front lot hall\nramp unmeasured lot hall\n{ramp("good lot hall", 760)}")
+  expect of(site, county_limits()) is :passes(_)
+}
+
+test "barriers are named once each, in the order that they're met" {
+  expect barriers_of([
+    "door main porch hall width=800 voting_day=locked",
+    "landing porch width=900 length=1525 slope=0:1",
+    "steps front lot porch",
+  ])
+    == [
+      ("front", :steps),
+      ("porch", :too_small(:width, 900, 915)),
+      ("main", :too_small(:width, 800, 815)),
+      ("main", :unmeasured(:threshold)),
+      ("main", :locked),
+    ]
+}
+
+test "a way in with no way out fails, and so does the reverse" {
+  ends = each("lot hall", "hall lot")
+  expect barriers_of(["door main {ends} {good_door} voting_day=one_way"]) == [("main", :wrong_way)]
+}
+
+test "ramps that are fine alone need a landing between them" {
+  expect barriers_of(["junction bend", ramp("low lot bend", 400), ramp("high bend hall", 361)])
+    == [("bend", :no_landing(761, 760))]
+}
+
+test "neither a level path nor a door stands in for a landing" {
+  level = each(
+    "path flat p q width=2000 rise=0 run=9000 cross_slope=0:1",
+    "door gate p q {good_door} voting_day=unlocked",
+  )
+  lines = ["junction p", "junction q", ramp("low lot p", 400), level, ramp("high q hall", 400)]
+  expect barriers_of(lines).map(((_, fault)) => fault) == [:no_landing(800, 760)]
+}
+
+test "a short landing is one barrier, and so is a ramp that's too high" {
+  short = "landing mid width=915 length=1200 slope=0:1"
+  expect barriers_of([short, ramp("low lot mid", 700), ramp("high mid hall", 700)])
+    == [("mid", :too_small(:length, 1200, 1525))]
+  expect barriers_of([ramp("long lot hall", 2000)]) == [("long", :too_high(:rise, 2000, 760))]
+}
+
+test "the largest rises add up without overflow" {
+  most = Int.max_value()
+  lines: List<Text> = ["junction p", "steps a lot p rise={most}", "steps b p hall rise={most}"]
+  expect barriers_of(lines).has(("p", :no_landing(i128(most) * 2, 760)))
+}
+
+test "a site that isn't connected fails" {
+  expect of(site_with(""), county_limits()) == :unconnected(:to_check_in)
+}
