@@ -1,0 +1,34 @@
+import ./samples { county_limits, good_floor, ramp, site_with }
+import ./verdict
+
+fn report_on(site: Site) -> Text { text(site, "file", verdict.of(site, county_limits())) }
+
+test "each kind of barrier says what's wrong, and by how much" {
+  site = site_with("""
+    junction bend
+    junction top
+    room lobby {good_floor}
+    ramp low lot bend width=915 rise=420 run=5039 cross_slope=1:40
+    {ramp("high bend top", 400)}
+    door outer top lobby width=900 threshold=25 voting_day=locked
+    room foyer {good_floor}
+    door middle lobby foyer width=900 threshold=0
+    door inner foyer hall width=900 threshold=0 voting_day=one_way
+    """)
+  expect report_on(site).cut_text("    Leave\n").1 == """
+      7 barriers:
+        1. ramp "low": slope is 420:5039, steeper than the maximum of 1:12
+        2. ramp "low": cross slope is 1:40, steeper than the maximum of 1:48
+        3. junction "bend": needs a landing, as the rise between landings is 820 mm, over the maximum of 760 mm
+        4. door "outer": threshold is 25 mm, over the maximum of 13 mm
+        5. door "outer": locked on voting day
+        6. door "middle": the survey doesn't say whether it's unlocked on voting day
+        7. door "inner": opens only from the other side
+
+    """
+}
+
+test "a survey with a gap says where the route breaks" {
+  expect report_on(site_with(""))
+    == "FAIL Sample (file)\n  The survey has no way from an arrival to check-in.\n"
+}
