@@ -3,9 +3,8 @@ import ./faults { Fault }
 import ./limits { Limits }
 import ./route { Route }
 import ./search { Found }
-import ./site { LinkId, PlaceId, Site }
+import ./site { PlaceId, Site, Spot }
 
-pub type Spot = place(PlaceId) | link(LinkId)
 pub data Barrier { spot: Spot, fault: Fault }
 
 // Lists each barrier once, in the order that the voter first meets them.

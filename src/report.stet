@@ -1,9 +1,8 @@
 // Words a verdict for the people who will act on it.
-import ./barriers { Spot }
 import ./faults { Fault, Measure }
 import ./route { Route }
 import ./search { Leg }
-import ./site { Site }
+import ./site { Site, Spot }
 import ./verdict { Blocked, Verdict }
 
 // `source` is where the survey came from, since two sites may share a name.
@@ -47,10 +46,7 @@ fn route_text(site: Site, route: Route) -> Text {
 }
 
 fn spot_text(site: Site, spot: Spot) -> Text {
-  match spot {
-    :place(id) => "{site.places[id].feature().name} \"{site.places[id].name}\""
-    :link(id) => "{site.links[id].feature().name} \"{site.links[id].name}\""
-  }
+  "{site.feature_at(spot).name} \"{site.name_at(spot)}\""
 }
 
 fn fault_text(fault: Fault) -> Text {

@@ -114,3 +114,18 @@ pub spec fn is_usable(route: Route, site: Site, limits: Limits) -> Bool {
       limits.rise.max_between_landings,
     )
 }
+
+// What a portable ramp has to climb to get over a link.
+pub spec fn height_of(link: Link) -> Length? {
+  match link.kind {
+    :path(way) | :ramp(way) => way.rise
+    :steps(steps) => steps.rise
+    :door(door) => door.threshold
+  }
+}
+
+pub spec fn ramp_meets(width: Int, rise: Int, run: Int, limits: Limits) -> Bool {
+  width >= limits.ramp.min_width
+    and rise <= limits.rise.max_between_landings
+    and rise * limits.ramp.max_slope.run <= limits.ramp.max_slope.rise * run
+}

@@ -1,11 +1,16 @@
 // Inputs that several modules' tests share.
 import ./limits { Limits }
+import ./remedies { Remedy }
 import ./site { Site }
 import ./survey
 
 pub const limits_text: Str = embed "../examples/county.limits"
 
 pub fn county_limits() -> Limits { limits.parse(limits_text) }
+
+pub const remedies_text: Str = embed "../examples/county.remedies"
+
+pub fn county_remedies() -> List<Remedy> { remedies.parse(remedies_text) }
 
 // Measurements that are right at the county's limits.
 pub const good_floor = "width=1525 length=1525 slope=1:48"

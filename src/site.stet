@@ -35,21 +35,29 @@ pub type Lock = unlocked | locked | one_way
 // What a place or a link is, without its measurements. These are a survey's keywords.
 pub type Feature = parking | landing | room | junction | path | ramp | door | steps
 
-pub fn Place.feature(self) -> Feature {
-  match @kind {
-    :parking(_) => :parking
-    :landing(_) => :landing
-    :room(_) => :room
-    :junction => :junction
+pub type Spot = place(PlaceId) | link(LinkId)
+
+pub fn Site.name_at(self, spot: Spot) -> Str {
+  match spot {
+    :place(id) => @places[id].name
+    :link(id) => @links[id].name
   }
 }
 
-pub fn Link.feature(self) -> Feature {
-  match @kind {
-    :path(_) => :path
-    :ramp(_) => :ramp
-    :door(_) => :door
-    :steps(_) => :steps
+pub fn Site.feature_at(self, spot: Spot) -> Feature {
+  match spot {
+    :place(id) => match @places[id].kind {
+      :parking(_) => :parking
+      :landing(_) => :landing
+      :room(_) => :room
+      :junction => :junction
+    }
+    :link(id) => match @links[id].kind {
+      :path(_) => :path
+      :ramp(_) => :ramp
+      :door(_) => :door
+      :steps(_) => :steps
+    }
   }
 }
 

@@ -1,0 +1,118 @@
+// The county's temporary remedies, and which barriers each one removes.
+import ./faults { Fault, Measure }
+import ./limits { Limits }
+import ./lines { Line }
+import ./rules
+import ./site { Feature, Link, Site, Spot, Way }
+import ./slope { Length, Run, Slope }
+
+pub data Remedy { name: Text, kind: RemedyKind }
+pub type RemedyKind = ramp(PortableRamp) | unlock | enlarge(Enlargement)
+pub data PortableRamp { width: Length, run: Run }
+
+// Adds to the measurements of one kind of feature, as offset hinges add to a door's width.
+pub data Enlargement { feature: Feature, gains: Map<Measure, Length> }
+
+pub fn parse(text: Str) -> List<Remedy> {
+  lines.parse(text).map(line => {
+    kind: RemedyKind = match line.keyword {
+      "ramp" => :ramp(portable_ramp(line))
+      "enlarge" => :enlarge(enlargement(line))
+      "unlock" => {
+        line.allow_fields([])
+        :unlock
+      }
+      else => fail line.error("a remedy is ramp, unlock or enlarge, not '{line.keyword}'")
+    }
+
+    Remedy { name: line.only_name(), kind }
+  })
+}
+
+fn portable_ramp(line: Line) -> PortableRamp {
+  line.allow_fields(["width", "run"])
+  run = line.run("run") else fail line.missing("run")
+  PortableRamp { width: line.required_length("width"), run }
+}
+
+fn sizes_of(feature: Feature) -> List<Measure> {
+  match feature {
+    :parking => [:width, :aisle]
+    :landing | :room => [:width, :length]
+    :path | :ramp | :door => [:width]
+    :junction | :steps => []
+  }
+}
+
+fn enlargement(line: Line) -> Enlargement {
+  word = line.field("for") else fail line.missing("for")
+  feature = Feature.from_name(word) else fail line.error("there's no such thing as '{word}'")
+  sizes = sizes_of(feature)
+  if sizes.is_empty() { fail line.error("'{word}' has no size to enlarge") }
+  keys: List<Str> = sizes.map(size => size.name)
+  line.allow_fields(["for"] + keys)
+
+  var gains = Map<Measure, Length>()
+  for size in sizes {
+    if line.length(size.name) is some(gain) { gains[size] = gain }
+  }
+
+  if gains.is_empty() { fail line.missing(keys.join(" or ")) }
+  Enlargement { feature, gains }
+}
+
+// Whether this remedy, by itself, removes one fault. The spot may have others.
+pub fn Remedy.removes(self, fault: Fault, spot: Spot, site: Site, limits: Limits) -> Bool {
+  // Nothing makes up for not having looked.
+  claim if fault is :unmeasured(_) | :lock_unknown { not result }
+  claim if result and fault is :too_small(measure, actual, limit) {
+    @kind is :enlarge(enlargement)
+      and enlargement.gains.get(measure) is some(gain)
+      and actual + gain >= limit
+  }
+
+  // A portable ramp that's offered is never a barrier itself.
+  claim if result and @kind is :ramp(ramp) {
+    spot is :link(id)
+      and rules.height_of(site.links[id]) is some(rise)
+      and rules.ramp_meets(ramp.width, rise, ramp.run, limits)
+  }
+
+  match @kind {
+    :ramp(ramp) => spot is :link(id)
+      and ramp.rise_over(site.links[id], fault) is some(rise)
+      and ramp.can_climb(rise, limits)
+    :unlock => fault is :locked | :wrong_way
+    :enlarge(enlargement) => fault is :too_small(measure, actual, limit)
+      and site.feature_at(spot) == enlargement.feature
+      and enlargement.gains.get(measure) is some(gain)
+      and gain >= limit - actual
+  }
+}
+
+// How far the ramp would have to rise, if it's the answer to this fault and is known to fit there.
+fn PortableRamp.rise_over(self, link: Link, fault: Fault) -> Length? {
+  match (link.kind, fault) {
+    (:steps(steps), :steps) => if @fits_in(steps.width) { steps.rise } else { none }
+    (:path(way) | :ramp(way), :too_steep(:slope, _, _)) => if @covers(way) {
+      way.rise
+    } else {
+      none
+    }
+    // It lies in front of the door, so it can be the wider of the two.
+    (:door(door), :too_high(:threshold, _, _)) => door.threshold
+    else => none
+  }
+}
+
+fn PortableRamp.fits_in(self, width: Length?) -> Bool { width is some(room) and @width <= room }
+
+fn PortableRamp.covers(self, way: Way) -> Bool {
+  @fits_in(way.width) and way.run is some(run) and @run >= run
+}
+
+fn PortableRamp.can_climb(self, rise: Length, limits: Limits) -> Bool {
+  @width >= limits.ramp.min_width
+    and rise <= limits.rise.max_between_landings
+    and Slope { rise, run: @run }.is_within(limits.ramp.max_slope)
+}
