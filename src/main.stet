@@ -1,4 +1,4 @@
-// pollcheck --limits FILE SURVEY...
+// pollcheck --limits FILE [--remedies FILE] SURVEY...
 //
 // Only this module reads files and prints.
 import cli
@@ -7,23 +7,28 @@ import printf
 import system
 import ./limits { Limits }
 import ./lines { InputError }
+import ./remedies { Remedy }
 import ./report
 import ./survey
 import ./verdict
 
 // Checks polling places for a continuous wheelchair route from arrival to the booth and back.
 data Options {
-  limits: cli.File,  // the county's access limits
-  surveys: Surveys,  // one survey for each polling place
+  limits: cli.File,     // the county's access limits
+  remedies: cli.File?,  // the temporary remedies that the county has
+  surveys: Surveys,     // one survey for each polling place
 }
 
 type Surveys = List<cli.File> where it.size > 0
 
-Options is cli.Cli { limits as "--limits FILE", surveys as "SURVEY" }
+Options is cli.Cli {
+  limits as "--limits FILE", remedies as "--remedies FILE", surveys as "SURVEY"
+}
 
 // A file that can't be read, or that has a mistake in it.
 data BadFile { message: Text }
 
+type County { limits: Limits, remedies: List<Remedy> }
 type Tally { passed: Int = 0, failed: Int = 0, unchecked: Int = 0 }
 
 fn load<T: Owned>(file: cli.File, parse: fn(Str) -> T fails InputError) -> T {
@@ -34,12 +39,19 @@ fn load<T: Owned>(file: cli.File, parse: fn(Str) -> T fails InputError) -> T {
   }
 }
 
+fn load_county(options: Options) -> County {
+  County {
+    limits: load(options.limits, limits.parse),
+    remedies: if options.remedies is some(file) { load(file, remedies.parse) } else { [] },
+  }
+}
+
 fn complain(problem: BadFile) -> u8 {
   io.report(2, "pollcheck: {system.unquoted_line(problem.message)}")
 }
 
 // One bad survey doesn't stop the others from being checked.
-fn check_all(surveys: [cli.File], county: Limits) -> Tally {
+fn check_all(surveys: [cli.File], county: County) -> Tally {
   var tally = Tally {}
   for file in surveys {
     site = load(file, survey.parse) catch problem {
@@ -48,9 +60,10 @@ fn check_all(surveys: [cli.File], county: Limits) -> Tally {
       continue
     }
 
-    outcome = verdict.of(site, county)
+    outcome = verdict.of(site, county.limits)
     if outcome is :passes(_) { tally.passed += 1 } else { tally.failed += 1 }
-    Console.print(report.text(site, printf.replace_control_chars(file.text()), outcome))
+    source = printf.replace_control_chars(file.text())
+    Console.print(report.text(site, source, outcome, county.limits, county.remedies))
   }
 
   tally
@@ -58,7 +71,7 @@ fn check_all(surveys: [cli.File], county: Limits) -> Tally {
 
 fn main() -> u8 {
   options = cli.read<Options>("pollcheck", reject_repeats: true) catch e { return cli.report(e) }
-  county = load(options.limits, limits.parse) catch problem { return complain(problem) }
+  county = load_county(options) catch problem { return complain(problem) }
   tally = check_all(options.surveys, county)
   unchecked = if tally.unchecked > 0 { ", {tally.unchecked} couldn't be checked" } else { "" }
   Console.print("{tally.passed} passed, {tally.failed} failed{unchecked}")

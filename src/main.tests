@@ -1,12 +1,17 @@
 // These tests run the real main on a simulated machine.
 import server/scenarios { CommandResult, run_command, write_file }
-import ./samples { limits_text }
+import ./samples { limits_text, remedies_text }
 
 const library: Str = embed "../examples/library.survey"
 const grange: Str = embed "../examples/grange.survey"
 
 fn with_tool(scene: fn()) {
-  files: [(Str, [u8])] = [("limits", limits_text), ("library", library), ("grange", grange)]
+  files: [(Str, [u8])] = [
+    ("limits", limits_text),
+    ("remedies", remedies_text),
+    ("library", library),
+    ("grange", grange),
+  ]
   scenarios.run(main, autostart: false, files: files, scene)
 }
 
@@ -65,6 +70,23 @@ test "a bad survey exits with 2, and the others are still checked" with scenario
       stderr: "pollcheck: typo:2: room has no field 'widht' (it has width, length, slope)\n"
         + "pollcheck: gone: no such file or folder\n",
     }
+  })
+}
+
+test "remedies are shown, but don't make a site pass" with scenarios {
+  with_tool(() => {
+    write_file("measured", grange.replace("threshold=?", "threshold=25"))
+    result = run_command("--limits limits --remedies remedies measured")
+    expect result.exit_code == 1 and result.stdout.starts_with("FAIL")
+    expect result.stdout.contains("Remedy: Offset hinges")
+    expect not result.stdout.contains("No listed remedy")
+  })
+}
+
+test "nothing is checked if the remedies can't be read" with scenarios {
+  with_tool(() => {
+    expect run_command("--limits limits --remedies gone library")
+      == CommandResult { exit_code: 2, stderr: "pollcheck: gone: no such file or folder\n" }
   })
 }
 

@@ -1,16 +1,19 @@
 // Words a verdict for the people who will act on it.
+import ./barriers { Barrier }
 import ./faults { Fault, Measure }
+import ./limits { Limits }
+import ./remedies { Remedy }
 import ./route { Route }
 import ./search { Leg }
 import ./site { Site, Spot }
 import ./verdict { Blocked, Verdict }
 
 // `source` is where the survey came from, since two sites may share a name.
-pub fn text(site: Site, source: Str, verdict: Verdict) -> Text {
+pub fn text(site: Site, source: Str, verdict: Verdict, limits: Limits, remedies: [Remedy]) -> Text {
   title = "{site.name} ({source})"
   match verdict {
     :passes(route) => "PASS {title}\n  Route:\n{route_text(site, route)}"
-    :blocked(blocked) => "FAIL {title}\n{blocked_text(site, blocked)}"
+    :blocked(blocked) => "FAIL {title}\n{blocked_text(site, blocked, limits, remedies)}"
     :unconnected(leg) => "FAIL {title}\n  The survey has no way {leg_text(leg)}.\n"
   }
 }
@@ -21,14 +24,29 @@ table leg_text(leg: Leg) -> Str {
   :back        => "back from the booth"
 }
 
-fn blocked_text(site: Site, blocked: Blocked) -> Text {
+fn blocked_text(site: Site, blocked: Blocked, limits: Limits, remedies: [Remedy]) -> Text {
   var text = "  Route with the fewest barriers:\n{route_text(site, blocked.route)}"
   text.add("  {blocked.barriers.size.with_noun("barrier", "barriers")}:\n")
   for index, barrier in blocked.barriers {
     text.add("    {index + 1}. {spot_text(site, barrier.spot)}: {fault_text(barrier.fault)}\n")
+    if remedies.is_empty() { continue }
+    for line in advice(site, barrier, limits, remedies) { text.add("       {line}\n") }
   }
 
   text
+}
+
+fn advice(site: Site, barrier: Barrier, limits: Limits, remedies: [Remedy]) -> List<Text> {
+  if barrier.fault is :unmeasured(_) | :lock_unknown { return ["Survey this, and check again."] }
+  if barrier.spot is :link(id)
+      and site.links[id].kind is :steps(steps)
+      and (steps.width is none or steps.rise is none) {
+    return ["Measure their width and rise, to see whether a portable ramp would do."]
+  }
+
+  applicable = remedies.filter(remedy => remedy.removes(barrier.fault, barrier.spot, site, limits))
+  if applicable.is_empty() { return ["No listed remedy applies."] }
+  applicable.map(remedy => "Remedy: {remedy.name}")
 }
 
 fn route_text(site: Site, route: Route) -> Text {

@@ -1,7 +1,9 @@
-import ./samples { county_limits, good_floor, ramp, site_with }
+import ./samples { county_limits, county_remedies, good_floor, ramp, site_with }
 import ./verdict
 
-fn report_on(site: Site) -> Text { text(site, "file", verdict.of(site, county_limits())) }
+fn report_on(site: Site, remedies: [Remedy] = []) -> Text {
+  text(site, "file", verdict.of(site, county_limits()), county_limits(), remedies)
+}
 
 test "each kind of barrier says what's wrong, and by how much" {
   site = site_with("""
@@ -24,6 +26,31 @@ test "each kind of barrier says what's wrong, and by how much" {
         5. door "outer": locked on voting day
         6. door "middle": the survey doesn't say whether it's unlocked on voting day
         7. door "inner": opens only from the other side
+
+    """
+}
+
+test "each barrier gets its remedies, or says why it has none" {
+  site = site_with("""
+    landing porch {good_floor}
+    landing stoop {good_floor}
+    steps curb lot porch width=1500 rise=150
+    steps front porch stoop width=1500
+    door main stoop hall width=700 voting_day=locked
+    """)
+  expect report_on(site, county_remedies()).cut_text("    Leave\n").1 == """
+      5 barriers:
+        1. steps "curb": a wheelchair can't use steps
+           Remedy: 6 ft portable ramp
+           Remedy: 12 ft portable ramp
+        2. steps "front": a wheelchair can't use steps
+           Measure their width and rise, to see whether a portable ramp would do.
+        3. door "main": width is 700 mm, under the minimum of 815 mm
+           No listed remedy applies.
+        4. door "main": threshold wasn't measured
+           Survey this, and check again.
+        5. door "main": locked on voting day
+           Remedy: Unlock it, and post a worker there
 
     """
 }
