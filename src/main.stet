@@ -60,7 +60,7 @@ fn check_all(surveys: [cli.File], county: County) -> Tally {
       continue
     }
 
-    outcome = verdict.of(site, county.limits)
+    outcome = verdict.of(site, county.limits, county.remedies)
     if outcome is :passes(_) { tally.passed += 1 } else { tally.failed += 1 }
     source = printf.replace_control_chars(file.text())
     Console.print(report.text(site, source, outcome, county.limits, county.remedies))

@@ -1,7 +1,7 @@
 // Compares verdicts on small random sites with a slow model, which tries every set of repairs. The
 // model knows how many barriers each piece has from the tables below, and calls none of the code.
 import random
-import ./samples { county_limits, good_floor, good_parking }
+import ./samples { county_limits, county_remedies, good_floor, good_parking }
 import ./survey
 import ./verdict
 
@@ -134,7 +134,7 @@ fn World.least_cost(self, made: [Repair], undecided: [(Repair, Int)]) -> Int? {
 
 fn expect_model_agrees(world: World) {
   expected = world.least_cost([], world.repairs())
-  match verdict.of(survey.parse(world.survey_text()), county_limits()) {
+  match verdict.of(survey.parse(world.survey_text()), county_limits(), county_remedies()) {
     :passes(_) => expect expected == 0
     :unconnected(_) => expect expected is none
     :blocked(blocked) => {

@@ -2,7 +2,7 @@ import ./samples { county_limits, county_remedies, good_floor, ramp, site_with }
 import ./verdict
 
 fn report_on(site: Site, remedies: [Remedy] = []) -> Text {
-  text(site, "file", verdict.of(site, county_limits()), county_limits(), remedies)
+  text(site, "file", verdict.of(site, county_limits(), remedies), county_limits(), remedies)
 }
 
 test "each kind of barrier says what's wrong, and by how much" {

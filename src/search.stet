@@ -1,4 +1,4 @@
-// Finds the round trip with the fewest barriers.
+// Finds the round trip with the fewest barriers, and among those, the fewest that have no remedy.
 //
 // A barrier counts once however often it's met, so what a link costs depends on the trip so far,
 // and a plain shortest path won't do. The search extends the cheapest trip first, as Dijkstra's
@@ -7,8 +7,9 @@
 import bitset { BitSet }
 import ./faults { Fault }
 import ./limits { Limits }
+import ./remedies { Remedy }
 import ./route { Route }
-import ./site { LinkId, PlaceId, Site }
+import ./site { LinkId, PlaceId, Site, Spot }
 import ./slope { Length }
 
 // The route would be usable if it had no faults, and had a landing at each of `missing_landings`.
@@ -20,7 +21,7 @@ pub type Leg = to_check_in | to_booth | back
 pub data Unconnected { leg: Leg }
 
 // Barriers that are always met together, such as all the faults of one door.
-type Obstacle { id: Size, barriers: Int }
+type Obstacle { id: Size, barriers: Int, unremedied: Int }
 
 // `obstacles` has those of the link, and those of the place where it ends.
 type Move { link: LinkId, to: PlaceId, rise: Length, obstacles: List<Obstacle> }
@@ -41,21 +42,21 @@ type Trip {
   risen: Length = 0,  // Since the last landing.
   met: BitSet = BitSet.new(),
   barriers: Int = 0,
+  unremedied: Int = 0,
   link_count: Int = 0,
   last_move: (Size, LinkId)? = none,  // The kept trip that this one extends, and by which link.
 }
 
 type Search {
   max_rise: Length,
-  nodes: SideTable<PlaceId, Node> = SideTable.new(),
-  obstacle_count: Size = 0,
+  nodes: SideTable<PlaceId, Node>,
   waiting: Heap<Trip> = Heap(),
   kept: List<Trip> = [],
   kept_at: Map<Position, List<Size>> = Map(),
 }
 
-pub fn fewest_barriers(site: Site, limits: Limits) -> Found {
-  var search = Search(site, limits), farthest = Leg.to_check_in
+pub fn fewest_barriers(site: Site, limits: Limits, remedies: [Remedy]) -> Found {
+  var search = Search(site, limits, remedies), farthest = Leg.to_check_in
   for arrival in site.arrivals {
     var trip = Trip { position: Position { arrival, leg: :to_check_in, place: arrival } }
     for obstacle in search.nodes[arrival].obstacles { trip.meet(obstacle) }
@@ -72,45 +73,57 @@ pub fn fewest_barriers(site: Site, limits: Limits) -> Found {
   fail Unconnected { leg: farthest }
 }
 
-fn is_cheaper(a: Trip, b: Trip) -> Bool { (a.barriers, a.link_count) < (b.barriers, b.link_count) }
-
-fn Trip.meet(edit self, obstacle: Obstacle) {
-  if @met.add(obstacle.id) { @barriers += obstacle.barriers }
+fn is_cheaper(a: Trip, b: Trip) -> Bool {
+  (a.barriers, a.unremedied, a.link_count) < (b.barriers, b.unremedied, b.link_count)
 }
 
-fn Search.new(site: Site, limits: Limits) -> Search {
-  var search = Search { max_rise: limits.rise.max_between_landings }
-  for place in site.places {
-    obstacles = search.obstacles_for(faults.of_place(place, limits))
-    no_landing = if faults.is_landing(place, limits) { none } else { search.new_obstacle(1) }
-    search.nodes.push(Node { obstacles, no_landing })
+fn Trip.meet(edit self, obstacle: Obstacle) {
+  if not @met.add(obstacle.id) { return }
+  @barriers += obstacle.barriers
+  @unremedied += obstacle.unremedied
+}
+
+fn Search.new(site: Site, limits: Limits, remedies: [Remedy]) -> Search {
+  var maker = ObstacleMaker { site, limits, remedies }, nodes = SideTable<PlaceId, Node>.new()
+  for id: PlaceId, place in site.places {
+    obstacles = maker.for_faults(faults.of_place(place, limits), :place(id))
+    no_landing = if faults.is_landing(place, limits) { none } else { maker.make(1, unremedied: 1) }
+    nodes.push(Node { obstacles, no_landing })
   }
 
-  for id in site.check_ins { search.nodes[id].is_check_in = true }
-  for id in site.booths { search.nodes[id].is_booth = true }
+  for id in site.check_ins { nodes[id].is_check_in = true }
+  for id in site.booths { nodes[id].is_booth = true }
+  max_rise = limits.rise.max_between_landings
   for id: LinkId, link in site.links {
-    both_ways = search.obstacles_for(faults.of_link(link, limits))
+    both_ways = maker.for_faults(faults.of_link(link, limits), :link(id))
 
     // A link that's too high by itself has a fault for that, and can't be mended at its ends.
-    rise = min(faults.counted_rise(link, limits), search.max_rise)
+    rise = min(faults.counted_rise(link, limits), max_rise)
     for from in [link.from, link.to] {
       to = link.other_end(from)
-      var obstacles = both_ways + search.nodes[to].obstacles
-      if link.is_wrong_way_from(from) { obstacles.append(search.obstacles_for([:wrong_way])) }
-      search.nodes[from].moves.push(Move { link: id, to, rise, obstacles })
+      var obstacles = both_ways + nodes[to].obstacles
+      if link.is_wrong_way_from(from) { obstacles += maker.for_faults([:wrong_way], :link(id)) }
+      nodes[from].moves.push(Move { link: id, to, rise, obstacles })
     }
   }
 
-  search
+  Search { max_rise, nodes }
 }
 
-fn Search.obstacles_for(edit self, found: [Fault]) -> List<Obstacle> {
-  if found.is_empty() { [] } else { [@new_obstacle(found.size)] }
+type ObstacleMaker { site: read Site, limits: read Limits, remedies: [Remedy], next_id: Size = 0 }
+
+fn ObstacleMaker.for_faults(edit self, found: [Fault], spot: Spot) -> List<Obstacle> {
+  if found.is_empty() { return [] }
+  unremedied = found.count(fault => {
+    not @remedies.any(remedy => remedy.removes(fault, spot, @site, @limits))
+  })
+
+  [@make(found.size, unremedied)]
 }
 
-fn Search.new_obstacle(edit self, barriers: Int) -> Obstacle {
-  obstacle = Obstacle { id: @obstacle_count, barriers }
-  @obstacle_count += 1
+fn ObstacleMaker.make(edit self, barriers: Int, unremedied: Int) -> Obstacle {
+  obstacle = Obstacle { id: @next_id, barriers, unremedied }
+  @next_id += 1
   obstacle
 }
 

@@ -1,15 +1,17 @@
-import ./samples { county_limits, good_door, good_floor, good_parking, ramp, site_with }
+import ./samples {
+  county_limits, county_remedies, good_door, good_floor, good_parking, ramp, site_with,
+}
 
 // The names of the links on the best route.
 fn best(lines: Str) -> Text {
   site = site_with(lines)
-  found = fewest_barriers(site, county_limits())
+  found = fewest_barriers(site, county_limits(), county_remedies())
   found.route.links.map(id => site.links[id].name).join(" ")
 }
 
 fn missing_landings(lines: Str) -> List<Text> {
   site = site_with(lines)
-  fewest_barriers(site, county_limits()).missing_landings.map(id => site.places[id].name)
+  fewest_barriers(site, county_limits(), []).missing_landings.map(id => site.places[id].name)
 }
 
 const open = "{good_door} voting_day=unlocked"
@@ -62,6 +64,14 @@ test "the voter has to get back to the same arrival" {
   expect links == "in out gate" or links == "gate in out"
 }
 
+test "remedies break a tie, but don't outweigh a barrier" {
+  high_steps = "steps high lot hall width=1000 rise=900"
+  yard = "junction yard\nsteps low lot yard width=1000 rise=100"
+  expect best("{high_steps}\n{yard}\ndoor side yard hall {open}") == "low side side low"
+  expect best("{high_steps}\n{yard}\ndoor side yard hall {good_door} voting_day=locked")
+    == "high high"
+}
+
 test "a detour to a landing is taken when the rise calls for one" {
   expect best("""
     junction bend
@@ -82,5 +92,5 @@ test "a site that isn't connected has no route" {
   expect best("") fails Unconnected { leg: :to_check_in }
   var site = site_with("door main lot hall\nroom annex")
   site.booths = [PlaceId(2)]
-  expect fewest_barriers(site, county_limits()) fails Unconnected { leg: :to_booth }
+  expect fewest_barriers(site, county_limits(), []) fails Unconnected { leg: :to_booth }
 }

@@ -2,6 +2,7 @@
 // word.
 import ./barriers { Barrier }
 import ./limits { Limits }
+import ./remedies { Remedy }
 import ./route { Route }
 import ./rules
 import ./search { Leg }
@@ -10,13 +11,14 @@ import ./site { Site }
 pub type Verdict = passes(Route) | blocked(Blocked) | unconnected(Leg)
 pub data Blocked { route: Route, barriers: List<Barrier> }
 
-pub fn of(site: Site, limits: Limits) -> Verdict {
+// The remedies only decide between routes that have equally many barriers.
+pub fn of(site: Site, limits: Limits, remedies: [Remedy] = []) -> Verdict {
   claim if result is :passes(route) { rules.is_usable(route, site, limits) }
   claim if result is :blocked(blocked) {
     blocked.barriers.size > 0 and not rules.is_usable(blocked.route, site, limits)
   }
 
-  found = search.fewest_barriers(site, limits) catch e { return :unconnected(e.leg) }
+  found = search.fewest_barriers(site, limits, remedies) catch e { return :unconnected(e.leg) }
   named = barriers.on_route(found, site, limits)
   if found.route.is_usable(site, limits) != named.is_empty() {
     panic("a route is usable exactly when it has no barriers")
