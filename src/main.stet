@@ -1,4 +1,4 @@
-// pollcheck --limits FILE [--remedies FILE] SURVEY...
+// pollcheck --limits FILE [--remedies FILE] [--exhaustive] SURVEY...
 //
 // Only this module reads files and prints.
 import cli
@@ -9,6 +9,7 @@ import ./limits { Limits }
 import ./lines { InputError }
 import ./remedies { Remedy }
 import ./report
+import ./search { Effort }
 import ./survey
 import ./verdict
 
@@ -16,6 +17,7 @@ import ./verdict
 data Options {
   limits: cli.File,     // the county's access limits
   remedies: cli.File?,  // the temporary remedies that the county has
+  exhaustive: Bool,     // find the fewest barriers, however long it takes
   surveys: Surveys,     // one survey for each polling place
 }
 
@@ -51,7 +53,7 @@ fn complain(problem: BadFile) -> u8 {
 }
 
 // One bad survey doesn't stop the others from being checked.
-fn check_all(surveys: [cli.File], county: County) -> Tally {
+fn check_all(surveys: [cli.File], county: County, effort: Effort) -> Tally {
   var tally = Tally {}
   for file in surveys {
     site = load(file, survey.parse) catch problem {
@@ -60,7 +62,7 @@ fn check_all(surveys: [cli.File], county: County) -> Tally {
       continue
     }
 
-    outcome = verdict.of(site, county.limits, county.remedies)
+    outcome = verdict.of(site, county.limits, county.remedies, effort)
     if outcome is :passes(_) { tally.passed += 1 } else { tally.failed += 1 }
     source = printf.replace_control_chars(file.text())
     Console.print(report.text(site, source, outcome, county.limits, county.remedies))
@@ -72,7 +74,8 @@ fn check_all(surveys: [cli.File], county: County) -> Tally {
 fn main() -> u8 {
   options = cli.read<Options>("pollcheck", reject_repeats: true) catch e { return cli.report(e) }
   county = load_county(options) catch problem { return complain(problem) }
-  tally = check_all(options.surveys, county)
+  effort: Effort = if options.exhaustive { :exhaustive } else { search.usual_effort }
+  tally = check_all(options.surveys, county, effort)
   unchecked = if tally.unchecked > 0 { ", {tally.unchecked} couldn't be checked" } else { "" }
   Console.print("{tally.passed} passed, {tally.failed} failed{unchecked}")
   if tally.unchecked > 0 { 2 } else if tally.failed > 0 { 1 } else { 0 }

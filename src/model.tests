@@ -2,6 +2,7 @@
 // model knows how many barriers each piece has from the tables below, and calls none of the code.
 import random
 import ./samples { county_limits, county_remedies, good_floor, good_parking }
+import ./search { Effort }
 import ./survey
 import ./verdict
 
@@ -132,13 +133,15 @@ fn World.least_cost(self, made: [Repair], undecided: [(Repair, Int)]) -> Int? {
   min(including, without else including)
 }
 
-fn expect_model_agrees(world: World) {
+fn expect_model_agrees(world: World, effort: Effort) {
   expected = world.least_cost([], world.repairs())
-  match verdict.of(survey.parse(world.survey_text()), county_limits(), county_remedies()) {
+  match verdict.of(survey.parse(world.survey_text()), county_limits(), county_remedies(), effort) {
     :passes(_) => expect expected == 0
     :unconnected(_) => expect expected is none
     :blocked(blocked) => {
-      expect expected == blocked.barriers.size
+      expect expected is some(fewest)
+        and 1 <= blocked.lower_bound <= fewest <= blocked.barriers.size
+      if effort is :exhaustive { expect blocked.lower_bound == blocked.barriers.size }
 
       // Nothing was left out: removing just the named barriers lets a voter through.
       expect world.can_vote(blocked.barriers.map(barrier => match (barrier.spot, barrier.fault) {
@@ -153,7 +156,14 @@ fn expect_model_agrees(world: World) {
 
 test "the verdict and the number of barriers match the model's" {
   set_time_limit(120s)
-  for seed in 0..3000 { expect_model_agrees(random_world(seed)) }
+  for seed in 0..3000 { expect_model_agrees(random_world(seed), :exhaustive) }
+}
+
+test "a search that runs out of effort has the same verdict, and a true lower bound" {
+  set_time_limit(120s)
+  for seed in 0..1500 {
+    expect_model_agrees(random_world(seed), :limited(seed % 5 * 2000))
+  }
 }
 
 test "the random sites include passes, several barriers and no route" {

@@ -25,7 +25,7 @@ table leg_text(leg: Leg) -> Str {
 }
 
 fn blocked_text(site: Site, blocked: Blocked, limits: Limits, remedies: [Remedy]) -> Text {
-  var text = "  Route with the fewest barriers:\n{route_text(site, blocked.route)}"
+  var text = "{route_heading(blocked)}\n{route_text(site, blocked.route)}"
   text.add("  {blocked.barriers.size.with_noun("barrier", "barriers")}:\n")
   for index, barrier in blocked.barriers {
     text.add("    {index + 1}. {spot_text(site, barrier.spot)}: {fault_text(barrier.fault)}\n")
@@ -34,6 +34,12 @@ fn blocked_text(site: Site, blocked: Blocked, limits: Limits, remedies: [Remedy]
   }
 
   text
+}
+
+fn route_heading(blocked: Blocked) -> Text {
+  if blocked.lower_bound == blocked.barriers.size { return "  Route with the fewest barriers:" }
+  "  There were too many routes to try them all, which --exhaustive does.\n"
+    + "  Every route has at least {blocked.lower_bound.with_noun("barrier", "barriers")}. The best one found:"
 }
 
 fn advice(site: Site, barrier: Barrier, limits: Limits, remedies: [Remedy]) -> List<Text> {

@@ -1,4 +1,4 @@
-import ./samples { county_limits, county_remedies, good_floor, ramp, site_with }
+import ./samples { county_limits, county_remedies, good_door, good_floor, ramp, site_with }
 import ./verdict
 
 fn report_on(site: Site, remedies: [Remedy] = []) -> Text {
@@ -53,6 +53,22 @@ test "each barrier gets its remedies, or says why it has none" {
            Remedy: Unlock it, and post a worker there
 
     """
+}
+
+test "a route that may not have the fewest barriers says so" {
+  site = site_with("""
+    junction porch
+    door a lot porch {good_door} voting_day=one_way
+    door b porch hall width=1 threshold=0 voting_day=one_way
+    door main lot hall width=1 threshold=99 voting_day=unlocked
+    """)
+  hurried = verdict.of(site, county_limits(), effort: :limited(0))
+  expect text(site, "file", hurried, county_limits(), []).starts_with("""
+    FAIL Sample (file)
+      There were too many routes to try them all, which --exhaustive does.
+      Every route has at least 2 barriers. The best one found:
+    """)
+  expect report_on(site).contains("Route with the fewest barriers:")
 }
 
 test "a survey with a gap says where the route breaks" {

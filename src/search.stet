@@ -4,6 +4,10 @@
 // and a plain shortest path won't do. The search extends the cheapest trip first, as Dijkstra's
 // does, but each trip carries the set of obstacles that it has met, and a place keeps every trip
 // that no earlier one beats.
+//
+// In a dense mesh of barriers, that can be exponentially many. So once the search has used up its
+// effort, a place takes no second trip that has barriers. It still finds a usable route if there is
+// one, and some route if there's any.
 import bitset { BitSet }
 import ./faults { Fault }
 import ./limits { Limits }
@@ -13,7 +17,14 @@ import ./site { LinkId, PlaceId, Site, Spot }
 import ./slope { Length }
 
 // The route would be usable if it had no faults, and had a landing at each of `missing_landings`.
-pub data Found { route: Route, missing_landings: Set<PlaceId> }
+// No route has fewer barriers than `lower_bound`, which is this one's unless the effort ran out.
+pub data Found { route: Route, missing_landings: Set<PlaceId>, lower_bound: Int }
+
+// Effort is counted in comparisons of two trips, so that the answer is the same on every machine.
+pub type Effort = limited(Int) | exhaustive
+
+pub const usual_effort: Effort = :limited(200_000_000)  // This takes a few seconds.
+const effort_per_queued_trip = 500                      // These are what fills the memory.
 
 pub type Leg = to_check_in | to_booth | back
 
@@ -53,9 +64,16 @@ type Search {
   waiting: Heap<Trip> = Heap(),
   kept: List<Trip> = [],
   kept_at: Map<Position, List<Size>> = Map(),
+  effort_spent: Int = 0,
+  fewest_dropped: Int? = none,  // The barriers of the first trip that there was no effort left for.
 }
 
-pub fn fewest_barriers(site: Site, limits: Limits, remedies: [Remedy]) -> Found {
+pub fn fewest_barriers(
+  site: Site,
+  limits: Limits,
+  remedies: [Remedy],
+  effort: Effort = usual_effort,
+) -> Found {
   var search = Search(site, limits, remedies), farthest = Leg.to_check_in
   for arrival in site.arrivals {
     var trip = Trip { position: Position { arrival, leg: :to_check_in, place: arrival } }
@@ -67,7 +85,7 @@ pub fn fewest_barriers(site: Site, limits: Limits, remedies: [Remedy]) -> Found 
     position = trip.position
     if position.leg is :back and position.place == position.arrival { return search.found(trip) }
     if position.leg is :to_booth { farthest = :to_booth }
-    if not search.is_beaten(trip) { search.extend(trip) }
+    if search.should_keep(trip, effort) { search.extend(trip) }
   }
 
   fail Unconnected { leg: farthest }
@@ -127,11 +145,24 @@ fn ObstacleMaker.make(edit self, barriers: Int, unremedied: Int) -> Obstacle {
   obstacle
 }
 
-// Having met fewer barriers isn't enough to beat a trip, which may meet its own again for free.
-fn Search.is_beaten(self, trip: Trip) -> Bool {
-  rivals = @kept_at.get(trip.position) else return false
-  rivals.any(rival => @kept[rival].risen <= trip.risen and trip.met.has_all(@kept[rival].met))
+fn Search.should_keep(edit self, trip: Trip, effort: Effort) -> Bool {
+  rivals = @kept_at.get(trip.position) else return true
+  if trip.barriers > 0 and effort is :limited(most) and @effort_spent >= most {
+    if @fewest_dropped is none and not @kept[rivals[0]].beats(trip) {
+      @fewest_dropped = trip.barriers
+    }
+
+    return false
+  }
+
+  winner = rivals.find_where(rival => @kept[rival].beats(trip))
+  effort_per_rival = 1 + trip.met.key().size / 4  // Larger sets take longer to compare.
+  @effort_spent += (winner else rivals.size) * effort_per_rival
+  winner is none
 }
+
+// Having met fewer barriers isn't enough to beat a trip, which may meet its own again for free.
+fn Trip.beats(self, other: Trip) -> Bool { @risen <= other.risen and other.met.has_all(@met) }
 
 fn Search.extend(edit self, trip: Trip) {
   index = @kept.size
@@ -163,6 +194,7 @@ fn Search.queue_moves(edit self, trip: Trip, index: Size) {
 
     for obstacle in move.obstacles { next.meet(obstacle) }
     @waiting.push(next, is_cheaper)
+    @effort_spent += effort_per_queued_trip
   }
 }
 
@@ -191,5 +223,6 @@ fn Search.found(self, trip: Trip) -> Found {
     @nodes[id].no_landing is some(obstacle) and trip.met.has(obstacle.id)
   })
 
-  Found { route, missing_landings: Set.of(missing_landings) }
+  lower_bound = @fewest_dropped else trip.barriers
+  Found { route, missing_landings: Set.of(missing_landings), lower_bound }
 }

@@ -5,20 +5,30 @@ import ./limits { Limits }
 import ./remedies { Remedy }
 import ./route { Route }
 import ./rules
-import ./search { Leg }
+import ./search { Effort, Leg }
 import ./site { Site }
 
 pub type Verdict = passes(Route) | blocked(Blocked) | unconnected(Leg)
-pub data Blocked { route: Route, barriers: List<Barrier> }
+
+// No route has fewer barriers than `lower_bound`.
+pub data Blocked { route: Route, barriers: List<Barrier>, lower_bound: Int }
 
 // The remedies only decide between routes that have equally many barriers.
-pub fn of(site: Site, limits: Limits, remedies: [Remedy] = []) -> Verdict {
+pub fn of(
+  site: Site,
+  limits: Limits,
+  remedies: [Remedy] = [],
+  effort: Effort = search.usual_effort,
+) -> Verdict {
   claim if result is :passes(route) { rules.is_usable(route, site, limits) }
   claim if result is :blocked(blocked) {
     blocked.barriers.size > 0 and not rules.is_usable(blocked.route, site, limits)
   }
 
-  found = search.fewest_barriers(site, limits, remedies) catch e { return :unconnected(e.leg) }
+  found = search.fewest_barriers(site, limits, remedies, effort) catch e {
+    return :unconnected(e.leg)
+  }
+
   named = barriers.on_route(found, site, limits)
   if found.route.is_usable(site, limits) != named.is_empty() {
     panic("a route is usable exactly when it has no barriers")
@@ -27,6 +37,6 @@ pub fn of(site: Site, limits: Limits, remedies: [Remedy] = []) -> Verdict {
   if named.is_empty() {
     :passes(found.route)
   } else {
-    :blocked(Blocked { route: found.route, barriers: named })
+    :blocked(Blocked { route: found.route, barriers: named, lower_bound: found.lower_bound })
   }
 }
