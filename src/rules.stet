@@ -129,3 +129,30 @@ pub spec fn ramp_meets(width: Int, rise: Int, run: Int, limits: Limits) -> Bool 
     and rise <= limits.rise.max_between_landings
     and rise * limits.ramp.max_slope.run <= limits.ramp.max_slope.rise * run
 }
+
+// The rest is about harm to a voter, and holds whatever limits a county sets.
+
+pub spec fn is_fully_measured(place: Place) -> Bool {
+  match place.kind {
+    :parking(space) =>
+      space.width is not none and space.aisle is not none and space.slope is not none
+    :landing(floor) | :room(floor) =>
+      floor.width is not none and floor.length is not none and floor.slope is not none
+    :junction => true
+  }
+}
+
+// It isn't steps or a locked door, and nobody had to guess at it.
+pub spec fn is_known_to_be_open(link: Link) -> Bool {
+  match link.kind {
+    :path(way) | :ramp(way) => way.width is not none
+      and way.rise is not none
+      and way.run is not none
+      and way.cross_slope is not none
+    :door(door) => door.width is not none
+      and door.threshold is not none
+      and door.voting_day is some(lock)
+      and lock != :locked
+    :steps(_) => false
+  }
+}

@@ -21,6 +21,11 @@ pub fn of(
   effort: Effort = search.usual_effort,
 ) -> Verdict {
   claim if result is :passes(route) { rules.is_usable(route, site, limits) }
+  claim if result is :passes(route) {
+    every id in route.places { rules.is_fully_measured(site.places[id]) }
+      and every id in route.links { rules.is_known_to_be_open(site.links[id]) }
+  }
+
   claim if result is :blocked(blocked) {
     blocked.barriers.size > 0 and not rules.is_usable(blocked.route, site, limits)
   }
