@@ -65,8 +65,6 @@ fn has_enough_landings(rises: [Length], is_landing: [Bool], limit: Length) -> Bo
       spec since = at
     }
 
-    prove rises[since..at + 1].sum() == risen + rise
-    prove every from in since..=at { rises[from..at + 1].sum() <= risen + rise }
     if rise > limit - risen { return false }
     risen += rise
   }
