@@ -25,3 +25,25 @@
 6. A site that has a usable route passes. Any other is shown the route with the fewest barriers, and
    all of that route's barriers.
 7. A remedy is offered only for a barrier that it would remove.
+
+## Other rules
+
+- Each limit that's missed and each missing measurement is one barrier, so a door can have several.
+  Steps are one barrier, whatever they measure.
+- A landing that misses its limits is a barrier even where the rise is small. The rise still starts
+  again there, so that it isn't reported twice.
+- Too much rise over several links is one barrier for each place that needs a new landing. Too much
+  in one path or ramp is a barrier of that link.
+- A level path, a door or a parking space doesn't count as a landing. Steps add their rise, and a
+  threshold doesn't.
+- A route may pass a place more than once, and may pass through the voting room before check-in.
+- Between routes with equally many barriers, the one with the fewest that no remedy removes is
+  shown. Of the usable routes, one with the fewest links is shown.
+- The one exception to rule 6 is a search that's cut short. Its report says so.
+- Each remedy is judged alone, against one barrier. Remedies aren't combined, and stock isn't counted.
+- A portable ramp fits steps or a slope if it's no wider than they are, and it has to be at least as
+  long as the slope that it covers. At a threshold, it may be wider than the door.
+- A site whose survey doesn't connect an arrival, a check-in and a booth fails, with no route shown.
+- An unknown keyword, field or place, a repeated name, or a value that isn't a whole number is a
+  mistake in the file, and not a missing measurement. Only a file's first mistake is reported.
+- A bad survey doesn't stop the others from being checked. Bad limits or remedies stop the run.
