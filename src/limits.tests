@@ -1,4 +1,5 @@
 import ./samples { limits_text }
+import ./writer
 
 fn one_in(run: slope.Run) -> Slope { Slope { rise: 1, run } }
 
@@ -47,4 +48,24 @@ test "a limit that's missing, misspelled or repeated is refused" {
   }
 
   panic("the limits were accepted")
+}
+
+test "any limits are read as they were written" (limits: Limits, seed: Int) {
+  expect parse(writer.limits_file(limits, seed)) == limits
+}
+
+test "no limit has a default" {
+  is_left_out = each(true, false)
+  for index, line in limits_text.lines() {
+    for word in line.words() {
+      (key, some(_)) = word.cut('=') else continue
+      if key == "exempt_up_to" { continue }
+      var changed: List<Text> = limits_text.lines().map(it => "{it}")
+      changed[index] = line.replace(word, if is_left_out { "" } else { "{key}=?" })
+      expect parse(changed.join("\n")) fails InputError {
+        line_number: index + 1,
+        message: "{line.cut(' ').0} needs {key}",
+      }
+    }
+  }
 }

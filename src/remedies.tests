@@ -1,6 +1,7 @@
 import ./lines { InputError }
 import ./samples { county_limits, site_with }
 import ./site { LinkId, PlaceId }
+import ./writer
 
 // Whether a remedy removes the first fault of a link, or of a place if there's no link.
 fn helps(remedy: Str, survey_line: Str) -> Bool {
@@ -69,4 +70,34 @@ test "a mistake in a remedy is refused" {
     ("enlarge e for=door aisle=5", "enlarge has no field 'aisle' (it has for, width)"),
   )
   expect parse(line) fails InputError { line_number: 1, message }
+}
+
+test "any remedies are read as they were written" (
+  ramp: PortableRamp,
+  a: Length,
+  b: Length,
+  seed: Int,
+) {
+  enlargements: List<(Feature, List<(Measure, Length)>)> = [
+    (:parking, [(:width, a), (:aisle, b)]),
+    (:parking, [(:aisle, a)]),
+    (:landing, [(:width, a), (:length, b)]),
+    (:room, [(:width, b), (:length, a)]),
+    (:room, [(:width, a)]),
+    (:path, [(:width, a)]),
+    (:ramp, [(:width, b)]),
+    (:door, [(:width, a)]),
+  ]
+
+  var listed: List<Remedy> = [
+    Remedy { name: "ramp #1", kind: :ramp(ramp) },
+    Remedy { name: "key", kind: :unlock },
+  ]
+
+  for at, (feature, gains) in enlargements {
+    kind = RemedyKind.enlarge(Enlargement { feature, gains: Map.of_pairs(gains) })
+    listed.push(Remedy { name: "e{at}", kind })
+  }
+
+  expect parse(writer.remedies_file(listed, seed)) == listed
 }

@@ -1,4 +1,5 @@
 import ./slope { Slope }
+import ./writer
 
 const hall = """
   site "Town Hall"
@@ -67,4 +68,40 @@ test "a survey needs a site, an arrival, a check-in and a booth" {
     line_number: none,
     message: "the survey has no {keyword} line",
   }
+}
+
+// Names that look like other parts of a line.
+const odd_names: List<Text> = ["a", "A", "two words", "#1", "width=9", "?", "Café", "room", " a"]
+
+fn odd_name(index: Int) -> Text {
+  odd_names[index % odd_names.size] + "'".repeat(index / odd_names.size)
+}
+
+test "any survey is read as it was written" (
+  kinds: List<PlaceKind>,
+  joins: List<(LinkKind, u8, u8)>,
+  room: Floor,
+  seed: Int,
+) {
+  all_kinds = kinds + [:junction, :room(room)]
+  places = List.filled_by(all_kinds.size, at => Place { name: odd_name(at), kind: all_kinds[at] })
+  links = List.filled_by(joins.size, at => {
+    (kind, start, offset) = joins[at]
+    from = Int(start) % places.size
+    to = (from + 1 + Int(offset) % (places.size - 1)) % places.size
+    Link { name: odd_name(at), from: PlaceId(from), to: PlaceId(to), kind }
+  })
+
+  ids = List.filled_by(places.size, at => PlaceId(at))
+  rooms = ids.filter(id => all_kinds[Int(id)] is :room(_))
+  site = Site {
+    name: odd_name(joins.size),
+    places,
+    links,
+    arrivals: ids.filter(id => not rooms.has(id)),
+    check_ins: rooms.first_items(3),
+    booths: rooms.last_items(3).reversed(),
+  }
+
+  expect parse(writer.survey_file(site, seed)) == site
 }
