@@ -20,6 +20,8 @@ pub type Fault =
 
 pub fn of_place(place: Place, limits: Limits) -> List<Fault> {
   claim result.is_empty() == rules.place_meets(place, limits)
+  claim every fault: Fault { result.has(fault) == rules.place_has(place, fault, limits) }
+  claim result.all_distinct(fault => fault)
 
   match place.kind {
     :parking(space) => at_least(:width, space.width, limits.parking.min_width)
@@ -34,6 +36,8 @@ pub fn of_place(place: Place, limits: Limits) -> List<Fault> {
 // The faults that a voter meets in either direction.
 pub fn of_link(link: Link, limits: Limits) -> List<Fault> {
   claim result.is_empty() == rules.link_meets(link, limits)
+  claim every fault: Fault { result.has(fault) == rules.link_has(link, fault, limits) }
+  claim result.all_distinct(fault => fault)
 
   own_rise = at_most(:rise, counted_rise(link, limits), limits.rise.max_between_landings)
   match link.kind {
@@ -61,6 +65,7 @@ pub fn counted_rise(link: Link, limits: Limits) -> Length {
 // Whether the rise between landings starts again at this place. A landing that misses its limits
 // still counts, so that it's one barrier and not two. Its own faults keep the route from passing.
 pub fn is_landing(place: Place, limits: Limits) -> Bool {
+  claim result == rules.counts_as_landing(place, limits)
   claim if rules.place_meets(place, limits) { result == rules.is_measured_landing(place, limits) }
 
   match place.kind {
@@ -79,6 +84,7 @@ fn is_exempt(way: Way, limits: Limits) -> Bool {
 
 fn of_floor(floor: Floor, limits: FloorLimits) -> List<Fault> {
   claim result.is_empty() == rules.floor_meets(floor, limits)
+  claim every fault: Fault { result.has(fault) == rules.floor_has(floor, fault, limits) }
 
   at_least(:width, floor.width, limits.min_width)
     + at_least(:length, floor.length, limits.min_length)
@@ -87,6 +93,7 @@ fn of_floor(floor: Floor, limits: FloorLimits) -> List<Fault> {
 
 fn of_way(way: Way, limits: WayLimits) -> List<Fault> {
   claim result.is_empty() == rules.way_meets(way, limits)
+  claim every fault: Fault { result.has(fault) == rules.way_has(way, fault, limits) }
 
   running: List<Fault> = match (way.rise, way.run) {
     (some(rise), some(run)) => no_steeper(:slope, Slope { rise, run }, limits.max_slope)

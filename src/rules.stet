@@ -1,5 +1,6 @@
 // What it means to be accessible, in the spec's terms. Nothing here runs, or calls the code that's
 // proved against it.
+import ./faults { Fault, Measure }
 import ./limits { FloorLimits, Limits, WayLimits }
 import ./route { Route }
 import ./site { Floor, Link, Place, PlaceId, Site, Way }
@@ -113,6 +114,72 @@ pub spec fn is_usable(route: Route, site: Site, limits: Limits) -> Bool {
       route.places.map(id => is_measured_landing(site.places[id], limits)),
       limits.rise.max_between_landings,
     )
+}
+
+// Each of these three says whether `fault` is what's wrong with one measurement.
+spec fn is_under(fault: Fault, measure: Measure, measured: Length?, limit: Length) -> Bool {
+  actual = measured else return fault == :unmeasured(measure)
+  actual < limit and fault == :too_small(measure, actual, limit)
+}
+
+spec fn is_over(fault: Fault, measure: Measure, measured: Length?, limit: Length) -> Bool {
+  actual = measured else return fault == :unmeasured(measure)
+  actual > limit and fault == :too_high(measure, actual, limit)
+}
+
+spec fn is_steeper(fault: Fault, measure: Measure, measured: Slope?, limit: Slope) -> Bool {
+  actual = measured else return fault == :unmeasured(measure)
+  not no_steeper(actual, limit) and fault == :too_steep(measure, actual, limit)
+}
+
+pub spec fn floor_has(floor: Floor, fault: Fault, limits: FloorLimits) -> Bool {
+  is_under(fault, :width, floor.width, limits.min_width)
+    or is_under(fault, :length, floor.length, limits.min_length)
+    or is_steeper(fault, :slope, floor.slope, limits.max_slope)
+}
+
+pub spec fn place_has(place: Place, fault: Fault, limits: Limits) -> Bool {
+  match place.kind {
+    :parking(space) => is_under(fault, :width, space.width, limits.parking.min_width)
+      or is_under(fault, :aisle, space.aisle, limits.parking.min_aisle)
+      or is_steeper(fault, :slope, space.slope, limits.parking.max_slope)
+    :landing(floor) => floor_has(floor, fault, limits.landing)
+    :room(floor) => floor_has(floor, fault, limits.room)
+    :junction => false
+  }
+}
+
+pub spec fn way_has(way: Way, fault: Fault, limits: WayLimits) -> Bool {
+  is_under(fault, :width, way.width, limits.min_width)
+    or (way.rise is none and fault == :unmeasured(:rise))
+    or (way.run is none and fault == :unmeasured(:run))
+    or (way.rise is some(rise)
+      and way.run is some(run)
+      and is_steeper(fault, :slope, Slope { rise, run }, limits.max_slope))
+    or is_steeper(fault, :cross_slope, way.cross_slope, limits.max_cross_slope)
+}
+
+// Whether a link has this fault in both directions.
+pub spec fn link_has(link: Link, fault: Fault, limits: Limits) -> Bool {
+  is_too_high = fault is :too_high(:rise, rise, limit)
+    and rise == rise_of(link, limits)
+    and limit == limits.rise.max_between_landings
+    and rise > limit
+
+  match link.kind {
+    :path(way) => way_has(way, fault, limits.path) or is_too_high
+    :ramp(way) => way_has(way, fault, limits.ramp) or is_too_high
+    :door(door) => is_under(fault, :width, door.width, limits.door.min_width)
+      or is_over(fault, :threshold, door.threshold, limits.door.max_threshold)
+      or (door.voting_day == :locked and fault == :locked)
+      or (door.voting_day is none and fault == :lock_unknown)
+    :steps(_) => fault == :steps
+  }
+}
+
+// Where the rise starts again, when barriers are counted. A landing that misses its limits does.
+pub spec fn counts_as_landing(place: Place, limits: Limits) -> Bool {
+  place.kind is :landing(_) or is_measured_landing(place, limits)
 }
 
 // What a portable ramp has to climb to get over a link.
