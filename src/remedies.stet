@@ -63,6 +63,16 @@ fn enlargement(line: Line) -> Enlargement {
 
 // Whether this remedy, by itself, removes one fault. The spot may have others.
 pub fn Remedy.removes(self, fault: Fault, spot: Spot, site: Site, limits: Limits) -> Bool {
+  claim if rules.can_have(spot, fault, site, limits) {
+    result == rules.applies(self, fault, spot, site, limits)
+  }
+
+  // Nobody is sent to unlock anything but a door, or to mend steps with anything but a ramp.
+  claim if result and rules.can_have(spot, fault, site, limits) {
+    (if @kind is :unlock { rules.is_feature(spot, :door, site) })
+      and (if rules.is_feature(spot, :steps, site) { @kind is :ramp(_) })
+  }
+
   // Nothing makes up for not having looked.
   claim if fault is :unmeasured(_) | :lock_unknown { not result }
   claim if result and fault is :too_small(measure, actual, limit) {

@@ -2,8 +2,9 @@
 // proved against it.
 import ./faults { Fault, Measure }
 import ./limits { FloorLimits, Limits, WayLimits }
+import ./remedies { Remedy }
 import ./route { Route }
-import ./site { Floor, Link, Place, PlaceId, Site, Way }
+import ./site { Feature, Floor, Link, Place, PlaceId, Site, Spot, Way }
 import ./slope { Length, Slope }
 
 // Each of these three is false of a missing measurement.
@@ -182,6 +183,17 @@ pub spec fn counts_as_landing(place: Place, limits: Limits) -> Bool {
   place.kind is :landing(_) or is_measured_landing(place, limits)
 }
 
+// Whether some route could meet this fault there.
+pub spec fn can_have(spot: Spot, fault: Fault, site: Site, limits: Limits) -> Bool {
+  match spot {
+    :place(id) => Int(id) < site.places.size
+      and (place_has(site.places[id], fault, limits) or fault is :no_landing(_, _))
+    :link(id) => Int(id) < site.links.size
+      and (link_has(site.links[id], fault, limits)
+        or (fault is :wrong_way and site.links[id].kind is :door(_)))
+  }
+}
+
 // What a portable ramp has to climb to get over a link.
 pub spec fn height_of(link: Link) -> Length? {
   match link.kind {
@@ -195,6 +207,46 @@ pub spec fn ramp_meets(width: Int, rise: Int, run: Int, limits: Limits) -> Bool 
   width >= limits.ramp.min_width
     and rise <= limits.rise.max_between_landings
     and rise * limits.ramp.max_slope.run <= limits.ramp.max_slope.rise * run
+}
+
+// Whether a portable ramp is known to fit a link. At a threshold, it lies in front of the door.
+spec fn ramp_fits(width: Int, run: Int, link: Link) -> Bool {
+  match link.kind {
+    :path(way) | :ramp(way) => at_least(way.width, width) and way.run is some(long) and long <= run
+    :steps(steps) => at_least(steps.width, width)
+    :door(_) => true
+  }
+}
+
+pub spec fn is_feature(spot: Spot, feature: Feature, site: Site) -> Bool {
+  match feature {
+    :parking => spot is :place(id) and site.places[id].kind is :parking(_)
+    :landing => spot is :place(id) and site.places[id].kind is :landing(_)
+    :room => spot is :place(id) and site.places[id].kind is :room(_)
+    :junction => spot is :place(id) and site.places[id].kind is :junction
+    :path => spot is :link(id) and site.links[id].kind is :path(_)
+    :ramp => spot is :link(id) and site.links[id].kind is :ramp(_)
+    :door => spot is :link(id) and site.links[id].kind is :door(_)
+    :steps => spot is :link(id) and site.links[id].kind is :steps(_)
+  }
+}
+
+// Whether a remedy applies to a fault that a place or a link has.
+pub spec fn applies(remedy: Remedy, fault: Fault, spot: Spot, site: Site, limits: Limits) -> Bool {
+  match fault {
+    :locked | :wrong_way => remedy.kind is :unlock
+    :too_small(measure, actual, limit) => remedy.kind is :enlarge(enlargement)
+      and is_feature(spot, enlargement.feature, site)
+      and enlargement.gains.get(measure) is some(gain)
+      and actual + gain >= limit
+    :steps | :too_high(:threshold, _, _) | :too_steep(:slope, _, _) => remedy.kind is :ramp(ramp)
+      and spot is :link(id)
+      and ramp_fits(ramp.width, ramp.run, site.links[id])
+      and height_of(site.links[id]) is some(rise)
+      and ramp_meets(ramp.width, rise, ramp.run, limits)
+    :too_high(_, _, _) | :too_steep(_, _, _) | :no_landing(_, _) => false
+    :unmeasured(_) | :lock_unknown => false
+  }
 }
 
 // The rest is about harm to a voter, and holds whatever limits a county sets.
