@@ -1,3 +1,4 @@
+import ./drawn { Case }
 import ./lines { InputError }
 import ./samples { county_limits, site_with }
 import ./site { LinkId, PlaceId }
@@ -100,4 +101,87 @@ test "any remedies are read as they were written" (
   }
 
   expect parse(writer.remedies_file(listed, seed)) == listed
+}
+
+fn faults_at(spot: Spot, site: Site, limits: Limits) -> List<Fault> {
+  match spot {
+    :place(id) => faults.of_place(site.places[id], limits)
+    :link(id) => faults.of_link(site.links[id], limits)
+      + if site.links[id].is_one_way() { [Fault.wrong_way] } else { [] }
+  }
+}
+
+fn Enlargement.grow(self, edit size: Length?, measure: Measure) {
+  if size is some(before) { size = before + (@gains.get(measure) else 0) }
+}
+
+// The site as staff would measure it, once they had used the remedy at this spot.
+fn with_remedy(remedy: Remedy, spot: Spot, take site: Site) -> Site {
+  match (remedy.kind, spot) {
+    (:enlarge(it), :place(id)) => match edit site.places[id].kind {
+      :parking(space) => {
+        it.grow(edit space.width, :width)
+        it.grow(edit space.aisle, :aisle)
+      }
+      :landing(floor) | :room(floor) => {
+        it.grow(edit floor.width, :width)
+        it.grow(edit floor.length, :length)
+      }
+      :junction => {}
+    }
+    (:enlarge(it), :link(id)) => match edit site.links[id].kind {
+      :path(way) | :ramp(way) => it.grow(edit way.width, :width)
+      :door(door) => it.grow(edit door.width, :width)
+      :steps(_) => {}
+    }
+    (:unlock, :link(id)) => if edit site.links[id].kind is :door(door) {
+      door.voting_day = :unlocked
+    }
+    (:ramp(ramp), :link(id)) => {
+      rise = match site.links[id].kind {
+        :path(way) | :ramp(way) => way.rise
+        :steps(steps) => steps.rise
+        :door(door) => door.threshold
+      }
+
+      level = Slope { rise: 0, run: 1 }
+      site.links[id].kind =
+        :ramp(Way { width: ramp.width, rise, run: ramp.run, cross_slope: level })
+    }
+    (:unlock | :ramp(_), :place(_)) => {}
+  }
+
+  site
+}
+
+test "once an offered remedy is in place, its barrier is gone and there's no new one" {
+  var offers = Map<Text, Int>()
+  for seed in 0..2000 {
+    Case { limits, remedies, site } = drawn.case(seed, most_places: 8)
+    spots = List.filled_by(site.places.size, at => Spot.place(PlaceId(at)))
+      + List.filled_by(site.links.size, at => Spot.link(LinkId(at)))
+    for spot in spots {
+      before = faults_at(spot, site, limits)
+      for fault in before {
+        for remedy in remedies.filter(it => it.removes(fault, spot, site, limits)) {
+          after = faults_at(spot, with_remedy(remedy, spot, site), limits)
+          expect after.size < before.size
+          expect after.all(left => before.any(had => subject(had) == subject(left)))
+          expect not after.any(left => subject(left) == subject(fault))
+          offers.increment("{site.feature_at(spot).name} {subject(fault)}")
+        }
+      }
+    }
+  }
+
+  // That's each size of each feature, a slope on a path or a ramp, steps, and three of a door's.
+  expect offers.size == 15
+}
+
+// What a fault is about, without its numbers.
+fn subject(fault: Fault) -> Text {
+  match fault {
+    :too_small(measure, _, _) | :too_high(measure, _, _) | :too_steep(measure, _, _) => measure.name
+    else => "{fault}"
+  }
 }

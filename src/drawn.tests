@@ -1,0 +1,185 @@
+// Draws a county's limits and remedies, and a site to match. The numbers are small and each
+// measurement is close to its limit, so that ties and near misses are common.
+import random { Rng }
+import ./limits { DoorLimits, FloorLimits, Limits, ParkingLimits, RiseLimits, WayLimits }
+import ./remedies { Enlargement, PortableRamp, Remedy, RemedyKind }
+import ./site {
+  Door, Feature, Floor, Link, LinkKind, Lock, Parking, Place, PlaceId, PlaceKind, Site, Steps, Way,
+}
+import ./slope { Slope }
+
+pub data Case { limits: Limits, remedies: List<Remedy>, site: Site }
+
+// `trouble` is the chance that a measurement misses its limit or wasn't taken.
+type Dice { rng: Rng, trouble: F64 }
+
+pub fn case(seed: Int, most_places: Int) -> Case {
+  var dice = Dice { rng: random.new(seed), trouble: 0.0 }
+  dice.trouble = dice.one_of([0.0, 0.03, 0.08, 0.15, 0.3])
+  limits = dice.limits()
+  remedies = List.filled_by(dice.between(0, 6), at => {
+    Remedy { name: "r{at}", kind: dice.remedy(limits) }
+  })
+
+  Case { limits, remedies, site: dice.site(dice.between(3, most_places), limits) }
+}
+
+fn Dice.between(edit self, low: Int, high: Int) -> Int { @rng.between(low, high) }
+
+fn Dice.one_of<T: Copy + Owned>(edit self, choices: [T]) -> T { choices[@rng.below(choices.size)] }
+
+fn Dice.is_unlucky(edit self) -> Bool { @rng.chance(@trouble) }
+
+fn Dice.limits(edit self) -> Limits {
+  Limits {
+    parking: ParkingLimits { min_width: @size(), min_aisle: @size(), max_slope: @slope() },
+    landing: FloorLimits { min_width: @size(), min_length: @size(), max_slope: @slope() },
+    room: FloorLimits { min_width: @size(), min_length: @size(), max_slope: @slope() },
+    path: WayLimits { min_width: @size(), max_slope: @slope(), max_cross_slope: @slope() },
+    ramp: WayLimits { min_width: @size(), max_slope: @slope(), max_cross_slope: @slope() },
+    door: DoorLimits { min_width: @size(), max_threshold: @between(0, 3) },
+    rise: RiseLimits {
+      max_between_landings: @one_of([0, 1, 2, 5, 6, 6, 12, 12]),
+      exempt_up_to: if @rng.chance(0.5) { Slope { rise: 1, run: @between(3, 9) } } else { none },
+    },
+  }
+}
+
+fn Dice.size(edit self) -> Int { @between(3, 6) }
+
+fn Dice.slope(edit self) -> Slope { Slope { rise: @between(1, 3), run: @between(2, 7) } }
+
+fn Dice.remedy(edit self, limits: Limits) -> RemedyKind {
+  feature: Feature = @one_of([Feature.parking, :landing, :room, :path, :ramp, :door])
+  match @between(0, 4) {
+    0 => :unlock
+    1 | 2 =>
+      :ramp(PortableRamp { width: limits.ramp.min_width + @between(-1, 1), run: @between(1, 30) })
+    else => {
+      var enlargement = Enlargement { feature, gains: Map() }
+      enlargement.gains[:width] = @between(0, 3)
+      if feature is :parking { enlargement.gains[:aisle] = @between(0, 3) }
+      if feature is :landing | :room { enlargement.gains[:length] = @between(0, 3) }
+      :enlarge(enlargement)
+    }
+  }
+}
+
+// The rooms come first. Most places are linked to an earlier one, and a few more links make loops.
+fn Dice.site(edit self, size: Int, limits: Limits) -> Site {
+  rooms = @between(1, size / 2)
+  places = List.filled_by(size, at => {
+    Place { name: "p{at}", kind: if at < rooms { @room(limits) } else { @outside(limits) } }
+  })
+
+  var order = List.filled_by(size, at => at), ends = List<(Int, Int)>()
+  @rng.shuffle(edit order)
+  for at in 1..size {
+    if @rng.chance(0.97) {
+      ends.push((order[at], order[@between(max(at - 2, 0), at - 1)]))
+    }
+  }
+
+  for _ in 0..@between(0, 5) {
+    from = @between(0, size - 1)
+    ends.push((from, (from + @between(1, size - 1)) % size))
+  }
+
+  Site {
+    name: "Drawn",
+    places,
+    links: List.filled_by(ends.size, at => {
+      Link {
+        name: "e{at}",
+        from: PlaceId(ends[at].0),
+        to: PlaceId(ends[at].1),
+        kind: @link(limits),
+      }
+    }),
+    arrivals: @some_places(rooms, size),
+    check_ins: @some_places(0, rooms),
+    booths: @some_places(0, rooms),
+  }
+}
+
+fn Dice.some_places(edit self, from: Int, to: Int) -> List<PlaceId> {
+  Set.of(List.filled_by(@one_of([1, 1, 2, 3]), _ => PlaceId(@between(from, to - 1)))).keys()
+}
+
+// Some rooms are made to be landings too, and the rest are only if the limits happen to allow it.
+fn Dice.room(edit self, limits: Limits) -> PlaceKind {
+  if @rng.chance(0.4) { return :room(@floor(limits.room)) }
+  :room(@floor(FloorLimits {
+    min_width: max(limits.room.min_width, limits.landing.min_width),
+    min_length: max(limits.room.min_length, limits.landing.min_length),
+    max_slope: Slope { rise: 1, run: 7 },
+  }))
+}
+
+fn Dice.outside(edit self, limits: Limits) -> PlaceKind {
+  match @between(0, 4) {
+    0 => :parking(Parking {
+      width: @at_least(limits.parking.min_width),
+      aisle: @at_least(limits.parking.min_aisle),
+      slope: @no_steeper(limits.parking.max_slope),
+    })
+    1 => :landing(@floor(limits.landing))
+    else => :junction
+  }
+}
+
+fn Dice.floor(edit self, limits: FloorLimits) -> Floor {
+  Floor {
+    width: @at_least(limits.min_width),
+    length: @at_least(limits.min_length),
+    slope: @no_steeper(limits.max_slope),
+  }
+}
+
+fn Dice.link(edit self, limits: Limits) -> LinkKind {
+  match @between(0, 9) {
+    0..=2 => :path(@way(limits.path, limits.rise))
+    3..=5 => :ramp(@way(limits.ramp, limits.rise))
+    6..=8 => :door(Door {
+      width: @at_least(limits.door.min_width),
+      threshold: @measured(limits.door.max_threshold + Int(@is_unlucky())),
+      voting_day: @measured(
+        if @is_unlucky() { Lock.locked } else { @one_of([Lock.unlocked, :one_way]) }
+      ),
+    })
+    else => :steps(Steps {
+      width: @at_least(limits.ramp.min_width),
+      rise: @measured(@between(0, limits.rise.max_between_landings + 1)),
+    })
+  }
+}
+
+fn Dice.way(edit self, limits: WayLimits, rise_limits: RiseLimits) -> Way {
+  most = rise_limits.max_between_landings
+  rise = if @is_unlucky() { most + 1 } else { @between(0, most) }
+  aim = if @rng.chance(0.3) {
+    rise_limits.exempt_up_to else limits.max_slope
+  } else {
+    limits.max_slope
+  }
+
+  run = (rise * aim.run).ceil_div(aim.rise) - Int(@is_unlucky())
+  Way {
+    width: @at_least(limits.min_width),
+    rise: @measured(rise),
+    run: @measured(max(run, 1)),
+    cross_slope: @no_steeper(limits.max_cross_slope),
+  }
+}
+
+fn Dice.at_least(edit self, limit: Int) -> slope.Length? {
+  @measured(if @is_unlucky() { limit - @between(1, 3) } else { limit + @between(0, 1) })
+}
+
+fn Dice.no_steeper(edit self, limit: Slope) -> Slope? {
+  @measured(Slope { rise: limit.rise * 3, run: limit.run * 3 - Int(@is_unlucky()) })
+}
+
+fn Dice.measured<T>(edit self, take value: T) -> T? {
+  if @rng.chance(@trouble / 3.0) { none } else { value }
+}
