@@ -1,0 +1,188 @@
+// Compares verdicts with the slow model in world.tests, under random limits and remedies. The model
+// is told each place's and link's faults, and their remedies, by code that's proved.
+import ./barriers { Barrier }
+import ./drawn { Case }
+import ./faults { Fault }
+import ./route { Route }
+import ./search { Effort }
+import ./site { Floor, Link, LinkId, LinkKind, Place, PlaceId, Spot, Steps }
+import ./verdict { Verdict }
+import ./world { Cost, Edge, Stop, World, free, repair_for }
+
+fn Case.verdict(self, effort: Effort = :exhaustive) -> Verdict {
+  verdict.of(@site, @limits, @remedies, effort)
+}
+
+fn Case.cost(self, named: [Barrier]) -> Cost {
+  unremedied = named.count(barrier => {
+    not @remedies.any(remedy => remedy.removes(barrier.fault, barrier.spot, @site, @limits))
+  })
+
+  (named.size, unremedied)
+}
+
+fn at_spot(spot: Spot, found: [Fault]) -> List<Barrier> {
+  found.map(fault => Barrier { spot, fault })
+}
+
+fn Case.world(self) -> World {
+  World {
+    max_rise: @limits.rise.max_between_landings,
+    places: List.filled_by(@site.places.size, at => Stop {
+      cost: @cost(at_spot(:place(PlaceId(at)), faults.of_place(@site.places[at], @limits))),
+      is_landing: faults.is_landing(@site.places[at], @limits),
+    }),
+    edges: List.filled_by(@site.links.size, at => {
+      (link, spot) = (@site.links[at], Spot.link(LinkId(at)))
+      is_one_way = link.kind is :door(door) and door.voting_day == :one_way
+      Edge {
+        from: Int(link.from),
+        to: Int(link.to),
+        rise: faults.counted_rise(link, @limits),
+        cost: @cost(at_spot(spot, faults.of_link(link, @limits))),
+        wrong_way: if is_one_way { @cost(at_spot(spot, [:wrong_way])) } else { free },
+      }
+    }),
+    arrivals: @site.arrivals.map(id => Int(id)),
+    check_ins: @site.check_ins.map(id => Int(id)),
+    booths: @site.booths.map(id => Int(id)),
+  }
+}
+
+// The rise from the last landing before a stop to the next one after it, or to the route's ends.
+fn rise_around(stop: Int, route: Route, model: World) -> Int {
+  var first = stop, last = stop
+  while first > 0 and not model.places[Int(route.places[first])].is_landing { first -= 1 }
+  while last < route.links.size and not model.places[Int(route.places[last])].is_landing {
+    last += 1
+  }
+
+  route.links[first..last].sum(id => model.edges[Int(id)].rise)
+}
+
+// Walks the route, and lists what a voter meets, given the places that are said to need a landing.
+fn Case.walk(self, route: Route, new_landings: [Spot]) -> List<Barrier> {
+  model = @world()
+  var met = List<Barrier>()
+  for at, id in route.places {
+    met += at_spot(:place(id), faults.of_place(@site.places[id], @limits))
+    if new_landings.has(:place(id)) {
+      var most = 0
+      for stop in 1..route.links.size {
+        if route.places[stop] == id { most = max(most, rise_around(stop, route, model)) }
+      }
+
+      expect most > model.max_rise
+      met += at_spot(:place(id), [:no_landing(most, model.max_rise)])
+    }
+
+    link = route.links.get(at) else break
+    edge = model.edges[Int(link)]
+    ends = (Int(id), Int(route.places[at + 1]))
+    expect ends == (edge.from, edge.to) or ends == (edge.to, edge.from)
+    met += at_spot(:link(link), faults.of_link(@site.links[link], @limits))
+    if ends.0 == edge.to and edge.wrong_way != free { met += at_spot(:link(link), [:wrong_way]) }
+  }
+
+  Set.of(met).keys()
+}
+
+// Whether this very route has enough landings, with the new ones.
+fn has_enough_landings(route: Route, new_landings: [Spot], model: World) -> Bool {
+  var risen = 0
+  for at, link in route.links {
+    here = route.places[at]
+    if model.places[Int(here)].is_landing or new_landings.has(:place(here)) { risen = 0 }
+    risen += min(model.edges[Int(link)].rise, model.max_rise)
+    if risen > model.max_rise { return false }
+  }
+
+  true
+}
+
+fn expect_model_agrees(case: Case, effort: Effort) {
+  model = case.world()
+  best = model.least_cost()
+  match case.verdict(effort) {
+    :passes(route) => expect route.links.size == model.fewest_links([])
+    :unconnected(leg) => {
+      expect best is none
+      can_check_in = World { ..model, booths: model.check_ins }.least_cost() is not none
+      expect leg == if can_check_in { :to_booth } else { :to_check_in }
+    }
+    :blocked(blocked) => {
+      expect best is some((fewest, _)) and 1 <= blocked.lower_bound <= fewest
+      if effort is :exhaustive { expect blocked.lower_bound == blocked.barriers.size }
+
+      // Unless the report says that the search was cut short, the route is the best, ties and all.
+      if blocked.lower_bound == blocked.barriers.size { expect case.cost(blocked.barriers) == best }
+
+      new_landings = blocked.barriers.filter(it => it.fault is :no_landing(_, _)).map(it => it.spot)
+      expect blocked.barriers == case.walk(blocked.route, new_landings)
+      expect model.can_vote(blocked.barriers.map(repair_for))
+      expect has_enough_landings(blocked.route, new_landings, model)
+      for landing in new_landings {
+        others = new_landings.filter(it => it != landing)
+        expect not has_enough_landings(blocked.route, others, model)
+      }
+    }
+  }
+}
+
+test "the route, its barriers and the ties between routes match the model's" {
+  set_time_limit(120s)
+  for seed in 0..3000 {
+    expect_model_agrees(drawn.case(seed, most_places: 8), :exhaustive)
+  }
+}
+
+test "so do those of larger sites" {
+  set_time_limit(120s)
+  for seed in 0..200 {
+    expect_model_agrees(drawn.case(seed, most_places: 14), :exhaustive)
+  }
+}
+
+test "the drawn cases include each kind of verdict, and each kind of tie" {
+  var kinds = Map<Text, Int>()
+  for seed in 0..1000 {
+    case = drawn.case(seed, most_places: 8)
+    if case.limits.rise.exempt_up_to is none { kinds.increment("nothing is exempt") }
+    match case.verdict() {
+      :passes(route) => if route.links != route.links.reversed() { kinds.increment("a loop") }
+      :unconnected(_) => kinds.increment("unconnected")
+      :blocked(blocked) => {
+        landings = blocked.barriers.count(it => it.fault is :no_landing(_, _))
+        if landings >= 2 { kinds.increment("several landings") }
+        :blocked(unaided) = verdict.of(case.site, case.limits) else panic("remedies never pass")
+        if case.cost(unaided.barriers) != case.cost(blocked.barriers) { kinds.increment("a tie") }
+      }
+    }
+  }
+
+  expect kinds.size == 5 and kinds.all((_, count) => count >= 10)
+}
+
+// The model is too slow for a site with hundreds of barriers, but these can't be of any use.
+test "a hundred dead ends don't change the best route's cost" (seed: Int) {
+  case = drawn.case(seed, most_places: 8)
+  var padded = copy case
+  padded.site.links = []
+  for at in 0..100 {
+    end = PlaceId(padded.site.places.size)
+    blank = Floor { width: none, length: none, slope: none }
+    padded.site.places.push(Place { name: "end{at}", kind: :room(blank) })
+    kind = LinkKind.steps(Steps { width: none, rise: none })
+    from = PlaceId(at % case.site.places.size)
+    padded.site.links.push(Link { name: "to end{at}", from, to: end, kind })
+    if at % 8 == 0 and case.site.links.get(at / 8) is some(link) { padded.site.links.push(link) }
+  }
+
+  cost = match padded.verdict() {
+    :passes(_) => some(free)
+    :blocked(blocked) => some(padded.cost(blocked.barriers))
+    :unconnected(_) => none
+  }
+
+  expect cost == case.world().least_cost()
+}
