@@ -1,5 +1,6 @@
 // Names the barriers on a route.
 import ./faults { Fault }
+import ./landings
 import ./limits { Limits }
 import ./route { Route }
 import ./search { Found }
@@ -10,11 +11,12 @@ pub data Barrier { spot: Spot, fault: Fault }
 // Lists each barrier once, in the order that the voter first meets them.
 pub fn on_route(found: Found, site: Site, limits: Limits) -> List<Barrier> {
   route = found.route
+  new_landings = landings.needed(found.missing_landings, route, site, limits)
   excess = excess_rises(route, site, limits)
   var barriers = Set<Barrier>()
   for at, place in route.places {
     var at_place = faults.of_place(site.places[place], limits)
-    if found.missing_landings.has(place) and excess.get(place) is some(rise) {
+    if new_landings.has(place) and excess.get(place) is some(rise) {
       at_place.push(:no_landing(rise, limits.rise.max_between_landings))
     }
 

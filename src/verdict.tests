@@ -66,3 +66,11 @@ test "the largest rises add up without overflow" {
 test "a site that isn't connected fails" {
   expect of(site_with(""), county_limits()) == :unconnected(:to_check_in)
 }
+
+test "a search that's cut short names no landing that the route can do without" {
+  (low, middle, high) = (each(260, 300, 460), each(260, 300), each(260, 300, 460))
+  ramps = [ramp("a lot p", low), ramp("b p q", middle), ramp("c q hall", high)].join("\n")
+  site = site_with("junction p\njunction q\n{ramps}")
+  effort = Effort.limited(each(0, 2000, 4000))
+  expect of(site, county_limits(), [], effort) is :blocked(blocked) and blocked.barriers.size == 1
+}

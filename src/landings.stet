@@ -1,0 +1,46 @@
+// Decides where a route needs new landings.
+import ./faults
+import ./limits { Limits }
+import ./route { Route }
+import ./site { PlaceId, Site }
+import ./slope { Length }
+
+// Leaves out each proposed landing that the route can do without, given the rest. A search that's
+// cut short may propose one on the way in, and then another on the way out that serves for both.
+pub fn needed(proposed: Set<PlaceId>, route: Route, site: Site, limits: Limits) -> Set<PlaceId> {
+  if proposed.is_empty() { return proposed }
+  rises = capped_rises(route, site, limits)
+  var is_landing = landing_stops(route, proposed, site, limits), stops = Map<PlaceId, List<Size>>()
+  for at, id in route.places {
+    if proposed.has(id) { stops.get_or_insert(id, []).push(at) }
+  }
+
+  var kept = Set<PlaceId>()
+  for id, visits in stops {
+    for at in visits { is_landing[at] = false }
+    if visits.any(at => rise_around(at, rises, is_landing) > limits.rise.max_between_landings) {
+      for at in visits { is_landing[at] = true }
+      kept.add(id)
+    }
+  }
+
+  kept
+}
+
+// A link that's too high by itself has a fault for that, so it counts as just at the limit.
+fn capped_rises(route: Route, site: Site, limits: Limits) -> List<Length> {
+  route.links.map(id => {
+    min(faults.counted_rise(site.links[id], limits), limits.rise.max_between_landings)
+  })
+}
+
+fn landing_stops(route: Route, added: Set<PlaceId>, site: Site, limits: Limits) -> List<Bool> {
+  route.places.map(id => added.has(id) or faults.is_landing(site.places[id], limits))
+}
+
+// The rise from the landing before a stop to the one after it, or to the route's ends.
+fn rise_around(stop: Size, rises: [Length], is_landing: [Bool]) -> i128 {
+  from = is_landing[..stop].find_last_where(it => it) else 0
+  to = stop + (is_landing[stop..].find(true) else rises.size - stop)
+  rises[from..to].sum(rise => i128(rise))
+}
