@@ -112,10 +112,10 @@ fn expect_model_agrees(case: Case, effort: Effort) {
     }
     :blocked(blocked) => {
       expect best is some((fewest, _)) and 1 <= blocked.lower_bound <= fewest
-      if effort is :exhaustive { expect blocked.lower_bound == blocked.barriers.size }
-
-      // Unless the report says that the search was cut short, the route is the best, ties and all.
-      if blocked.lower_bound == blocked.barriers.size { expect case.cost(blocked.barriers) == best }
+      if effort is :exhaustive { expect not blocked.is_cut_short }
+      if not blocked.is_cut_short {
+        expect case.cost(blocked.barriers) == best and blocked.lower_bound == blocked.barriers.size
+      }
 
       new_landings = blocked.barriers.filter(it => it.fault is :no_landing(_, _)).map(it => it.spot)
       expect blocked.barriers == case.walk(blocked.route, new_landings)
@@ -140,6 +140,13 @@ test "so do those of larger sites" {
   set_time_limit(120s)
   for seed in 0..200 {
     expect_model_agrees(drawn.case(seed, most_places: 14), :exhaustive)
+  }
+}
+
+test "a search that runs out of effort names true barriers, and claims no more than it knows" {
+  set_time_limit(120s)
+  for seed in 0..3000 {
+    expect_model_agrees(drawn.case(seed, most_places: 8), :limited(seed % 8 * 2000))
   }
 }
 

@@ -37,7 +37,7 @@ fn blocked_text(site: Site, blocked: Blocked, limits: Limits, remedies: [Remedy]
 }
 
 fn route_heading(blocked: Blocked) -> Text {
-  if blocked.lower_bound == blocked.barriers.size { return "  Route with the fewest barriers:" }
+  if not blocked.is_cut_short { return "  Route with the fewest barriers:" }
   "  There were too many routes to try them all, which --exhaustive does.\n"
     + "  Every route has at least {blocked.lower_bound.with_noun("barrier", "barriers")}. The best one found:"
 }

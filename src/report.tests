@@ -71,6 +71,20 @@ test "a route that may not have the fewest barriers says so" {
   expect report_on(site).contains("Route with the fewest barriers:")
 }
 
+test "so does one that has the fewest, but may not be the one that remedies can open" {
+  site = site_with("""
+    junction bend
+    {ramp("low lot bend", 500)}
+    door gate lot bend width=800 threshold=0 voting_day=unlocked
+    {ramp("high bend hall", 500)}
+    """)
+  hurried = verdict.of(site, county_limits(), county_remedies(), :limited(0))
+  report = text(site, "file", hurried, county_limits(), county_remedies())
+  expect report.contains("1 barrier:") and report.contains("No listed remedy applies.")
+  expect report.contains("too many routes to try them all")
+  expect report_on(site, county_remedies()).contains("Remedy: Offset hinges")
+}
+
 test "a survey with a gap says where the route breaks" {
   expect report_on(site_with(""))
     == "FAIL Sample (file)\n  The survey has no way from an arrival to check-in.\n"

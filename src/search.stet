@@ -17,8 +17,14 @@ import ./site { LinkId, PlaceId, Site, Spot }
 import ./slope { Length }
 
 // The route would be usable if it had no faults, and had a landing at each of `missing_landings`.
-// No route has fewer barriers than `lower_bound`, which is this one's unless the effort ran out.
-pub data Found { route: Route, missing_landings: Set<PlaceId>, lower_bound: Int }
+// If the search was cut short, another route may be better, but none has fewer barriers than
+// `lower_bound`.
+pub data Found {
+  route: Route,
+  missing_landings: Set<PlaceId>,
+  lower_bound: Int,
+  is_cut_short: Bool,
+}
 
 // Effort is counted in comparisons of two trips, so that the answer is the same on every machine.
 pub type Effort = limited(Int) | exhaustive
@@ -65,7 +71,7 @@ type Search {
   kept: List<Trip> = [],
   kept_at: Map<Position, List<Size>> = Map(),
   effort_spent: Int = 0,
-  fewest_dropped: Int? = none,  // The barriers of the first trip that there was no effort left for.
+  first_dropped: Trip? = none,  // The cheapest trip that there was no effort left for.
 }
 
 pub fn fewest_barriers(
@@ -148,10 +154,7 @@ fn ObstacleMaker.make(edit self, barriers: Int, unremedied: Int) -> Obstacle {
 fn Search.should_keep(edit self, trip: Trip, effort: Effort) -> Bool {
   rivals = @kept_at.get(trip.position) else return true
   if trip.barriers > 0 and effort is :limited(most) and @effort_spent >= most {
-    if @fewest_dropped is none and not @kept[rivals[0]].beats(trip) {
-      @fewest_dropped = trip.barriers
-    }
-
+    if @first_dropped is none and not @kept[rivals[0]].beats(trip) { @first_dropped = trip }
     return false
   }
 
@@ -223,6 +226,11 @@ fn Search.found(self, trip: Trip) -> Found {
     @nodes[id].no_landing is some(obstacle) and trip.met.has(obstacle.id)
   })
 
-  lower_bound = @fewest_dropped else trip.barriers
-  Found { route, missing_landings: Set.of(missing_landings), lower_bound }
+  cheapest = @first_dropped else trip
+  Found {
+    route,
+    missing_landings: Set.of(missing_landings),
+    lower_bound: cheapest.barriers,
+    is_cut_short: (cheapest.barriers, cheapest.unremedied) < (trip.barriers, trip.unremedied),
+  }
 }

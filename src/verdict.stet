@@ -10,8 +10,9 @@ import ./site { Site }
 
 pub type Verdict = passes(Route) | blocked(Blocked) | unconnected(Leg)
 
-// No route has fewer barriers than `lower_bound`.
-pub data Blocked { route: Route, barriers: List<Barrier>, lower_bound: Int }
+// If the search was cut short, another route may be better, but none has fewer barriers than
+// `lower_bound`.
+pub data Blocked { route: Route, barriers: List<Barrier>, lower_bound: Int, is_cut_short: Bool }
 
 // The remedies only decide between routes that have equally many barriers.
 pub fn of(
@@ -42,6 +43,11 @@ pub fn of(
   if named.is_empty() {
     :passes(found.route)
   } else {
-    :blocked(Blocked { route: found.route, barriers: named, lower_bound: found.lower_bound })
+    :blocked(Blocked {
+      route: found.route,
+      barriers: named,
+      lower_bound: found.lower_bound,
+      is_cut_short: found.is_cut_short,
+    })
   }
 }
