@@ -1,5 +1,6 @@
 // What it means to be accessible, in the spec's terms. Nothing here runs, or calls the code that's
 // proved against it.
+import ./barriers { Barrier }
 import ./faults { Fault, Measure }
 import ./limits { FloorLimits, Limits, WayLimits }
 import ./remedies { Remedy }
@@ -181,6 +182,33 @@ pub spec fn link_has(link: Link, fault: Fault, limits: Limits) -> Bool {
 // Where the rise starts again, when barriers are counted. A landing that misses its limits does.
 pub spec fn counts_as_landing(place: Place, limits: Limits) -> Bool {
   place.kind is :landing(_) or is_measured_landing(place, limits)
+}
+
+// Whether a voter who follows the route meets this barrier, leaving aside missing landings.
+pub spec fn is_on_route(barrier: Barrier, route: Route, site: Site, limits: Limits) -> Bool {
+  any stop in 0..route.places.size { is_met_at(barrier, stop, route, site, limits) }
+}
+
+// The same for one stop, and the link that leaves it.
+pub spec fn is_met_at(
+  barrier: Barrier,
+  stop: Int,
+  route: Route,
+  site: Site,
+  limits: Limits,
+) -> Bool {
+  match barrier.spot {
+    :place(id) => route.places.get(stop) == id
+      and site.places.get(Int(id)) is some(place)
+      and place_has(place, barrier.fault, limits)
+    :link(id) => route.links.get(stop) == id
+      and site.links.get(Int(id)) is some(link)
+      and (link_has(link, barrier.fault, limits)
+        or (barrier.fault is :wrong_way
+          and link.kind is :door(door)
+          and door.voting_day == :one_way
+          and route.places.get(stop) != link.from))
+  }
 }
 
 // Whether some route could meet this fault there.
