@@ -211,6 +211,62 @@ pub spec fn is_met_at(
   }
 }
 
+// The route is a round trip, and each link joins the stops on either side of it. It may have
+// barriers.
+pub spec fn is_unbroken(route: Route, site: Site) -> Bool {
+  is_round_trip(route, site)
+    and every id in route.places { Int(id) < site.places.size }
+    and every i, id in route.links {
+      Int(id) < site.links.size and joins(site.links[id], route.places[i], route.places[i + 1])
+    }
+}
+
+spec fn joins(link: Link, a: PlaceId, b: PlaceId) -> Bool {
+  (link.from == a and link.to == b) or (link.from == b and link.to == a)
+}
+
+// These two stops are landings or ends of the route, and have no landing between them.
+pub spec fn is_stretch(from: Int, to: Int, is_landing: [Bool]) -> Bool {
+  0 <= from < to < is_landing.size
+    and (from == 0 or is_landing[from])
+    and (to == is_landing.size - 1 or is_landing[to])
+    and every stop in from + 1..to { not is_landing[stop] }
+}
+
+// Some stretch passes through the place, and rises by just this much.
+pub spec fn rises_through(
+  place: PlaceId,
+  rise: Int,
+  places: [PlaceId],
+  rises: [Int],
+  is_landing: [Bool],
+) -> Bool {
+  places.size == is_landing.size and places.size == rises.size + 1 and any to in 0..places.size {
+    any from in 0..to {
+      is_stretch(from, to, is_landing)
+        and places[from + 1..to].has(place)
+        and rises[from..to].sum() == rise
+    }
+  }
+}
+
+// If the barrier is a missing landing, the route does rise that far between landings there, and
+// that's over the county's limit.
+pub spec fn is_true_of_rise(barrier: Barrier, route: Route, site: Site, limits: Limits) -> Bool {
+  :no_landing(rise, limit) = barrier.fault else return true
+  is_unbroken(route, site)
+    and limit == limits.rise.max_between_landings
+    and rise > limit
+    and barrier.spot is :place(place)
+    and rises_through(
+      place,
+      rise,
+      route.places,
+      route.links.map(id => rise_of(site.links[id], limits)),
+      route.places.map(id => counts_as_landing(site.places[id], limits)),
+    )
+}
+
 // Whether some route could meet this fault there.
 pub spec fn can_have(spot: Spot, fault: Fault, site: Site, limits: Limits) -> Bool {
   match spot {
