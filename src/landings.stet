@@ -1,7 +1,9 @@
 // Decides where a route needs new landings.
+import ./barriers { Barrier }
 import ./faults
 import ./limits { Limits }
-import ./route { Route }
+import ./route { Route, has_enough_landings }
+import ./rules
 import ./site { PlaceId, Site }
 import ./slope { Length }
 
@@ -25,6 +27,29 @@ pub fn needed(proposed: Set<PlaceId>, route: Route, site: Site, limits: Limits) 
   }
 
   kept
+}
+
+// Whether the route is unbroken, and these barriers include all the new landings that it needs.
+pub fn are_all_named(named: [Barrier], route: Route, site: Site, limits: Limits) -> Bool {
+  claim result == rules.name_enough_landings(named, route, site, limits)
+
+  route.is_unbroken(site)
+    and has_enough_landings(
+      capped_rises(route, site, limits),
+      landing_stops(route, called_for(named), site, limits),
+      limits.rise.max_between_landings,
+    )
+}
+
+fn called_for(named: [Barrier]) -> Set<PlaceId> {
+  claim every id: PlaceId { result.has(id) == rules.calls_for_landing(named, id) }
+
+  var places = Set<PlaceId>()
+  for barrier in named {
+    if barrier.spot is :place(id) and barrier.fault is :no_landing(_, _) { places.add(id) }
+  }
+
+  places
 }
 
 // A link that's too high by itself has a fault for that, so it counts as just at the limit.

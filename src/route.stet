@@ -21,6 +21,18 @@ pub fn Route.is_usable(self, site: Site, limits: Limits) -> Bool {
     )
 }
 
+// Whether a voter could follow the route, if it had no barriers.
+pub fn Route.is_unbroken(self, site: Site) -> Bool {
+  claim result == rules.is_unbroken(self, site)
+
+  if not @is_round_trip(site) or @places.any(id => Int(id) >= site.places.size) { return false }
+  for i, id in @links {
+    if not site.links[id].joins(@places[i], @places[i + 1]) { return false }
+  }
+
+  true
+}
+
 fn Route.is_round_trip(self, site: Site) -> Bool {
   claim result == rules.is_round_trip(self, site)
 
@@ -36,15 +48,14 @@ fn Route.can_use_links(self, site: Site, limits: Limits) -> Bool {
   for i, id in @links {
     link = site.links[id]
     here = @places[i]
-    joins = (link.from == here or link.to == here) and link.other_end(here) == @places[i + 1]
-    if not joins or link.is_wrong_way_from(here) { return false }
+    if not link.joins(here, @places[i + 1]) or link.is_wrong_way_from(here) { return false }
     if not faults.of_link(link, limits).is_empty() { return false }
   }
 
   true
 }
 
-fn has_enough_landings(rises: [Length], is_landing: [Bool], limit: Length) -> Bool {
+pub fn has_enough_landings(rises: [Length], is_landing: [Bool], limit: Length) -> Bool {
   require is_landing.size == rises.size + 1
   claim result == rules.has_enough_landings(rises, is_landing, limit)
 

@@ -267,6 +267,42 @@ pub spec fn is_true_of_rise(barrier: Barrier, route: Route, site: Site, limits: 
     )
 }
 
+// With the new landings that these barriers call for, the route never rises too far between
+// landings, except within a link that's too high by itself.
+pub spec fn name_enough_landings(
+  named: [Barrier],
+  route: Route,
+  site: Site,
+  limits: Limits,
+) -> Bool {
+  limit = limits.rise.max_between_landings
+  is_unbroken(route, site)
+    and has_enough_landings(
+      route.links.map(id => min(rise_of(site.links[id], limits), limit)),
+      route.places.map(
+        id => calls_for_landing(named, id) or counts_as_landing(site.places[id], limits)
+      ),
+      limit,
+    )
+}
+
+pub spec fn calls_for_landing(named: [Barrier], place: PlaceId) -> Bool {
+  any barrier in named {
+    barrier.spot == :place(place) and barrier.fault is :no_landing(_, _)
+  }
+}
+
+// Each of these is a barrier on the route and is named once, and none is left out.
+pub spec fn are_the_barriers(named: [Barrier], route: Route, site: Site, limits: Limits) -> Bool {
+  named.all_distinct(barrier => barrier)
+    and every barrier: Barrier {
+      barrier.fault is :no_landing(_, _)
+        or named.has(barrier) == is_on_route(barrier, route, site, limits)
+    }
+    and every barrier in named { is_true_of_rise(barrier, route, site, limits) }
+    and name_enough_landings(named, route, site, limits)
+}
+
 // Whether some route could meet this fault there.
 pub spec fn can_have(spot: Spot, fault: Fault, site: Site, limits: Limits) -> Bool {
   match spot {

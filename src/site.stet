@@ -65,6 +65,10 @@ pub fn Link.other_end(self, end: PlaceId) -> PlaceId {
   if end == @from { @to } else { @from }
 }
 
+pub fn Link.joins(self, here: PlaceId, there: PlaceId) -> Bool {
+  (@from == here or @to == here) and @other_end(here) == there
+}
+
 pub fn Link.is_one_way(self) -> Bool { @kind is :door(door) and door.voting_day == :one_way }
 
 pub fn Link.is_wrong_way_from(self, end: PlaceId) -> Bool { @is_one_way() and end != @from }

@@ -1,6 +1,7 @@
 // Decides whether a site passes. The search proposes a route, and the proved check has the last
 // word.
 import ./barriers { Barrier }
+import ./landings
 import ./limits { Limits }
 import ./remedies { Remedy }
 import ./route { Route }
@@ -31,6 +32,11 @@ pub fn of(
     blocked.barriers.size > 0 and not rules.is_usable(blocked.route, site, limits)
   }
 
+  claim if result is :blocked(blocked) {
+    rules.is_unbroken(blocked.route, site)
+      and rules.are_the_barriers(blocked.barriers, blocked.route, site, limits)
+  }
+
   found = search.fewest_barriers(site, limits, remedies, effort) catch e {
     return :unconnected(e.leg)
   }
@@ -38,6 +44,10 @@ pub fn of(
   named = barriers.on_route(found, site, limits)
   if found.route.is_usable(site, limits) != named.is_empty() {
     panic("a route is usable exactly when it has no barriers")
+  }
+
+  if not landings.are_all_named(named, found.route, site, limits) {
+    panic("a route is unbroken, and each landing that it lacks is named")
   }
 
   if named.is_empty() {
