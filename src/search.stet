@@ -11,6 +11,7 @@
 import bitset { BitSet }
 import ./faults { Fault }
 import ./limits { Limits }
+import ./reach { Progress, Reach }
 import ./remedies { Remedy }
 import ./route { Route }
 import ./site { LinkId, PlaceId, Site, Spot }
@@ -24,6 +25,7 @@ pub data Found {
   missing_landings: Set<PlaceId>,
   lower_bound: Int,
   is_cut_short: Bool,
+  reach: Reach,  // This is complete unless the route is usable.
 }
 
 // Effort is counted in comparisons of two trips, so that the answer is the same on every machine.
@@ -35,7 +37,7 @@ const effort_per_queued_trip = 500                      // These are what fills 
 pub type Leg = to_check_in | to_booth | back
 
 // No arrival is connected to the end of this leg, even through barriers.
-pub data Unconnected { leg: Leg }
+pub data Unconnected { leg: Leg, reach: Reach }
 
 // Barriers that are always met together, such as all the faults of one door.
 type Obstacle { id: Size, barriers: Int, unremedied: Int }
@@ -94,7 +96,7 @@ pub fn fewest_barriers(
     if search.should_keep(trip, effort) { search.extend(trip) }
   }
 
-  fail Unconnected { leg: farthest }
+  fail Unconnected { leg: farthest, reach: search.reach() }
 }
 
 fn is_cheaper(a: Trip, b: Trip) -> Bool {
@@ -232,5 +234,19 @@ fn Search.found(self, trip: Trip) -> Found {
     missing_landings: Set.of(missing_landings),
     lower_bound: cheapest.barriers,
     is_cut_short: (cheapest.barriers, cheapest.unremedied) < (trip.barriers, trip.unremedied),
+    reach: @reach(),
   }
+}
+
+// The trips with no barriers are the cheapest, so they're all tried before any other.
+fn Search.reach(self) -> Reach {
+  var least_rise = List.filled(@nodes.items.size, Map<Progress, Length>())
+  for trip in @kept {
+    if trip.barriers > 0 { break }
+    Position { arrival, leg, place } = trip.position
+    edit least = least_rise[Int(place)].get_or_insert(Progress { arrival, leg }, trip.risen)
+    least = min(least, trip.risen)
+  }
+
+  Reach { least_rise }
 }

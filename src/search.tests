@@ -89,8 +89,8 @@ test "one new landing serves the way up and the way down" {
 }
 
 test "a site that isn't connected has no route" {
-  expect best("") fails Unconnected { leg: :to_check_in }
+  expect best("") fails Unconnected { leg: :to_check_in, .. }
   var site = site_with("door main lot hall\nroom annex")
   site.booths = [PlaceId(2)]
-  expect fewest_barriers(site, county_limits(), []) fails Unconnected { leg: :to_booth }
+  expect fewest_barriers(site, county_limits(), []) fails Unconnected { leg: :to_booth, .. }
 }

@@ -3,6 +3,7 @@
 import ./barriers { Barrier }
 import ./landings
 import ./limits { Limits }
+import ./reach { Reach }
 import ./remedies { Remedy }
 import ./route { Route }
 import ./rules
@@ -28,6 +29,8 @@ pub fn of(
       and every id in route.links { rules.is_known_to_be_open(site.links[id]) }
   }
 
+  // A site that has a usable route never fails.
+  claim result is :passes(_) or every route: Route { not rules.is_usable(route, site, limits) }
   claim if result is :blocked(blocked) {
     blocked.barriers.size > 0 and not rules.is_usable(blocked.route, site, limits)
   }
@@ -38,6 +41,7 @@ pub fn of(
   }
 
   found = search.fewest_barriers(site, limits, remedies, effort) catch e {
+    confirm_no_route(e.reach, site, limits)
     return :unconnected(e.leg)
   }
 
@@ -53,6 +57,7 @@ pub fn of(
   if named.is_empty() {
     :passes(found.route)
   } else {
+    confirm_no_route(found.reach, site, limits)
     :blocked(Blocked {
       route: found.route,
       barriers: named,
@@ -60,4 +65,8 @@ pub fn of(
       is_cut_short: found.is_cut_short,
     })
   }
+}
+
+fn confirm_no_route(reach: Reach, site: Site, limits: Limits) {
+  if not reach.rules_out_a_route(site, limits) { panic("the search tries every usable route") }
 }

@@ -37,6 +37,10 @@ expect_report 1 '0 passed, 5000 failed' county-*
 mesh 100 'width=1000 rise=10 run=1000 cross_slope=0:1' > good
 expect_report 0 'PASS Mesh' good
 
+# The search then has to show that none of the mesh leads to the booth.
+sed 's/unlocked/locked/' good > locked
+expect_report 1 '1 barrier:' locked
+
 # With no measurements, each path is four barriers, and very many routes tie.
 mesh 100 '' > blank
 expect_report 1 '792 barriers:' blank
