@@ -1,6 +1,7 @@
 // The county's access limits. None has a default, so a check can't be turned off by an oversight.
 import ./lines { InputError, Line }
 import ./slope { Length, Slope }
+import ./written
 
 pub data Limits {
   parking: ParkingLimits,
@@ -23,8 +24,32 @@ pub data RiseLimits { max_between_landings: Length, exempt_up_to: Slope? }
 type Section = parking | landing | room | path | ramp | door | rise
 
 pub fn parse(text: Str) -> Limits {
+  claim if succeeds { written.give_limits(lines.parse(text), result) }
+
+  sections = by_section(lines.parse(text))
+  Limits {
+    parking: parking_limits(line_for(sections, :parking)),
+    landing: floor_limits(line_for(sections, :landing)),
+    room: floor_limits(line_for(sections, :room)),
+    path: way_limits(line_for(sections, :path)),
+    ramp: way_limits(line_for(sections, :ramp)),
+    door: door_limits(line_for(sections, :door)),
+    rise: rise_limits(line_for(sections, :rise)),
+  }
+}
+
+fn by_section(all: [Line]) -> Map<Section, Line> {
+  claim if succeeds {
+    every line in all {
+      Section.from_name(line.keyword) is some(section) and identical(result.get(section), line)
+    }
+      and every section, _ in result {
+        any line in all { line.keyword == section.name }
+      }
+  }
+
   var sections = Map<Section, Line>()
-  for line in lines.parse(text) {
+  for line in all {
     section = Section.from_name(line.keyword)
       else fail line.error("there are no limits for '{line.keyword}'")
     if sections.has(section) {
@@ -35,15 +60,7 @@ pub fn parse(text: Str) -> Limits {
     sections[section] = line
   }
 
-  Limits {
-    parking: parking_limits(line_for(sections, :parking)),
-    landing: floor_limits(line_for(sections, :landing)),
-    room: floor_limits(line_for(sections, :room)),
-    path: way_limits(line_for(sections, :path)),
-    ramp: way_limits(line_for(sections, :ramp)),
-    door: door_limits(line_for(sections, :door)),
-    rise: rise_limits(line_for(sections, :rise)),
-  }
+  sections
 }
 
 fn line_for(sections: Map<Section, Line>, section: Section) -> read Line {
@@ -61,6 +78,8 @@ fn parking_limits(line: Line) -> ParkingLimits {
 }
 
 fn floor_limits(line: Line) -> FloorLimits {
+  claim if succeeds { written.gives_floor_limits(line, result) }
+
   line.allow_fields(["min_width", "min_length", "max_slope"])
   FloorLimits {
     min_width: line.required_length("min_width"),
@@ -70,6 +89,8 @@ fn floor_limits(line: Line) -> FloorLimits {
 }
 
 fn way_limits(line: Line) -> WayLimits {
+  claim if succeeds { written.gives_way_limits(line, result) }
+
   line.allow_fields(["min_width", "max_slope", "max_cross_slope"])
   WayLimits {
     min_width: line.required_length("min_width"),

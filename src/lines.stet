@@ -3,6 +3,7 @@
 //
 //     door "Front door" porch lobby width=850 threshold=?  # measure this again
 import ./slope { Length, Run, Slope }
+import ./written
 
 // A mistake in an input file. It has no line number if it's about the whole file.
 pub data InputError { line_number: Int? = none, message: Text }
@@ -11,7 +12,7 @@ pub type Line {
   number: Int,
   pub readonly keyword: Text,
   pub readonly names: List<Text>,
-  fields: Map<Text, Text>,
+  pub readonly fields: Map<Text, Text>,
 }
 
 // Leaves out blank lines and comments.
@@ -96,16 +97,22 @@ pub fn Line.field(self, key: Str) -> Str? {
 }
 
 pub fn Line.length(self, key: Str) -> Length? {
+  claim if succeeds { written.has_length(self, key, result) }
+
   value = try @field(key)
   slope.parse_length(value)
     else fail @error("{key} has to be a whole number of millimeters with no sign, not '{value}'")
 }
 
 pub fn Line.run(self, key: Str) -> Run? {
+  claim if succeeds { written.has_length(self, key, result) }
+
   Run.of(try @length(key)) else fail @error("{key} can't be 0")
 }
 
 pub fn Line.slope(self, key: Str) -> Slope? {
+  claim if succeeds { written.has_slope(self, key, result) }
+
   value = try @field(key)
   slope.parse_slope(value)
     else fail @error("{key} has to be a whole rise and run, such as 1:12, not '{value}'")

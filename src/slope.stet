@@ -1,4 +1,5 @@
 // Lengths, and slopes that are compared without rounding.
+import ./written
 
 pub type Length = Int where it >= 0  // In millimeters.
 pub type Run = Int where it >= 1
@@ -11,10 +12,16 @@ Slope is Shown {
 }
 
 // Reads a whole number with no sign.
-pub fn parse_length(text: Str) -> Length? { Length.of(try text.parse_digits(10)) }
+pub fn parse_length(text: Str) -> Length? {
+  claim if result is some(number) { written.spells(text.bytes, number) }
+
+  Length.of(try text.parse_digits(10))
+}
 
 // Reads a rise and a run, such as "1:12".
 pub fn parse_slope(text: Str) -> Slope? {
+  claim if result is some(slope) { written.spells_slope(text.bytes, slope) }
+
   (rise, run) = text.cut(':')
   Slope { rise: try parse_length(rise), run: try Run.of(try parse_length(try run)) }
 }
