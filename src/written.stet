@@ -2,6 +2,7 @@
 // proved against it.
 import ./limits { FloorLimits, Limits, WayLimits }
 import ./lines { Line }
+import ./site { Floor, Link, LinkKind, Lock, Place, PlaceId, PlaceKind, Site, Way }
 import ./slope { Length, Slope }
 
 pub spec fn spells(text: [u8], number: Int) -> Bool {
@@ -75,4 +76,113 @@ pub spec fn give_limits(lines: [Line], limits: Limits) -> Bool {
 
 spec fn has_line(lines: [Line], keyword: Str) -> Bool {
   any line in lines { line.keyword == keyword }
+}
+
+spec fn gives_floor(line: Line, floor: Floor) -> Bool {
+  has_length(line, "width", floor.width)
+    and has_length(line, "length", floor.length)
+    and has_slope(line, "slope", floor.slope)
+}
+
+pub spec fn gives_place_kind(line: Line, kind: PlaceKind) -> Bool {
+  match kind {
+    :parking(space) => line.keyword == "parking"
+      and has_length(line, "width", space.width)
+      and has_length(line, "aisle", space.aisle)
+      and has_slope(line, "slope", space.slope)
+    :landing(floor) => line.keyword == "landing" and gives_floor(line, floor)
+    :room(floor) => line.keyword == "room" and gives_floor(line, floor)
+    :junction => line.keyword == "junction"
+  }
+}
+
+pub spec fn gives_place(line: Line, place: Place) -> Bool {
+  opaque
+  line.names is [name] and name == place.name and gives_place_kind(line, place.kind)
+}
+
+spec fn gives_way(line: Line, way: Way) -> Bool {
+  has_length(line, "width", way.width)
+    and has_length(line, "rise", way.rise)
+    and has_length(line, "run", way.run)
+    and has_slope(line, "cross_slope", way.cross_slope)
+}
+
+spec fn gives_lock(line: Line, voting_day: Lock?) -> Bool {
+  match voting_day {
+    some(:unlocked) => line.fields.get("voting_day") == "unlocked"
+    some(:locked) => line.fields.get("voting_day") == "locked"
+    some(:one_way) => line.fields.get("voting_day") == "one_way"
+    none => is_left_out(line, "voting_day")
+  }
+}
+
+pub spec fn gives_link_kind(line: Line, kind: LinkKind) -> Bool {
+  opaque
+  match kind {
+    :path(way) => line.keyword == "path" and gives_way(line, way)
+    :ramp(way) => line.keyword == "ramp" and gives_way(line, way)
+    :door(door) => line.keyword == "door"
+      and has_length(line, "width", door.width)
+      and has_length(line, "threshold", door.threshold)
+      and gives_lock(line, door.voting_day)
+    :steps(steps) => line.keyword == "steps"
+      and has_length(line, "width", steps.width)
+      and has_length(line, "rise", steps.rise)
+  }
+}
+
+pub spec fn is_named(id: PlaceId, name: Str, places: [Place]) -> Bool {
+  places.get(Int(id)) is some(place) and place.name == name
+}
+
+pub spec fn gives_ends(line: Line, link: Link, places: [Place]) -> Bool {
+  line.names is [name, from, to]
+    and name == link.name
+    and is_named(link.from, from, places)
+    and is_named(link.to, to, places)
+}
+
+pub spec fn gives_role(line: Line, keyword: Str, id: PlaceId, places: [Place]) -> Bool {
+  line.keyword == keyword and any name in line.names { is_named(id, name, places) }
+}
+
+// All that the site has is on some line, just as that line gives it.
+pub spec fn give_site(lines: [Line], site: Site) -> Bool {
+  site.places.all_distinct(place => place.name)
+    and every place in site.places {
+      any line in lines { gives_place(line, place) }
+    }
+    and every link in site.links {
+      any line in lines {
+        gives_link_kind(line, link.kind) and gives_ends(line, link, site.places)
+      }
+    }
+    and every id in site.arrivals {
+      any line in lines { gives_role(line, "arrive", id, site.places) }
+    }
+    and every id in site.check_ins {
+      any line in lines { gives_role(line, "check_in", id, site.places) }
+    }
+    and every id in site.booths {
+      any line in lines { gives_role(line, "vote", id, site.places) }
+    }
+}
+
+pub spec fn are_among(line: Line, ids: [PlaceId], places: [Place]) -> Bool {
+  every name in line.names {
+    any id in ids { is_named(id, name, places) }
+  }
+}
+
+// Nothing that this line gives was dropped.
+pub spec fn is_in_site(line: Line, site: Site) -> Bool {
+  (line.keyword == "site" and line.names is [name] and name == site.name)
+    or (line.keyword == "arrive" and are_among(line, site.arrivals, site.places))
+    or (line.keyword == "check_in" and are_among(line, site.check_ins, site.places))
+    or (line.keyword == "vote" and are_among(line, site.booths, site.places))
+    or any place in site.places { gives_place(line, place) }
+    or any link in site.links {
+      gives_link_kind(line, link.kind) and gives_ends(line, link, site.places)
+    }
 }
