@@ -77,6 +77,8 @@ pub fn Line.error(self, message: Str) -> InputError { InputError { line_number: 
 
 // Fails on any other field, so that a misspelled one isn't ignored.
 pub fn Line.allow_fields(self, keys: [Str]) {
+  claim succeeds == every key, _ in @fields { keys.has(key) }
+
   for key, _ in @fields {
     if not keys.has(key) {
       allowed = if keys.is_empty() { "none" } else { keys.join(", ") }

@@ -5,6 +5,7 @@ import ./lines { Line }
 import ./rules
 import ./site { Feature, Link, Site, Spot, Way }
 import ./slope { Length, Run, Slope }
+import ./written
 
 pub data Remedy { name: Text, kind: RemedyKind }
 pub type RemedyKind = ramp(PortableRamp) | unlock | enlarge(Enlargement)
@@ -14,19 +15,40 @@ pub data PortableRamp { width: Length, run: Run }
 pub data Enlargement { feature: Feature, gains: Map<Measure, Length> }
 
 pub fn parse(text: Str) -> List<Remedy> {
-  lines.parse(text).map(line => {
-    kind: RemedyKind = match line.keyword {
-      "ramp" => :ramp(portable_ramp(line))
-      "enlarge" => :enlarge(enlargement(line))
-      "unlock" => {
-        line.allow_fields([])
-        :unlock
-      }
-      else => fail line.error("a remedy is ramp, unlock or enlarge, not '{line.keyword}'")
+  // The report gives only a remedy's name, so that has to say which one to use.
+  claim if succeeds { result.all_distinct(remedy => remedy.name) }
+  claim if succeeds {
+    all = lines.parse(text)
+    result.size == all.size and every at, remedy in result { written.gives_remedy(all[at], remedy) }
+  }
+
+  var listed = List<Remedy>(), names = Set<Text>()
+  for line in lines.parse(text) {
+    remedy = read_remedy(line)
+    if not names.add(remedy.name) {
+      fail line.error("there's already a remedy named '{remedy.name}'")
     }
 
-    Remedy { name: line.only_name(), kind }
-  })
+    listed.push(remedy)
+  }
+
+  listed
+}
+
+fn read_remedy(line: Line) -> Remedy {
+  claim if succeeds { written.gives_remedy(line, result) }
+
+  kind: RemedyKind = match line.keyword {
+    "ramp" => :ramp(portable_ramp(line))
+    "enlarge" => :enlarge(enlargement(line))
+    "unlock" => {
+      line.allow_fields([])
+      :unlock
+    }
+    else => fail line.error("a remedy is ramp, unlock or enlarge, not '{line.keyword}'")
+  }
+
+  Remedy { name: line.only_name(), kind }
 }
 
 fn portable_ramp(line: Line) -> PortableRamp {
@@ -45,6 +67,8 @@ fn sizes_of(feature: Feature) -> List<Measure> {
 }
 
 fn enlargement(line: Line) -> Enlargement {
+  claim if succeeds { written.gives_enlargement(line, result) }
+
   word = line.field("for") else fail line.missing("for")
   feature = Feature.from_name(word) else fail line.error("there's no such thing as '{word}'")
   sizes = sizes_of(feature)
@@ -53,7 +77,16 @@ fn enlargement(line: Line) -> Enlargement {
   line.allow_fields(["for"] + keys)
 
   var gains = Map<Measure, Length>()
-  for size in sizes {
+  prove every measure: Measure { sizes.has(measure) or not line.fields.has(measure.name) }
+  for at, size in sizes {
+    invariant every measure: Measure {
+      if sizes[..at].has(measure) {
+        written.has_length(line, measure.name, gains.get(measure))
+      } else {
+        not gains.has(measure)
+      }
+    }
+
     if line.length(size.name) is some(gain) { gains[size] = gain }
   }
 

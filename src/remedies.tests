@@ -73,6 +73,13 @@ test "a mistake in a remedy is refused" {
   expect parse(line) fails InputError { line_number: 1, message }
 }
 
+test "two remedies can't share a name, or the report couldn't say which one fits" {
+  expect parse("ramp r width=915 run=1800\nramp r width=915 run=10") fails InputError {
+    line_number: 2,
+    message: "there's already a remedy named 'r'",
+  }
+}
+
 test "any remedies are read as they were written" (
   ramp: PortableRamp,
   a: Length,

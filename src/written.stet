@@ -1,7 +1,9 @@
 // What the lines of a file say, in README.md's terms. Nothing here runs, or calls the code that's
 // proved against it.
+import ./faults { Measure }
 import ./limits { FloorLimits, Limits, WayLimits }
 import ./lines { Line }
+import ./remedies { Enlargement, Remedy }
 import ./site { Floor, Link, LinkKind, Lock, Place, PlaceId, PlaceKind, Site, Way }
 import ./slope { Length, Slope }
 
@@ -185,4 +187,20 @@ pub spec fn is_in_site(line: Line, site: Site) -> Bool {
     or any link in site.links {
       gives_link_kind(line, link.kind) and gives_ends(line, link, site.places)
     }
+}
+
+pub spec fn gives_enlargement(line: Line, enlargement: Enlargement) -> Bool {
+  line.fields.get("for") == enlargement.feature.name and every measure: Measure {
+    has_length(line, measure.name, enlargement.gains.get(measure))
+  }
+}
+
+pub spec fn gives_remedy(line: Line, remedy: Remedy) -> Bool {
+  line.names is [name] and name == remedy.name and match remedy.kind {
+    :ramp(ramp) => line.keyword == "ramp"
+      and has_length(line, "width", ramp.width)
+      and has_length(line, "run", ramp.run)
+    :unlock => line.keyword == "unlock"
+    :enlarge(enlargement) => line.keyword == "enlarge" and gives_enlargement(line, enlargement)
+  }
 }
