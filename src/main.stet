@@ -10,6 +10,7 @@ import ./lines { InputError }
 import ./remedies { Remedy }
 import ./report
 import ./search { Effort }
+import ./site { Site }
 import ./survey
 import ./verdict
 
@@ -54,6 +55,33 @@ fn complain(problem: BadFile) -> u8 {
 
 // One bad survey doesn't stop the others from being checked.
 fn check_all(surveys: [cli.File], county: County, effort: Effort) -> Tally {
+  // Each survey that can be read is checked once, and its verdict is what's reported and printed.
+  claim before load<Site>(file, _) { identical(surveys.get(load<Site>.calls.size), file) }
+  claim verdict.of.calls.size == surveys.size - result.unchecked
+  claim Console.print.calls.size == verdict.of.calls.size
+  claim before verdict.of(site, limits_used, remedies_used, effort_used) {
+    last load<Site> returned read
+      and identical(site, read)
+      and limits_used == county.limits
+      and identical(remedies_used, county.remedies)
+      and effort_used == effort
+  }
+
+  claim before report.text(site, _, outcome, limits_used, remedies_used) {
+    last verdict.of(judged) returned given
+      and identical(judged, site)
+      and identical(given, outcome)
+      and limits_used == county.limits
+      and identical(remedies_used, county.remedies)
+  }
+
+  claim before Console.print(printed) { last report.text returned worded and worded == printed }
+
+  // The tally hides no failure.
+  claim result.passed + result.failed + result.unchecked == surveys.size
+  claim (result.failed == 0) == every verdict.of(_) returned outcome { outcome is :passes(_) }
+  claim (result.unchecked == 0) == load<Site> never failed
+
   var tally = Tally {}
   for file in surveys {
     site = load(file, survey.parse) catch problem {
@@ -72,6 +100,23 @@ fn check_all(surveys: [cli.File], county: County, effort: Effort) -> Tally {
 }
 
 fn main() -> u8 {
+  // Sites are held to the limits that were read.
+  claim before verdict.of(_, limits_used) {
+    last load<Limits> returned read and limits_used == read
+  }
+
+  // Given a valid command line, it exits with 0 just when every survey is checked and passes, and
+  // with 2 just when one isn't checked.
+  claim every cli.read<Options>(_, _, _, _, _) returned options {
+    (result == 0)
+      == (verdict.of.calls.size == options.surveys.size
+        and every verdict.of(_) returned outcome { outcome is :passes(_) })
+  }
+
+  claim every cli.read<Options>(_, _, _, _, _) returned options {
+    (result == 2) == (verdict.of.calls.size < options.surveys.size) and result <= 2
+  }
+
   options = cli.read<Options>("pollcheck", reject_repeats: true) catch e { return cli.report(e) }
   county = load_county(options) catch problem { return complain(problem) }
   effort: Effort = if options.exhaustive { :exhaustive } else { search.usual_effort }

@@ -10,6 +10,8 @@ import ./verdict { Blocked, Verdict }
 
 // `source` is where the survey came from, since two sites may share a name.
 pub fn text(site: Site, source: Str, verdict: Verdict, limits: Limits, remedies: [Remedy]) -> Text {
+  claim result.starts_with(if verdict is :passes(_) { "PASS " } else { "FAIL " })
+
   title = "{site.name} ({source})"
   match verdict {
     :passes(route) => "PASS {title}\n  Route:\n{route_text(site, route)}"
