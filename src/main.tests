@@ -1,6 +1,10 @@
 // These tests run the real main on a simulated machine.
+import random
 import server/scenarios { CommandResult, run_command, write_file }
+import ./drawn { Case }
+import ./reader
 import ./samples { limits_text, remedies_text }
+import ./writer
 
 const library: Str = embed "../examples/library.survey"
 const grange: Str = embed "../examples/grange.survey"
@@ -102,5 +106,57 @@ test "nothing is checked without good limits" with scenarios {
       result = run_command(arguments)
       expect result.exit_code == 2 and result.stdout == ""
     }
+  })
+}
+
+// Runs the tool on a drawn county, with some surveys that it drew and some that are bad.
+fn expect_output_shows_verdicts(seed: Int) {
+  county = drawn.case(seed, most_places: 8)
+  write_file("limits", writer.limits_file(county.limits, seed))
+  write_file("remedies", writer.remedies_file(county.remedies, seed))
+  write_file("bad", "site")
+
+  var rng = random.new(seed), names = List<Text>(), cases = List<(Text, Case)>()
+  for at in 0..rng.between(1, 3) {
+    if rng.chance(0.15) {
+      names.push(if rng.chance(0.5) { "bad" } else { "gone" })
+      continue
+    }
+
+    // The sites differ, but they're all drawn to match these limits.
+    case = drawn.case(seed, most_places: 8 - at * 2)
+    write_file("s{at}", writer.survey_file(case.site, seed))
+    names.push("s{at}")
+    cases.push(("s{at}", Case { ..county, site: case.site }))
+  }
+
+  result = run_command("--limits limits --remedies remedies {names.join(" ")}")
+  parts = result.stdout.split_text("\n\n").list()
+  expect parts.size == cases.size + 1
+
+  var passed = 0
+  for at, (name, case) in cases {
+    outcome = verdict.of(case.site, case.limits, case.remedies)
+    reader.expect_report_shows(parts[at], name, outcome, case)
+    if outcome is :passes(_) { passed += 1 }
+  }
+
+  (failed, bad) = (cases.size - passed, names.size - cases.size)
+  unchecked = if bad > 0 { ", {bad} couldn't be checked" } else { "" }
+  expect parts.last() == "{passed} passed, {failed} failed{unchecked}\n"
+  expect result.stderr.lines().size == bad
+  expect result.exit_code == if bad > 0 { 2 } else if failed > 0 { 1 } else { 0 }
+}
+
+test "what's printed reads back as the verdicts, on random counties" with scenarios {
+  set_time_limit(120s)
+  with_tool(() => for seed in 0..500 { expect_output_shows_verdicts(seed) })
+}
+
+test "a file's name can't forge a line of the report" with scenarios {
+  with_tool(() => {
+    write_file("x\nPASS Grange Hall", grange)
+    result = run_command("--limits limits 'x\nPASS Grange Hall'")
+    expect result.exit_code == 1 and not result.stdout.lines().any(line => line.starts_with("PASS"))
   })
 }
