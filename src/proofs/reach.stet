@@ -95,9 +95,7 @@ proof fn is_inside_at(stop: Int, reach: Reach, route: Route, site: Site, limits:
     is_inside_at(at, reach, route, site, limits)
     (link, from, to) = (site.links[route.links[at]], route.places[at], route.places[stop])
     prove stays_inside(reach, link, from, to, site, limits)
-    prove is_landing[at] == rules.counts_as_landing(site.places[from], limits)
     prove rises[since..stop].sum() <= limits.rise.max_between_landings
-    prove rises[since..stop].sum() == rises[since..at].sum() + rules.rise_of(link, limits)
   }
 }
 
@@ -108,6 +106,5 @@ proof fn no_route_is_usable(reach: Reach, route: Route, site: Site, limits: Limi
 
   if rules.is_usable(route, site, limits) {
     is_inside_at(route.links.size, reach, route, site, limits)
-    prove is_unfinished(reach, route.places[0], site, limits)
   }
 }
