@@ -10,6 +10,9 @@
   and check the new survey.
 - **What is the exit?** Here it's any way from the booth back to the place where the voter arrived.
   A door can be one-way, so the way out may differ from the way in.
+- **Which of a file's mistakes is its first?** Here it's the first that's found, which needn't be on
+  the earliest line. A file is split into lines and fields before any is judged, and since a survey's
+  lines can be in any order, the places that they name are looked up last.
 - **Which unit?** Whole millimeters, since whole inches can't express a half-inch threshold.
 
 ## Rules that must always hold
@@ -33,13 +36,18 @@
 - A landing that misses its limits is a barrier even where the rise is small. The rise still starts
   again there, so that it isn't reported twice.
 - Too much rise over several links is one barrier for each place that needs a new landing. Too much
-  in one path or ramp is a barrier of that link.
+  in one path or ramp is a barrier of that link. Steps or a link that's too high by itself count as
+  just at the limit when new landings are placed.
+- A missing landing reports the most that the route rises, through that place, between the landings
+  that exist.
 - A level path, a door or a parking space doesn't count as a landing. Steps add their rise, and a
   threshold doesn't.
 - A route may pass a place more than once, and may pass through the voting room before check-in.
 - Between routes with equally many barriers, the one with the fewest that no remedy removes is
   shown. Of the usable routes, one with the fewest links is shown.
-- The one exception to rule 6 is a search that's cut short. Its report says so.
+- A search that's cut short may miss the route with the fewest barriers, or the better of two that
+  tie. Its report then says so. That's the one exception to rule 6, and it never changes a pass or a
+  fail, or names a landing that its route can do without.
 - Each remedy is judged alone, against one barrier. Remedies aren't combined, and stock isn't counted.
 - A portable ramp fits steps or a slope if it's no wider than they are, and it has to be at least as
   long as the slope that it covers. At a threshold, it may be wider than the door.

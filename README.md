@@ -65,7 +65,7 @@ except `exempt_up_to`. Rises add up, both up and down, until the route reaches a
 that meets the limits for one. With `exempt_up_to=1:20`, a path or ramp that's no steeper than that
 adds nothing.
 
-**The remedies** are of three kinds.
+**The remedies** are of three kinds, and each needs a name of its own.
 
 | Line | Fields | Applies to |
 |-|-|-|
@@ -75,21 +75,45 @@ adds nothing.
 
 ## What's proved, and what's tested
 
-Proved, for every site and all limits, once the files have been read:
+The proofs hold for every site, all limits and any remedies. They say that an answer is right if
+there is one. That the program finishes without crashing is only tested.
+
+**Proved**
+- Reading. Once a file is split into lines, names and fields, every limit, measurement, link and
+  remedy is just what its line gives, and no line is dropped. A measurement is missing exactly when
+  it's left out or written as `?`.
 - Slopes are compared exactly, with no rounding or overflow.
-- A place or a link is found faultless exactly when it's fully measured and meets its limits.
+- The faults found in a place or a link are exactly the limits that it misses, the measurements that
+  it lacks, and steps or a lock, each with the right numbers.
 - The route check accepts exactly the usable routes. Those are unbroken from an arrival through
   check-in and a booth and back to that arrival, meet every limit, have no steps or missing
   measurements, use only doors that open in that direction, and never rise too far between landings.
-- No remedy is offered for a missing measurement. An enlargement that's offered gains enough, and a
-  portable ramp that's offered meets the limits on a ramp's width, slope and rise.
+- A failing route's barriers are all the faults on it, and each door that it goes through backward,
+  once each. The only others are missing landings. Those are named only where the route rises too
+  far between landings, and by the amount that's given.
+- A remedy is judged to remove a barrier exactly when the table above says so, and for a portable
+  ramp, it fits as NOTES.md says and its whole rise is within the limit. None is for a missing
+  measurement, an unlock is only for a door, and only a ramp is for steps.
+- Each survey that can be read is checked, and its report is printed. That begins with PASS if its
+  verdict is a pass, and otherwise with FAIL. Given a valid command line, the exit code is 0 exactly
+  when every survey was checked and passed, 2 exactly when one wasn't checked, and otherwise 1.
 
-Checked on every run: a site passes only if that route check accepts its route, and a route is shown
-with barriers only if the check rejects it. It's proved that the check can't be skipped.
+**Checked on every run.** The search isn't proved, so each of its answers goes through checks that
+are. It's proved that they can't be skipped. If one fails, the program crashes with no verdict.
+- A site passes only if the route check accepts its route.
+- A site fails only if it has no usable route at all, even when the search is cut short.
+- A failing site's route is unbroken, and needs no landing besides those that are named.
 
-Only tested:
-- That a usable route is found whenever there is one, that the route shown has the fewest barriers,
-  and that all its barriers are named. These are compared with a slow model on 3,000 random sites.
-- Whether a portable ramp fits its spot, and that every remedy that applies is offered.
-- Reading the files, the report's words and numbers, and the exit codes.
+**Only tested**
+- That the route shown has the fewest barriers, and wins the ties in NOTES.md. That each new landing
+  is needed given the others, and reports the highest rise through it. The order of the barriers.
+  That a site is called unconnected only if it is, and that a search that's cut short says so and
+  gives a true lower bound. These are compared with a slow model on 3,200 random sites of up to 14
+  places, each with its own limits and remedies. The number of barriers is also compared on 3,000
+  sites under the sample limits.
+- That a barrier is gone when its remedy is put in place and the site is measured again.
+- Loading the files and splitting them into lines, names and fields, that a good file is accepted,
+  and which mistakes are refused. Generated files are written in many styles, and read back.
+- The rest of the report: the route, barriers, numbers and remedies as they're printed, and the
+  totals. The output for 500 random counties is read back and compared with the verdicts.
 - Size: 5,000 surveys in one run, and a site of 10,000 places, each take a few seconds at most.
