@@ -11,8 +11,8 @@
 - **What is the exit?** Here it's any way from the booth back to the place where the voter arrived.
   A door can be one-way, so the way out may differ from the way in.
 - **Which of a file's mistakes is its first?** Here it's the first that's found, which needn't be on
-  the earliest line. A file is split into lines and fields before any is judged, and since a survey's
-  lines can be in any order, the places that they name are looked up last.
+  the earliest line. A file is split into lines and fields before any is judged. A survey's lines can
+  be in any order, so the places that they name are looked up last.
 - **Which unit?** Whole millimeters, since whole inches can't express a half-inch threshold.
 
 ## Rules that must always hold

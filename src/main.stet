@@ -107,6 +107,7 @@ fn main() -> u8 {
 
   // Given a valid command line, it exits with 0 just when every survey is checked and passes, and
   // with 2 just when one isn't checked.
+  claim cli.read<Options> called
   claim every cli.read<Options>(_, _, _, _, _) returned options {
     (result == 0)
       == (verdict.of.calls.size == options.surveys.size
