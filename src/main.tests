@@ -94,6 +94,17 @@ test "nothing is checked if the remedies can't be read" with scenarios {
   })
 }
 
+test "remedies whose lines end in a bare CR are refused, and not read as one comment"
+    with scenarios {
+  with_tool(() => {
+    write_file("old", remedies_text.replace("\n", "\r"))
+    expect run_command("--limits limits --remedies old grange") == CommandResult {
+      exit_code: 2,
+      stderr: "pollcheck: old:1: a line has to end with LF or CR LF\n",
+    }
+  })
+}
+
 test "nothing is checked without good limits" with scenarios {
   with_tool(() => {
     write_file("empty", "")
