@@ -19,6 +19,21 @@ test "a malformed line is refused, with its number" {
   expect parse("\n{source}") fails InputError { line_number: 2, message }
 }
 
+// These are all the characters that Unicode says end a line.
+const line_ends: List<Text> = ["\n", "\r", "\u{b}", "\u{c}", "\u{85}", "\u{2028}", "\u{2029}"]
+
+test "however its lines end, a file is read in full or refused" {
+  sources: List<Text> = ["# notes", "room a", "room b ", "room c # notes", "room \"d\""]
+  file = [each(sources), each(sources), "room e"]
+  text = file[0] + each(line_ends) + file[1] + each(line_ends) + file[2]
+  read = parse(text) catch _ {
+    expect text != file.join("\n")
+    return
+  }
+
+  expect read.map(line => line.names) == parse(file.join("\n")).map(line => line.names)
+}
+
 test "a value that isn't a whole number is refused, and not taken as missing" {
   value = each("", "-5", "+5", "91.5", "36in", "1,200", "9223372036854775808")
   line = parse("path a width={value} slope={value}")[0]
