@@ -41,9 +41,10 @@ tries them all, which can take very long. Pass or fail is the same either way.
 
 ## The files
 
-They're plain text, and examples/ has each kind. A line has a keyword, names and `field=value`
-pairs. Put a name in quotes if it has spaces, and begin a comment with `#`. **Lengths are whole
-millimeters.** A slope is `rise:run`, such as `1:12`. A rise has no sign, whichever way it goes.
+They're UTF-8 text, and examples/ has each kind. A line has a keyword, names and `field=value`
+pairs, and ends with LF or CR LF. Put a name in quotes if it has spaces, and begin a comment with
+`#`. **Lengths are whole millimeters.** A slope is `rise:run`, such as `1:12`. A rise has no sign,
+whichever way it goes.
 
 **A survey** describes one site as places, and links that each join two places. Leave out a
 measurement that wasn't taken, or write it as `?`. It's then a barrier.

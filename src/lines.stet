@@ -19,11 +19,20 @@ pub type Line {
 pub fn parse(text: Str) -> List<Line> {
   var lines = List<Line>()
   for index, source in text.trim_prefix("\u{feff}").lines() {
-    rest = source.trim()
-    if not is_at_end(rest) { lines.push(parse_line(rest, index + 1)) }
+    (rest, number) = (source.trim(), index + 1)
+    if rest.char_list().any(ends_a_line) {
+      fail InputError { line_number: number, message: "a line has to end with LF or CR LF" }
+    }
+
+    if not is_at_end(rest) { lines.push(parse_line(rest, number)) }
   }
 
   lines
+}
+
+// An editor may show what follows one of these as a new line, which a comment here would hide.
+fn ends_a_line(char: Char) -> Bool {
+  char is '\r' | '\u{b}' | '\u{c}' | '\u{85}' | '\u{2028}' | '\u{2029}'
 }
 
 fn is_at_end(rest: Str) -> Bool { rest.is_empty() or rest.starts_with("#") }
