@@ -57,6 +57,15 @@ test "a short landing is one barrier, and so is a ramp that's too high" {
   expect barriers_of([ramp("long lot hall", 2000)]) == [("long", :too_high(:rise, 2000, 760))]
 }
 
+test "a room that's sure to be a landing once it meets its limits doesn't need one as well" {
+  (fields, fault): (Str, Fault) = each(
+    ("width=1600 length=1400 slope=0:1", Fault.too_small(:length, 1400, 1525)),
+    ("width=1600 length=1600", Fault.unmeasured(:slope)),
+  )
+  expect barriers_of(["room mid {fields}", ramp("low lot mid", 700), ramp("high mid hall", 700)])
+    == [("mid", fault)]
+}
+
 test "the largest rises add up without overflow" {
   most = Int.max_value()
   lines: List<Text> = ["junction p", "steps a lot p rise={most}", "steps b p hall rise={most}"]
