@@ -6,7 +6,7 @@ import ./faults { Fault }
 import ./route { Route }
 import ./search { Effort }
 import ./site { Floor, Link, LinkId, LinkKind, Place, PlaceId, Spot, Steps }
-import ./verdict { Verdict }
+import ./verdict { Blocked, Verdict }
 import ./world { Cost, Edge, Stop, World, free, repair_for }
 
 fn Case.verdict(self, effort: Effort = :exhaustive) -> Verdict {
@@ -100,6 +100,19 @@ fn has_enough_landings(route: Route, new_landings: [Spot], model: World) -> Bool
   true
 }
 
+fn landings_named(blocked: Blocked) -> List<Spot> {
+  blocked.barriers.filter(it => it.fault is :no_landing(_, _)).map(it => it.spot)
+}
+
+fn expect_just_enough_landings(blocked: Blocked, model: World) {
+  new_landings = landings_named(blocked)
+  expect has_enough_landings(blocked.route, new_landings, model)
+  for landing in new_landings {
+    others = new_landings.filter(it => it != landing)
+    expect not has_enough_landings(blocked.route, others, model)
+  }
+}
+
 fn expect_model_agrees(case: Case, effort: Effort) {
   model = case.world()
   best = model.least_cost()
@@ -117,14 +130,9 @@ fn expect_model_agrees(case: Case, effort: Effort) {
         expect case.cost(blocked.barriers) == best and blocked.lower_bound == blocked.barriers.size
       }
 
-      new_landings = blocked.barriers.filter(it => it.fault is :no_landing(_, _)).map(it => it.spot)
-      expect blocked.barriers == case.walk(blocked.route, new_landings)
+      expect blocked.barriers == case.walk(blocked.route, landings_named(blocked))
       expect model.can_vote(blocked.barriers.map(repair_for))
-      expect has_enough_landings(blocked.route, new_landings, model)
-      for landing in new_landings {
-        others = new_landings.filter(it => it != landing)
-        expect not has_enough_landings(blocked.route, others, model)
-      }
+      expect_just_enough_landings(blocked, model)
     }
   }
 }
@@ -168,6 +176,32 @@ test "the drawn cases include each kind of verdict, and each kind of tie" {
   }
 
   expect kinds.size == 5 and kinds.all((_, count) => count >= 10)
+}
+
+// The least that staff could do about the rooms' barriers.
+fn Case.with_rooms_just_at_limits(self) -> Case {
+  var mended = copy self
+  least = @limits.room
+  for edit place in mended.site.places {
+    if edit place.kind is :room(floor) {
+      floor.width = max(floor.width else 0, least.min_width)
+      floor.length = max(floor.length else 0, least.min_length)
+      if not (floor.slope is some(slope) and slope.is_within(least.max_slope)) {
+        floor.slope = least.max_slope
+      }
+    }
+  }
+
+  mended
+}
+
+test "the landings that are named are just those still needed once the rooms meet their limits" {
+  set_time_limit(120s)
+  for seed in 0..3000 {
+    case = drawn.case(seed, most_places: 8)
+    :blocked(blocked) = case.verdict() else continue
+    expect_just_enough_landings(blocked, case.with_rooms_just_at_limits().world())
+  }
 }
 
 // The model is too slow for a site with hundreds of barriers, but these can't be of any use.
