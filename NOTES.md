@@ -34,7 +34,8 @@
 - Each limit that's missed and each missing measurement is one barrier, so a door can have several.
   Steps are one barrier, whatever they measure.
 - A landing that misses its limits is a barrier even where the rise is small. The rise still starts
-  again there, so that it isn't reported twice.
+  again there, so that it isn't reported twice. It does so too at a room that misses its limits, if
+  meeting them is sure to make it a landing.
 - Too much rise over several links is one barrier for each place that needs a new landing. Too much
   in one path or ramp is a barrier of that link. Steps or a link that's too high by itself count as
   just at the limit when new landings are placed.

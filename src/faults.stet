@@ -63,15 +63,26 @@ pub fn counted_rise(link: Link, limits: Limits) -> Length {
 }
 
 // Whether the rise between landings starts again at this place. A landing that misses its limits
-// still counts, so that it's one barrier and not two. Its own faults keep the route from passing.
+// still counts, so that it's one barrier and not two, and so does a room that will be a landing
+// once it meets its limits. Their own faults keep the route from passing.
 pub fn is_landing(place: Place, limits: Limits) -> Bool {
   claim result == rules.counts_as_landing(place, limits)
   claim if rules.place_meets(place, limits) { result == rules.is_measured_landing(place, limits) }
 
   match place.kind {
     :landing(_) => true
-    :room(floor) => of_floor(floor, limits.landing).is_empty()
+    :room(floor) => of_floor(brought_up_to(limits.room, floor), limits.landing).is_empty()
     :parking(_) | :junction => false
+  }
+}
+
+// The worst that a floor can be once it meets these limits.
+fn brought_up_to(limits: FloorLimits, floor: Floor) -> Floor {
+  is_level = floor.slope is some(slope) and slope.is_within(limits.max_slope)
+  Floor {
+    width: max(floor.width else 0, limits.min_width),
+    length: max(floor.length else 0, limits.min_length),
+    slope: if is_level { floor.slope } else { limits.max_slope },
   }
 }
 

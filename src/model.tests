@@ -10,7 +10,7 @@ import ./world { Edge, Stop, World, free, repair_for }
 table PlacePiece | keyword: Str | fields: Str                         | barriers: Int | is_landing: Bool {
   room           | "room"       | good_floor                          | 0             | true
   small_room     | "room"       | "width=915 length=1525 slope=0:1"   | 1             | true
-  tilted_room    | "room"       | "width=1525 length=1525 slope=1:20" | 1             | false
+  tilted_room    | "room"       | "width=1525 length=1525 slope=1:20" | 1             | true
   parking        | "parking"    | good_parking                        | 0             | false
   bad_parking    | "parking"    | "width=2000 slope=0:1"              | 2             | false
   junction       | "junction"   | ""                                  | 0             | false

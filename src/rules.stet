@@ -181,7 +181,18 @@ pub spec fn link_has(link: Link, fault: Fault, limits: Limits) -> Bool {
 
 // Where the rise starts again, when barriers are counted. A landing that misses its limits does.
 pub spec fn counts_as_landing(place: Place, limits: Limits) -> Bool {
-  place.kind is :landing(_) or is_measured_landing(place, limits)
+  place.kind is :landing(_) or (place.kind is :room(floor) and will_be_landing(floor, limits))
+}
+
+// The room meets each limit for landings, or has a barrier that can't be removed without meeting
+// it.
+spec fn will_be_landing(floor: Floor, limits: Limits) -> Bool {
+  (room, landing) = (limits.room, limits.landing)
+  (at_least(floor.width, landing.min_width) or room.min_width >= landing.min_width)
+    and (at_least(floor.length, landing.min_length) or room.min_length >= landing.min_length)
+    and (no_steeper(floor.slope, landing.max_slope)
+      or (not no_steeper(floor.slope, room.max_slope)
+        and no_steeper(room.max_slope, landing.max_slope)))
 }
 
 // Whether a voter who follows the route meets this barrier, leaving aside missing landings.
