@@ -55,6 +55,23 @@ test "each barrier gets its remedies, or says why it has none" {
     """
 }
 
+test "a room that's too small to be a landing gets the remedy that makes it one" {
+  var limits = county_limits()
+  limits.room.min_length = 1220
+  site = site_with("""
+    room lobby width=1600 length=1400 slope=0:1
+    {ramp("low lot lobby", 500)}
+    {ramp("high lobby hall", 500)}
+    """)
+  outcome = verdict.of(site, limits, county_remedies())
+  expect text(site, "file", outcome, limits, county_remedies()).cut_text("    Leave\n").1 == """
+      1 barrier:
+        1. room "lobby": needs a landing, as the rise between landings is 1000 mm, over the maximum of 760 mm
+           Remedy: Move the tables and chairs
+
+    """
+}
+
 test "a route that may not have the fewest barriers says so" {
   site = site_with("""
     junction porch
