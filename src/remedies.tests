@@ -110,9 +110,16 @@ test "any remedies are read as they were written" (
   expect parse(writer.remedies_file(listed, seed)) == listed
 }
 
+fn spots_of(site: Site) -> List<Spot> {
+  List.filled_by(site.places.size, at => Spot.place(PlaceId(at)))
+    + List.filled_by(site.links.size, at => Spot.link(LinkId(at)))
+}
+
+// All that any route could meet there. A remedy doesn't depend on a missing landing's numbers.
 fn faults_at(spot: Spot, site: Site, limits: Limits) -> List<Fault> {
   match spot {
     :place(id) => faults.of_place(site.places[id], limits)
+      + if faults.is_landing(site.places[id], limits) { [] } else { [Fault.no_landing(1, 0)] }
     :link(id) => faults.of_link(site.links[id], limits)
       + if site.links[id].is_one_way() { [Fault.wrong_way] } else { [] }
   }
@@ -165,9 +172,7 @@ test "once an offered remedy is in place, its barrier is gone and there's no new
   var offers = Map<Text, Int>()
   for seed in 0..2000 {
     Case { limits, remedies, site } = drawn.case(seed, most_places: 8)
-    spots = List.filled_by(site.places.size, at => Spot.place(PlaceId(at)))
-      + List.filled_by(site.links.size, at => Spot.link(LinkId(at)))
-    for spot in spots {
+    for spot in spots_of(site) {
       before = faults_at(spot, site, limits)
       for fault in before {
         for remedy in remedies.filter(it => it.removes(fault, spot, site, limits)) {
@@ -183,6 +188,21 @@ test "once an offered remedy is in place, its barrier is gone and there's no new
 
   // That's each size of each feature, a slope on a path or a ramp, steps, and three of a door's.
   expect offers.size == 15
+}
+
+test "an enlargement is offered for every barrier that's gone once it's in place" {
+  for seed in 0..2000 {
+    Case { limits, remedies, site } = drawn.case(seed, most_places: 8)
+    for spot in spots_of(site) {
+      for remedy in remedies {
+        if not (remedy.kind is :enlarge(it) and it.feature == site.feature_at(spot)) { continue }
+        after = faults_at(spot, with_remedy(remedy, spot, site), limits).map(subject)
+        for fault in faults_at(spot, site, limits) {
+          expect remedy.removes(fault, spot, site, limits) == not after.has(subject(fault))
+        }
+      }
+    }
+  }
 }
 
 // What a fault is about, without its numbers.
