@@ -72,7 +72,7 @@ adds nothing.
 |-|-|-|
 | `ramp NAME` | `width` `run` | Steps, a high threshold or a short steep slope, if it fits and would meet the limits for ramps |
 | `unlock NAME` | | A door that's locked, or that opens only from the other side |
-| `enlarge NAME` | `for`, and the gain in `width`, `length` or `aisle` | Something of that kind that's too small by no more than the gain |
+| `enlarge NAME` | `for`, and the gain in `width`, `length` or `aisle` | Something of that kind that's too small by no more than the gain, or a room that needs a landing and would then be one |
 
 ## What's proved, and what's tested
 

@@ -31,6 +31,7 @@ fn Case.world(self) -> World {
     places: List.filled_by(@site.places.size, at => Stop {
       cost: @cost(at_spot(:place(PlaceId(at)), faults.of_place(@site.places[at], @limits))),
       is_landing: faults.is_landing(@site.places[at], @limits),
+      new_landing: @cost(at_spot(:place(PlaceId(at)), [:no_landing(1, 0)])),
     }),
     edges: List.filled_by(@site.links.size, at => {
       (link, spot) = (@site.links[at], Spot.link(LinkId(at)))

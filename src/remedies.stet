@@ -3,7 +3,7 @@ import ./faults { Fault, Measure }
 import ./limits { Limits }
 import ./lines { Line }
 import ./rules
-import ./site { Feature, Link, Site, Spot, Way }
+import ./site { Feature, Floor, Link, Place, Site, Spot, Way }
 import ./slope { Length, Run, Slope }
 import ./written
 
@@ -121,6 +121,10 @@ pub fn Remedy.removes(self, fault: Fault, spot: Spot, site: Site, limits: Limits
       and rules.ramp_meets(ramp.width, rise, ramp.run, limits)
   }
 
+  if fault is :no_landing(_, _) {
+    return spot is :place(id) and @makes_landing(site.places[id], limits)
+  }
+
   match @kind {
     :ramp(ramp) => spot is :link(id)
       and ramp.rise_over(site.links[id], fault) is some(rise)
@@ -131,6 +135,24 @@ pub fn Remedy.removes(self, fault: Fault, spot: Spot, site: Site, limits: Limits
       and enlargement.gains.get(measure) is some(gain)
       and gain >= limit - actual
   }
+}
+
+// Whether this is a room that the remedy makes big enough to be a landing.
+pub fn Remedy.makes_landing(self, place: Place, limits: Limits) -> Bool {
+  (:enlarge(enlargement), :room(floor)) = (@kind, place.kind) else return false
+  enlarged = Floor {
+    ..floor,
+    width: enlargement.added_to(floor.width, :width),
+    length: enlargement.added_to(floor.length, :length),
+  }
+
+  enlargement.feature is :room
+    and faults.is_landing(Place { ..place, kind: :room(enlarged) }, limits)
+}
+
+// A sum that saturates meets every limit, as the exact one would.
+fn Enlargement.added_to(self, size: Length?, measure: Measure) -> Length? {
+  (try size).saturating_add(@gains.get(measure) else 0)
 }
 
 // How far the ramp would have to rise, if it's the answer to this fault and is known to fit there.

@@ -186,8 +186,9 @@ test "once an offered remedy is in place, its barrier is gone and there's no new
     }
   }
 
-  // That's each size of each feature, a slope on a path or a ramp, steps, and three of a door's.
-  expect offers.size == 15
+  // That's each size of each feature, a slope on a path or a ramp, steps, three of a door's, and a
+  // landing in a room.
+  expect offers.size == 16
 }
 
 test "an enlargement is offered for every barrier that's gone once it's in place" {

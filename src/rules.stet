@@ -3,7 +3,7 @@
 import ./barriers { Barrier }
 import ./faults { Fault, Measure }
 import ./limits { FloorLimits, Limits, WayLimits }
-import ./remedies { Remedy }
+import ./remedies { Enlargement, Remedy }
 import ./route { Route }
 import ./site { Feature, Floor, Link, Place, PlaceId, Site, Spot, Way }
 import ./slope { Length, Slope }
@@ -181,15 +181,16 @@ pub spec fn link_has(link: Link, fault: Fault, limits: Limits) -> Bool {
 
 // Where the rise starts again, when barriers are counted. A landing that misses its limits does.
 pub spec fn counts_as_landing(place: Place, limits: Limits) -> Bool {
-  place.kind is :landing(_) or (place.kind is :room(floor) and will_be_landing(floor, limits))
+  place.kind is :landing(_) or (place.kind is :room(floor) and will_be_landing(floor, 0, 0, limits))
 }
 
-// The room meets each limit for landings, or has a barrier that can't be removed without meeting
-// it.
-spec fn will_be_landing(floor: Floor, limits: Limits) -> Bool {
+// Once it's this much wider and longer, the room meets each limit for landings, or has a barrier
+// that can't be removed without meeting it.
+spec fn will_be_landing(floor: Floor, wider: Int, longer: Int, limits: Limits) -> Bool {
   (room, landing) = (limits.room, limits.landing)
-  (at_least(floor.width, landing.min_width) or room.min_width >= landing.min_width)
-    and (at_least(floor.length, landing.min_length) or room.min_length >= landing.min_length)
+  (at_least(floor.width, landing.min_width - wider) or room.min_width >= landing.min_width)
+    and (at_least(floor.length, landing.min_length - longer)
+      or room.min_length >= landing.min_length)
     and (no_steeper(floor.slope, landing.max_slope)
       or (not no_steeper(floor.slope, room.max_slope)
         and no_steeper(room.max_slope, landing.max_slope)))
@@ -375,7 +376,11 @@ pub spec fn applies(remedy: Remedy, fault: Fault, spot: Spot, site: Site, limits
       and ramp_fits(ramp.width, ramp.run, site.links[id])
       and height_of(site.links[id]) is some(rise)
       and ramp_meets(ramp.width, rise, ramp.run, limits)
-    :too_high(_, _, _) | :too_steep(_, _, _) | :no_landing(_, _) => false
+    :no_landing(_, _) => remedy.kind is :enlarge(Enlargement { feature: :room, gains })
+      and spot is :place(id)
+      and site.places[id].kind is :room(floor)
+      and will_be_landing(floor, gains.get(:width) else 0, gains.get(:length) else 0, limits)
+    :too_high(_, _, _) | :too_steep(_, _, _) => false
     :unmeasured(_) | :lock_unknown => false
   }
 }

@@ -14,7 +14,7 @@ import ./limits { Limits }
 import ./reach { Progress, Reach }
 import ./remedies { Remedy }
 import ./route { Route }
-import ./site { LinkId, PlaceId, Site, Spot }
+import ./site { LinkId, Place, PlaceId, Site, Spot }
 import ./slope { Length }
 
 // The route would be usable if it had no faults, and had a landing at each of `missing_landings`.
@@ -113,8 +113,7 @@ fn Search.new(site: Site, limits: Limits, remedies: [Remedy]) -> Search {
   var maker = ObstacleMaker { site, limits, remedies }, nodes = SideTable<PlaceId, Node>.new()
   for id: PlaceId, place in site.places {
     obstacles = maker.for_faults(faults.of_place(place, limits), :place(id))
-    no_landing = if faults.is_landing(place, limits) { none } else { maker.make(1, unremedied: 1) }
-    nodes.push(Node { obstacles, no_landing })
+    nodes.push(Node { obstacles, no_landing: maker.for_missing_landing(place) })
   }
 
   for id in site.check_ins { nodes[id].is_check_in = true }
@@ -145,6 +144,12 @@ fn ObstacleMaker.for_faults(edit self, found: [Fault], spot: Spot) -> List<Obsta
   })
 
   [@make(found.size, unremedied)]
+}
+
+fn ObstacleMaker.for_missing_landing(edit self, place: Place) -> Obstacle? {
+  if faults.is_landing(place, @limits) { return none }
+  has_remedy = @remedies.any(remedy => remedy.makes_landing(place, @limits))
+  @make(1, unremedied: if has_remedy { 0 } else { 1 })
 }
 
 fn ObstacleMaker.make(edit self, barriers: Int, unremedied: Int) -> Obstacle {

@@ -88,6 +88,22 @@ test "one new landing serves the way up and the way down" {
   expect missing_landings("junction p\njunction q\n{ramps}").size == 1
 }
 
+test "a new landing goes where a remedy can make one" {
+  var limits = county_limits()
+  limits.room.min_length = 1220
+  site = site_with("""
+    junction porch
+    room lobby width=1600 length=1400 slope=0:1
+    junction foot
+    {ramp("low lot porch", 500)}
+    door outer porch lobby {open}
+    door inner lobby foot {open}
+    {ramp("high foot hall", 500)}
+    """)
+  found = fewest_barriers(site, limits, county_remedies())
+  expect found.missing_landings.map(id => site.places[id].name) == ["lobby"]
+}
+
 test "a site that isn't connected has no route" {
   expect best("") fails Unconnected { leg: :to_check_in, .. }
   var site = site_with("door main lot hall\nroom annex")

@@ -7,7 +7,8 @@ pub type Cost = (Int, Int)
 
 pub const free: Cost = (0, 0)
 
-pub data Stop { cost: Cost, is_landing: Bool }
+// `new_landing` is what it costs to make it a landing, if it isn't one.
+pub data Stop { cost: Cost, is_landing: Bool, new_landing: Cost = (1, 1) }
 
 // `wrong_way` is what it costs to go from `to` to `from`, as well as `cost`.
 pub data Edge { from: Int, to: Int, rise: Int, cost: Cost, wrong_way: Cost }
@@ -37,7 +38,7 @@ fn World.repairs(self) -> List<(Repair, Cost)> {
   var repairs = List<(Repair, Cost)>()
   for at, stop in @places {
     if stop.cost != free { repairs.push((:place(at), stop.cost)) }
-    if not stop.is_landing { repairs.push((:add_landing(at), (1, 1))) }
+    if not stop.is_landing { repairs.push((:add_landing(at), stop.new_landing)) }
   }
 
   for at, edge in @edges {
