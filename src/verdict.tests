@@ -76,6 +76,18 @@ test "a site that isn't connected fails" {
   expect of(site_with(""), county_limits()) == :unconnected(:to_check_in)
 }
 
+test "an exhaustive search doesn't try every route through a yard that leads nowhere" {
+  var lines: List<Text> = ["steps curb lot p0"]
+  for at in 0..36 {
+    lines.push("junction p{at}")
+    if at % 6 > 0 { lines.push("steps east{at} p{at - 1} p{at}") }
+    if at >= 6 { lines.push("steps north{at} p{at - 6} p{at}") }
+  }
+
+  expect of(site_with(lines.join("\n")), county_limits(), [], :exhaustive)
+    == :unconnected(:to_check_in)
+}
+
 test "a search that's cut short names no landing that the route can do without" {
   (low, middle, high) = (each(260, 300, 460), each(260, 300), each(260, 300, 460))
   ramps = [ramp("a lot p", low), ramp("b p q", middle), ramp("c q hall", high)].join("\n")
