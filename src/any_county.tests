@@ -205,6 +205,14 @@ test "the landings that are named are just those still needed once the rooms mee
   }
 }
 
+fn Case.best_cost(self) -> Cost? {
+  match @verdict() {
+    :passes(_) => free
+    :blocked(blocked) => @cost(blocked.barriers)
+    :unconnected(_) => none
+  }
+}
+
 // The model is too slow for a site with hundreds of barriers, but these can't be of any use.
 test "a hundred dead ends don't change the best route's cost" (seed: Int) {
   case = drawn.case(seed, most_places: 8)
@@ -220,11 +228,26 @@ test "a hundred dead ends don't change the best route's cost" (seed: Int) {
     if at % 8 == 0 and case.site.links.get(at / 8) is some(link) { padded.site.links.push(link) }
   }
 
-  cost = match padded.verdict() {
-    :passes(_) => some(free)
-    :blocked(blocked) => some(padded.cost(blocked.barriers))
-    :unconnected(_) => none
+  expect padded.best_cost() == case.world().least_cost()
+}
+
+test "nor does an arrival in a maze that lacks a check-in or a booth" {
+  (case, has_check_in) = (drawn.case(each(0..200), most_places: 8), each(true, false))
+  var padded = copy case
+  first = case.site.places.size
+  for at in first..first + 12 {
+    blank = Floor { width: none, length: none, slope: none }
+    padded.site.places.push(Place { name: "maze{at}", kind: :room(blank) })
+    for other in first..at {
+      kind = LinkKind.steps(Steps { width: none, rise: none })
+      link = Link { name: "maze{other}-{at}", from: PlaceId(other), to: PlaceId(at), kind }
+      padded.site.links.push(link)
+    }
   }
 
-  expect cost == case.world().least_cost()
+  padded.site.places[first].kind = :junction
+  padded.site.arrivals.push(PlaceId(first))
+  edit goals = if has_check_in { padded.site.check_ins } else { padded.site.booths }
+  goals.push(PlaceId(first + 1))
+  expect padded.best_cost() == case.world().least_cost()
 }
