@@ -9,6 +9,7 @@
 // effort, a place takes no second trip that has barriers. It still finds a usable route if there is
 // one, and some route if there's any.
 import bitset { BitSet }
+import graph { UnionFind }
 import ./faults { Fault }
 import ./limits { Limits }
 import ./reach { Progress, Reach }
@@ -82,7 +83,8 @@ pub fn fewest_barriers(
   remedies: [Remedy],
   effort: Effort = usual_effort,
 ) -> Found {
-  var search = Search(site, limits, remedies), farthest = Leg.to_check_in
+  var search = Search(site, limits, remedies)
+  last_legs = last_leg_from_each_arrival(site)
   for arrival in site.arrivals {
     var trip = Trip { position: Position { arrival, leg: :to_check_in, place: arrival } }
     for obstacle in search.nodes[arrival].obstacles { trip.meet(obstacle) }
@@ -92,11 +94,31 @@ pub fn fewest_barriers(
   while search.waiting.pop(is_cheaper) is some(trip) {
     position = trip.position
     if position.leg is :back and position.place == position.arrival { return search.found(trip) }
-    if position.leg is :to_booth { farthest = :to_booth }
+
+    // A trip that can't finish matters only to `reach`, which needs those with no barriers.
+    if trip.barriers > 0 and last_legs.get(position.arrival) != :back { continue }
     if search.should_keep(trip, effort) { search.extend(trip) }
   }
 
-  fail Unconnected { leg: farthest, reach: search.reach() }
+  can_check_in = last_legs.any((_, leg) => leg is :to_booth)
+  fail Unconnected {
+    leg: if can_check_in { :to_booth } else { :to_check_in },
+    reach: search.reach(),
+  }
+}
+
+// How far a voter could get if nothing were a barrier. Every link then leads both ways.
+fn last_leg_from_each_arrival(site: Site) -> Map<PlaceId, Leg> {
+  var joined = UnionFind.new()
+  for link in site.links { _ = joined.union(Int(link.from), Int(link.to)) }
+  parts = joined.labels(site.places.size)
+  with_check_in = Set.of(site.check_ins.map(id => parts[Int(id)]))
+  with_booth = Set.of(site.booths.map(id => parts[Int(id)]))
+  Map.of(site.arrivals, id => {
+    part = parts[Int(id)]
+    if not with_check_in.has(part) { return (id, Leg.to_check_in) }
+    (id, if with_booth.has(part) { Leg.back } else { Leg.to_booth })
+  })
 }
 
 fn is_cheaper(a: Trip, b: Trip) -> Bool {
