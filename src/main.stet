@@ -105,6 +105,22 @@ fn main() -> u8 {
     last load<Limits> returned read and limits_used == read
   }
 
+  // The limits and the remedies come from the files that the command line names for them.
+  claim before load<Limits>(file, _) {
+    last cli.read<Options> returned options and identical(file, options.limits)
+  }
+
+  claim before load<List<Remedy>>(file, _) {
+    last cli.read<Options> returned options and identical(options.remedies, file)
+  }
+
+  // If remedies are named, the report is given all those that were read.
+  claim before report.text(_, _, _, _, remedies_used) {
+    last cli.read<Options> returned options
+      and (options.remedies is none
+        or (last load<List<Remedy>> returned read and identical(remedies_used, read)))
+  }
+
   // Given a valid command line, it exits with 0 just when every survey is checked and passes, and
   // with 2 just when one isn't checked.
   claim cli.read<Options> called
