@@ -2,6 +2,20 @@
 
 ## Open questions about the spec
 
+- **May a voter leave the way to rest at a landing?** Here they may, however far off it is. So two
+  ramps of 700 mm with no landing between them pass, if a level path leads from their joint to a
+  landing 500 m away. The stricter reading is that a landing has to be on the way.
+- **Must a site's parking be usable?** Here any one arrival will do, and it may be a junction. So a
+  site with no usable space passes if its curb is an arrival too. The alternative is to require a
+  route from a parking space, or from every arrival.
+- **Should a portable ramp be judged by what it does to the rise between landings?** Here it isn't.
+  One that's offered for a 100 mm threshold may then call for a landing, and one that's gentle enough
+  to be exempt isn't offered for the landing that it would save. Measuring again shows both.
+- **Does the rise of a path whose run wasn't measured count?** Here it does, since a missing
+  measurement earns no exemption. So a long sidewalk can be reported as too high until its run is
+  measured. The alternative is to name only the missing run.
+- **How large can a site be?** Here there's no limit, and README.md gives the sizes that are slow. A
+  cap would refuse such a survey, where now it can use up the memory and end the whole run.
 - **Which rises add up between landings?** The spec doesn't say whether a gentle path counts. Here
   every rise counts, up or down, unless the county's limits exempt slopes up to some steepness.
 - **Is a barrier that's met on the way in and again on the way out one barrier or two?** Here it's

@@ -33,11 +33,17 @@ FAIL Grange Hall (examples/grange.survey)
 ```
 
 Name as many surveys as you like. `--remedies` is optional. It exits with 0 if every site passes, 1
-if some fail, and 2 if a file can't be read or has a mistake in it.
+if some fail, and 2 if a file can't be read or has a mistake in it. Any other code means that it
+didn't finish, or that its output was lost.
 
 A site with very many loops and barriers can have too many routes to try. Its report then says so,
 and gives the best route found and the fewest barriers that any route could have. `--exhaustive`
-tries them all, which can take very long. Pass or fail is the same either way.
+tries them all, which can take very long. Pass or fail is the same either way. This can happen with
+some 60 places, if the best route has about 20 barriers.
+
+Routes with no barriers are always tried in full, and that has no bound on time or memory. It's
+instant with 200 arrivals, but 2,000 took 2 GB. A thousand choices in a row between a short ramp and
+a longer level path took 7 s and 1 GB.
 
 ## The files
 
@@ -95,8 +101,9 @@ there is one. That the program finishes without crashing is only tested.
 - A remedy is judged to remove a barrier exactly when the table above says so, and for a portable
   ramp, it fits as NOTES.md says and its whole rise is within the limit. None is for a missing
   measurement, an unlock is only for a door, and only a ramp is for steps.
-- Each survey that can be read is checked, and its report is printed. That begins with PASS if its
-  verdict is a pass, and otherwise with FAIL. Given a valid command line, the exit code is 0 exactly
+- Each survey that can be read is checked, and its report is printed, using the limits and remedies
+  that were loaded from the files named for them. A report begins with PASS if its verdict is a pass,
+  and otherwise with FAIL. If a run with a valid command line finishes, its exit code is 0 exactly
   when every survey was checked and passed, 2 exactly when one wasn't checked, and otherwise 1.
 
 **Checked on every run.** The search isn't proved, so each of its answers goes through checks that
@@ -112,9 +119,12 @@ are. It's proved that they can't be skipped. If one fails, the program crashes w
   gives a true lower bound. These are compared with a slow model on 3,200 random sites of up to 14
   places, each with its own limits and remedies. The number of barriers is also compared on 3,000
   sites under the sample limits.
-- That a barrier is gone when its remedy is put in place and the site is measured again.
+- That a barrier is gone when its remedy is put in place and that spot is measured again, and that no
+  enlargement that would remove one is left out. That the landings that are named are just those
+  still needed once the rooms are brought up to their limits.
 - Loading the files and splitting them into lines, names and fields, that a good file is accepted,
   and which mistakes are refused. Generated files are written in many styles, and read back.
 - The rest of the report: the route, barriers, numbers and remedies as they're printed, and the
   totals. The output for 500 random counties is read back and compared with the verdicts.
-- Size: 5,000 surveys in one run, and a site of 10,000 places, each take a few seconds at most.
+- Size: 5,000 surveys in one run, and a grid of 10,000 places with one arrival, each take a few
+  seconds at most. Other sites of that size can take far more, as is said above.
