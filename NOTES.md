@@ -1,34 +1,5 @@
 # Notes
 
-## Open questions about the spec
-
-- **May a voter leave the way to rest at a landing?** Here they may, however far off it is. So two
-  ramps of 700 mm with no landing between them pass, if a level path leads from their joint to a
-  landing 500 m away. The stricter reading is that a landing has to be on the way.
-- **Must a site's parking be usable?** Here any one arrival will do, and it may be a junction. So a
-  site with no usable space passes if its curb is an arrival too. The alternative is to require a
-  route from a parking space, or from every arrival.
-- **Should a portable ramp be judged by what it does to the rise between landings?** Here it isn't.
-  One that's offered for a 100 mm threshold may then call for a landing, and one that's gentle enough
-  to be exempt isn't offered for the landing that it would save. Measuring again shows both.
-- **Does the rise of a path whose run wasn't measured count?** Here it does, since a missing
-  measurement earns no exemption. So a long sidewalk can be reported as too high until its run is
-  measured. The alternative is to name only the missing run.
-- **How large can a site be?** Here there's no limit, and README.md gives the sizes that are slow. A
-  cap would refuse such a survey, where now it can use up the memory and end the whole run.
-- **Which rises add up between landings?** The spec doesn't say whether a gentle path counts. Here
-  every rise counts, up or down, unless the county's limits exempt slopes up to some steepness.
-- **Is a barrier that's met on the way in and again on the way out one barrier or two?** Here it's
-  one, since it takes one fix.
-- **Does a remedy make a site pass?** Here it doesn't. Staff put the remedy in place, measure again,
-  and check the new survey.
-- **What is the exit?** Here it's any way from the booth back to the place where the voter arrived.
-  A door can be one-way, so the way out may differ from the way in.
-- **Which of a file's mistakes is its first?** Here it's the first that's found, which needn't be on
-  the earliest line. A file is split into lines and fields before any is judged. A survey's lines can
-  be in any order, so the places that they name are looked up last.
-- **Which unit?** Whole millimeters, since whole inches can't express a half-inch threshold.
-
 ## Rules that must always hold
 
 1. A site passes only if a voter can go in one unbroken route from an arrival to check-in, then to a
@@ -45,6 +16,11 @@
 
 ## Other rules
 
+- Any one arrival will do, even a junction. The exit is any way from the booth back to that arrival,
+  so it may differ from the way in.
+- Every rise counts between landings, up or down, unless the county's limits exempt it. A path or a
+  ramp with no measured run earns no exemption.
+- A barrier that's met twice is one barrier.
 - Each limit that's missed and each missing measurement is one barrier, so a door can have several.
   Steps are one barrier, whatever they measure.
 - A landing that misses its limits is a barrier even where the rise is small. The rise still starts
@@ -63,10 +39,14 @@
 - A search that's cut short may miss the route with the fewest barriers, or the better of two that
   tie. Its report then says so. That's the one exception to rule 6, and it never changes a pass or a
   fail, or names a landing that its route can do without.
-- Each remedy is judged alone, against one barrier. Remedies aren't combined, and stock isn't counted.
+- A remedy doesn't make a site pass. Staff put it in place, measure again, and check the new survey.
+- Each remedy is judged alone, against one barrier, and not by its effect on the rise between
+  landings. Remedies aren't combined, and stock isn't counted.
 - A portable ramp fits steps or a slope if it's no wider than they are, and it has to be at least as
   long as the slope that it covers. At a threshold, it may be wider than the door.
 - A site whose survey doesn't connect an arrival, a check-in and a booth fails, with no route shown.
 - An unknown keyword, field or place, a repeated name, or a value that isn't a whole number is a
   mistake in the file, and not a missing measurement. Only a file's first mistake is reported.
+  That's the first that's found, which needn't be on the earliest line.
+- Lengths are whole millimeters, and a site's size isn't capped.
 - A bad survey doesn't stop the others from being checked. Bad limits or remedies stop the run.

@@ -67,6 +67,9 @@ measurement that wasn't taken, or write it as `?`. It's then a barrier.
 | `door NAME FROM TO` | `width` `threshold` `voting_day` | `unlocked`, `locked`, or `one_way` from FROM to TO |
 | `steps NAME FROM TO` | `width` `rise` | Always a barrier. Measure them to see which ramps fit |
 
+Any one arrival will do, even a junction. So a county that requires usable parking lists only
+parking spaces as arrivals.
+
 **The limits** need every line and field that [examples/county.limits](examples/county.limits) has,
 except `exempt_up_to`. Rises add up, both up and down, until the route reaches a landing, or a room
 that meets the limits for one. With `exempt_up_to=1:20`, a path or ramp that's no steeper than that
