@@ -55,6 +55,30 @@ test "each barrier gets its remedies, or says why it has none" {
     """
 }
 
+test "staff are sent to measure steps only if a listed ramp might then fit" {
+  ramps = "ramp short width=915 run=1820\nramp long width=915 run=3640\nunlock key"
+  (known, listed, is_worth_it) = each(
+    ("rise=900", ramps, false),
+    ("rise=303", ramps, true),
+    ("rise=304", ramps, false),
+    ("width=914", ramps, false),
+    ("width=915", ramps, true),
+    ("", ramps, true),
+    ("", "ramp narrow width=760 run=3640\nunlock key", false),
+    ("", "unlock key", false),
+    // One ramp is long enough and the other is wide enough, but neither would do.
+    ("rise=200", "ramp narrow width=760 run=3640\nramp short width=915 run=1820", false),
+  )
+  expected = if is_worth_it {
+    "Measure their width and rise, to see whether a portable ramp would do."
+  } else {
+    "No listed remedy applies."
+  }
+
+  report = report_on(site_with("steps front lot hall {known}"), remedies.parse(listed))
+  expect report.ends_with("a wheelchair can't use steps\n       {expected}\n")
+}
+
 test "a room that's too small to be a landing gets the remedy that makes it one" {
   var limits = county_limits()
   limits.room.min_length = 1220
