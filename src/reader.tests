@@ -3,7 +3,7 @@ import ./barriers { Barrier }
 import ./drawn { Case }
 import ./faults { Fault, Measure }
 import ./route { Route }
-import ./site { LinkId, PlaceId, Site, Spot }
+import ./site { LinkId, PlaceId, Site, Spot, Steps }
 import ./verdict { Verdict }
 
 pub fn expect_report_shows(report: Str, source: Str, outcome: Verdict, case: Case) {
@@ -86,6 +86,33 @@ fn expect_entry_shows(entry: Str, barrier: Barrier, case: Case) {
   expect lines[1..].filter_map(line => line.strip_prefix("Remedy: "))
     == applicable.map(remedy => remedy.name[..])
   expect lines.size - 1 == if case.remedies.is_empty() { 0 } else { max(applicable.size, 1) }
+  if applicable.is_empty() and lines.get(1) is some(advice) {
+    expect advice.starts_with(other_advice(barrier, case))
+  }
+}
+
+// How the advice has to begin for a barrier that has no remedy yet.
+fn other_advice(barrier: Barrier, case: Case) -> Str {
+  if barrier.fault is :unmeasured(_) | :lock_unknown { return "Survey this" }
+  if could_get_a_remedy(barrier, case) { "Measure their" } else { "No listed remedy" }
+}
+
+// Tries all that measuring some steps could show, to well past the sizes that are drawn.
+fn could_get_a_remedy(barrier: Barrier, case: Case) -> Bool {
+  :link(id) = barrier.spot else return false
+  :steps(known) = case.site.links[id].kind else return false
+  var site = copy case.site
+  for width in 0..16 {
+    for rise in 0..16 {
+      site.links[id].kind =
+        :steps(Steps { width: known.width else width, rise: known.rise else rise })
+      if case.remedies.any(it => it.removes(:steps, barrier.spot, site, case.limits)) {
+        return true
+      }
+    }
+  }
+
+  false
 }
 
 // How a fault's description has to begin, and the numbers that it has to give.

@@ -4,6 +4,7 @@ import ./faults { Fault, Measure }
 import ./limits { Limits }
 import ./remedies { Remedy }
 import ./route { Route }
+import ./rules
 import ./search { Leg }
 import ./site { Site, Spot }
 import ./verdict { Blocked, Verdict }
@@ -44,12 +45,18 @@ fn route_heading(blocked: Blocked) -> Text {
     + "  Every route has at least {blocked.lower_bound.with_noun("barrier", "barriers")}. The best one found:"
 }
 
+const go_and_measure = "Measure their width and rise, to see whether a portable ramp would do."
+
 fn advice(site: Site, barrier: Barrier, limits: Limits, remedies: [Remedy]) -> List<Text> {
+  claim if rules.can_have(barrier.spot, barrier.fault, site, limits) {
+    result.has(go_and_measure) == rules.is_worth_measuring(barrier, remedies, site, limits)
+  }
+
   if barrier.fault is :unmeasured(_) | :lock_unknown { return ["Survey this, and check again."] }
   if barrier.spot is :link(id)
       and site.links[id].kind is :steps(steps)
       and (steps.width is none or steps.rise is none) {
-    return ["Measure their width and rise, to see whether a portable ramp would do."]
+    return [go_and_measure]
   }
 
   applicable = remedies.filter(remedy => remedy.removes(barrier.fault, barrier.spot, site, limits))

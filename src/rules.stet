@@ -3,9 +3,9 @@
 import ./barriers { Barrier }
 import ./faults { Fault, Measure }
 import ./limits { FloorLimits, Limits, WayLimits }
-import ./remedies { Enlargement, Remedy }
+import ./remedies { Enlargement, PortableRamp, Remedy }
 import ./route { Route }
-import ./site { Feature, Floor, Link, Place, PlaceId, Site, Spot, Way }
+import ./site { Feature, Floor, Link, Place, PlaceId, Site, Spot, Steps, Way }
 import ./slope { Length, Slope }
 
 // Each of these three is false of a missing measurement.
@@ -348,6 +348,39 @@ spec fn ramp_fits(width: Int, run: Int, link: Link) -> Bool {
     :steps(steps) => at_least(steps.width, width)
     :door(_) => true
   }
+}
+
+// The barrier is steps that lack a measurement, and it could turn out so that a listed ramp does.
+pub spec fn is_worth_measuring(
+  barrier: Barrier,
+  remedies: [Remedy],
+  site: Site,
+  limits: Limits,
+) -> Bool {
+  barrier.spot is :link(id)
+    and site.links[id].kind is :steps(steps)
+    and (steps.width is none or steps.rise is none)
+    and any remedy in remedies { could_fit(remedy, steps, limits) }
+}
+
+pub spec fn could_fit(remedy: Remedy, steps: Steps, limits: Limits) -> Bool {
+  remedy.kind is :ramp(ramp) and any width: Length {
+    any rise: Length { would_fit(ramp, steps, width, rise, limits) }
+  }
+}
+
+// The steps may have this width and rise, and the ramp would then remove them.
+pub spec fn would_fit(
+  ramp: PortableRamp,
+  steps: Steps,
+  width: Length,
+  rise: Length,
+  limits: Limits,
+) -> Bool {
+  (steps.width is none or steps.width == width)
+    and (steps.rise is none or steps.rise == rise)
+    and width >= ramp.width
+    and ramp_meets(ramp.width, rise, ramp.run, limits)
 }
 
 pub spec fn is_feature(spot: Spot, feature: Feature, site: Site) -> Bool {
