@@ -13,6 +13,7 @@
 6. A site that has a usable route passes. Any other is shown the route with the fewest barriers, and
    all of that route's barriers.
 7. A remedy is offered only for a barrier that it would remove.
+8. Staff are told to measure steps only when a listed ramp might then fit.
 
 ## Other rules
 
@@ -44,6 +45,9 @@
   landings. Remedies aren't combined, and stock isn't counted.
 - A portable ramp fits steps or a slope if it's no wider than they are, and it has to be at least as
   long as the slope that it covers. At a threshold, it may be wider than the door.
+- Staff are told to measure steps if one listed ramp would remove them for some value of what's
+  missing, even a rise of 0. Otherwise no listed remedy applies. In a tie between routes, steps that
+  lack a measurement have no remedy either way.
 - A site whose survey doesn't connect an arrival, a check-in and a booth fails, with no route shown.
 - An unknown keyword, field or place, a repeated name, or a value that isn't a whole number is a
   mistake in the file, and not a missing measurement. Only a file's first mistake is reported.

@@ -104,6 +104,8 @@ there is one. That the program finishes without crashing is only tested.
 - A remedy is judged to remove a barrier exactly when the table above says so, and for a portable
   ramp, it fits as NOTES.md says and its whole rise is within the limit. None is for a missing
   measurement, an unlock is only for a door, and only a ramp is for steps.
+- The advice chosen for a barrier is to measure it exactly when it's steps that lack a width or a
+  rise, and some listed ramp would remove them for some value of what's missing.
 - Each survey that can be read is checked, and its report is printed, using the limits and remedies
   that were loaded from the files named for them. A report begins with PASS if its verdict is a pass,
   and otherwise with FAIL. If a run with a valid command line finishes, its exit code is 0 exactly

@@ -3,7 +3,7 @@ import ./faults { Fault, Measure }
 import ./limits { Limits }
 import ./lines { Line }
 import ./rules
-import ./site { Feature, Floor, Link, Place, Site, Spot, Way }
+import ./site { Feature, Floor, Link, Place, Site, Spot, Steps, Way }
 import ./slope { Length, Run, Slope }
 import ./written
 
@@ -135,6 +135,17 @@ pub fn Remedy.removes(self, fault: Fault, spot: Spot, site: Site, limits: Limits
       and enlargement.gains.get(measure) is some(gain)
       and gain >= limit - actual
   }
+}
+
+// Whether this is a ramp that removes the steps, if what wasn't measured turns out for the best.
+pub fn Remedy.could_fit(self, steps: Steps, limits: Limits) -> Bool {
+  claim result == rules.could_fit(self, steps, limits)
+
+  :ramp(ramp) = @kind else return false
+  (width, rise) = (steps.width else ramp.width, steps.rise else 0)
+  is_enough = ramp.fits_in(width) and ramp.can_climb(rise, limits)
+  prove is_enough == rules.would_fit(ramp, steps, width, rise, limits)
+  is_enough
 }
 
 // Whether this is a room that the remedy makes big enough to be a landing.

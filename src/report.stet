@@ -55,7 +55,8 @@ fn advice(site: Site, barrier: Barrier, limits: Limits, remedies: [Remedy]) -> L
   if barrier.fault is :unmeasured(_) | :lock_unknown { return ["Survey this, and check again."] }
   if barrier.spot is :link(id)
       and site.links[id].kind is :steps(steps)
-      and (steps.width is none or steps.rise is none) {
+      and (steps.width is none or steps.rise is none)
+      and remedies.any(remedy => remedy.could_fit(steps, limits)) {
     return [go_and_measure]
   }
 
