@@ -1,0 +1,189 @@
+// Sites with two ramps that need a landing between them, which may or may not be on the way.
+import ./report
+import ./samples { county_limits, county_remedies, good_door, good_floor, good_parking, ramp }
+import ./search { Effort }
+import ./survey
+import ./verdict
+
+fn report_on(lines: [Text], check_ins: Str = "hall", effort: Effort = search.usual_effort) -> Text {
+  site = survey.parse("""
+    site Church
+    arrive lot
+    check_in {check_ins}
+    vote hall
+    parking lot {good_parking}
+    room hall {good_floor}
+    {lines.join("\n")}
+    """)
+  var limits = county_limits()
+  limits.room.min_length = 1200  // So a room can be too small to be a landing.
+  outcome = verdict.of(site, limits, county_remedies(), effort)
+  report.text(site, "file", outcome, limits, county_remedies())
+}
+
+fn level(name_and_ends: Str) -> Text {
+  "path {name_and_ends} width=1200 rise=0 run=6000 cross_slope=1:60"
+}
+
+fn door(name_and_ends: Str) -> Text { "door {name_and_ends} {good_door} voting_day=unlocked" }
+
+fn landing(name: Str) -> Text { "landing {name} {good_floor}" }
+
+fn hill() -> List<Text> {
+  [
+    "junction bend",
+    landing("porch"),
+    ramp("lower lot bend", 700),
+    ramp("upper bend porch", 700),
+    door("front porch hall"),
+  ]
+}
+
+// A way out of the hall that needs no landing.
+fn back_way() -> List<Text> {
+  [
+    landing("terrace"),
+    "door exit hall terrace {good_door} voting_day=one_way",
+    "path drive terrace lot width=1200 rise=1400 run=28000 cross_slope=1:60",
+  ]
+}
+
+// A square of crossing paths, from g0_0 on.
+fn garden(size: Int, is_landing: fn(Int, Int) -> Bool) -> List<Text> {
+  var lines = List<Text>()
+  for y in 0..size {
+    for x in 0..size {
+      here = "g{y}_{x}"
+      lines.push(if is_landing(y, x) { landing(here) } else { "junction {here}" })
+      if y > 0 { lines.push(level("n{y}_{x} g{y - 1}_{x} {here}")) }
+      if x > 0 { lines.push(level("w{y}_{x} g{y}_{x - 1} {here}")) }
+    }
+  }
+
+  lines
+}
+
+const bend_needs_a_landing = """
+    1 barrier:
+      1. junction "bend": needs a landing, as the rise between landings is 1400 mm, over the maximum of 760 mm
+         No listed remedy applies.
+
+  """
+
+const hill_report = """
+  FAIL Church (file)
+    Route with the fewest barriers:
+      Arrive at parking "lot"
+        ramp "lower" to junction "bend"
+        ramp "upper" to landing "porch"
+        door "front" to room "hall"
+      Check in
+      Vote
+        door "front" to landing "porch"
+        ramp "upper" to junction "bend"
+        ramp "lower" to parking "lot"
+      Leave
+  {bend_needs_a_landing}
+  """
+
+test "going out to a landing and back doesn't help" {
+  expect report_on(hill()) == hill_report
+  expect report_on(hill() + [landing("patio"), level("side bend patio")]) == hill_report
+}
+
+test "nor does going round a loop" {
+  paths = [level("out bend patio"), level("across patio gate"), level("back gate bend")]
+  expect report_on(hill() + [landing("patio"), "junction gate"] + paths) == hill_report
+}
+
+test "nor does a garden of crossing paths off to the side" {
+  paths = garden(8, (y, x) => (y + x) % 3 == 2)
+  expect report_on(hill() + [level("side bend g0_0")] + paths) == hill_report
+}
+
+test "a longer way through a landing is a good route" {
+  expect report_on([
+    "junction top",
+    "junction foot",
+    landing("patio"),
+    ramp("lower lot top", 700),
+    level("direct top foot"),
+    level("out top patio"),
+    level("back patio foot"),
+    ramp("upper foot hall", 700),
+  ]) == """
+    PASS Church (file)
+      Route:
+        Arrive at parking "lot"
+          ramp "lower" to junction "top"
+          path "out" to landing "patio"
+          path "back" to junction "foot"
+          ramp "upper" to room "hall"
+        Check in
+        Vote
+          ramp "upper" to junction "foot"
+          path "back" to landing "patio"
+          path "out" to junction "top"
+          ramp "lower" to parking "lot"
+        Leave
+
+    """
+}
+
+test "different parts may use the same place, so a check-in to the side helps on the way in" {
+  one_door = hill() + ["room office {good_floor}", door("side bend office")]
+  way_in = """
+        Arrive at parking "lot"
+          ramp "lower" to junction "bend"
+          door "side" to room "office"
+        Check in
+          door "side" to junction "bend"
+          ramp "upper" to landing "porch"
+          door "front" to room "hall"
+        Vote
+    """
+  expect report_on(one_door + back_way(), check_ins: "office") == """
+    PASS Church (file)
+      Route:
+    {way_in}
+          door "exit" to landing "terrace"
+          path "drive" to parking "lot"
+        Leave
+
+    """
+  expect report_on(one_door, check_ins: "office") == """
+    FAIL Church (file)
+      Route with the fewest barriers:
+    {way_in}
+          door "front" to landing "porch"
+          ramp "upper" to junction "bend"
+          ramp "lower" to parking "lot"
+        Leave
+    {bend_needs_a_landing}
+    """
+}
+
+test "a voter may pass through one check-in room to use another" {
+  rooms: List<Text> = [
+    "room nook width=1525 length=1300 slope=0:1",
+    "room office {good_floor}",
+    ramp("lower lot nook", 700),
+    door("side nook office"),
+    ramp("upper nook hall", 700),
+  ]
+  expect report_on(rooms + back_way(), check_ins: "nook office") == """
+    PASS Church (file)
+      Route:
+        Arrive at parking "lot"
+          ramp "lower" to room "nook"
+          door "side" to room "office"
+        Check in
+          door "side" to room "nook"
+          ramp "upper" to room "hall"
+        Vote
+          door "exit" to landing "terrace"
+          path "drive" to parking "lot"
+        Leave
+
+    """
+}
