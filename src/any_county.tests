@@ -114,10 +114,20 @@ fn expect_just_enough_landings(blocked: Blocked, model: World) {
   }
 }
 
+fn expect_no_side_trip(route: Route) {
+  ends = [0, route.check_in_at, route.vote_at, route.links.size]
+  for part in 0..3 {
+    places = route.places[ends[part]..=ends[part + 1]]
+    expect Set.of(places).size == places.size
+  }
+}
+
 fn expect_model_agrees(case: Case, effort: Effort) {
   model = case.world()
   best = model.least_cost()
-  match case.verdict(effort) {
+  outcome = case.verdict(effort)
+  if outcome is :passes(route) | :blocked(Blocked { route, .. }) { expect_no_side_trip(route) }
+  match outcome {
     :passes(route) => expect route.links.size == model.fewest_links([])
     :unconnected(leg) => {
       expect best is none
@@ -157,6 +167,23 @@ test "a search that runs out of effort names true barriers, and claims no more t
   for seed in 0..3000 {
     expect_model_agrees(drawn.case(seed, most_places: 8), :limited(seed % 8 * 2000))
   }
+}
+
+test "no side trip helps a site, or hides its best route, however little effort there is" {
+  set_time_limit(120s)
+  var helped_to_pass = 0, helped_otherwise = 0
+  for seed in 0..1500 {
+    case = drawn.hillside(seed, most_places: 7)
+    expect_model_agrees(case, :exhaustive)
+    expect_model_agrees(case, :limited(seed % 8 * 8000))
+
+    model = case.world()
+    with_side_trips = World { ..model, allows_side_trips: true }.least_cost()
+    if with_side_trips == model.least_cost() { continue }
+    if with_side_trips == free { helped_to_pass += 1 } else { helped_otherwise += 1 }
+  }
+
+  expect (min(helped_to_pass, 50), min(helped_otherwise, 50)) == (50, 50)
 }
 
 test "the drawn cases include each kind of verdict, and each kind of tie" {

@@ -24,6 +24,35 @@ pub fn case(seed: Int, most_places: Int) -> Case {
   Case { limits, remedies, site: dice.site(dice.between(3, most_places), limits) }
 }
 
+// A case where a side trip would often help. Most links are ramps, any two of which need a landing
+// between them, and there are landings off to the side.
+pub fn hillside(seed: Int, most_places: Int) -> Case {
+  Case { limits, remedies, site } = case(seed, most_places)
+  var dice = Dice { rng: random.new(seed), trouble: 0.03 }, hill = copy site
+  most = limits.rise.max_between_landings
+  for edit link in hill.links {
+    if dice.rng.chance(0.6) { link.kind = dice.ramp(dice.between((most + 1) / 2, most), limits) }
+  }
+
+  for at in 0..dice.between(1, 3) {
+    patio = PlaceId(hill.places.size)
+    hill.places.push(Place { name: "patio{at}", kind: :landing(dice.floor(limits.landing)) })
+    for way in 0..dice.one_of([1, 1, 2]) {
+      from = PlaceId(dice.between(0, Int(patio) - 1))
+      kind = if way == 0 { dice.ramp(0, limits) } else { dice.link(limits) }
+      hill.links.push(Link { name: "side{at}-{way}", from, to: patio, kind })
+    }
+  }
+
+  Case { limits, remedies, site: hill }
+}
+
+fn Dice.ramp(edit self, rise: Int, limits: Limits) -> LinkKind {
+  steepest = limits.ramp.max_slope
+  run = max((rise * steepest.run).ceil_div(steepest.rise), 1)
+  :ramp(Way { ..@way(limits.ramp, limits.rise), rise, run })
+}
+
 fn Dice.between(edit self, low: Int, high: Int) -> Int { @rng.between(low, high) }
 
 fn Dice.one_of<T: Copy + Owned>(edit self, choices: [T]) -> T { choices[@rng.below(choices.size)] }

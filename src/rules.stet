@@ -91,6 +91,18 @@ pub spec fn has_enough_landings(rises: [Int], is_landing: [Bool], limit: Int) ->
   }
 }
 
+// The route's three parts meet at check-in and at the booth. No place comes twice within a part,
+// counting both of its ends.
+pub spec fn has_no_side_trip(route: Route) -> Bool {
+  every later in 0..route.places.size {
+    every earlier in 0..later {
+      route.places[earlier] != route.places[later]
+        or earlier < route.check_in_at < later
+        or earlier < route.vote_at < later
+    }
+  }
+}
+
 // The route starts at an arrival, visits check-in and then a booth, and ends where it started.
 pub spec fn is_round_trip(route: Route, site: Site) -> Bool {
   route.places.size == route.links.size + 1
@@ -99,6 +111,7 @@ pub spec fn is_round_trip(route: Route, site: Site) -> Bool {
     and site.check_ins.has(route.places[route.check_in_at])
     and site.booths.has(route.places[route.vote_at])
     and route.places[route.links.size] == route.places[0]
+    and has_no_side_trip(route)
 }
 
 pub spec fn is_usable(route: Route, site: Site, limits: Limits) -> Bool {

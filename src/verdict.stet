@@ -29,6 +29,13 @@ pub fn of(
       and every id in route.links { rules.is_known_to_be_open(site.links[id]) }
   }
 
+  // Nobody is shown a route that comes to a place twice within one part.
+  claim if result is :passes(route) | :blocked(Blocked { route, .. }) {
+    route.places[..=route.check_in_at].all_distinct(id => id)
+      and route.places[route.check_in_at..=route.vote_at].all_distinct(id => id)
+      and route.places[route.vote_at..].all_distinct(id => id)
+  }
+
   // A site that has a usable route never fails.
   claim result is :passes(_) or every route: Route { not rules.is_usable(route, site, limits) }
   claim if result is :blocked(blocked) {

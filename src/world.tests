@@ -20,6 +20,7 @@ pub data World {
   arrivals: List<Int>,
   check_ins: List<Int>,
   booths: List<Int>,
+  allows_side_trips: Bool = false,  // To find the sites where the rule against them matters.
 }
 
 pub type Repair = place(Int) | add_landing(Int) | link(Int) | open_both_ways(Int)
@@ -49,18 +50,20 @@ fn World.repairs(self) -> List<(Repair, Cost)> {
   repairs
 }
 
-// A state is a place, the rise since a landing, and how many of check-in and voting are done.
+// A state is a place, the rise since a landing, how many of check-in and voting are done, and a bit
+// for each earlier place in this part of the route.
 fn World.fewest_links_from(self, arrival: Int, made: [Repair]) -> Int? {
-  var states: List<(Int, Int, Int)> = [(arrival, 0, 0)], link_count = 0
-  var seen = Set<(Int, Int, Int)>()
+  var states: List<(Int, Int, Int, Int)> = [(arrival, 0, 0, 0)], link_count = 0
+  var seen = Set<(Int, Int, Int, Int)>()
   while not states.is_empty() {
-    var one_link_on = List<(Int, Int, Int)>()
-    while states.pop() is some((here, risen, done)) {
-      if not seen.add((here, risen, done)) { continue }
+    var one_link_on = List<(Int, Int, Int, Int)>()
+    while states.pop() is some((here, risen, done, earlier)) {
+      if (earlier & (1 << here)) != 0 or not seen.add((here, risen, done, earlier)) { continue }
       if @places[here].cost != free and not made.has(:place(here)) { continue }
       if done == 2 and here == arrival { return link_count }
-      if done == 0 and @check_ins.has(here) { states.push((here, risen, 1)) }
-      if done == 1 and @booths.has(here) { states.push((here, risen, 2)) }
+      if done == 0 and @check_ins.has(here) { states.push((here, risen, 1, 0)) }
+      if done == 1 and @booths.has(here) { states.push((here, risen, 2, 0)) }
+      passed = if @allows_side_trips { 0 } else { earlier | (1 << here) }
       start = if @places[here].is_landing or made.has(:add_landing(here)) { 0 } else { risen }
       for at, edge in @edges {
         if edge.from != here and edge.to != here { continue }
@@ -70,9 +73,9 @@ fn World.fewest_links_from(self, arrival: Int, made: [Repair]) -> Int? {
         total = start + min(edge.rise, @max_rise)
         if total > @max_rise { continue }
         if edge.from == here {
-          one_link_on.push((edge.to, total, done))
+          one_link_on.push((edge.to, total, done, passed))
         } else if edge.wrong_way == free or made.has(:open_both_ways(at)) {
-          one_link_on.push((edge.from, total, done))
+          one_link_on.push((edge.from, total, done, passed))
         }
       }
     }
