@@ -10,10 +10,13 @@
    at the limit passes.
 5. A passing route never rises more than the limit between two landings, however it's cut up into
    ramps and paths.
-6. A site that has a usable route passes. Any other is shown the route with the fewest barriers, and
-   all of that route's barriers.
+6. A site that has a usable route passes, whether or not the search for the fewest barriers is cut
+   short. Any other is shown the route with the fewest barriers, and all of that route's barriers.
 7. A remedy is offered only for a barrier that it would remove.
 8. Staff are told to measure steps only when a listed ramp might then fit.
+9. A route has three parts: from the arrival to check-in, from there to the booth, and back to that
+   arrival. Within one part, counting both of its ends, no place comes twice. That holds for every
+   route that's shown, passing or failing, and for those that the other rules compare it with.
 
 ## Other rules
 
@@ -34,7 +37,10 @@
   that exist.
 - A level path, a door or a parking space doesn't count as a landing. Steps add their rise, and a
   threshold doesn't.
-- A route may pass a place more than once, and may pass through the voting room before check-in.
+- Different parts of a route may use the same places and links, and the rise carries over from one
+  part to the next. A longer way through a landing is a good route, if it repeats no place.
+- Any listed check-in room or booth will do, even if the voter passes through another one first. A
+  route may pass through the voting room before check-in.
 - Between routes with equally many barriers, the one with the fewest that no remedy removes is
   shown. Of the usable routes, one with the fewest links is shown.
 - A search that's cut short may miss the route with the fewest barriers, or the better of two that

@@ -31,7 +31,9 @@ pub fn hillside(seed: Int, most_places: Int) -> Case {
   var dice = Dice { rng: random.new(seed), trouble: 0.03 }, hill = copy site
   most = limits.rise.max_between_landings
   for edit link in hill.links {
-    if dice.rng.chance(0.6) { link.kind = dice.ramp(dice.between((most + 1) / 2, most), limits) }
+    if dice.rng.chance(0.6) {
+      link.kind = dice.ramp(dice.between((most + 1) / 2, most), limits)
+    }
   }
 
   for at in 0..dice.between(1, 3) {

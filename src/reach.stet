@@ -13,13 +13,19 @@ import ./slope { Length }
 
 pub data Progress { arrival: PlaceId, leg: Leg }
 
-// For each place, the least rise since a landing with which a voter gets there.
-pub data Reach { least_rise: List<Map<Progress, Length>> }
+// How a voter gets to a place: the rise since a landing, and some of the places that came earlier
+// in this leg, which it can't come to again.
+pub data Visit { risen: Length, passed: List<PlaceId> }
+
+// `visits` has the best visits to each place. Most sites that fail would do so even if side trips
+// were allowed. Their evidence is smaller, since a voter may as well check in and vote at the first
+// chance.
+pub data Reach { visits: List<Map<Progress, List<Visit>>>, allows_side_trips: Bool }
 
 type Goals { check_ins: Set<PlaceId>, booths: Set<PlaceId> }
 
 pub fn Reach.rules_out_a_route(self, site: Site, limits: Limits) -> Bool {
-  require @least_rise.size == site.places.size
+  require @visits.size == site.places.size
   claim if result {
     every route: Route { not rules.is_usable(route, site, limits) }
   }
@@ -29,9 +35,9 @@ pub fn Reach.rules_out_a_route(self, site: Site, limits: Limits) -> Bool {
     invariant every earlier in site.arrivals[..at] { is_unfinished(self, earlier, site, limits) }
 
     if not faults.of_place(site.places[arrival], limits).is_empty() { continue }
-    start = Progress { arrival, leg: goals.leg_after(:to_check_in, arrival) }
-    here = @least_rise[Int(arrival)]
-    if here.get(start) != 0 or here.has(Progress { arrival, leg: :back }) { return false }
+    if @visits[Int(arrival)].has(Progress { arrival, leg: :back }) { return false }
+    start = Progress { arrival, leg: :to_check_in }
+    if not @has_each_leg(arrival, start, Visit { risen: 0, passed: [] }, goals) { return false }
   }
 
   for at, link in site.links {
@@ -64,18 +70,36 @@ fn Reach.has_all_beyond(
     stays_inside(self, link, from, link.other_end(from), site, limits)
   }
 
-  (trips, to) = (@least_rise[Int(from)], link.other_end(from))
+  (trips, to) = (@visits[Int(from)], link.other_end(from))
   if trips.is_empty() or link.is_wrong_way_from(from) { return true }
   if not faults.of_link(link, limits).is_empty() { return true }
   if not faults.of_place(site.places[to], limits).is_empty() { return true }
 
   rise = faults.counted_rise(link, limits)
   is_landing = faults.is_landing(site.places[from], limits)
-  trips.all((progress, least) => {
-    risen = if is_landing { 0 } else { least }
-    next = Progress { ..progress, leg: goals.leg_after(progress.leg, to) }
+  trips.all((progress, visits) => visits.all(visit => {
+    risen = if is_landing { 0 } else { visit.risen }
     rise > limits.rise.max_between_landings - risen
-      or (@least_rise[Int(to)].get(next) is some(known) and known <= risen + rise)
+      or (not @allows_side_trips and visit.passed.has(to))
+      or @has_each_leg(
+        to,
+        progress,
+        Visit { risen: risen + rise, passed: visit.passed + [from] },
+        goals,
+      )
+  }))
+}
+
+// Whether this has the visit, or a better one, on each leg that the voter could go on with.
+fn Reach.has_each_leg(self, place: PlaceId, before: Progress, visit: Visit, goals: Goals) -> Bool {
+  furthest = goals.leg_after(before.leg, place)
+  Leg.all.all(leg => {
+    is_open =
+      leg == furthest or (not @allows_side_trips and Int(before.leg) <= Int(leg) < Int(furthest))
+    not is_open
+      or (@visits[Int(place)].get(Progress { ..before, leg }) is some(known) and known.any(it => {
+        it.risen <= visit.risen and it.passed.all(id => leg == before.leg and visit.passed.has(id))
+      }))
   })
 }
 

@@ -1,4 +1,4 @@
-import ./samples { county_limits, good_door, ramp, site_with }
+import ./samples { county_limits, good_door, good_floor, ramp, site_with }
 
 fn site_with_door(voting_day: Str) -> Site {
   site_with("""
@@ -20,8 +20,11 @@ test "evidence that leaves out a place, or overstates the rise there, is refused
   site = site_with_door("one_way")
   at = each(0..site.places.size)
   var lacking = reach_of(site), overstated = reach_of(site)
-  lacking.least_rise[at].clear()
-  for _, edit rise in overstated.least_rise[at] { rise += 1 }
+  lacking.visits[at].clear()
+  for _, edit visits in overstated.visits[at] {
+    for edit visit in visits { visit.risen += 1 }
+  }
+
   expect not lacking.rules_out_a_route(site, county_limits())
   expect not overstated.rules_out_a_route(site, county_limits())
 }
@@ -29,4 +32,27 @@ test "evidence that leaves out a place, or overstates the rise there, is refused
 test "a usable site's own reach doesn't rule out a route" {
   site = site_with_door("unlocked")
   expect not reach_of(site).rules_out_a_route(site, county_limits())
+}
+
+test "evidence that a landing is only on a side trip is accepted, until it's on the way" {
+  hill = """
+    junction bend
+    landing patio {good_floor}
+    {ramp("lower lot bend", 700)}
+    {ramp("upper bend hall", 700)}
+    door side bend patio {good_door} voting_day=unlocked
+    """
+  (aside, on_the_way) = (site_with(hill), site_with("{hill}\n{ramp("new patio hall", 700)}"))
+  reach = reach_of(aside)
+  expect reach.rules_out_a_route(aside, county_limits())
+  expect not reach.rules_out_a_route(on_the_way, county_limits())
+  expect not Reach { ..reach, allows_side_trips: true }.rules_out_a_route(aside, county_limits())
+
+  // Nor can it shut a voter out of the hall, by saying that they've been there.
+  var forged = reach
+  for _, edit visits in forged.visits[3] {
+    for edit visit in visits { visit.passed.push(PlaceId(1)) }
+  }
+
+  expect not forged.rules_out_a_route(on_the_way, county_limits())
 }

@@ -42,6 +42,33 @@ fn Route.is_round_trip(self, site: Site) -> Bool {
     and site.check_ins.has(@places[@check_in_at])
     and site.booths.has(@places[@vote_at])
     and @places.last() == @places[0]
+    and @has_no_side_trip()
+}
+
+// Whether no place comes twice within one of the route's three parts.
+pub fn Route.has_no_side_trip(self) -> Bool {
+  claim result == rules.has_no_side_trip(self)
+
+  var last_visit = Map<PlaceId, Size>()
+  for at, id in @places {
+    invariant every place, stop in last_visit { stop < at and @places[stop] == place }
+    invariant every stop in 0..at { last_visit.get(@places[stop]) is some(last) and last >= stop }
+    invariant every later in 0..at {
+      every earlier in 0..later {
+        @places[earlier] != @places[later]
+          or earlier < @check_in_at < later
+          or earlier < @vote_at < later
+      }
+    }
+
+    if last_visit.get(id) is some(last) and not (last < @check_in_at < at or last < @vote_at < at) {
+      return false
+    }
+
+    last_visit[id] = at
+  }
+
+  true
 }
 
 fn Route.can_use_links(self, site: Site, limits: Limits) -> Bool {

@@ -43,6 +43,14 @@ test "a route has to be unbroken, make its stops in order, and end where it bega
   expect not route.is_usable(site, county_limits())
 }
 
+test "a place can't come twice within a part, even at one of its ends" {
+  site = site_with(doors)
+  twice = follow(site, ["in", "out", "in", "out"], 1)
+  (check_in_at, vote_at) = each((1, 1), (1, 3), (3, 3))
+  route = Route { ..twice, check_in_at, vote_at }
+  expect not route.is_usable(site, county_limits()) and not route.is_unbroken(site)
+}
+
 test "rise adds up until a landing that meets its limits" {
   (middle, second_rise, is_usable) = each(
     ("junction mid", 360, true),

@@ -8,11 +8,17 @@
 // In a dense mesh of barriers, that can be exponentially many. So once the search has used up its
 // effort, a place takes no second trip that has barriers. It still finds a usable route if there is
 // one, and some route if there's any.
+//
+// A route can't take a side trip, which is to come to a place twice within one leg. If trips
+// carried every place that they've passed, few would beat another, and each way through a garden
+// would be tried. So at first they carry none. If the best route then has a side trip, the place
+// where that begins is watched, and the search starts again. No true route is ever ruled out, so
+// the first best route that has no side trip is the answer.
 import bitset { BitSet }
 import graph { UnionFind }
 import ./faults { Fault }
 import ./limits { Limits }
-import ./reach { Progress, Reach }
+import ./reach { Progress, Reach, Visit }
 import ./remedies { Remedy }
 import ./route { Route }
 import ./site { LinkId, Place, PlaceId, Site, Spot }
@@ -53,6 +59,7 @@ type Node {
   is_check_in: Bool = false,
   is_booth: Bool = false,
   moves: List<Move> = [],
+  watched: Set<PlaceId> = Set(),  // The places that a trip still remembers when it gets here.
 }
 
 type Position { arrival: PlaceId, leg: Leg, place: PlaceId }
@@ -61,6 +68,7 @@ type Trip {
   position: Position,
   risen: Length = 0,  // Since the last landing.
   met: BitSet = BitSet.new(),
+  passed: List<PlaceId> = [],  // The watched places that came earlier in this leg.
   barriers: Int = 0,
   unremedied: Int = 0,
   link_count: Int = 0,
@@ -70,6 +78,9 @@ type Trip {
 type Search {
   max_rise: Length,
   nodes: SideTable<PlaceId, Node>,
+  arrivals: List<PlaceId>,
+  last_legs: Map<PlaceId, Leg>,
+  is_watching: Bool = false,
   waiting: Heap<Trip> = Heap(),
   kept: List<Trip> = [],
   kept_at: Map<Position, List<Size>> = Map(),
@@ -84,27 +95,61 @@ pub fn fewest_barriers(
   effort: Effort = usual_effort,
 ) -> Found {
   var search = Search(site, limits, remedies)
-  last_legs = last_leg_from_each_arrival(site)
-  for arrival in site.arrivals {
+  loop {
+    trip = search.cheapest_round_trip(effort) else fail search.unconnected()
+    route = search.route_of(trip)
+    if route.has_no_side_trip() { return search.found(trip, route) }
+    search.watch_side_trips(route.places[..=route.check_in_at])
+    search.watch_side_trips(route.places[route.check_in_at..=route.vote_at])
+    search.watch_side_trips(route.places[route.vote_at..])
+  }
+}
+
+// Starts afresh, with the places that are watched by now.
+fn Search.cheapest_round_trip(edit self, effort: Effort) -> Trip? {
+  (@waiting, @kept, @kept_at, @effort_spent, @first_dropped) = (Heap(), [], Map(), 0, none)
+  for arrival in @arrivals {
     var trip = Trip { position: Position { arrival, leg: :to_check_in, place: arrival } }
-    for obstacle in search.nodes[arrival].obstacles { trip.meet(obstacle) }
-    search.waiting.push(trip, is_cheaper)
+    for obstacle in @nodes[arrival].obstacles { trip.meet(obstacle) }
+    @waiting.push(trip, is_cheaper)
   }
 
-  while search.waiting.pop(is_cheaper) is some(trip) {
+  while @waiting.pop(is_cheaper) is some(trip) {
     position = trip.position
-    if position.leg is :back and position.place == position.arrival { return search.found(trip) }
+    if position.leg is :back and position.place == position.arrival { return trip }
 
     // A trip that can't finish matters only to `reach`, which needs those with no barriers.
-    if trip.barriers > 0 and last_legs.get(position.arrival) != :back { continue }
-    if search.should_keep(trip, effort) { search.extend(trip) }
+    if trip.barriers > 0 and @last_legs.get(position.arrival) != :back { continue }
+    if @should_keep(trip, effort) { @extend(trip) }
   }
 
-  can_check_in = last_legs.any((_, leg) => leg is :to_booth)
-  fail Unconnected {
-    leg: if can_check_in { :to_booth } else { :to_check_in },
-    reach: search.reach(),
+  none
+}
+
+// Watches the place where each of a leg's side trips begins. It's watched wherever the side trip
+// could stray without meeting the rest of the leg, so that a whole garden is ruled out at once.
+// Past there it's forgotten, or the choices at separate side trips would multiply.
+fn Search.watch_side_trips(edit self, leg: [PlaceId]) {
+  var last_visit = Map<PlaceId, Size>(), at = 0
+  for stop, id in leg { last_visit[id] = stop }
+  while leg.get(at) is some(start) {
+    back_at = last_visit.get(start) else panic("that's in the leg")
+    if back_at > at {
+      aside = graph.reachable(leg[at + 1..back_at], id => {
+        @nodes[id].moves.map(move => move.to).filter(next => not last_visit.has(next))
+      })
+
+      for id in aside { @nodes[id].watched.add(start) }
+      @is_watching = true
+    }
+
+    at = back_at + 1
   }
+}
+
+fn Search.unconnected(self) -> Unconnected {
+  can_check_in = @last_legs.any((_, leg) => leg is :to_booth)
+  Unconnected { leg: if can_check_in { :to_booth } else { :to_check_in }, reach: @reach() }
 }
 
 // How far a voter could get if nothing were a barrier. Every link then leads both ways.
@@ -154,7 +199,7 @@ fn Search.new(site: Site, limits: Limits, remedies: [Remedy]) -> Search {
     }
   }
 
-  Search { max_rise, nodes }
+  Search { max_rise, nodes, arrivals: site.arrivals, last_legs: last_leg_from_each_arrival(site) }
 }
 
 type ObstacleMaker { site: read Site, limits: read Limits, remedies: [Remedy], next_id: Size = 0 }
@@ -188,13 +233,17 @@ fn Search.should_keep(edit self, trip: Trip, effort: Effort) -> Bool {
   }
 
   winner = rivals.find_where(rival => @kept[rival].beats(trip))
-  effort_per_rival = 1 + trip.met.key().size / 4  // Larger sets take longer to compare.
+
+  // Larger sets take longer to compare.
+  effort_per_rival = 1 + trip.met.key().size / 4 + trip.passed.size
   @effort_spent += (winner else rivals.size) * effort_per_rival
   winner is none
 }
 
 // Having met fewer barriers isn't enough to beat a trip, which may meet its own again for free.
-fn Trip.beats(self, other: Trip) -> Bool { @risen <= other.risen and other.met.has_all(@met) }
+fn Trip.beats(self, other: Trip) -> Bool {
+  @risen <= other.risen and other.met.has_all(@met) and @passed.all(id => other.passed.has(id))
+}
 
 fn Search.extend(edit self, trip: Trip) {
   index = @kept.size
@@ -213,21 +262,34 @@ fn Search.extend(edit self, trip: Trip) {
 }
 
 fn Search.queue_moves(edit self, trip: Trip, index: Size) {
-  for move in @nodes[trip.position.place].moves {
-    if move.rise > @max_rise - trip.risen { continue }
-    leg = trip.position.leg.after_reaching(@nodes[move.to])
-    var next = Trip {
-      ..trip,
-      position: Position { ..trip.position, leg, place: move.to },
-      risen: trip.risen + move.rise,
-      link_count: trip.link_count + 1,
-      last_move: (index, move.link),
-    }
+  here = trip.position
+  for move in @nodes[here.place].moves {
+    if move.rise > @max_rise - trip.risen or trip.passed.has(move.to) { continue }
+    there = @nodes[move.to]
+    furthest = here.leg.after_reaching(there)
 
-    for obstacle in move.obstacles { next.meet(obstacle) }
-    @waiting.push(next, is_cheaper)
-    @effort_spent += effort_per_queued_trip
+    // It can pay to pass a check-in or a booth and use another, but only to avoid a side trip.
+    for leg in Leg.all[Int(if @is_watching { here.leg } else { furthest })..=Int(furthest)] {
+      var next = Trip {
+        ..trip,
+        position: Position { ..here, leg, place: move.to },
+        risen: trip.risen + move.rise,
+        passed: if leg == here.leg { trip.remembered_at(there) } else { [] },
+        link_count: trip.link_count + 1,
+        last_move: (index, move.link),
+      }
+
+      for obstacle in move.obstacles { next.meet(obstacle) }
+      @waiting.push(next, is_cheaper)
+      @effort_spent += effort_per_queued_trip
+    }
   }
+}
+
+fn Trip.remembered_at(self, next: Node) -> List<PlaceId> {
+  var passed = @passed.filter(id => next.watched.has(id))
+  if next.watched.has(@position.place) { passed.push(@position.place) }
+  passed
 }
 
 fn Leg.after_reaching(self, node: Node) -> Leg {
@@ -235,7 +297,7 @@ fn Leg.after_reaching(self, node: Node) -> Leg {
   if self is :back or node.is_booth { :back } else { :to_booth }
 }
 
-fn Search.found(self, trip: Trip) -> Found {
+fn Search.route_of(self, trip: Trip) -> Route {
   var positions: List<Position> = [trip.position], links = List<LinkId>(), move = trip.last_move
   while move is some((index, link)) {
     positions.push(@kept[index].position)
@@ -244,13 +306,15 @@ fn Search.found(self, trip: Trip) -> Found {
   }
 
   positions.reverse()
-  route = Route {
+  Route {
     places: positions.map(position => position.place),
     links: links.reversed(),
     check_in_at: positions.count(position => position.leg is :to_check_in),
     vote_at: positions.count(position => position.leg is not :back),
   }
+}
 
+fn Search.found(self, trip: Trip, route: Route) -> Found {
   missing_landings = route.places.filter(id => {
     @nodes[id].no_landing is some(obstacle) and trip.met.has(obstacle.id)
   })
@@ -267,13 +331,14 @@ fn Search.found(self, trip: Trip) -> Found {
 
 // The trips with no barriers are the cheapest, so they're all tried before any other.
 fn Search.reach(self) -> Reach {
-  var least_rise = List.filled(@nodes.items.size, Map<Progress, Length>())
+  var visits = List.filled(@nodes.items.size, Map<Progress, List<Visit>>())
   for trip in @kept {
     if trip.barriers > 0 { break }
     Position { arrival, leg, place } = trip.position
-    edit least = least_rise[Int(place)].get_or_insert(Progress { arrival, leg }, trip.risen)
-    least = min(least, trip.risen)
+    edit best = visits[Int(place)].get_or_insert(Progress { arrival, leg }, [])
+    best.retain(it => it.risen < trip.risen or it.passed != trip.passed)
+    best.push(Visit { risen: trip.risen, passed: trip.passed })
   }
 
-  Reach { least_rise }
+  Reach { visits, allows_side_trips: not @is_watching }
 }

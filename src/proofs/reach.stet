@@ -13,15 +13,45 @@ spec fn leg_after(leg: Leg, place: PlaceId, site: Site) -> Leg {
   if has_voted { :back } else if has_checked_in { :to_booth } else { :to_check_in }
 }
 
-spec fn least_at(reach: Reach, place: PlaceId, progress: Progress) -> Length? {
-  (try reach.least_rise.get(Int(place))).get(progress)
+// Whether the reach has to follow a voter who gets to a place on one leg, and leaves on another.
+spec fn is_followed(reach: Reach, before: Leg, after: Leg, place: PlaceId, site: Site) -> Bool {
+  furthest = leg_after(before, place, site)
+  after == furthest or (not reach.allows_side_trips and Int(before) <= Int(after) < Int(furthest))
+}
+
+spec fn visits_at(reach: Reach, place: PlaceId, progress: Progress) -> [Visit] {
+  here = reach.visits.get(Int(place)) else return []
+  if here.get(progress) is some(visits) { visits } else { [] }
+}
+
+// Some visit is no worse than one that has risen this far, and passed these places.
+spec fn covers(visits: [Visit], risen: Int, passed: [PlaceId]) -> Bool {
+  any visit in visits {
+    visit.risen <= risen and every id in visit.passed { passed.has(id) }
+  }
+}
+
+spec fn has_legs(
+  reach: Reach,
+  place: PlaceId,
+  before: Progress,
+  risen: Int,
+  passed: [PlaceId],
+  site: Site,
+) -> Bool {
+  every leg: Leg {
+    if is_followed(reach, before.leg, leg, place, site) {
+      visits = visits_at(reach, place, Progress { ..before, leg })
+      covers(visits, risen, if leg == before.leg { passed } else { [] })
+    }
+  }
 }
 
 // A trip starts at this arrival, if it's usable, and none gets back to it.
 spec fn is_unfinished(reach: Reach, arrival: PlaceId, site: Site, limits: Limits) -> Bool {
   if site.places.get(Int(arrival)) is some(place) and rules.place_meets(place, limits) {
-    least_at(reach, arrival, Progress { arrival, leg: leg_after(:to_check_in, arrival, site) }) == 0
-      and least_at(reach, arrival, Progress { arrival, leg: :back }) is none
+    has_legs(reach, arrival, Progress { arrival, leg: :to_check_in }, 0, [], site)
+      and visits_at(reach, arrival, Progress { arrival, leg: :back }).size == 0
   }
 }
 
@@ -40,12 +70,12 @@ spec fn stays_inside(
     and rules.place_meets(there, limits)
 
   not is_open or every progress: Progress {
-    if least_at(reach, from, progress) is some(least) {
-      risen = if rules.counts_as_landing(here, limits) { 0 } else { least }
+    every visit in visits_at(reach, from, progress) {
+      risen = if rules.counts_as_landing(here, limits) { 0 } else { visit.risen }
       total = risen + rules.rise_of(link, limits)
-      next = Progress { ..progress, leg: leg_after(progress.leg, to, site) }
       total > limits.rise.max_between_landings
-        or (least_at(reach, to, next) is some(known) and known <= total)
+        or (not reach.allows_side_trips and visit.passed.has(to))
+        or has_legs(reach, to, progress, total, visit.passed + [from], site)
     }
   }
 }
@@ -59,9 +89,23 @@ spec fn is_closed(reach: Reach, site: Site, limits: Limits) -> Bool {
 }
 
 // The leg that a voter is on at a stop, having checked in and voted at the first chance.
-spec fn leg_at(stop: Int, route: Route, site: Site) -> Leg {
-  before = if stop <= 0 { Leg.to_check_in } else { leg_at(stop - 1, route, site) }
+spec fn soonest_leg_at(stop: Int, route: Route, site: Site) -> Leg {
+  before = if stop <= 0 { Leg.to_check_in } else { soonest_leg_at(stop - 1, route, site) }
   if route.places.get(stop) is some(place) { leg_after(before, place, site) } else { before }
+}
+
+// The leg on which the reach follows a voter from a stop.
+spec fn leg_at(stop: Int, reach: Reach, route: Route, site: Site) -> Leg {
+  if reach.allows_side_trips { return soonest_leg_at(stop, route, site) }
+  if stop >= route.vote_at { return :back }
+  if stop >= route.check_in_at { :to_booth } else { :to_check_in }
+}
+
+// The places before a stop that a visit there may say it has passed.
+spec fn passed_before(stop: Int, reach: Reach, route: Route) -> [PlaceId] {
+  if not 0 <= stop < route.places.size { return [] }
+  if reach.allows_side_trips or stop < route.check_in_at { return route.places[..stop] }
+  route.places[if stop < route.vote_at { route.check_in_at } else { route.vote_at }..stop]
 }
 
 // The last landing before a stop, or else the route's start.
@@ -81,13 +125,15 @@ proof fn is_inside_at(stop: Int, reach: Reach, route: Route, site: Site, limits:
 
   rises = route.links.map(id => rules.rise_of(site.links[id], limits))
   is_landing = route.places.map(id => rules.is_measured_landing(site.places[id], limits))
-  leg = leg_at(stop, route, site)
+  leg = leg_at(stop, reach, route, site)
   since = landing_before(stop, is_landing)
   claim if stop >= route.check_in_at { leg is not :to_check_in }
   claim if stop >= route.vote_at { leg is :back }
-  claim least_at(reach, route.places[stop], Progress { arrival: route.places[0], leg })
-      is some(least)
-    and least <= rises[since..stop].sum()
+  claim covers(
+    visits_at(reach, route.places[stop], Progress { arrival: route.places[0], leg }),
+    rises[since..stop].sum(),
+    passed_before(stop, reach, route),
+  )
 
   prove is_unfinished(reach, route.places[0], site, limits)
   if stop > 0 {
