@@ -75,6 +75,9 @@ type Trip {
   last_move: (Size, LinkId)? = none,  // The kept trip that this one extends, and by which link.
 }
 
+// What a search that may take side trips shows of every route. None is cheaper than `cheapest`.
+type Bound { cheapest: Trip, reach: Reach }
+
 type Search {
   max_rise: Length,
   nodes: SideTable<PlaceId, Node>,
@@ -95,18 +98,39 @@ pub fn fewest_barriers(
   effort: Effort = usual_effort,
 ) -> Found {
   var search = Search(site, limits, remedies)
+  var effort_on_barriers = 0
   loop {
     trip = search.cheapest_round_trip(effort) else fail search.unconnected()
     route = search.route_of(trip)
-    if route.has_no_side_trip() { return search.found(trip, route) }
+    bound = Bound { cheapest: search.first_dropped else trip, reach: search.reach() }
+    if route.has_no_side_trip() { return search.found(trip, bound) }
+
+    // Another trip often does as well with no side trip. Once the site is known to fail and the
+    // effort is used up, a dearer one has to do.
+    if trip.barriers > 0 { effort_on_barriers += search.effort_spent }
+    is_last_try = trip.barriers > 0 and effort.is_used_up(effort_on_barriers)
+    dearest: Trip? = if is_last_try { none } else { trip }
+    if search.cheapest_round_trip(effort, is_direct: true, dearest: dearest) is some(direct) {
+      return search.found(direct, bound)
+    }
+
     search.watch_side_trips(route.places[..=route.check_in_at])
     search.watch_side_trips(route.places[route.check_in_at..=route.vote_at])
     search.watch_side_trips(route.places[route.vote_at..])
   }
 }
 
-// Starts afresh, with the places that are watched by now.
-fn Search.cheapest_round_trip(edit self, effort: Effort) -> Trip? {
+fn Effort.is_used_up(self, spent: Int) -> Bool { self is :limited(most) and spent >= most }
+
+// Starts afresh, with the places that are watched by now. A direct search takes no side trip at
+// all. It finds some route if there's any, but may miss the best, since a trip can be beaten by one
+// that has blocked its own way.
+fn Search.cheapest_round_trip(
+  edit self,
+  effort: Effort,
+  is_direct: Bool = false,
+  dearest: Trip? = none,
+) -> Trip? {
   (@waiting, @kept, @kept_at, @effort_spent, @first_dropped) = (Heap(), [], Map(), 0, none)
   for arrival in @arrivals {
     var trip = Trip { position: Position { arrival, leg: :to_check_in, place: arrival } }
@@ -115,35 +139,56 @@ fn Search.cheapest_round_trip(edit self, effort: Effort) -> Trip? {
   }
 
   while @waiting.pop(is_cheaper) is some(trip) {
+    if dearest is some(limit) and is_cheaper(limit, trip) { break }
     position = trip.position
     if position.leg is :back and position.place == position.arrival { return trip }
 
     // A trip that can't finish matters only to `reach`, which needs those with no barriers.
     if trip.barriers > 0 and @last_legs.get(position.arrival) != :back { continue }
-    if @should_keep(trip, effort) { @extend(trip) }
+    if @should_keep(trip, effort) and not (is_direct and @has_come_back(trip)) { @extend(trip) }
   }
 
   none
 }
 
-// Watches the place where each of a leg's side trips begins. It's watched wherever the side trip
-// could stray without meeting the rest of the leg, so that a whole garden is ruled out at once.
-// Past there it's forgotten, or the choices at separate side trips would multiply.
+// Whether the trip's last move took it to a place that it had been to in that leg.
+fn Search.has_come_back(self, trip: Trip) -> Bool {
+  (previous, _) = trip.last_move else return false
+  again = Position { ..@kept[previous].position, place: trip.position.place }
+  earlier = @kept_at.get(again) else return false
+  var move = trip.last_move
+  while move is some((index, _)) and index >= earlier[0] {
+    if @kept[index].position == again { return true }
+    move = @kept[index].last_move
+  }
+
+  false
+}
+
+// Watches the places where a leg's side trips begin. Going out and back makes a nest of them, and
+// watching all would keep too many trips apart. The outermost shuts off a garden, and the innermost
+// a dead end.
+//
+// A place is watched wherever its side trip could stray without meeting the rest of the leg. Past
+// there it's forgotten, or the choices at separate side trips would multiply.
 fn Search.watch_side_trips(edit self, leg: [PlaceId]) {
-  var last_visit = Map<PlaceId, Size>(), at = 0
-  for stop, id in leg { last_visit[id] = stop }
-  while leg.get(at) is some(start) {
+  var last_visit = Map<PlaceId, Size>(), nest_end = 0
+  for at, id in leg { last_visit[id] = at }
+  for at, start in leg {
     back_at = last_visit.get(start) else panic("that's in the leg")
-    if back_at > at {
-      aside = graph.reachable(leg[at + 1..back_at], id => {
-        @nodes[id].moves.map(move => move.to).filter(next => not last_visit.has(next))
-      })
+    if back_at == at { continue }
+    side_trip = leg[at + 1..back_at]
+    is_outermost = at >= nest_end
+    is_innermost = Set.of(side_trip).size == side_trip.size
+    if is_outermost { nest_end = back_at }
+    if not (is_outermost or is_innermost) { continue }
 
-      for id in aside { @nodes[id].watched.add(start) }
-      @is_watching = true
-    }
+    aside = graph.reachable(side_trip, id => {
+      @nodes[id].moves.map(move => move.to).filter(next => not last_visit.has(next))
+    })
 
-    at = back_at + 1
+    for id in aside { @nodes[id].watched.add(start) }
+    @is_watching = true
   }
 }
 
@@ -227,7 +272,7 @@ fn ObstacleMaker.make(edit self, barriers: Int, unremedied: Int) -> Obstacle {
 
 fn Search.should_keep(edit self, trip: Trip, effort: Effort) -> Bool {
   rivals = @kept_at.get(trip.position) else return true
-  if trip.barriers > 0 and effort is :limited(most) and @effort_spent >= most {
+  if trip.barriers > 0 and effort.is_used_up(@effort_spent) {
     if @first_dropped is none and not @kept[rivals[0]].beats(trip) { @first_dropped = trip }
     return false
   }
@@ -314,18 +359,19 @@ fn Search.route_of(self, trip: Trip) -> Route {
   }
 }
 
-fn Search.found(self, trip: Trip, route: Route) -> Found {
+fn Search.found(self, trip: Trip, take bound: Bound) -> Found {
+  route = @route_of(trip)
   missing_landings = route.places.filter(id => {
     @nodes[id].no_landing is some(obstacle) and trip.met.has(obstacle.id)
   })
 
-  cheapest = @first_dropped else trip
+  Bound { cheapest, reach } = take bound
   Found {
     route,
     missing_landings: Set.of(missing_landings),
     lower_bound: cheapest.barriers,
     is_cut_short: (cheapest.barriers, cheapest.unremedied) < (trip.barriers, trip.unremedied),
-    reach: @reach(),
+    reach,
   }
 }
 

@@ -187,3 +187,91 @@ test "a voter may pass through one check-in room to use another" {
 
     """
 }
+
+fn two_ramps(top: Str, foot: Str) -> List<Text> {
+  [ramp("lower lot {top}", 700), ramp("upper {foot} hall", 700)]
+}
+
+fn link_count(report: Str) -> Int { report.lines().count(line => line.contains("\" to ")) }
+
+test "a garden is still off to the side if steps lead out of it" {
+  paths = garden(20, (y, x) => (y + x) % 3 == 2)
+  ways: List<Text> = [
+    level("side bend g0_0"),
+    "steps far g19_19 lot rise=700",
+    "steps near g19_19 porch",
+  ]
+  report = report_on(hill() + paths + ways)
+  expect report.contains("Route with the fewest barriers:") and report.contains("  1 barrier:")
+}
+
+test "the shortest way through a garden's far corner is found, of very many that tie" {
+  report = report_on(two_ramps("g0_0", "g0_1") + garden(30, (y, x) => y == 29 and x == 29))
+  expect report.starts_with("PASS") and link_count(report) == 2 * (1 + 58 + 57 + 1)
+}
+
+test "a plaza with a landing beside every crossing has none on the way" {
+  var lines = two_ramps("g0_0", "g7_7") + garden(8, (_, _) => false)
+  for at in 0..64 {
+    lines += [landing("bench{at}"), level("to{at} g{at / 8}_{at % 8} bench{at}")]
+  }
+
+  report = report_on(lines)
+  expect report.contains("Route with the fewest barriers:") and report.contains("  1 barrier:")
+}
+
+test "the choices at a row of side trips don't multiply" {
+  var lines: List<Text> = [landing("rest0"), level("first lot rest0"), level("last rest40 hall")]
+  for n in 1..=40 {
+    lines += ["junction top{n}", "junction foot{n}", "junction a{n}", "junction b{n}"]
+    lines += [landing("near{n}"), landing("far{n}"), landing("rest{n}")]
+    lines += [ramp("lower{n} rest{n - 1} top{n}", 700), ramp("upper{n} foot{n} rest{n}", 700)]
+    for (from, to) in [
+      ("top", "near"),
+      ("top", "foot"),
+      ("top", "a"),
+      ("a", "b"),
+      ("b", "far"),
+      ("far", "foot"),
+    ] {
+      lines.push(level("{from}-{to}{n} {from}{n} {to}{n}"))
+    }
+  }
+
+  report = report_on(lines)
+  expect report.starts_with("PASS") and link_count(report) == 2 * (2 + 40 * 6)
+}
+
+test "a search that's cut short shows no side trip, and says how good a route could be" {
+  lines: List<Text> = [
+    "steps curb lot start rise=0",
+    "junction start",
+    "junction bend",
+    landing("patio"),
+    ramp("lower start bend", 700),
+    level("side bend patio"),
+    ramp("upper bend hall", 700),
+  ]
+  hurried = report_on(lines, effort: :limited(0))
+  expect hurried.contains("Every route has at least 1 barrier. The best one found:")
+  expect hurried.contains("  2 barriers:") and not hurried.contains("patio")
+  expect report_on(lines).contains("Route with the fewest barriers:")
+}
+
+test "nor does it pass a check-in room and come back to it" {
+  lines: List<Text> = [
+    "room nook width=1525 length=1300 slope=0:1",
+    "junction bend",
+    "junction foot",
+    landing("patio"),
+    landing("yard"),
+    ramp("lower lot bend", 700),
+    level("side bend patio"),
+    ramp("middle bend foot", 700),
+    door("front foot nook"),
+    door("back nook yard"),
+    ramp("upper nook hall", 700),
+  ]
+  report = report_on(lines, check_ins: "nook", effort: :limited(each(0..40) * 2000))
+  expect report.starts_with("FAIL") and not report.contains("patio") and not report.contains("yard")
+}

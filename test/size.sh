@@ -41,6 +41,20 @@ expect_report 0 'PASS Mesh' good
 sed 's/unlocked/locked/' good > locked
 expect_report 1 '1 barrier:' locked
 
+# The same mesh, as a garden of landings beside two ramps that need one between them.
+sed -e 's/^junction \(p.*_[0-9]*0\)$/landing \1 width=2000 length=2000 slope=0:1/' \
+  -e 's/^arrive .*/arrive lot/' -e '/^door /d' good > garden
+cat >> garden <<END
+junction lot
+ramp lower lot p1_1 width=1000 rise=700 run=8400 cross_slope=0:1
+ramp upper p1_1 hall width=1000 rise=700 run=8400 cross_slope=0:1
+END
+expect_report 1 '1. junction "p1_1": needs a landing' garden
+
+# If the ramps meet it at different places, a way through it is a good route.
+sed 's/upper p1_1/upper p2_1/' garden > on-the-way
+expect_report 0 'PASS Mesh' on-the-way
+
 # With no measurements, each path is four barriers, and very many routes tie.
 mesh 100 '' > blank
 expect_report 1 '792 barriers:' blank
