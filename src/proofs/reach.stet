@@ -117,6 +117,31 @@ spec fn landing_before(stop: Int, is_landing: [Bool]) -> Int {
   if is_landing.get(stop - 1) == true { stop - 1 } else { landing_before(stop - 1, is_landing) }
 }
 
+// A route with no side trip goes on to a new place, and remembers its last one until the leg ends.
+proof fn passes_on(at: Int, reach: Reach, route: Route, site: Site) {
+  require rules.is_round_trip(route, site), 0 <= at < route.links.size
+
+  (before, after) = (leg_at(at, reach, route, site), leg_at(at + 1, reach, route, site))
+  passed = passed_before(at, reach, route)
+  claim is_followed(reach, before, after, route.places[at + 1], site)
+  claim reach.allows_side_trips or not passed.has(route.places[at + 1])
+  claim if after == before {
+    passed_before(at + 1, reach, route) == passed + [route.places[at]]
+  }
+}
+
+proof fn covers_worse(
+  visits: [Visit],
+  risen: Int,
+  passed: [PlaceId],
+  more_risen: Int,
+  more_passed: [PlaceId],
+) {
+  require covers(visits, risen, passed), risen <= more_risen
+  require every id in passed { more_passed.has(id) }
+  claim covers(visits, more_risen, more_passed)
+}
+
 // A usable route is inside at every stop, having risen no less than is listed there.
 proof fn is_inside_at(stop: Int, reach: Reach, route: Route, site: Site, limits: Limits) {
   require is_closed(reach, site, limits), rules.is_usable(route, site, limits)
@@ -142,6 +167,29 @@ proof fn is_inside_at(stop: Int, reach: Reach, route: Route, site: Site, limits:
     (link, from, to) = (site.links[route.links[at]], route.places[at], route.places[stop])
     prove stays_inside(reach, link, from, to, site, limits)
     prove rises[since..stop].sum() <= limits.rise.max_between_landings
+    passes_on(at, reach, route, site)
+
+    before = Progress { arrival: route.places[0], leg: leg_at(at, reach, route, site) }
+    passed = passed_before(at, reach, route)
+    risen = rises[landing_before(at, is_landing)..at].sum()
+    found = visits_at(reach, from, before).first_where(it => {
+      it.risen <= risen and every id in it.passed { passed.has(id) }
+    })
+
+    prove found is not none
+    if found is some(visit) {
+      total = (if is_landing[at] { 0 } else { visit.risen }) + rises[at]
+      prove total <= rises[since..stop].sum()
+      prove reach.allows_side_trips or not visit.passed.has(to)
+      prove has_legs(reach, to, before, total, visit.passed + [from], site)
+      covers_worse(
+        visits_at(reach, to, Progress { ..before, leg }),
+        total,
+        if leg == before.leg { visit.passed + [from] } else { [] },
+        rises[since..stop].sum(),
+        passed_before(stop, reach, route),
+      )
+    }
   }
 }
 
