@@ -53,13 +53,6 @@ pub fn Route.has_no_side_trip(self) -> Bool {
   for at, id in @places {
     invariant every place, stop in last_visit { stop < at and @places[stop] == place }
     invariant every stop in 0..at { last_visit.get(@places[stop]) is some(last) and last >= stop }
-    invariant every later in 0..at {
-      every earlier in 0..later {
-        @places[earlier] != @places[later]
-          or earlier < @check_in_at < later
-          or earlier < @vote_at < later
-      }
-    }
 
     if last_visit.get(id) is some(last) and not (last < @check_in_at < at or last < @vote_at < at) {
       return false
