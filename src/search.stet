@@ -78,12 +78,16 @@ type Trip {
 // What a search that may take side trips shows of every route. None is cheaper than `cheapest`.
 type Bound { cheapest: Trip, reach: Reach }
 
+// A leg leaves `start` and comes back to it. `aside` has the places in between, and all that they
+// lead to without meeting the rest of the leg.
+type SideTrip { start: PlaceId, aside: Set<PlaceId> }
+
 type Search {
   max_rise: Length,
   nodes: SideTable<PlaceId, Node>,
   arrivals: List<PlaceId>,
   last_legs: Map<PlaceId, Leg>,
-  is_watching: Bool = false,
+  watched: Set<PlaceId> = Set(),  // All that any node watches.
   waiting: Heap<Trip> = Heap(),
   kept: List<Trip> = [],
   kept_at: Map<Position, List<Size>> = Map(),
@@ -165,31 +169,48 @@ fn Search.has_come_back(self, trip: Trip) -> Bool {
   false
 }
 
-// Watches the places where a leg's side trips begin. Going out and back makes a nest of them, and
-// watching all would keep too many trips apart. The outermost shuts off a garden, and the innermost
-// a dead end.
-//
-// A place is watched wherever its side trip could stray without meeting the rest of the leg. Past
-// there it's forgotten, or the choices at separate side trips would multiply.
+// Rules out at least one of the leg's side trips, if it has any. Its start is watched all over its
+// `aside`, so that a whole garden is ruled out at once. Past there it's forgotten, or the choices
+// at separate side trips would multiply.
 fn Search.watch_side_trips(edit self, leg: [PlaceId]) {
-  var last_visit = Map<PlaceId, Size>(), nest_end = 0
-  for at, id in leg { last_visit[id] = at }
-  for at, start in leg {
-    back_at = last_visit.get(start) else panic("that's in the leg")
-    if back_at == at { continue }
-    side_trip = leg[at + 1..back_at]
-    is_outermost = at >= nest_end
-    is_innermost = Set.of(side_trip).size == side_trip.size
-    if is_outermost { nest_end = back_at }
-    if not (is_outermost or is_innermost) { continue }
+  var chosen = @side_trips(leg)
 
-    aside = graph.reachable(side_trip, id => {
+  // Each new place that's watched in the open can double the trips that have to be kept there.
+  cheap = chosen.filter(it => @watched.has(it.start) or @is_dead_end(it))
+  if not cheap.is_empty() { chosen = cheap }
+  for side_trip in chosen {
+    for id in side_trip.aside { @nodes[id].watched.add(side_trip.start) }
+    @watched.add(side_trip.start)
+  }
+}
+
+// Going out and back makes a nest of side trips. This gives the outermost, the innermost, and those
+// that start at a watched place.
+fn Search.side_trips(self, leg: [PlaceId]) -> List<SideTrip> {
+  var last_visit = Map<PlaceId, Size>(), nest_end = 0, found = List<SideTrip>()
+  for at, id in leg { last_visit[id] = at }
+  for from, start in leg {
+    to = last_visit.get(start) else panic("that's in the leg")
+    if to == from { continue }
+    is_outermost = from >= nest_end
+    is_innermost = Set.of(leg[from..to]).size == to - from
+    if is_outermost { nest_end = to }
+    if not (is_outermost or is_innermost or @watched.has(start)) { continue }
+
+    aside = graph.reachable(leg[from + 1..to], id => {
       @nodes[id].moves.map(move => move.to).filter(next => not last_visit.has(next))
     })
 
-    for id in aside { @nodes[id].watched.add(start) }
-    @is_watching = true
+    found.push(SideTrip { start, aside })
   }
+
+  found
+}
+
+// Whether the only way out is by its start.
+fn Search.is_dead_end(self, side_trip: SideTrip) -> Bool {
+  SideTrip { start, aside } = side_trip
+  aside.all(id => id == start or @nodes[id].moves.all(it => it.to == start or aside.has(it.to)))
 }
 
 fn Search.unconnected(self) -> Unconnected {
@@ -314,7 +335,7 @@ fn Search.queue_moves(edit self, trip: Trip, index: Size) {
     furthest = here.leg.after_reaching(there)
 
     // It can pay to pass a check-in or a booth and use another, but only to avoid a side trip.
-    for leg in Leg.all[Int(if @is_watching { here.leg } else { furthest })..=Int(furthest)] {
+    for leg in Leg.all[Int(if @watched.is_empty() { furthest } else { here.leg })..=Int(furthest)] {
       var next = Trip {
         ..trip,
         position: Position { ..here, leg, place: move.to },
@@ -386,5 +407,5 @@ fn Search.reach(self) -> Reach {
     best.push(Visit { risen: trip.risen, passed: trip.passed })
   }
 
-  Reach { visits, allows_side_trips: not @is_watching }
+  Reach { visits, allows_side_trips: @watched.is_empty() }
 }

@@ -220,6 +220,17 @@ test "a plaza with a landing beside every crossing has none on the way" {
   expect report.contains("Route with the fewest barriers:") and report.contains("  1 barrier:")
 }
 
+test "nor do those landings slow the search for a way through one that's of no use" {
+  var lines = two_ramps("g11_11", "g10_11") + garden(12, (_, _) => false)
+  lines += [landing("corner"), level("in g0_0 corner"), ramp("out corner g0_1", 300)]
+  for at in 0..144 by 5 {
+    lines += [landing("bench{at}"), level("to{at} g{at / 12}_{at % 12} bench{at}")]
+  }
+
+  report = report_on(lines)
+  expect report.contains("Route with the fewest barriers:") and report.contains("  1 barrier:")
+}
+
 test "the choices at a row of side trips don't multiply" {
   var lines: List<Text> = [landing("rest0"), level("first lot rest0"), level("last rest40 hall")]
   for n in 1..=40 {
