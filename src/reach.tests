@@ -8,7 +8,9 @@ fn site_with_door(voting_day: Str) -> Site {
     """)
 }
 
-fn reach_of(site: Site) -> Reach { search.fewest_barriers(site, county_limits(), []).reach }
+fn reach_of(site: Site) -> Reach {
+  search.fewest_barriers(site, county_limits(), []).reach else panic("the site fails")
+}
 
 test "the evidence against a site is accepted, until its door is unlocked" {
   site = site_with_door(each("locked", "one_way", "?"))
@@ -27,11 +29,6 @@ test "evidence that leaves out a place, or overstates the rise there, is refused
 
   expect not lacking.rules_out_a_route(site, county_limits())
   expect not overstated.rules_out_a_route(site, county_limits())
-}
-
-test "a usable site's own reach doesn't rule out a route" {
-  site = site_with_door("unlocked")
-  expect not reach_of(site).rules_out_a_route(site, county_limits())
 }
 
 test "evidence that a landing is only on a side trip is accepted, until it's on the way" {

@@ -32,7 +32,7 @@ pub data Found {
   missing_landings: Set<PlaceId>,
   lower_bound: Int,
   is_cut_short: Bool,
-  reach: Reach,  // This is complete unless the route is usable.
+  reach: Reach?,  // This is none if the route is usable.
 }
 
 // Effort is counted in comparisons of two trips, so that the answer is the same on every machine.
@@ -76,7 +76,7 @@ type Trip {
 }
 
 // What a search that may take side trips shows of every route. None is cheaper than `cheapest`.
-type Bound { cheapest: Trip, reach: Reach }
+type Bound { cheapest: Trip, reach: Reach? }
 
 // A leg leaves `start` and comes back to it. `aside` has the places in between, and all that they
 // lead to without meeting the rest of the leg.
@@ -106,7 +106,8 @@ pub fn fewest_barriers(
   loop {
     trip = search.cheapest_round_trip(effort) else fail search.unconnected()
     route = search.route_of(trip)
-    bound = Bound { cheapest: search.first_dropped else trip, reach: search.reach() }
+    reach: Reach? = if trip.barriers > 0 { search.reach() } else { none }
+    bound = Bound { cheapest: search.first_dropped else trip, reach }
     if route.has_no_side_trip() { return search.found(trip, bound) }
 
     // Another trip often does as well with no side trip. Once the site is known to fail and the

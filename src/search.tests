@@ -110,3 +110,10 @@ test "a site that isn't connected has no route" {
   site.booths = [PlaceId(2)]
   expect fewest_barriers(site, county_limits(), []) fails Unconnected { leg: :to_booth, .. }
 }
+
+test "a usable site's own reach doesn't rule out a route" {
+  site = site_with("junction porch\n{ramp("up lot porch", 300)}\ndoor main porch hall {open}")
+  var search = Search(site, county_limits(), [])
+  expect search.cheapest_round_trip(:exhaustive) is not none
+  expect not search.reach().rules_out_a_route(site, county_limits())
+}

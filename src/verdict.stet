@@ -64,7 +64,8 @@ pub fn of(
   if named.is_empty() {
     :passes(found.route)
   } else {
-    confirm_no_route(found.reach, site, limits)
+    reach = found.reach else panic("a route with barriers comes with evidence")
+    confirm_no_route(reach, site, limits)
     :blocked(Blocked {
       route: found.route,
       barriers: named,
