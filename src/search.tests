@@ -83,6 +83,11 @@ test "a side trip to a landing isn't taken, even when the rise calls for one" {
     == "low high high low"
 }
 
+test "any one arrival will do, even a junction" {
+  expect best("steps curb lot street\njunction street\narrive street\ndoor main street hall {open}")
+    == "main main"
+}
+
 test "one new landing serves the way up and the way down" {
   ramps = [ramp("a lot p", 300), ramp("b p q", 300), ramp("c q hall", 300)].join("\n")
   expect missing_landings("junction p\njunction q\n{ramps}").size == 1
