@@ -54,6 +54,7 @@
 - Staff are told to measure steps if one listed ramp would remove them for some value of what's
   missing, even a rise of 0. Otherwise no listed remedy applies. In a tie between routes, steps that
   lack a measurement have no remedy either way.
+- If no remedies are listed at all, the barriers are shown with no advice.
 - A site whose survey doesn't connect an arrival, a check-in and a booth fails, with no route shown.
 - An unknown keyword, field or place, a repeated name, or a value that isn't a whole number is a
   mistake in the file, and not a missing measurement. Only a file's first mistake is reported.

@@ -36,14 +36,25 @@ Name as many surveys as you like. `--remedies` is optional. It exits with 0 if e
 if some fail, and 2 if a file can't be read or has a mistake in it. Any other code means that it
 didn't finish, or that its output was lost.
 
+A landing has to be on the way. A route has three parts: to check-in, to the booth, and back. No
+place comes twice within a part, so going out to a landing and back, or round a loop, doesn't help.
+
 A site with very many loops and barriers can have too many routes to try. Its report then says so,
 and gives the best route found and the fewest barriers that any route could have. `--exhaustive`
 tries them all, which can take very long. Pass or fail is the same either way. This can happen with
-some 60 places, if the best route has about 20 barriers.
+some 60 places, if the best route has about 20 barriers, or has a few and runs through a mesh of
+paths with landings off to the side.
 
 Routes with no barriers are always tried in full, and that has no bound on time or memory. It's
-instant with 200 arrivals, but 2,000 took 2 GB. A thousand choices in a row between a short ramp and
-a longer level path took 7 s and 1 GB.
+instant with 200 arrivals, but 2,000 took 2 GB, and a site that fails takes more. A thousand choices
+in a row between a short ramp and a longer level path took 10 s and 1.4 GB.
+
+A garden off to the side is quick, even with 10,000 places. What can be slow is a mesh of paths that
+the route has to cross, between ramps that need a landing, where side trips reach one but a way
+through is hard to find or to rule out. Of 2,000 random meshes of that kind, with 64 or 144 places,
+most were instant and all but one took under 5 s. That one, with 64 places and a one-way door beside
+its only landing on the way, hadn't finished after two minutes. A plaza with a landing beside each
+of its 1,600 crossings took 24 s.
 
 ## The files
 
@@ -96,8 +107,9 @@ there is one. That the program finishes without crashing is only tested.
 - The faults found in a place or a link are exactly the limits that it misses, the measurements that
   it lacks, and steps or a lock, each with the right numbers.
 - The route check accepts exactly the usable routes. Those are unbroken from an arrival through
-  check-in and a booth and back to that arrival, meet every limit, have no steps or missing
-  measurements, use only doors that open in that direction, and never rise too far between landings.
+  check-in and a booth and back to that arrival, come to no place twice within a part, meet every
+  limit, have no steps or missing measurements, use only doors that open in that direction, and
+  never rise too far between landings.
 - A failing route's barriers are all the faults on it, and each door that it goes through backward,
   once each. The only others are missing landings. Those are named only where the route rises too
   far between landings, and by the amount that's given.
@@ -115,21 +127,23 @@ there is one. That the program finishes without crashing is only tested.
 are. It's proved that they can't be skipped. If one fails, the program crashes with no verdict.
 - A site passes only if the route check accepts its route.
 - A site fails only if it has no usable route at all, even when the search is cut short.
-- A failing site's route is unbroken, and needs no landing besides those that are named.
+- A failing site's route is unbroken, comes to no place twice within a part, and needs no landing
+  besides those that are named.
 
 **Only tested**
 - That the route shown has the fewest barriers, and wins the ties in NOTES.md. That each new landing
   is needed given the others, and reports the highest rise through it. The order of the barriers.
   That a site is called unconnected only if it is, and that a search that's cut short says so and
   gives a true lower bound. These are compared with a slow model on 3,200 random sites of up to 14
-  places, each with its own limits and remedies. The number of barriers is also compared on 3,000
-  sites under the sample limits.
+  places, each with its own limits and remedies, and on 1,500 with landings off to the side. So is
+  that a passing route has the fewest links. The number of barriers is also compared on 3,000 sites
+  under the sample limits.
 - That a barrier is gone when its remedy is put in place and that spot is measured again, and that no
   enlargement that would remove one is left out. That the landings that are named are just those
   still needed once the rooms are brought up to their limits.
 - Loading the files and splitting them into lines, names and fields, that a good file is accepted,
   and which mistakes are refused. Generated files are written in many styles, and read back.
-- The rest of the report: the route, barriers, numbers and remedies as they're printed, and the
+- The rest of the report: the route, barriers, numbers and advice as they're printed, and the
   totals. The output for 500 random counties is read back and compared with the verdicts.
-- Size: 5,000 surveys in one run, and a grid of 10,000 places with one arrival, each take a few
-  seconds at most. Other sites of that size can take far more, as is said above.
+- Size: 5,000 surveys in one run, and a grid of 10,000 places with one arrival, on the way or off
+  to the side, each take a few seconds at most. Other sites can take far more, as is said above.

@@ -1,6 +1,7 @@
 // Checks the search's evidence that a site has no usable route. The search lists everywhere that a
 // voter can get to without meeting a barrier. If that has each arrival, no usable link leads out of
-// it, and no trip in it is finished, then there's no usable route, however the list was made.
+// it except by a side trip, and no trip in it is finished, then there's no usable route, however
+// the list was made.
 part proofs/reach
 
 import ./faults
