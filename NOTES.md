@@ -17,6 +17,9 @@
 9. A route has three parts: from the arrival to check-in, from there to the booth, and back to that
    arrival. Within one part, counting both of its ends, no place comes twice. That holds for every
    route that's shown, passing or failing, and for those that the other rules compare it with.
+10. With a plan's items in place, its route meets every limit, including the rise between landings.
+11. A site gets "No plan" only if no set of items would open it, even when the search is cut short.
+12. The list of what to bring is exactly the total of the plans that are shown.
 
 ## Other rules
 
@@ -36,7 +39,7 @@
 - A missing landing reports the most that the route rises, through that place, between the landings
   that exist.
 - A level path, a door or a parking space doesn't count as a landing. Steps add their rise, and a
-  threshold doesn't.
+  threshold doesn't unless a plan puts a ramp there.
 - Different parts of a route may use the same places and links, and the rise carries over from one
   part to the next. A longer way through a landing is a good route, if it repeats no place.
 - Any listed check-in room or booth will do, even if the voter passes through another one first. A
@@ -46,15 +49,34 @@
 - A search that's cut short may miss the route with the fewest barriers, or the better of two that
   tie. Its report then says so. That's the one exception to rule 6, and it never changes a pass or a
   fail, or names a landing that its route can do without.
-- A remedy doesn't make a site pass. Staff put it in place, measure again, and check the new survey.
-- Each remedy is judged alone, against one barrier, and not by its effect on the rise between
-  landings. Remedies aren't combined, and stock isn't counted.
+- Neither a remedy nor a plan makes a site pass. Staff put it in place, measure again, and check the
+  new survey.
+- In the advice under a barrier, each remedy is judged alone, against that barrier, and not by its
+  effect on the rise between landings. Only a plan combines remedies.
 - A portable ramp fits steps or a slope if it's no wider than they are, and it has to be at least as
   long as the slope that it covers. At a threshold, it may be wider than the door.
 - Staff are told to measure steps if one listed ramp would remove them for some value of what's
   missing, even a rise of 0. Otherwise no listed remedy applies. In a tie between routes, steps that
   lack a measurement have no remedy either way.
 - If no remedies are listed at all, the barriers are shown with no advice.
+- An item is one listed remedy at one place or link, however often the voter passes it. A plan is a
+  set of items with which the site has a usable route, which may be any, from any arrival.
+- In a plan, an unlock opens a locked or one-way door both ways. It does nothing for a door whose
+  lock wasn't surveyed, and no item makes up for any other missing measurement.
+- An enlargement adds all of its gains to one thing of its kind, which may make a room a landing. If
+  several are on one thing, each measurement takes the largest gain.
+- A link takes one portable ramp at most, and only one that's offered for its steps, threshold or
+  slope as surveyed. So widening a path doesn't make a ramp fit it, and a link that has no such
+  barrier takes none, even to save rise. The link's other barriers stay.
+- A link with a portable ramp adds the height that the ramp climbs to the rise between landings,
+  even at a threshold, unless that height over the portable ramp's run is exempt.
+- The plan that's shown has the fewest items, then the least total of their positions in the list of
+  remedies, then the fewest links in its route. If the search was cut short and may have missed a
+  better one by any of the three, its heading says so. It has no item that its route can do without.
+- A plan's items are listed where the voter first comes to their place or link, even one that's only
+  needed on the way back, and in the list's order there.
+- Stock never changes a plan, and a remedy with no stock given is never short. `stock=?` is a
+  mistake in the file.
 - A site whose survey doesn't connect an arrival, a check-in and a booth fails, with no route shown.
 - An unknown keyword, field or place, a repeated name, or a value that isn't a whole number is a
   mistake in the file, and not a missing measurement. Only a file's first mistake is reported.
