@@ -7,7 +7,9 @@ import ./site { Feature, Floor, Link, Place, Site, Spot, Steps, Way }
 import ./slope { Length, Run, Slope }
 import ./written
 
-pub data Remedy { name: Text, kind: RemedyKind }
+// `stock` is how many the county owns, if its list says.
+pub data Remedy { name: Text, kind: RemedyKind, stock: Count? = none }
+pub type Count = Int where it >= 0
 pub type RemedyKind = ramp(PortableRamp) | unlock | enlarge(Enlargement)
 pub data PortableRamp { width: Length, run: Run }
 
@@ -42,17 +44,26 @@ fn read_remedy(line: Line) -> Remedy {
     "ramp" => :ramp(portable_ramp(line))
     "enlarge" => :enlarge(enlargement(line))
     "unlock" => {
-      line.allow_fields([])
+      line.allow_fields(["stock"])
       :unlock
     }
     else => fail line.error("a remedy is ramp, unlock or enlarge, not '{line.keyword}'")
   }
 
-  Remedy { name: line.only_name(), kind }
+  Remedy { name: line.only_name(), kind, stock: stock(line) }
+}
+
+// This isn't a measurement, so a question mark won't do.
+fn stock(line: Line) -> Count? {
+  claim if succeeds { written.has_stock(line, result) }
+
+  value = try line.fields.get("stock")
+  slope.parse_length(value)
+    else fail line.error("stock has to be a whole number with no sign, not '{value}'")
 }
 
 fn portable_ramp(line: Line) -> PortableRamp {
-  line.allow_fields(["width", "run"])
+  line.allow_fields(["width", "run", "stock"])
   run = line.run("run") else fail line.missing("run")
   PortableRamp { width: line.required_length("width"), run }
 }
@@ -74,7 +85,7 @@ fn enlargement(line: Line) -> Enlargement {
   sizes = sizes_of(feature)
   if sizes.is_empty() { fail line.error("'{word}' has no size to enlarge") }
   keys: List<Str> = sizes.map(size => size.name)
-  line.allow_fields(["for"] + keys)
+  line.allow_fields(["for"] + keys + ["stock"])
 
   var gains = Map<Measure, Length>()
   prove every measure: Measure { sizes.has(measure) or not line.fields.has(measure.name) }

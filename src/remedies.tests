@@ -68,9 +68,19 @@ test "a mistake in a remedy is refused" {
     ("enlarge e for=gate width=5", "there's no such thing as 'gate'"),
     ("enlarge e for=steps width=5", "'steps' has no size to enlarge"),
     ("enlarge e for=room", "enlarge needs width or length"),
-    ("enlarge e for=door aisle=5", "enlarge has no field 'aisle' (it has for, width)"),
+    ("enlarge e for=door aisle=5", "enlarge has no field 'aisle' (it has for, width, stock)"),
   )
   expect parse(line) fails InputError { line_number: 1, message }
+}
+
+test "any remedy may have a stock, which is a whole number from 0 up" {
+  line = each("ramp r width=915 run=900", "unlock u", "enlarge e for=door width=5")
+  expect parse(line)[0].stock is none
+  expect parse("{line} stock=0")[0].stock == 0 and parse("{line} stock=12")[0].stock == 12
+
+  value = each("?", "", "-1", "+1", "1.5", "two")
+  message = "stock has to be a whole number with no sign, not '{value}'"
+  expect parse("{line} stock={value}") fails InputError { line_number: 1, message }
 }
 
 test "two remedies can't share a name, or the report couldn't say which one fits" {
@@ -84,6 +94,7 @@ test "any remedies are read as they were written" (
   ramp: PortableRamp,
   a: Length,
   b: Length,
+  stock: Count?,
   seed: Int,
 ) {
   enlargements: List<(Feature, List<(Measure, Length)>)> = [
@@ -98,13 +109,13 @@ test "any remedies are read as they were written" (
   ]
 
   var listed: List<Remedy> = [
-    Remedy { name: "ramp #1", kind: :ramp(ramp) },
+    Remedy { name: "ramp #1", kind: :ramp(ramp), stock },
     Remedy { name: "key", kind: :unlock },
   ]
 
   for at, (feature, gains) in enlargements {
     kind = RemedyKind.enlarge(Enlargement { feature, gains: Map.of_pairs(gains) })
-    listed.push(Remedy { name: "e{at}", kind })
+    listed.push(Remedy { name: "e{at}", kind, stock })
   }
 
   expect parse(writer.remedies_file(listed, seed)) == listed

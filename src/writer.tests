@@ -89,7 +89,8 @@ fn remedy_row(remedy: Remedy) -> Row {
     }
   }
 
-  Row { keyword, names: [remedy.name], fields }
+  stock: List<Field> = if remedy.stock is none { [] } else { [length("stock", remedy.stock)] }
+  Row { keyword, names: [remedy.name], fields: fields + stock }
 }
 
 fn place_row(place: Place) -> Row {

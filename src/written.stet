@@ -195,12 +195,20 @@ pub spec fn gives_enlargement(line: Line, enlargement: Enlargement) -> Bool {
   }
 }
 
+pub spec fn has_stock(line: Line, stock: Int?) -> Bool {
+  count = stock else return not line.fields.has("stock")
+  line.fields.get("stock") is some(text) and spells(text.bytes, count)
+}
+
 pub spec fn gives_remedy(line: Line, remedy: Remedy) -> Bool {
-  line.names is [name] and name == remedy.name and match remedy.kind {
-    :ramp(ramp) => line.keyword == "ramp"
-      and has_length(line, "width", ramp.width)
-      and has_length(line, "run", ramp.run)
-    :unlock => line.keyword == "unlock"
-    :enlarge(enlargement) => line.keyword == "enlarge" and gives_enlargement(line, enlargement)
-  }
+  line.names is [name]
+    and name == remedy.name
+    and has_stock(line, remedy.stock)
+    and match remedy.kind {
+      :ramp(ramp) => line.keyword == "ramp"
+        and has_length(line, "width", ramp.width)
+        and has_length(line, "run", ramp.run)
+      :unlock => line.keyword == "unlock"
+      :enlarge(enlargement) => line.keyword == "enlarge" and gives_enlargement(line, enlargement)
+    }
 }
