@@ -93,7 +93,7 @@ fn is_exempt(way: Way, limits: Limits) -> Bool {
     and Slope { rise, run }.is_within(gentle)
 }
 
-fn of_floor(floor: Floor, limits: FloorLimits) -> List<Fault> {
+pub fn of_floor(floor: Floor, limits: FloorLimits) -> List<Fault> {
   claim result.is_empty() == rules.floor_meets(floor, limits)
   claim every fault: Fault { result.has(fault) == rules.floor_has(floor, fault, limits) }
 

@@ -178,7 +178,7 @@ fn Enlargement.added_to(self, size: Length?, measure: Measure) -> Length? {
 }
 
 // How far the ramp would have to rise, if it's the answer to this fault and is known to fit there.
-fn PortableRamp.rise_over(self, link: Link, fault: Fault) -> Length? {
+pub fn PortableRamp.rise_over(self, link: Link, fault: Fault) -> Length? {
   match (link.kind, fault) {
     (:steps(steps), :steps) => if @fits_in(steps.width) { steps.rise } else { none }
     (:path(way) | :ramp(way), :too_steep(:slope, _, _)) => if @covers(way) {

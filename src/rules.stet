@@ -3,6 +3,7 @@
 import ./barriers { Barrier }
 import ./faults { Fault, Measure }
 import ./limits { FloorLimits, Limits, WayLimits }
+import ./plan { Item, Plan }
 import ./remedies { Enlargement, PortableRamp, Remedy }
 import ./route { Route }
 import ./site { Feature, Floor, Link, Place, PlaceId, Site, Spot, Steps, Way }
@@ -429,6 +430,153 @@ pub spec fn applies(remedy: Remedy, fault: Fault, spot: Spot, site: Site, limits
     :too_high(_, _, _) | :too_steep(_, _, _) => false
     :unmeasured(_) | :lock_unknown => false
   }
+}
+
+// These are about a site with remedies in place. `used` has those at one place or link.
+
+// The measurement was taken, and meets the limit with the largest gain. Gains don't add up.
+spec fn is_big_enough(
+  measured: Length?,
+  limit: Int,
+  feature: Feature,
+  measure: Measure,
+  used: [Remedy],
+) -> Bool {
+  measured is some(size)
+    and (size >= limit or any remedy in used {
+      remedy.kind is :enlarge(enlargement)
+        and enlargement.feature == feature
+        and enlargement.gains.get(measure) is some(gain)
+        and size + gain >= limit
+    })
+}
+
+spec fn floor_meets_with(
+  floor: Floor,
+  feature: Feature,
+  used: [Remedy],
+  limits: FloorLimits,
+) -> Bool {
+  is_big_enough(floor.width, limits.min_width, feature, :width, used)
+    and is_big_enough(floor.length, limits.min_length, feature, :length, used)
+    and no_steeper(floor.slope, limits.max_slope)
+}
+
+pub spec fn place_meets_with(place: Place, used: [Remedy], limits: Limits) -> Bool {
+  match place.kind {
+    :parking(space) => is_big_enough(space.width, limits.parking.min_width, :parking, :width, used)
+      and is_big_enough(space.aisle, limits.parking.min_aisle, :parking, :aisle, used)
+      and no_steeper(space.slope, limits.parking.max_slope)
+    :landing(floor) => floor_meets_with(floor, :landing, used, limits.landing)
+    :room(floor) => floor_meets_with(floor, :room, used, limits.room)
+    :junction => true
+  }
+}
+
+pub spec fn is_landing_with(place: Place, used: [Remedy], limits: Limits) -> Bool {
+  match place.kind {
+    :landing(floor) => floor_meets_with(floor, :landing, used, limits.landing)
+    :room(floor) => floor_meets_with(floor, :room, used, limits.landing)
+    :parking(_) | :junction => false
+  }
+}
+
+// The remedy is a portable ramp that's offered for the link's steps, threshold or slope, as
+// surveyed.
+pub spec fn is_ramp_for(remedy: Remedy, link: Link, limits: Limits) -> Bool {
+  remedy.kind is :ramp(ramp)
+    and ramp_fits(ramp.width, ramp.run, link)
+    and height_of(link) is some(height)
+    and ramp_meets(ramp.width, height, ramp.run, limits)
+    and match link.kind {
+      :path(way) => not way_no_steeper(way, limits.path.max_slope)
+      :ramp(way) => not way_no_steeper(way, limits.ramp.max_slope)
+      :door(_) => height > limits.door.max_threshold
+      :steps(_) => true
+    }
+}
+
+spec fn has_ramp(link: Link, used: [Remedy], limits: Limits) -> Bool {
+  any remedy in used { is_ramp_for(remedy, link, limits) }
+}
+
+spec fn has_unlock(used: [Remedy]) -> Bool {
+  any remedy in used { remedy.kind is :unlock }
+}
+
+// What a link adds to the rise between landings. Given several portable ramps, it takes the best.
+pub spec fn rise_with(link: Link, used: [Remedy], limits: Limits) -> Int {
+  claim result >= 0
+
+  if not has_ramp(link, used, limits) { return rise_of(link, limits) }
+  height = height_of(link) else 0
+  is_exempt = any remedy in used {
+    is_ramp_for(remedy, link, limits)
+      and remedy.kind is :ramp(ramp)
+      and limits.rise.exempt_up_to is some(gentle)
+      and height * gentle.run <= gentle.rise * ramp.run
+  }
+
+  if is_exempt { 0 } else { height }
+}
+
+// Whether a link takes a voter from one place to the other, and meets every limit.
+pub spec fn leads_with(
+  link: Link,
+  from: PlaceId,
+  to: PlaceId,
+  used: [Remedy],
+  limits: Limits,
+) -> Bool {
+  (leads(link, from, to) or (joins(link, from, to) and has_unlock(used)))
+    and link_meets_with(link, used, limits)
+}
+
+pub spec fn link_meets_with(link: Link, used: [Remedy], limits: Limits) -> Bool {
+  is_ramped = has_ramp(link, used, limits)
+  rise_with(link, used, limits) <= limits.rise.max_between_landings and match link.kind {
+    :path(way) => is_big_enough(way.width, limits.path.min_width, :path, :width, used)
+      and (way_no_steeper(way, limits.path.max_slope) or is_ramped)
+      and no_steeper(way.cross_slope, limits.path.max_cross_slope)
+    :ramp(way) => is_big_enough(way.width, limits.ramp.min_width, :ramp, :width, used)
+      and (way_no_steeper(way, limits.ramp.max_slope) or is_ramped)
+      and no_steeper(way.cross_slope, limits.ramp.max_cross_slope)
+    :door(door) => is_big_enough(door.width, limits.door.min_width, :door, :width, used)
+      and (at_most(door.threshold, limits.door.max_threshold) or is_ramped)
+      and door.voting_day is some(lock)
+      and (lock != :locked or has_unlock(used))
+    :steps(_) => is_ramped
+  }
+}
+
+pub spec fn used_at(spot: Spot, plan: Plan, remedies: [Remedy]) -> [Remedy] {
+  remedies.filter(remedy => plan.items.has(Item { spot, remedy: remedy.name }))
+}
+
+// With the plan's items in place, its route is usable.
+pub spec fn opens(plan: Plan, site: Site, limits: Limits, remedies: [Remedy]) -> Bool {
+  route = plan.route
+  is_round_trip(route, site)
+    and every id in route.places {
+      Int(id) < site.places.size
+        and place_meets_with(site.places[id], used_at(:place(id), plan, remedies), limits)
+    }
+    and every i, id in route.links {
+      used = used_at(:link(id), plan, remedies)
+      Int(id) < site.links.size
+        and leads_with(site.links[id], route.places[i], route.places[i + 1], used, limits)
+        and used.count(remedy => remedy.kind is :ramp(_)) <= 1
+        and every remedy in used {
+          remedy.kind is not :ramp(_) or is_ramp_for(remedy, site.links[id], limits)
+        }
+    }
+    and has_enough_landings(
+      route.links.map(id => rise_with(site.links[id], used_at(:link(id), plan, remedies), limits)),
+      route.places.map(
+        id => is_landing_with(site.places[id], used_at(:place(id), plan, remedies), limits)
+      ),
+      limits.rise.max_between_landings,
+    )
 }
 
 // The rest is about harm to a voter, and holds whatever limits a county sets.
