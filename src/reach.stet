@@ -2,14 +2,19 @@
 // voter can get to without meeting a barrier. If that has each arrival, no usable link leads out of
 // it except by a side trip, and no trip in it is finished, then there's no usable route, however
 // the list was made.
+//
+// The same evidence shows that a site has no plan, if it holds with all the remedies in place
+// everywhere.
 part proofs/reach
 
-import ./faults
+import ./fitted
 import ./limits { Limits }
+import ./plan { Plan }
+import ./remedies { Remedy }
 import ./route { Route }
 import ./rules
 import ./search { Leg }
-import ./site { Link, PlaceId, Site }
+import ./site { Link, LinkId, PlaceId, Site }
 import ./slope { Length }
 
 pub data Progress { arrival: PlaceId, leg: Leg }
@@ -25,17 +30,20 @@ pub data Reach { visits: List<Map<Progress, List<Visit>>>, allows_side_trips: Bo
 
 type Goals { check_ins: Set<PlaceId>, booths: Set<PlaceId> }
 
-pub fn Reach.rules_out_a_route(self, site: Site, limits: Limits) -> Bool {
+pub fn Reach.rules_out_a_route(self, site: Site, limits: Limits, remedies: [Remedy] = []) -> Bool {
   require @visits.size == site.places.size
   claim if result {
     every route: Route { not rules.is_usable(route, site, limits) }
+      and every plan: Plan { not rules.opens(plan, site, limits, remedies) }
   }
 
   goals = Goals { check_ins: Set.of(site.check_ins), booths: Set.of(site.booths) }
   for at, arrival in site.arrivals {
-    invariant every earlier in site.arrivals[..at] { is_unfinished(self, earlier, site, limits) }
+    invariant every earlier in site.arrivals[..at] {
+      is_unfinished(self, earlier, site, limits, remedies)
+    }
 
-    if not faults.of_place(site.places[arrival], limits).is_empty() { continue }
+    if not fitted.is_open(arrival, remedies, site, limits) { continue }
     if @visits[Int(arrival)].has(Progress { arrival, leg: :back }) { return false }
     start = Progress { arrival, leg: :to_check_in }
     if not @has_each_leg(arrival, start, Visit { risen: 0, passed: [] }, goals) { return false }
@@ -43,41 +51,49 @@ pub fn Reach.rules_out_a_route(self, site: Site, limits: Limits) -> Bool {
 
   for at, link in site.links {
     invariant every earlier in site.links[..at] {
-      stays_inside(self, earlier, earlier.from, earlier.to, site, limits)
-        and stays_inside(self, earlier, earlier.to, earlier.from, site, limits)
+      stays_inside(self, earlier, earlier.from, earlier.to, site, limits, remedies)
+        and stays_inside(self, earlier, earlier.to, earlier.from, site, limits, remedies)
     }
 
-    if not @has_all_beyond(link, link.from, goals, site, limits) { return false }
-    if not @has_all_beyond(link, link.to, goals, site, limits) { return false }
+    if not @has_all_beyond(LinkId(at), link.from, goals, site, limits, remedies) { return false }
+    if not @has_all_beyond(LinkId(at), link.to, goals, site, limits, remedies) { return false }
   }
 
   prove every route: Route { not rules.is_usable(route, site, limits) } by {
-    no_route_is_usable(self, route, site, limits)
+    no_route_is_usable(self, route, site, limits, remedies)
+  }
+
+  prove every plan: Plan { not rules.opens(plan, site, limits, remedies) } by {
+    no_plan_opens(self, plan, site, limits, remedies)
   }
 
   true
 }
 
-// Whether this has each trip that goes on through `link`, from its end at `from`.
+// Whether this has each trip that goes on through a link, from its end at `from`.
 fn Reach.has_all_beyond(
   self,
-  link: Link,
+  id: LinkId,
   from: PlaceId,
   goals: Goals,
   site: Site,
   limits: Limits,
+  remedies: [Remedy],
 ) -> Bool {
   claim if result and goals.are_those_of(site) {
-    stays_inside(self, link, from, link.other_end(from), site, limits)
+    link = site.links[id]
+    if link.from == from or link.to == from {
+      stays_inside(self, link, from, link.other_end(from), site, limits, remedies)
+    }
   }
 
+  link = site.links[id]
   (trips, to) = (@visits[Int(from)], link.other_end(from))
-  if trips.is_empty() or link.is_wrong_way_from(from) { return true }
-  if not faults.of_link(link, limits).is_empty() { return true }
-  if not faults.of_place(site.places[to], limits).is_empty() { return true }
+  if trips.is_empty() or not fitted.can_cross(id, from, remedies, site, limits) { return true }
+  if not fitted.is_open(to, remedies, site, limits) { return true }
 
-  rise = faults.counted_rise(link, limits)
-  is_landing = faults.is_landing(site.places[from], limits)
+  rise = fitted.rise(id, remedies, site, limits)
+  is_landing = fitted.is_landing(from, remedies, site, limits)
   trips.all((progress, visits) => visits.all(visit => {
     risen = if is_landing { 0 } else { visit.risen }
     rise > limits.rise.max_between_landings - risen

@@ -18,6 +18,13 @@ test "the evidence against a site is accepted, until its door is unlocked" {
   expect not reach_of(site).rules_out_a_route(site_with_door("unlocked"), county_limits())
 }
 
+test "evidence against a site rules out a plan only if no listed remedy gets a voter further" {
+  site = site_with_door(each("locked", "one_way"))
+  (hinges, key) = (remedies.parse("enlarge e for=door width=50"), remedies.parse("unlock u"))
+  expect reach_of(site).rules_out_a_route(site, county_limits(), hinges)
+  expect not reach_of(site).rules_out_a_route(site, county_limits(), hinges + key)
+}
+
 test "evidence that leaves out a place, or overstates the rise there, is refused" {
   site = site_with_door("one_way")
   at = each(0..site.places.size)

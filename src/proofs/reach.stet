@@ -1,10 +1,27 @@
-// Why a reach that passes the check leaves no usable route.
+// Why a reach that passes the check leaves no usable route, and no plan.
 part of reach
 
 spec fn Goals.are_those_of(self, site: Site) -> Bool {
   every id: PlaceId {
     @check_ins.has(id) == site.check_ins.has(id) and @booths.has(id) == site.booths.has(id)
   }
+}
+
+// The route would be usable with all the remedies in place everywhere.
+spec fn is_usable_at_best(route: Route, site: Site, limits: Limits, remedies: [Remedy]) -> Bool {
+  rules.is_round_trip(route, site)
+    and every id in route.places {
+      Int(id) < site.places.size and rules.place_meets_with(site.places[id], remedies, limits)
+    }
+    and every i, id in route.links {
+      Int(id) < site.links.size
+        and rules.leads_with(site.links[id], route.places[i], route.places[i + 1], remedies, limits)
+    }
+    and rules.has_enough_landings(
+      route.links.map(id => rules.rise_with(site.links[id], remedies, limits)),
+      route.places.map(id => rules.is_landing_with(site.places[id], remedies, limits)),
+      limits.rise.max_between_landings,
+    )
 }
 
 spec fn leg_after(leg: Leg, place: PlaceId, site: Site) -> Leg {
@@ -48,8 +65,15 @@ spec fn has_legs(
 }
 
 // A trip starts at this arrival, if it's usable, and none gets back to it.
-spec fn is_unfinished(reach: Reach, arrival: PlaceId, site: Site, limits: Limits) -> Bool {
-  if site.places.get(Int(arrival)) is some(place) and rules.place_meets(place, limits) {
+spec fn is_unfinished(
+  reach: Reach,
+  arrival: PlaceId,
+  site: Site,
+  limits: Limits,
+  remedies: [Remedy],
+) -> Bool {
+  if site.places.get(Int(arrival)) is some(place)
+      and rules.place_meets_with(place, remedies, limits) {
     has_legs(reach, arrival, Progress { arrival, leg: :to_check_in }, 0, [], site)
       and visits_at(reach, arrival, Progress { arrival, leg: :back }).size == 0
   }
@@ -62,17 +86,17 @@ spec fn stays_inside(
   to: PlaceId,
   site: Site,
   limits: Limits,
+  remedies: [Remedy],
 ) -> Bool {
   here = site.places.get(Int(from)) else return true
   there = site.places.get(Int(to)) else return true
-  is_open = rules.leads(link, from, to)
-    and rules.link_meets(link, limits)
-    and rules.place_meets(there, limits)
+  is_open = rules.leads_with(link, from, to, remedies, limits)
+    and rules.place_meets_with(there, remedies, limits)
 
   not is_open or every progress: Progress {
     every visit in visits_at(reach, from, progress) {
-      risen = if rules.counts_as_landing(here, limits) { 0 } else { visit.risen }
-      total = risen + rules.rise_of(link, limits)
+      risen = if rules.is_landing_with(here, remedies, limits) { 0 } else { visit.risen }
+      total = risen + rules.rise_with(link, remedies, limits)
       total > limits.rise.max_between_landings
         or (not reach.allows_side_trips and visit.passed.has(to))
         or has_legs(reach, to, progress, total, visit.passed + [from], site)
@@ -80,11 +104,11 @@ spec fn stays_inside(
   }
 }
 
-spec fn is_closed(reach: Reach, site: Site, limits: Limits) -> Bool {
-  every arrival in site.arrivals { is_unfinished(reach, arrival, site, limits) }
+spec fn is_closed(reach: Reach, site: Site, limits: Limits, remedies: [Remedy]) -> Bool {
+  every arrival in site.arrivals { is_unfinished(reach, arrival, site, limits, remedies) }
     and every link in site.links {
-      stays_inside(reach, link, link.from, link.to, site, limits)
-        and stays_inside(reach, link, link.to, link.from, site, limits)
+      stays_inside(reach, link, link.from, link.to, site, limits, remedies)
+        and stays_inside(reach, link, link.to, link.from, site, limits, remedies)
     }
 }
 
@@ -142,14 +166,21 @@ proof fn covers_worse(
   claim covers(visits, more_risen, more_passed)
 }
 
-// A usable route is inside at every stop, having risen no less than is listed there.
-proof fn is_inside_at(stop: Int, reach: Reach, route: Route, site: Site, limits: Limits) {
-  require is_closed(reach, site, limits), rules.is_usable(route, site, limits)
+// A route that's usable at best is inside at every stop, having risen no less than is listed there.
+proof fn is_inside_at(
+  stop: Int,
+  reach: Reach,
+  route: Route,
+  site: Site,
+  limits: Limits,
+  remedies: [Remedy],
+) {
+  require is_closed(reach, site, limits, remedies), is_usable_at_best(route, site, limits, remedies)
   require 0 <= stop <= route.links.size
   decreases stop
 
-  rises = route.links.map(id => rules.rise_of(site.links[id], limits))
-  is_landing = route.places.map(id => rules.is_measured_landing(site.places[id], limits))
+  rises = route.links.map(id => rules.rise_with(site.links[id], remedies, limits))
+  is_landing = route.places.map(id => rules.is_landing_with(site.places[id], remedies, limits))
   leg = leg_at(stop, reach, route, site)
   since = landing_before(stop, is_landing)
   claim if stop >= route.check_in_at { leg is not :to_check_in }
@@ -160,12 +191,12 @@ proof fn is_inside_at(stop: Int, reach: Reach, route: Route, site: Site, limits:
     passed_before(stop, reach, route),
   )
 
-  prove is_unfinished(reach, route.places[0], site, limits)
+  prove is_unfinished(reach, route.places[0], site, limits, remedies)
   if stop > 0 {
     at = stop - 1
-    is_inside_at(at, reach, route, site, limits)
+    is_inside_at(at, reach, route, site, limits, remedies)
     (link, from, to) = (site.links[route.links[at]], route.places[at], route.places[stop])
-    prove stays_inside(reach, link, from, to, site, limits)
+    prove stays_inside(reach, link, from, to, site, limits, remedies)
     prove rises[since..stop].sum() <= limits.rise.max_between_landings
     passes_on(at, reach, route, site)
 
@@ -193,12 +224,27 @@ proof fn is_inside_at(stop: Int, reach: Reach, route: Route, site: Site, limits:
   }
 }
 
-// So it would finish a trip.
-proof fn no_route_is_usable(reach: Reach, route: Route, site: Site, limits: Limits) {
-  require is_closed(reach, site, limits)
+// So it would finish a trip, and so would any route that's usable with fewer remedies.
+proof fn no_route_is_usable(
+  reach: Reach,
+  route: Route,
+  site: Site,
+  limits: Limits,
+  remedies: [Remedy],
+) {
+  require is_closed(reach, site, limits, remedies)
   claim not rules.is_usable(route, site, limits)
 
   if rules.is_usable(route, site, limits) {
-    is_inside_at(route.links.size, reach, route, site, limits)
+    is_inside_at(route.links.size, reach, route, site, limits, remedies)
+  }
+}
+
+proof fn no_plan_opens(reach: Reach, plan: Plan, site: Site, limits: Limits, remedies: [Remedy]) {
+  require is_closed(reach, site, limits, remedies)
+  claim not rules.opens(plan, site, limits, remedies)
+
+  if rules.opens(plan, site, limits, remedies) {
+    is_inside_at(plan.route.links.size, reach, plan.route, site, limits, remedies)
   }
 }
