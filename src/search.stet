@@ -18,6 +18,7 @@ import bitset { BitSet }
 import graph { UnionFind }
 import ./faults { Fault }
 import ./limits { Limits }
+import ./network { Landing, Move, Network, Node, Obstacle }
 import ./reach { Progress, Reach, Visit }
 import ./remedies { Remedy }
 import ./route { Route }
@@ -46,22 +47,6 @@ pub type Leg = to_check_in | to_booth | back
 // No arrival is connected to the end of this leg, even through barriers.
 pub data Unconnected { leg: Leg, reach: Reach }
 
-// Barriers that are always met together, such as all the faults of one door.
-type Obstacle { id: Size, barriers: Int, unremedied: Int }
-
-// `obstacles` has those of the link, and those of the place where it ends.
-type Move { link: LinkId, to: PlaceId, rise: Length, obstacles: List<Obstacle> }
-
-// A place as the search sees it. `no_landing` is none where there's a landing already.
-type Node {
-  obstacles: List<Obstacle>,
-  no_landing: Obstacle?,
-  is_check_in: Bool = false,
-  is_booth: Bool = false,
-  moves: List<Move> = [],
-  watched: Set<PlaceId> = Set(),  // The places that a trip still remembers when it gets here.
-}
-
 type Position { arrival: PlaceId, leg: Leg, place: PlaceId }
 
 type Trip {
@@ -69,8 +54,8 @@ type Trip {
   risen: Length = 0,  // Since the last landing.
   met: BitSet = BitSet.new(),
   passed: List<PlaceId> = [],  // The watched places that came earlier in this leg.
-  barriers: Int = 0,
-  unremedied: Int = 0,
+  count: Int = 0,
+  penalty: Int = 0,
   link_count: Int = 0,
   last_move: (Size, LinkId)? = none,  // The kept trip that this one extends, and by which link.
 }
@@ -101,27 +86,33 @@ pub fn fewest_barriers(
   remedies: [Remedy],
   effort: Effort = usual_effort,
 ) -> Found {
-  var search = Search(site, limits, remedies)
+  var search = Search(site, barriers_of(site, limits, remedies))
+  (trip, bound) = search.best_route(effort) else fail search.unconnected()
+  search.found(trip, bound)
+}
+
+// Returns the best finished trip that has no side trip.
+fn Search.best_route(edit self, effort: Effort) -> (Trip, Bound)? {
   var effort_on_barriers = 0
   loop {
-    trip = search.cheapest_round_trip(effort) else fail search.unconnected()
-    route = search.route_of(trip)
-    reach: Reach? = if trip.barriers > 0 { search.reach() } else { none }
-    bound = Bound { cheapest: search.first_dropped else trip, reach }
-    if route.has_no_side_trip() { return search.found(trip, bound) }
+    trip = try @cheapest_round_trip(effort)
+    route = @route_of(trip)
+    reach: Reach? = if trip.count > 0 { @reach() } else { none }
+    bound = Bound { cheapest: @first_dropped else trip, reach }
+    if route.has_no_side_trip() { return (trip, bound) }
 
     // Another trip often does as well with no side trip. Once the site is known to fail and the
     // effort is used up, a dearer one has to do.
-    if trip.barriers > 0 { effort_on_barriers += search.effort_spent }
-    is_last_try = trip.barriers > 0 and effort.is_used_up(effort_on_barriers)
+    if trip.count > 0 { effort_on_barriers += @effort_spent }
+    is_last_try = trip.count > 0 and effort.is_used_up(effort_on_barriers)
     dearest: Trip? = if is_last_try { none } else { trip }
-    if search.cheapest_round_trip(effort, is_direct: true, dearest: dearest) is some(direct) {
-      return search.found(direct, bound)
+    if @cheapest_round_trip(effort, is_direct: true, dearest: dearest) is some(direct) {
+      return (direct, bound)
     }
 
-    search.watch_side_trips(route.places[..=route.check_in_at])
-    search.watch_side_trips(route.places[route.check_in_at..=route.vote_at])
-    search.watch_side_trips(route.places[route.vote_at..])
+    @watch_side_trips(route.places[..=route.check_in_at])
+    @watch_side_trips(route.places[route.check_in_at..=route.vote_at])
+    @watch_side_trips(route.places[route.vote_at..])
   }
 }
 
@@ -149,7 +140,7 @@ fn Search.cheapest_round_trip(
     if position.leg is :back and position.place == position.arrival { return trip }
 
     // A trip that can't finish matters only to `reach`, which needs those with no barriers.
-    if trip.barriers > 0 and @last_legs.get(position.arrival) != :back { continue }
+    if trip.count > 0 and @last_legs.get(position.arrival) != :back { continue }
     if @should_keep(trip, effort) and not (is_direct and @has_come_back(trip)) { @extend(trip) }
   }
 
@@ -234,24 +225,31 @@ fn last_leg_from_each_arrival(site: Site) -> Map<PlaceId, Leg> {
 }
 
 fn is_cheaper(a: Trip, b: Trip) -> Bool {
-  (a.barriers, a.unremedied, a.link_count) < (b.barriers, b.unremedied, b.link_count)
+  (a.count, a.penalty, a.link_count) < (b.count, b.penalty, b.link_count)
 }
 
 fn Trip.meet(edit self, obstacle: Obstacle) {
   if not @met.add(obstacle.id) { return }
-  @barriers += obstacle.barriers
-  @unremedied += obstacle.unremedied
+  @count += obstacle.count
+  @penalty += obstacle.penalty
 }
 
-fn Search.new(site: Site, limits: Limits, remedies: [Remedy]) -> Search {
+fn Search.new(site: Site, take network: Network) -> Search {
+  var nodes = take network.nodes
+  for id in site.check_ins { nodes[id].is_check_in = true }
+  for id in site.booths { nodes[id].is_booth = true }
+  last_legs = last_leg_from_each_arrival(site)
+  Search { max_rise: network.max_rise, nodes, arrivals: network.arrivals, last_legs }
+}
+
+// An obstacle's count is its barriers, and its penalty is how many of those have no remedy.
+fn barriers_of(site: Site, limits: Limits, remedies: [Remedy]) -> Network {
   var maker = ObstacleMaker { site, limits, remedies }, nodes = SideTable<PlaceId, Node>.new()
   for id: PlaceId, place in site.places {
     obstacles = maker.for_faults(faults.of_place(place, limits), :place(id))
-    nodes.push(Node { obstacles, no_landing: maker.for_missing_landing(place) })
+    nodes.push(Node { obstacles, landing: maker.for_landing(place) })
   }
 
-  for id in site.check_ins { nodes[id].is_check_in = true }
-  for id in site.booths { nodes[id].is_booth = true }
   max_rise = limits.rise.max_between_landings
   for id: LinkId, link in site.links {
     both_ways = maker.for_faults(faults.of_link(link, limits), :link(id))
@@ -266,7 +264,7 @@ fn Search.new(site: Site, limits: Limits, remedies: [Remedy]) -> Search {
     }
   }
 
-  Search { max_rise, nodes, arrivals: site.arrivals, last_legs: last_leg_from_each_arrival(site) }
+  Network { max_rise, nodes, arrivals: site.arrivals }
 }
 
 type ObstacleMaker { site: read Site, limits: read Limits, remedies: [Remedy], next_id: Size = 0 }
@@ -280,21 +278,21 @@ fn ObstacleMaker.for_faults(edit self, found: [Fault], spot: Spot) -> List<Obsta
   [@make(found.size, unremedied)]
 }
 
-fn ObstacleMaker.for_missing_landing(edit self, place: Place) -> Obstacle? {
-  if faults.is_landing(place, @limits) { return none }
+fn ObstacleMaker.for_landing(edit self, place: Place) -> Landing {
+  if faults.is_landing(place, @limits) { return :present }
   has_remedy = @remedies.any(remedy => remedy.makes_landing(place, @limits))
-  @make(1, unremedied: if has_remedy { 0 } else { 1 })
+  :lacking(@make(1, unremedied: if has_remedy { 0 } else { 1 }))
 }
 
 fn ObstacleMaker.make(edit self, barriers: Int, unremedied: Int) -> Obstacle {
-  obstacle = Obstacle { id: @next_id, barriers, unremedied }
+  obstacle = Obstacle { id: @next_id, count: barriers, penalty: unremedied }
   @next_id += 1
   obstacle
 }
 
 fn Search.should_keep(edit self, trip: Trip, effort: Effort) -> Bool {
   rivals = @kept_at.get(trip.position) else return true
-  if trip.barriers > 0 and effort.is_used_up(@effort_spent) {
+  if trip.count > 0 and effort.is_used_up(@effort_spent) {
     if @first_dropped is none and not @kept[rivals[0]].beats(trip) { @first_dropped = trip }
     return false
   }
@@ -318,13 +316,14 @@ fn Search.extend(edit self, trip: Trip) {
   @kept_at.get_or_insert(trip.position, []).push(index)
 
   var ready = trip
-  if @nodes[trip.position.place].no_landing is some(no_landing) and trip.risen > 0 {
+  landing = @nodes[trip.position.place].landing
+  if landing is :lacking(no_landing) and trip.risen > 0 {
     // A landing here is tried even if the next link fits, since the way back may need it here.
     @queue_moves(trip, index)
     ready.meet(no_landing)
   }
 
-  ready.risen = 0
+  if landing is not :impossible { ready.risen = 0 }
   @queue_moves(ready, index)
 }
 
@@ -384,15 +383,15 @@ fn Search.route_of(self, trip: Trip) -> Route {
 fn Search.found(self, trip: Trip, take bound: Bound) -> Found {
   route = @route_of(trip)
   missing_landings = route.places.filter(id => {
-    @nodes[id].no_landing is some(obstacle) and trip.met.has(obstacle.id)
+    @nodes[id].landing is :lacking(obstacle) and trip.met.has(obstacle.id)
   })
 
   Bound { cheapest, reach } = take bound
   Found {
     route,
     missing_landings: Set.of(missing_landings),
-    lower_bound: cheapest.barriers,
-    is_cut_short: (cheapest.barriers, cheapest.unremedied) < (trip.barriers, trip.unremedied),
+    lower_bound: cheapest.count,
+    is_cut_short: (cheapest.count, cheapest.penalty) < (trip.count, trip.penalty),
     reach,
   }
 }
@@ -401,7 +400,7 @@ fn Search.found(self, trip: Trip, take bound: Bound) -> Found {
 fn Search.reach(self) -> Reach {
   var visits = List.filled(@nodes.items.size, Map<Progress, List<Visit>>())
   for trip in @kept {
-    if trip.barriers > 0 { break }
+    if trip.count > 0 { break }
     Position { arrival, leg, place } = trip.position
     edit best = visits[Int(place)].get_or_insert(Progress { arrival, leg }, [])
     best.retain(it => it.risen < trip.risen or it.passed != trip.passed)
