@@ -1,6 +1,7 @@
 // Draws a county's limits and remedies, and a site to match. The numbers are small and each
 // measurement is close to its limit, so that ties and near misses are common.
 import random { Rng }
+import ./faults { Measure }
 import ./limits { DoorLimits, FloorLimits, Limits, ParkingLimits, RiseLimits, WayLimits }
 import ./remedies { Enlargement, PortableRamp, Remedy, RemedyKind }
 import ./site {
@@ -10,8 +11,9 @@ import ./slope { Slope }
 
 pub data Case { limits: Limits, remedies: List<Remedy>, site: Site }
 
-// `trouble` is the chance that a measurement misses its limit or wasn't taken.
-type Dice { rng: Rng, trouble: F64 }
+// `trouble` is the chance that a measurement misses its limit or wasn't taken. If
+// `is_mendable`, every measurement is taken, and no floor or cross slope is too steep.
+type Dice { rng: Rng, trouble: F64, is_mendable: Bool = false }
 
 pub fn case(seed: Int, most_places: Int) -> Case {
   var dice = Dice { rng: random.new(seed), trouble: 0.0 }
@@ -48,6 +50,34 @@ pub fn hillside(seed: Int, most_places: Int) -> Case {
 
   Case { limits, remedies, site: hill }
 }
+
+// A case that often has a plan, and several to choose from. Many links are steps or thresholds that
+// are high enough for their ramps' rise to matter.
+pub fn run_down(seed: Int, most_places: Int) -> Case {
+  var dice = Dice { rng: random.new(seed), trouble: 0.0, is_mendable: true }
+  dice.trouble = dice.one_of([0.05, 0.15, 0.3])
+  var limits = dice.limits()
+  limits.rise.max_between_landings = dice.between(4, 8)
+  var site = dice.site(dice.between(3, most_places), limits)
+  for edit link in site.links {
+    height = dice.between(1, limits.rise.max_between_landings)
+    if edit link.kind is :door(door) and dice.rng.chance(0.4) { door.threshold = height }
+    if dice.rng.chance(0.2) { link.kind = :steps(Steps { width: 7, rise: height }) }
+  }
+
+  var kinds = List.filled_by(dice.between(2, 8), _ => dice.remedy(limits))
+  for _ in 0..dice.between(0, 3) {
+    kinds.push(:ramp(PortableRamp { width: limits.ramp.min_width, run: dice.between(10, 60) }))
+    gains = Map.of_pairs([(Measure.width, dice.gain()), (Measure.length, dice.gain())])
+    kinds.push(:enlarge(Enlargement { feature: :room, gains }))
+  }
+
+  dice.rng.shuffle(edit kinds)
+  remedies = List.filled_by(kinds.size, at => Remedy { name: "r{at}", kind: kinds[at] })
+  Case { limits, remedies, site }
+}
+
+fn Dice.gain(edit self) -> slope.Length { @between(0, 4) }
 
 fn Dice.ramp(edit self, rise: Int, limits: Limits) -> LinkKind {
   steepest = limits.ramp.max_slope
@@ -208,9 +238,12 @@ fn Dice.at_least(edit self, limit: Int) -> slope.Length? {
 }
 
 fn Dice.no_steeper(edit self, limit: Slope) -> Slope? {
-  @measured(Slope { rise: limit.rise * 3, run: limit.run * 3 - Int(@is_unlucky()) })
+  @measured(Slope {
+    rise: limit.rise * 3,
+    run: limit.run * 3 - Int(@is_unlucky() and not @is_mendable),
+  })
 }
 
 fn Dice.measured<T>(edit self, take value: T) -> T? {
-  if @rng.chance(@trouble / 3.0) { none } else { value }
+  if @rng.chance(@trouble / 3.0) and not @is_mendable { none } else { value }
 }

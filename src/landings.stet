@@ -11,16 +11,32 @@ import ./slope { Length }
 // cut short may propose one on the way in, and then another on the way out that serves for both.
 pub fn needed(proposed: Set<PlaceId>, route: Route, site: Site, limits: Limits) -> Set<PlaceId> {
   if proposed.is_empty() { return proposed }
-  rises = capped_rises(route, site, limits)
-  var is_landing = landing_stops(route, proposed, site, limits), stops = Map<PlaceId, List<Size>>()
-  for at, id in route.places {
+  needed_among(
+    proposed,
+    route.places,
+    capped_rises(route, site, limits),
+    landing_stops(route, proposed, site, limits),
+    limits.rise.max_between_landings,
+  )
+}
+
+// The same for any rises. `is_landing` counts the proposed landings too.
+pub fn needed_among(
+  proposed: Set<PlaceId>,
+  places: [PlaceId],
+  rises: [Length],
+  take is_landing: List<Bool>,
+  limit: Length,
+) -> Set<PlaceId> {
+  var stops = Map<PlaceId, List<Size>>()
+  for at, id in places {
     if proposed.has(id) { stops.get_or_insert(id, []).push(at) }
   }
 
   var kept = Set<PlaceId>()
   for id, visits in stops {
     for at in visits { is_landing[at] = false }
-    if visits.any(at => rise_around(at, rises, is_landing) > limits.rise.max_between_landings) {
+    if visits.any(at => rise_around(at, rises, is_landing) > limit) {
       for at in visits { is_landing[at] = true }
       kept.add(id)
     }

@@ -22,3 +22,14 @@ pub data Node {
 }
 
 pub data Network { max_rise: Length, nodes: SideTable<PlaceId, Node>, arrivals: List<PlaceId> }
+
+// The same network, once every obstacle has been paid for.
+pub fn Network.without_costs(take self) -> Network {
+  for edit node in @nodes.items {
+    node.obstacles.clear()
+    if node.landing is :lacking(_) { node.landing = :present }
+    for edit move in node.moves { move.obstacles.clear() }
+  }
+
+  self
+}

@@ -47,6 +47,9 @@ pub type Leg = to_check_in | to_booth | back
 // No arrival is connected to the end of this leg, even through barriers.
 pub data Unconnected { leg: Leg, reach: Reach }
 
+// A network has no route at all.
+pub data NoRoute { reach: Reach }
+
 type Position { arrival: PlaceId, leg: Leg, place: PlaceId }
 
 type Trip {
@@ -67,7 +70,10 @@ type Bound { cheapest: Trip, reach: Reach? }
 // lead to without meeting the rest of the leg.
 type SideTrip { start: PlaceId, aside: Set<PlaceId> }
 
+type Aim = fewest_barriers | any_route
+
 type Search {
+  aim: Aim,
   max_rise: Length,
   nodes: SideTable<PlaceId, Node>,
   arrivals: List<PlaceId>,
@@ -86,9 +92,16 @@ pub fn fewest_barriers(
   remedies: [Remedy],
   effort: Effort = usual_effort,
 ) -> Found {
-  var search = Search(site, barriers_of(site, limits, remedies))
+  var search = Search(:fewest_barriers, site, barriers_of(site, limits, remedies))
   (trip, bound) = search.best_route(effort) else fail search.unconnected()
   search.found(trip, bound)
+}
+
+// Finds some route through a network that has no obstacles, however long that takes.
+pub fn any_route(site: Site, take network: Network) -> Route {
+  var search = Search(:any_route, site, network)
+  (trip, _) = search.best_route(:exhaustive) else fail NoRoute { reach: search.reach() }
+  search.route_of(trip)
 }
 
 // Returns the best finished trip that has no side trip.
@@ -105,7 +118,7 @@ fn Search.best_route(edit self, effort: Effort) -> (Trip, Bound)? {
     // effort is used up, a dearer one has to do.
     if trip.count > 0 { effort_on_barriers += @effort_spent }
     is_last_try = trip.count > 0 and effort.is_used_up(effort_on_barriers)
-    dearest: Trip? = if is_last_try { none } else { trip }
+    dearest: Trip? = if is_last_try or @aim is :any_route { none } else { trip }
     if @cheapest_round_trip(effort, is_direct: true, dearest: dearest) is some(direct) {
       return (direct, bound)
     }
@@ -234,12 +247,12 @@ fn Trip.meet(edit self, obstacle: Obstacle) {
   @penalty += obstacle.penalty
 }
 
-fn Search.new(site: Site, take network: Network) -> Search {
+fn Search.new(aim: Aim, site: Site, take network: Network) -> Search {
   var nodes = take network.nodes
   for id in site.check_ins { nodes[id].is_check_in = true }
   for id in site.booths { nodes[id].is_booth = true }
   last_legs = last_leg_from_each_arrival(site)
-  Search { max_rise: network.max_rise, nodes, arrivals: network.arrivals, last_legs }
+  Search { aim, max_rise: network.max_rise, nodes, arrivals: network.arrivals, last_legs }
 }
 
 // An obstacle's count is its barriers, and its penalty is how many of those have no remedy.
