@@ -58,7 +58,14 @@ pub fn run_down(seed: Int, most_places: Int) -> Case {
   dice.trouble = dice.one_of([0.05, 0.15, 0.3])
   var limits = dice.limits()
   limits.rise.max_between_landings = dice.between(4, 8)
+  if dice.rng.chance(0.7) { limits.rise.exempt_up_to = Slope { rise: 1, run: 7 } }
   var site = dice.site(dice.between(3, most_places), limits)
+  for edit place in site.places {
+    if edit place.kind is :room(floor) and dice.rng.chance(0.3) {
+      (floor.width, floor.length) = (dice.gain(), dice.gain())
+    }
+  }
+
   for edit link in site.links {
     height = dice.between(1, limits.rise.max_between_landings)
     if edit link.kind is :door(door) and dice.rng.chance(0.4) { door.threshold = height }
@@ -66,7 +73,8 @@ pub fn run_down(seed: Int, most_places: Int) -> Case {
   }
 
   var kinds = List.filled_by(dice.between(2, 8), _ => dice.remedy(limits))
-  for _ in 0..dice.between(0, 3) {
+  if dice.rng.chance(0.5) { kinds.push(:unlock) }
+  for _ in 0..dice.between(1, 4) {
     kinds.push(:ramp(PortableRamp { width: limits.ramp.min_width, run: dice.between(10, 60) }))
     gains = Map.of_pairs([(Measure.width, dice.gain()), (Measure.length, dice.gain())])
     kinds.push(:enlarge(Enlargement { feature: :room, gains }))
@@ -77,7 +85,7 @@ pub fn run_down(seed: Int, most_places: Int) -> Case {
   Case { limits, remedies, site }
 }
 
-fn Dice.gain(edit self) -> slope.Length { @between(0, 4) }
+fn Dice.gain(edit self) -> slope.Length { @between(0, 5) }
 
 fn Dice.ramp(edit self, rise: Int, limits: Limits) -> LinkKind {
   steepest = limits.ramp.max_slope

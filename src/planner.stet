@@ -5,11 +5,15 @@ import ./menu { Menu }
 import ./plan { Plan }
 import ./remedies { Remedy }
 import ./rules
-import ./search
+import ./search { Cost, Effort }
 import ./site { Site }
 
-pub fn best_plan(site: Site, limits: Limits, remedies: [Remedy]) -> Plan? {
-  claim if result is some(plan) { rules.opens(plan, site, limits, remedies) }
+// If the search was cut short, a better plan may exist.
+pub data Planned { plan: Plan, is_cut_short: Bool }
+
+// Returns none if the remedies can't open the site.
+pub fn best_plan(site: Site, limits: Limits, remedies: [Remedy], effort: Effort) -> Planned? {
+  claim if result is some(planned) { rules.opens(planned.plan, site, limits, remedies) }
   claim if result is none {
     every plan: Plan { not rules.opens(plan, site, limits, remedies) }
   }
@@ -26,7 +30,21 @@ pub fn best_plan(site: Site, limits: Limits, remedies: [Remedy]) -> Plan? {
     return none
   }
 
-  plan = menu.plan_for(route, _ => true)
+  var plan = menu.plan_for(route, _ => true), is_cut_short = true
+  if search.fewest_items(site, network, effort) is some(cheapest) {
+    found = menu.plan_for(cheapest.route, obstacle => cheapest.met.has(obstacle.id))
+    if cost_of(found, remedies) <= cost_of(plan, remedies) { plan = found }
+    is_cut_short = cheapest.lower_bound < cost_of(plan, remedies)
+  }
+
   if not plan.opens(site, limits, remedies) { panic("a plan's route is usable") }
-  plan
+  Planned { plan, is_cut_short }
+}
+
+fn cost_of(plan: Plan, remedies: [Remedy]) -> Cost {
+  positions = plan.items.map(item => {
+    1 + (remedies.find_where(remedy => remedy.name == item.remedy) else panic("it's listed"))
+  })
+
+  (plan.items.size, positions.sum(), plan.route.links.size)
 }

@@ -2,8 +2,9 @@
 import ./drawn { Case }
 import ./plan { Item }
 import ./route { Route }
+import ./samples { county_limits, county_remedies, good_door, ramp, site_with }
 import ./site { Spot }
-import ./workshop
+import ./workshop { Score }
 
 fn used_at(spot: Spot, items: [Item], case: Case) -> List<Remedy> {
   case.remedies.filter(remedy => items.has(Item { spot, remedy: remedy.name }))
@@ -43,21 +44,81 @@ fn expect_sound(plan: Plan, case: Case) {
     == met.flat_map(spot => used_at(spot, items, case).map(it => Item { spot, remedy: it.name }))
 }
 
-fn expect_model_agrees(case: Case) {
-  found = best_plan(case.site, case.limits, case.remedies)
-  expect (found is none) == (workshop.best_score(case) is none)
-  if found is some(plan) { expect_sound(plan, case) }
-}
-
-test "a site has a plan just when the model finds one, and the plan needs all of its items" {
-  set_time_limit(120s)
-  for seed in 0..3000 { expect_model_agrees(drawn.run_down(seed, most_places: 7)) }
-}
-
-test "so does one with missing measurements, few remedies or landings off to the side" {
-  set_time_limit(120s)
-  for seed in 0..1000 {
-    expect_model_agrees(drawn.case(seed, most_places: 8))
-    expect_model_agrees(drawn.hillside(seed, most_places: 7))
+fn score_of(plan: Plan, case: Case) -> Score {
+  var positions = 0
+  for at, remedy in case.remedies {
+    positions += (at + 1) * plan.items.count(item => item.remedy == remedy.name)
   }
+
+  (plan.items.size, positions, plan.route.links.size)
+}
+
+// Tries the case in full, and with very little effort. Returns the kinds of answer that it got.
+fn expect_model_agrees(case: Case, seed: Int) -> List<Text> {
+  best = workshop.best_score(case)
+  var kinds = List<Text>()
+  for effort in [Effort.exhaustive, :limited(seed % 8 * 2000)] {
+    found = best_plan(case.site, case.limits, case.remedies, effort)
+    expect (found is none) == (best is none)
+    Planned { plan, is_cut_short } = found else return ["no plan"]
+    expect_sound(plan, case)
+    if effort is :exhaustive { expect not is_cut_short }
+    if not is_cut_short { expect score_of(plan, case) == best }
+    if score_of(plan, case) != best { kinds.push("a better one exists") }
+    if effort is :exhaustive { kinds += kinds_of(plan, case) }
+  }
+
+  kinds
+}
+
+// The rarer kinds of item that a plan has.
+fn kinds_of(plan: Plan, case: Case) -> List<Text> {
+  plan.items.filter_map(item => {
+    used = used_at(item.spot, plan.items.keys(), case)
+    state = workshop.state_of(item.spot, used, case)
+    if item.spot is :place(_) and used.size == 2 { return "two enlargements at a place" }
+    if item.spot is :place(_) and workshop.state_of(item.spot, [], case).is_open {
+      return "a new landing"
+    }
+
+    earlier = case.remedies[..case.remedies.find(used[0]) else 0]
+    is_longer = used.size == 1
+      and earlier.any(it => workshop.state_of(item.spot, [it], case).rise > state.rise)
+    if is_longer { "a longer ramp" } else { none }
+  })
+}
+
+test "a plan is the model's best, or says that it may not be, and needs all of its items" {
+  set_time_limit(120s)
+  var kinds = Map<Text, Int>()
+  for seed in 0..6000 {
+    case = drawn.run_down(seed, most_places: 9)
+    for kind in expect_model_agrees(case, seed) { kinds.increment(kind) }
+  }
+
+  expect kinds.size == 5 and kinds.all((_, count) => count >= 20)
+}
+
+test "so is one with missing measurements, few remedies or landings off to the side" {
+  set_time_limit(120s)
+  for seed in 0..1500 {
+    _ = expect_model_agrees(drawn.case(seed, most_places: 8), seed)
+    _ = expect_model_agrees(drawn.hillside(seed, most_places: 7), seed)
+  }
+}
+
+fn plan_with(lines: [Text]) -> Planned {
+  best_plan(site_with(lines.join("\n")), county_limits(), county_remedies(), search.usual_effort)
+    else panic("there's a plan")
+}
+
+test "an item that's needed on the way out is used on the way in too, if that's shorter" {
+  planned = plan_with([
+    "junction yard",
+    ramp("round lot yard", 10),
+    "door in yard hall {good_door} voting_day=one_way",
+    "steps front lot hall width=915 rise=100",
+  ])
+  expect (planned.plan.items.size, planned.plan.route.links.size) == (1, 2)
+  expect not planned.is_cut_short
 }

@@ -14,6 +14,9 @@
 // would be tried. So at first they carry none. If the best route then has a side trip, the place
 // where that begins is watched, and the search starts again. No true route is ever ruled out, so
 // the first best route that has no side trip is the answer.
+//
+// The same search finds a plan, in a network whose obstacles are the plan's items. There, a missing
+// landing often can't be made up for, so a search that's cut short may find no route at all.
 import bitset { BitSet }
 import graph { UnionFind }
 import ./faults { Fault }
@@ -50,6 +53,12 @@ pub data Unconnected { leg: Leg, reach: Reach }
 // A network has no route at all.
 pub data NoRoute { reach: Reach }
 
+// A route's count, its penalty and its number of links. The lesser is the better.
+pub type Cost = (Int, Int, Int)
+
+// A route, the ids of the obstacles that it meets, and a cost that no route can beat.
+pub data Cheapest { route: Route, met: BitSet, lower_bound: Cost }
+
 type Position { arrival: PlaceId, leg: Leg, place: PlaceId }
 
 type Trip {
@@ -70,7 +79,7 @@ type Bound { cheapest: Trip, reach: Reach? }
 // lead to without meeting the rest of the leg.
 type SideTrip { start: PlaceId, aside: Set<PlaceId> }
 
-type Aim = fewest_barriers | any_route
+type Aim = fewest_barriers | any_route | fewest_items
 
 type Search {
   aim: Aim,
@@ -104,30 +113,42 @@ pub fn any_route(site: Site, take network: Network) -> Route {
   search.route_of(trip)
 }
 
+// Returns none if there's no route, or if the effort ran out before one was found.
+pub fn fewest_items(site: Site, take network: Network, effort: Effort) -> Cheapest? {
+  var search = Search(:fewest_items, site, network)
+  (trip, bound) = try search.best_route(effort)
+  Cheapest { route: search.route_of(trip), met: trip.met, lower_bound: bound.cheapest.cost() }
+}
+
 // Returns the best finished trip that has no side trip.
 fn Search.best_route(edit self, effort: Effort) -> (Trip, Bound)? {
-  var effort_on_barriers = 0
+  var total_effort = 0
   loop {
     trip = try @cheapest_round_trip(effort)
     route = @route_of(trip)
-    reach: Reach? = if trip.count > 0 { @reach() } else { none }
+    reach: Reach? = if @aim is :fewest_barriers and trip.count > 0 { @reach() } else { none }
     bound = Bound { cheapest: @first_dropped else trip, reach }
     if route.has_no_side_trip() { return (trip, bound) }
 
     // Another trip often does as well with no side trip. Once the site is known to fail and the
     // effort is used up, a dearer one has to do.
-    if trip.count > 0 { effort_on_barriers += @effort_spent }
-    is_last_try = trip.count > 0 and effort.is_used_up(effort_on_barriers)
+    if @may_drop(trip) { total_effort += @effort_spent }
+    is_last_try = @may_drop(trip) and effort.is_used_up(total_effort)
     dearest: Trip? = if is_last_try or @aim is :any_route { none } else { trip }
     if @cheapest_round_trip(effort, is_direct: true, dearest: dearest) is some(direct) {
       return (direct, bound)
     }
 
+    if is_last_try and @aim is :fewest_items { return none }
     @watch_side_trips(route.places[..=route.check_in_at])
     @watch_side_trips(route.places[route.check_in_at..=route.vote_at])
     @watch_side_trips(route.places[route.vote_at..])
   }
 }
+
+// Whether there's a route with no obstacles is never left in doubt. In a search for the fewest
+// items, that's known already.
+fn Search.may_drop(self, trip: Trip) -> Bool { trip.count > 0 or @aim is :fewest_items }
 
 fn Effort.is_used_up(self, spent: Int) -> Bool { self is :limited(most) and spent >= most }
 
@@ -237,9 +258,9 @@ fn last_leg_from_each_arrival(site: Site) -> Map<PlaceId, Leg> {
   })
 }
 
-fn is_cheaper(a: Trip, b: Trip) -> Bool {
-  (a.count, a.penalty, a.link_count) < (b.count, b.penalty, b.link_count)
-}
+fn Trip.cost(self) -> Cost { (@count, @penalty, @link_count) }
+
+fn is_cheaper(a: Trip, b: Trip) -> Bool { a.cost() < b.cost() }
 
 fn Trip.meet(edit self, obstacle: Obstacle) {
   if not @met.add(obstacle.id) { return }
@@ -305,12 +326,17 @@ fn ObstacleMaker.make(edit self, barriers: Int, unremedied: Int) -> Obstacle {
 
 fn Search.should_keep(edit self, trip: Trip, effort: Effort) -> Bool {
   rivals = @kept_at.get(trip.position) else return true
-  if trip.count > 0 and effort.is_used_up(@effort_spent) {
-    if @first_dropped is none and not @kept[rivals[0]].beats(trip) { @first_dropped = trip }
+  if @may_drop(trip) and effort.is_used_up(@effort_spent) {
+    // A plan can't have a landing just anywhere, so the trip that has risen least may be needed.
+    if @aim is :fewest_items and rivals.all(rival => @kept[rival].risen > trip.risen) {
+      return true
+    }
+
+    if @first_dropped is none and not @kept[rivals[0]].beats(trip, @aim) { @first_dropped = trip }
     return false
   }
 
-  winner = rivals.find_where(rival => @kept[rival].beats(trip))
+  winner = rivals.find_where(rival => @kept[rival].beats(trip, @aim))
 
   // Larger sets take longer to compare.
   effort_per_rival = 1 + trip.met.key().size / 4 + trip.passed.size
@@ -319,7 +345,9 @@ fn Search.should_keep(edit self, trip: Trip, effort: Effort) -> Bool {
 }
 
 // Having met fewer barriers isn't enough to beat a trip, which may meet its own again for free.
-fn Trip.beats(self, other: Trip) -> Bool {
+// The two may then tie, and a tie between plans goes to the shorter route.
+fn Trip.beats(self, other: Trip, aim: Aim) -> Bool {
+  if aim is :fewest_items and @link_count > other.link_count { return false }
   @risen <= other.risen and other.met.has_all(@met) and @passed.all(id => other.passed.has(id))
 }
 
