@@ -1,4 +1,4 @@
-// pollcheck --limits FILE [--remedies FILE] [--exhaustive] SURVEY...
+// pollcheck --limits FILE [--remedies FILE [--plan]] [--exhaustive] SURVEY...
 //
 // Only this module reads files and prints.
 import cli
@@ -7,6 +7,7 @@ import printf
 import system
 import ./limits { Limits }
 import ./lines { InputError }
+import ./planner { Outlook }
 import ./remedies { Remedy }
 import ./report
 import ./search { Effort }
@@ -18,9 +19,10 @@ import ./verdict
 data Options {
   limits: cli.File,     // the county's access limits
   remedies: cli.File?,  // the temporary remedies that the county has
-  exhaustive: Bool,     // find the fewest barriers, however long it takes
+  plan: Bool,           // say which failing sites the remedies can open, and what to bring
+  exhaustive: Bool,     // find the fewest barriers and the best plan, however long it takes
   surveys: Surveys,     // one survey for each polling place
-}
+} where not plan or remedies is not none, "--plan needs --remedies"
 
 type Surveys = List<cli.File> where it.size > 0
 
@@ -32,7 +34,7 @@ Options is cli.Cli {
 data BadFile { message: Text }
 
 type County { limits: Limits, remedies: List<Remedy> }
-type Tally { passed: Int = 0, failed: Int = 0, unchecked: Int = 0 }
+type Tally { passed: Int = 0, failed: Int = 0, unchecked: Int = 0, outlooks: List<Outlook> = [] }
 
 fn load<T: Owned>(file: cli.File, parse: fn(Str) -> T fails InputError) -> T {
   text = io.read_text(file.path()) catch e { fail BadFile { message: "{e.unquoted()}" } }
@@ -54,7 +56,7 @@ fn complain(problem: BadFile) -> u8 {
 }
 
 // One bad survey doesn't stop the others from being checked.
-fn check_all(surveys: [cli.File], county: County, effort: Effort) -> Tally {
+fn check_all(surveys: [cli.File], county: County, effort: Effort, should_plan: Bool) -> Tally {
   // Each survey that can be read is checked once, and its verdict is what's reported and printed.
   claim before load<Site>(file, _) { identical(surveys.get(load<Site>.calls.size), file) }
   claim verdict.of.calls.size == surveys.size - result.unchecked
@@ -77,6 +79,33 @@ fn check_all(surveys: [cli.File], county: County, effort: Effort) -> Tally {
 
   claim before Console.print(printed) { last report.text returned worded and worded == printed }
 
+  // Each failing site gets a plan if they're asked for, and the tally has just those that are
+  // shown.
+  claim planner.best_plan.calls.size == if should_plan { result.failed } else { 0 }
+  claim before planner.best_plan(site, limits_used, remedies_used, effort_used) {
+    last verdict.of(judged) returned given
+      and identical(judged, site)
+      and given is not :passes(_)
+      and limits_used == county.limits
+      and identical(remedies_used, county.remedies)
+      and effort_used == effort
+  }
+
+  claim before report.text(site, _, outcome, _, _, outlook) {
+    if should_plan and outcome is not :passes(_) {
+      last planner.best_plan(planned) returned given
+        and identical(planned, site)
+        and identical(outlook, given)
+    } else {
+      outlook is none
+    }
+  }
+
+  claim result.outlooks.size == planner.best_plan.calls.size
+    and every at, outlook in result.outlooks {
+      identical(planner.best_plan.calls[at].result, outlook)
+    }
+
   // The tally hides no failure.
   claim result.passed + result.failed + result.unchecked == surveys.size
   claim (result.failed == 0) == every verdict.of(_) returned outcome { outcome is :passes(_) }
@@ -92,8 +121,14 @@ fn check_all(surveys: [cli.File], county: County, effort: Effort) -> Tally {
 
     outcome = verdict.of(site, county.limits, county.remedies, effort)
     if outcome is :passes(_) { tally.passed += 1 } else { tally.failed += 1 }
+    var outlook: Outlook? = none
+    if should_plan and outcome is not :passes(_) {
+      outlook = planner.best_plan(site, county.limits, county.remedies, effort)
+    }
+
     source = printf.replace_control_chars(file.text())
-    Console.print(report.text(site, source, outcome, county.limits, county.remedies))
+    Console.print(report.text(site, source, outcome, county.limits, county.remedies, outlook))
+    if outlook is some(shown) { tally.outlooks.push(shown) }
   }
 
   tally
@@ -121,6 +156,13 @@ fn main() -> u8 {
         or (last load<List<Remedy>> returned read and identical(remedies_used, read)))
   }
 
+  // What to bring is totaled over the plans that were shown.
+  claim before report.summary(outlooks, remedies_used) {
+    last check_all(_, county) returned tally
+      and identical(outlooks, tally.outlooks)
+      and identical(remedies_used, county.remedies)
+  }
+
   // Given a valid command line, it exits with 0 just when every survey is checked and passes, and
   // with 2 just when one isn't checked.
   claim cli.read<Options> called
@@ -137,8 +179,12 @@ fn main() -> u8 {
   options = cli.read<Options>("pollcheck", reject_repeats: true) catch e { return cli.report(e) }
   county = load_county(options) catch problem { return complain(problem) }
   effort: Effort = if options.exhaustive { :exhaustive } else { search.usual_effort }
-  tally = check_all(options.surveys, county, effort)
+  tally = check_all(options.surveys, county, effort, options.plan)
   unchecked = if tally.unchecked > 0 { ", {tally.unchecked} couldn't be checked" } else { "" }
   Console.print("{tally.passed} passed, {tally.failed} failed{unchecked}")
+  if options.plan {
+    Console.print(report.summary(tally.outlooks, county.remedies))
+  }
+
   if tally.unchecked > 0 { 2 } else if tally.failed > 0 { 1 } else { 0 }
 }

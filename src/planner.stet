@@ -8,13 +8,14 @@ import ./rules
 import ./search { Cost, Effort }
 import ./site { Site }
 
+pub type Outlook = opens(Planned) | no_plan
+
 // If the search was cut short, a better plan may exist.
 pub data Planned { plan: Plan, is_cut_short: Bool }
 
-// Returns none if the remedies can't open the site.
-pub fn best_plan(site: Site, limits: Limits, remedies: [Remedy], effort: Effort) -> Planned? {
-  claim if result is some(planned) { rules.opens(planned.plan, site, limits, remedies) }
-  claim if result is none {
+pub fn best_plan(site: Site, limits: Limits, remedies: [Remedy], effort: Effort) -> Outlook {
+  claim if result is :opens(planned) { rules.opens(planned.plan, site, limits, remedies) }
+  claim if result is :no_plan {
     every plan: Plan { not rules.opens(plan, site, limits, remedies) }
   }
 
@@ -27,7 +28,7 @@ pub fn best_plan(site: Site, limits: Limits, remedies: [Remedy], effort: Effort)
       panic("the search tries every plan")
     }
 
-    return none
+    return :no_plan
   }
 
   var plan = menu.plan_for(route, _ => true), is_cut_short = true
@@ -38,7 +39,7 @@ pub fn best_plan(site: Site, limits: Limits, remedies: [Remedy], effort: Effort)
   }
 
   if not plan.opens(site, limits, remedies) { panic("a plan's route is usable") }
-  Planned { plan, is_cut_short }
+  :opens(Planned { plan, is_cut_short })
 }
 
 fn cost_of(plan: Plan, remedies: [Remedy]) -> Cost {

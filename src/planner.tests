@@ -59,8 +59,8 @@ fn expect_model_agrees(case: Case, seed: Int) -> List<Text> {
   var kinds = List<Text>()
   for effort in [Effort.exhaustive, :limited(seed % 8 * 2000)] {
     found = best_plan(case.site, case.limits, case.remedies, effort)
-    expect (found is none) == (best is none)
-    Planned { plan, is_cut_short } = found else return ["no plan"]
+    expect (found is :no_plan) == (best is none)
+    :opens(Planned { plan, is_cut_short }) = found else return ["no plan"]
     expect_sound(plan, case)
     if effort is :exhaustive { expect not is_cut_short }
     if not is_cut_short { expect score_of(plan, case) == best }
@@ -108,8 +108,10 @@ test "so is one with missing measurements, few remedies or landings off to the s
 }
 
 fn plan_with(lines: [Text]) -> Planned {
-  best_plan(site_with(lines.join("\n")), county_limits(), county_remedies(), search.usual_effort)
+  site = site_with(lines.join("\n"))
+  :opens(planned) = best_plan(site, county_limits(), county_remedies(), search.usual_effort)
     else panic("there's a plan")
+  planned
 }
 
 test "an item that's needed on the way out is used on the way in too, if that's shorter" {

@@ -2,22 +2,33 @@
 import ./barriers { Barrier }
 import ./faults { Fault, Measure }
 import ./limits { Limits }
+import ./planner { Outlook }
 import ./remedies { Remedy }
 import ./route { Route }
 import ./rules
 import ./search { Leg }
 import ./site { Site, Spot }
+import ./supplies
 import ./verdict { Blocked, Verdict }
 
-// `source` is where the survey came from, since two sites may share a name.
-pub fn text(site: Site, source: Str, verdict: Verdict, limits: Limits, remedies: [Remedy]) -> Text {
+// `source` is where the survey came from, since two sites may share a name. A site has an
+// `outlook` if it failed, and plans were asked for.
+pub fn text(
+  site: Site,
+  source: Str,
+  verdict: Verdict,
+  limits: Limits,
+  remedies: [Remedy],
+  outlook: Outlook? = none,
+) -> Text {
   claim result.starts_with(if verdict is :passes(_) { "PASS " } else { "FAIL " })
 
   title = "{site.name} ({source})"
+  plan = if outlook is some(known) { plan_text(site, known) } else { "" }
   match verdict {
     :passes(route) => "PASS {title}\n  Route:\n{route_text(site, route)}"
-    :blocked(blocked) => "FAIL {title}\n{blocked_text(site, blocked, limits, remedies)}"
-    :unconnected(leg) => "FAIL {title}\n  The survey has no way {leg_text(leg)}.\n"
+    :blocked(blocked) => "FAIL {title}\n{blocked_text(site, blocked, limits, remedies)}{plan}"
+    :unconnected(leg) => "FAIL {title}\n  The survey has no way {leg_text(leg)}.\n{plan}"
   }
 }
 
@@ -63,6 +74,31 @@ fn advice(site: Site, barrier: Barrier, limits: Limits, remedies: [Remedy]) -> L
   applicable = remedies.filter(remedy => remedy.removes(barrier.fault, barrier.spot, site, limits))
   if applicable.is_empty() { return ["No listed remedy applies."] }
   applicable.map(remedy => "Remedy: {remedy.name}")
+}
+
+fn plan_text(site: Site, outlook: Outlook) -> Text {
+  :opens(planned) = outlook else return "  No plan: the listed remedies can't open this site.\n"
+  doubt = if planned.is_cut_short { " (a better one may exist)" } else { "" }
+  var text = "  Plan, {planned.plan.items.size.with_noun("item", "items")}{doubt}:\n"
+  for index, item in planned.plan.items.keys() {
+    text.add("    {index + 1}. {spot_text(site, item.spot)}: {item.remedy}\n")
+  }
+
+  text + "  Route with the plan:\n{route_text(site, planned.plan.route)}"
+}
+
+// What the plans for all the failing sites come to.
+pub fn summary(outlooks: [Outlook], remedies: [Remedy]) -> Text {
+  opened = outlooks.count(outlook => outlook is :opens(_))
+  var text = "With remedies, {opened} can be opened and {outlooks.size - opened} can't"
+  needed = supplies.total(outlooks, remedies).filter(supply => supply.count > 0)
+  if not needed.is_empty() { text.add("\nTo bring:") }
+  for supply in needed {
+    text.add("\n  {supply.count} x {supply.name}")
+    if supply.short > 0 { text.add(" ({supply.short} short)") }
+  }
+
+  text
 }
 
 fn route_text(site: Site, route: Route) -> Text {
