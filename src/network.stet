@@ -1,10 +1,14 @@
 // A site as the search sees it: the moves that a voter can make, and what each one costs.
-import ./site { LinkId, PlaceId }
+import graph { Graph }
+import ./site { LinkId, PlaceId, Site }
 import ./slope { Length }
 
 // Something that a route pays for once, however often it's met, such as all the faults of one door.
 // The best route has the least total `count`, and then the least total `penalty`.
 pub data Obstacle { id: Size, count: Int, penalty: Int }
+
+// The total count and penalty of some obstacles.
+pub type Toll = (Int, Int)
 
 // `obstacles` has those of the link, and those of the place where it ends.
 pub data Move { link: LinkId, to: PlaceId, rise: Length, obstacles: List<Obstacle> }
@@ -19,6 +23,8 @@ pub data Node {
   is_booth: Bool = false,
   moves: List<Move> = [],
   watched: Set<PlaceId> = Set(),  // The places that a trip still remembers when it gets here.
+  // The least that it costs to get to a booth from here, whatever the rise.
+  to_booth: Toll? = none,
 }
 
 pub data Network { max_rise: Length, nodes: SideTable<PlaceId, Node>, arrivals: List<PlaceId> }
@@ -32,4 +38,48 @@ pub fn Network.without_costs(take self) -> Network {
   }
 
   self
+}
+
+// Closes off the places that only a side trip could visit, such as a garden with one gate. A leg
+// runs between two different goals, so each place on it has two separate ways to a goal.
+pub fn Network.close_dead_ends(edit self, site: Site) {
+  // This graph has every move in both directions, and a last node that leads to each goal.
+  root = @nodes.items.size
+  var neighbors = List.filled(root, List<Int>())
+  for from, node in @nodes.items {
+    for move in node.moves {
+      neighbors[from].push(Int(move.to))
+      neighbors[Int(move.to)].push(from)
+    }
+  }
+
+  neighbors.push((@arrivals + site.check_ins + site.booths).map(id => Int(id)))
+  dominators = Graph.of_lists(neighbors).dominators(root)
+  for edit node in @nodes.items {
+    node.moves.retain(move => dominators.immediate_dominator(Int(move.to)) == root)
+  }
+}
+
+// Works out each node's `to_booth`, and drops the arrivals that have none.
+pub fn Network.find_tolls(edit self, site: Site) {
+  var ways_in = List.filled(@nodes.items.size, List<(Toll, Size)>())
+  for from, node in @nodes.items {
+    for Move { to, obstacles, .. } in node.moves {
+      ways_in[Int(to)].push(
+        ((obstacles.sum(it => it.count), obstacles.sum(it => it.penalty)), from)
+      )
+    }
+  }
+
+  var waiting = Heap<(Toll, Size)>()
+  for id in site.booths { waiting.push(((0, 0), Int(id)), (a, b) => a < b) }
+  while waiting.pop((a, b) => a < b) is some((toll, at)) {
+    if @nodes.items[at].to_booth is not none { continue }
+    @nodes.items[at].to_booth = toll
+    for (step, from) in ways_in[at] {
+      waiting.push(((toll.0 + step.0, toll.1 + step.1), from), (a, b) => a < b)
+    }
+  }
+
+  @arrivals = @arrivals.filter(id => @nodes[id].to_booth is not none)
 }

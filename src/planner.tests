@@ -124,3 +124,49 @@ test "an item that's needed on the way out is used on the way in too, if that's 
   expect (planned.plan.items.size, planned.plan.route.links.size) == (1, 2)
   expect not planned.is_cut_short
 }
+
+fn level(name_and_ends: Str) -> Text {
+  "path {name_and_ends} width=915 rise=0 run=9 cross_slope=0:1"
+}
+
+fn curb(name_and_ends: Str) -> Text { "steps {name_and_ends} width=915 rise=100" }
+
+// A square of crossing links, from g0_0 on.
+fn garden(size: Int, link: fn(Str) -> Text) -> List<Text> {
+  var lines = List<Text>()
+  for y in 0..size {
+    for x in 0..size {
+      here = "g{y}_{x}"
+      lines.push("junction {here}")
+      if y > 0 { lines.push(link("n{y}_{x} g{y - 1}_{x} {here}")) }
+      if x > 0 { lines.push(link("w{y}_{x} g{y}_{x - 1} {here}")) }
+    }
+  }
+
+  lines
+}
+
+// Links in a row from the lot to the hall, through the junctions j1, j2 and so on.
+fn row(size: Int, link: fn(Str) -> Text) -> List<Text> {
+  var lines: List<Text> = [link("first lot j1")]
+  for at in 1..size {
+    lines += [
+      "junction j{at}",
+      link("e{at} j{at} {if at + 1 < size { "j{at + 1}" } else { "hall" }}"),
+    ]
+  }
+
+  lines
+}
+
+test "a garden of steps off to the side doesn't put the best plan in doubt" {
+  gates: List<Text> = [level("gate j1 g0_0"), level("other {each("j1", "j2")} g0_19")]
+  planned = plan_with(row(10, curb) + garden(20, curb) + gates)
+  expect (planned.plan.items.size, planned.is_cut_short) == (10, false)
+}
+
+test "nor do the choices of a longer ramp that isn't needed multiply" {
+  planned = plan_with(row(36, ends => "door {ends} width=815 threshold=20 voting_day=unlocked"))
+  expect planned.plan.items.all(item => item.remedy == "Threshold ramp")
+  expect (planned.plan.items.size, planned.is_cut_short) == (36, false)
+}

@@ -16,12 +16,14 @@
 // the first best route that has no side trip is the answer.
 //
 // The same search finds a plan, in a network whose obstacles are the plan's items. There, a missing
-// landing often can't be made up for, so a search that's cut short may find no route at all.
+// landing often can't be made up for, so a search that's cut short may find no route at all. And
+// the trip that's extended first is the one that could finish cheapest, as in A*, which keeps the
+// search out of gardens and from trying upgrades that aren't needed.
 import bitset { BitSet }
 import graph { UnionFind }
 import ./faults { Fault }
 import ./limits { Limits }
-import ./network { Landing, Move, Network, Node, Obstacle }
+import ./network { Landing, Move, Network, Node, Obstacle, Toll }
 import ./reach { Progress, Reach, Visit }
 import ./remedies { Remedy }
 import ./route { Route }
@@ -68,6 +70,7 @@ type Trip {
   passed: List<PlaceId> = [],  // The watched places that came earlier in this leg.
   count: Int = 0,
   penalty: Int = 0,
+  owed: Toll = (0, 0),  // The part of those two that it's still bound to meet.
   link_count: Int = 0,
   last_move: (Size, LinkId)? = none,  // The kept trip that this one extends, and by which link.
 }
@@ -115,6 +118,8 @@ pub fn any_route(site: Site, take network: Network) -> Route {
 
 // Returns none if there's no route, or if the effort ran out before one was found.
 pub fn fewest_items(site: Site, take network: Network, effort: Effort) -> Cheapest? {
+  network.close_dead_ends(site)
+  network.find_tolls(site)
   var search = Search(:fewest_items, site, network)
   (trip, bound) = try search.best_route(effort)
   Cheapest { route: search.route_of(trip), met: trip.met, lower_bound: bound.cheapest.cost() }
@@ -164,6 +169,7 @@ fn Search.cheapest_round_trip(
   (@waiting, @kept, @kept_at, @effort_spent, @first_dropped) = (Heap(), [], Map(), 0, none)
   for arrival in @arrivals {
     var trip = Trip { position: Position { arrival, leg: :to_check_in, place: arrival } }
+    if @nodes[arrival].to_booth is some(toll) { trip.owe(toll) }
     for obstacle in @nodes[arrival].obstacles { trip.meet(obstacle) }
     @waiting.push(trip, is_cheaper)
   }
@@ -266,6 +272,14 @@ fn Trip.meet(edit self, obstacle: Obstacle) {
   if not @met.add(obstacle.id) { return }
   @count += obstacle.count
   @penalty += obstacle.penalty
+}
+
+// A trip may go back to any place that it has been to for free, but from there to a booth, all that
+// it meets is new. So it owes the least `to_booth` of those places.
+fn Trip.owe(edit self, toll: Toll) {
+  @count += toll.0 - @owed.0
+  @penalty += toll.1 - @owed.1
+  @owed = toll
 }
 
 fn Search.new(aim: Aim, site: Site, take network: Network) -> Search {
@@ -387,6 +401,7 @@ fn Search.queue_moves(edit self, trip: Trip, index: Size) {
       }
 
       for obstacle in move.obstacles { next.meet(obstacle) }
+      if there.to_booth is some(toll) and toll < next.owed { next.owe(toll) }
       @waiting.push(next, is_cheaper)
       @effort_spent += effort_per_queued_trip
     }
