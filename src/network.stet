@@ -40,9 +40,9 @@ pub fn Network.without_costs(take self) -> Network {
   self
 }
 
-// Closes off the places that only a side trip could visit, such as a garden with one gate. A leg
-// runs between two different goals, so each place on it has two separate ways to a goal.
-pub fn Network.close_dead_ends(edit self, site: Site) {
+// The places that only a side trip could visit, such as a garden with one gate. A leg runs between
+// two different goals, so each place on it has two separate ways to a goal.
+fn Network.dead_ends(self, site: Site) -> List<Bool> {
   // This graph has every move in both directions, and a last node that leads to each goal.
   root = @nodes.items.size
   var neighbors = List.filled(root, List<Int>())
@@ -55,9 +55,33 @@ pub fn Network.close_dead_ends(edit self, site: Site) {
 
   neighbors.push((@arrivals + site.check_ins + site.booths).map(id => Int(id)))
   dominators = Graph.of_lists(neighbors).dominators(root)
-  for edit node in @nodes.items {
-    node.moves.retain(move => dominators.immediate_dominator(Int(move.to)) == root)
+  List.filled_by(root, at => dominators.immediate_dominator(at) != root)
+}
+
+pub fn Network.close_dead_ends(edit self, site: Site) {
+  is_dead_end = @dead_ends(site)
+  for edit node in @nodes.items { node.moves.retain(move => not is_dead_end[Int(move.to)]) }
+}
+
+// Watches each dead end's gate all over it, and returns the gates. This stands in for closing it,
+// where the evidence has to show that it's of no use.
+pub fn Network.watch_dead_ends(edit self, site: Site) -> Set<PlaceId> {
+  is_dead_end = @dead_ends(site)
+  var gates = Set<PlaceId>()
+  for at in 0..is_dead_end.size {
+    if is_dead_end[at] { continue }
+    aside = graph.reachable([PlaceId(at)], id => {
+      @nodes[id].moves.map(move => move.to).filter(next => is_dead_end[Int(next)])
+    })
+
+    for id in aside {
+      if not is_dead_end[Int(id)] { continue }
+      @nodes[id].watched.add(PlaceId(at))
+      gates.add(PlaceId(at))
+    }
   }
+
+  gates
 }
 
 // Works out each node's `to_booth`, and drops the arrivals that have none.

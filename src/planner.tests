@@ -170,3 +170,14 @@ test "nor do the choices of a longer ramp that isn't needed multiply" {
   expect planned.plan.items.all(item => item.remedy == "Threshold ramp")
   expect (planned.plan.items.size, planned.is_cut_short) == (36, false)
 }
+
+test "a plaza with a landing behind a gate at each crossing has no plan" {
+  var lines = garden(30, level) + [ramp("lower lot g0_0", 700), ramp("upper g29_29 hall", 700)]
+  for at in 0..900 {
+    gate = "door gate{at} g{at / 30}_{at % 30} bench{at} {good_door} voting_day=locked"
+    lines += ["landing bench{at} {samples.good_floor}", gate]
+  }
+
+  site = site_with(lines.join("\n"))
+  expect best_plan(site, county_limits(), county_remedies(), search.usual_effort) is :no_plan
+}

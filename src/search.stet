@@ -111,7 +111,9 @@ pub fn fewest_barriers(
 
 // Finds some route through a network that has no obstacles, however long that takes.
 pub fn any_route(site: Site, take network: Network) -> Route {
+  gates = network.watch_dead_ends(site)
   var search = Search(:any_route, site, network)
+  search.watched = gates
   (trip, _) = search.best_route(:exhaustive) else fail NoRoute { reach: search.reach() }
   search.route_of(trip)
 }
