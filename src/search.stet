@@ -344,7 +344,10 @@ fn Search.should_keep(edit self, trip: Trip, effort: Effort) -> Bool {
   rivals = @kept_at.get(trip.position) else return true
   if @may_drop(trip) and effort.is_used_up(@effort_spent) {
     // A plan can't have a landing just anywhere, so the trip that has risen least may be needed.
-    if @aim is :fewest_items and rivals.all(rival => @kept[rival].risen > trip.risen) {
+    // Those get as much effort again.
+    if @aim is :fewest_items
+        and not effort.is_used_up(@effort_spent / 2)
+        and rivals.all(rival => @kept[rival].risen > trip.risen) {
       return true
     }
 
