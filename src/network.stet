@@ -25,6 +25,7 @@ pub data Node {
   watched: Set<PlaceId> = Set(),  // The places that a trip still remembers when it gets here.
   // The least that it costs to get to a booth from here, whatever the rise.
   to_booth: Toll? = none,
+  links_left: [Int; 3] = [0; 3],  // No trip finishes from here with fewer, on each of its legs.
 }
 
 pub data Network { max_rise: Length, nodes: SideTable<PlaceId, Node>, arrivals: List<PlaceId> }
@@ -84,26 +85,39 @@ pub fn Network.watch_dead_ends(edit self, site: Site) -> Set<PlaceId> {
   gates
 }
 
-// Works out each node's `to_booth`, and drops the arrivals that have none.
-pub fn Network.find_tolls(edit self, site: Site) {
+// Works out each node's `to_booth` and `links_left`, and drops the arrivals that reach no booth.
+pub fn Network.look_ahead(edit self, site: Site) {
+  tolls = @least_tolls(site.booths.map(id => (id, (0, 0))), move => {
+    (move.obstacles.sum(it => it.count), move.obstacles.sum(it => it.penalty))
+  })
+
+  for at, edit node in @nodes.items { node.to_booth = tolls[at] }
+  @arrivals = @arrivals.filter(id => @nodes[id].to_booth is not none)
+
+  // Each leg ends where the next one starts, so the last comes first. Every link has a toll of 1.
+  var links: List<Toll?> = List.filled(tolls.size, (0, 0))
+  for leg, ends in reverse [site.check_ins, site.booths, @arrivals] {
+    links = @least_tolls(ends.filter_map(id => (id, try links[Int(id)])), _ => (1, 0))
+    for at, edit node in @nodes.items { node.links_left[leg] = links[at].map(it => it.0) else 0 }
+  }
+}
+
+// The least toll from each place to any of the ends, each of which has a last toll of its own.
+fn Network.least_tolls(self, ends: [(PlaceId, Toll)], toll_of: fn(Move) -> Toll) -> List<Toll?> {
   var ways_in = List.filled(@nodes.items.size, List<(Toll, Size)>())
   for from, node in @nodes.items {
-    for Move { to, obstacles, .. } in node.moves {
-      ways_in[Int(to)].push(
-        ((obstacles.sum(it => it.count), obstacles.sum(it => it.penalty)), from)
-      )
-    }
+    for move in node.moves { ways_in[Int(move.to)].push((toll_of(move), from)) }
   }
 
-  var waiting = Heap<(Toll, Size)>()
-  for id in site.booths { waiting.push(((0, 0), Int(id)), (a, b) => a < b) }
+  var least: List<Toll?> = List.filled(ways_in.size, none), waiting = Heap<(Toll, Size)>()
+  for (id, toll) in ends { waiting.push((toll, Int(id)), (a, b) => a < b) }
   while waiting.pop((a, b) => a < b) is some((toll, at)) {
-    if @nodes.items[at].to_booth is not none { continue }
-    @nodes.items[at].to_booth = toll
+    if least[at] is not none { continue }
+    least[at] = toll
     for (step, from) in ways_in[at] {
       waiting.push(((toll.0 + step.0, toll.1 + step.1), from), (a, b) => a < b)
     }
   }
 
-  @arrivals = @arrivals.filter(id => @nodes[id].to_booth is not none)
+  least
 }

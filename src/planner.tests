@@ -171,6 +171,12 @@ test "nor do the choices of a longer ramp that isn't needed multiply" {
   expect (planned.plan.items.size, planned.is_cut_short) == (36, false)
 }
 
+test "one of very many plans that tie is known to be the best" {
+  gates = garden(12, ends => "door {ends} {good_door} voting_day=locked")
+  planned = plan_with(gates + [level("in lot g0_0"), level("out g11_11 hall")])
+  expect (planned.plan.items.size, planned.is_cut_short) == (22, false)
+}
+
 test "a plaza with a landing behind a gate at each crossing has no plan" {
   var lines = garden(30, level) + [ramp("lower lot g0_0", 700), ramp("upper g29_29 hall", 700)]
   for at in 0..900 {

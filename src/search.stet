@@ -72,6 +72,7 @@ type Trip {
   penalty: Int = 0,
   owed: Toll = (0, 0),  // The part of those two that it's still bound to meet.
   link_count: Int = 0,
+  links_left: Int = 0,                // No way of finishing has fewer.
   last_move: (Size, LinkId)? = none,  // The kept trip that this one extends, and by which link.
 }
 
@@ -121,7 +122,7 @@ pub fn any_route(site: Site, take network: Network) -> Route {
 // Returns none if there's no route, or if the effort ran out before one was found.
 pub fn fewest_items(site: Site, take network: Network, effort: Effort) -> Cheapest? {
   network.close_dead_ends(site)
-  network.find_tolls(site)
+  network.look_ahead(site)
   var search = Search(:fewest_items, site, network)
   (trip, bound) = try search.best_route(effort)
   Cheapest { route: search.route_of(trip), met: trip.met, lower_bound: bound.cheapest.cost() }
@@ -171,13 +172,14 @@ fn Search.cheapest_round_trip(
   (@waiting, @kept, @kept_at, @effort_spent, @first_dropped) = (Heap(), [], Map(), 0, none)
   for arrival in @arrivals {
     var trip = Trip { position: Position { arrival, leg: :to_check_in, place: arrival } }
+    trip.links_left = @nodes[arrival].links_left[0]
     if @nodes[arrival].to_booth is some(toll) { trip.owe(toll) }
     for obstacle in @nodes[arrival].obstacles { trip.meet(obstacle) }
     @waiting.push(trip, is_cheaper)
   }
 
   while @waiting.pop(is_cheaper) is some(trip) {
-    if dearest is some(limit) and is_cheaper(limit, trip) { break }
+    if dearest is some(limit) and limit.cost() < trip.cost() { break }
     position = trip.position
     if position.leg is :back and position.place == position.arrival { return trip }
 
@@ -266,9 +268,10 @@ fn last_leg_from_each_arrival(site: Site) -> Map<PlaceId, Leg> {
   })
 }
 
-fn Trip.cost(self) -> Cost { (@count, @penalty, @link_count) }
+fn Trip.cost(self) -> Cost { (@count, @penalty, @link_count + @links_left) }
 
-fn is_cheaper(a: Trip, b: Trip) -> Bool { a.cost() < b.cost() }
+// In a tie, the trip that's nearer to its end goes first, so that the others needn't be tried.
+fn is_cheaper(a: Trip, b: Trip) -> Bool { (a.cost(), a.links_left) < (b.cost(), b.links_left) }
 
 fn Trip.meet(edit self, obstacle: Obstacle) {
   if not @met.add(obstacle.id) { return }
@@ -402,6 +405,7 @@ fn Search.queue_moves(edit self, trip: Trip, index: Size) {
         risen: trip.risen + move.rise,
         passed: if leg == here.leg { trip.remembered_at(there) } else { [] },
         link_count: trip.link_count + 1,
+        links_left: there.links_left[Int(leg)],
         last_move: (index, move.link),
       }
 
