@@ -164,6 +164,53 @@ test "what's printed reads back as the verdicts, on random counties" with scenar
   with_tool(() => for seed in 0..500 { expect_output_shows_verdicts(seed) })
 }
 
+// Runs the tool with and without --plan, and totals the items that it printed.
+fn expect_output_shows_plans(seed: Int) {
+  var county = drawn.run_down(seed, most_places: 9), rng = random.new(seed)
+  for edit remedy in county.remedies {
+    if rng.chance(0.6) { remedy.stock = rng.between(0, 3) }
+  }
+
+  write_file("limits", writer.limits_file(county.limits, seed))
+  write_file("remedies", writer.remedies_file(county.remedies, seed))
+  sites = [9, 7, 5, 3].map(most_places => drawn.run_down(seed, most_places).site)
+  for at, site in sites { write_file("s{at}", writer.survey_file(site, seed)) }
+
+  command = "--limits limits --remedies remedies s0 s1 s2 s3"
+  (plain, planned) = (run_command(command), run_command("{command} --plan"))
+  expect planned == CommandResult { ..plain, stdout: planned.stdout }
+  (before, after) =
+    (plain.stdout.split_text("\n\n").list(), planned.stdout.split_text("\n\n").list())
+
+  var named = List<Text>(), opened = 0, shut = 0
+  for at, site in sites {
+    if before[at].starts_with("PASS") {
+      expect after[at] == before[at]
+      continue
+    }
+
+    added = after[at].strip_prefix("{before[at]}\n") else panic("the plan follows the report")
+    outlook = planner.best_plan(site, county.limits, county.remedies, :exhaustive)
+    named += reader.expect_plan_shows(added, outlook, site)
+    if outlook is :opens(_) { opened += 1 } else { shut += 1 }
+  }
+
+  var summary = "{before[4]}With remedies, {opened} can be opened and {shut} can't\n"
+  if not named.is_empty() { summary.add("To bring:\n") }
+  for remedy in county.remedies.filter(it => named.has(it.name)) {
+    count = named.count(name => name == remedy.name)
+    short = count - (remedy.stock else count)
+    summary.add("  {count} x {remedy.name}{if short > 0 { " ({short} short)" } else { "" }}\n")
+  }
+
+  expect after.size == 5 and after[4] == summary
+}
+
+test "what's printed reads back as the plans, and what to bring is their total" with scenarios {
+  set_time_limit(120s)
+  with_tool(() => for seed in 0..300 { expect_output_shows_plans(seed) })
+}
+
 test "a file's name can't forge a line of the report" with scenarios {
   with_tool(() => {
     write_file("x\nPASS Grange Hall", grange)

@@ -2,6 +2,8 @@
 import ./barriers { Barrier }
 import ./drawn { Case }
 import ./faults { Fault, Measure }
+import ./plan { Item }
+import ./planner { Outlook }
 import ./route { Route }
 import ./site { LinkId, PlaceId, Site, Spot, Steps }
 import ./verdict { Verdict }
@@ -36,6 +38,29 @@ pub fn expect_report_shows(report: Str, source: Str, outcome: Verdict, case: Cas
       }
     }
   }
+}
+
+// `text` is what follows a failing site's report. Returns the remedy that each item names.
+pub fn expect_plan_shows(text: Str, outlook: Outlook, site: Site) -> List<Text> {
+  :opens(planned) = outlook else {
+    expect text == "  No plan: the listed remedies can't open this site."
+    return []
+  }
+
+  (listed, some(rest)) = text.cut_text("\n  Route with the plan:\n") else panic("it has a route")
+  (stops, after) = rest.cut_text("\n    Leave")
+  expect read_route(stops, site) == planned.plan.route and after == ""
+
+  var items = List<Item>()
+  for at, line in listed.lines()[1..] {
+    entry = line.strip_prefix("    {at + 1}. ") else panic("items are numbered")
+    (spot, some(remedy)) = entry.cut_text(": ") else panic("an item says where and what")
+    items.push(Item { spot: read_spot(spot, site) else panic("that's in the site"), remedy })
+  }
+
+  expect items == planned.plan.items.keys()
+  expect listed.lines()[0] == "  Plan, {items.size} item{if items.size == 1 { "" } else { "s" }}:"
+  items.map(item => item.remedy)
 }
 
 fn read_route(stops: Str, site: Site) -> Route {

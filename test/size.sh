@@ -34,12 +34,16 @@ awk '{ survey = survey $0 "\n" } END {
 }' "$examples/grange.survey"
 expect_report 1 '0 passed, 5000 failed' county-*
 
+sed 's/threshold=?/threshold=20/' "$examples/grange.survey" > measured
+expect_report 1 '  5000 x Threshold ramp' $(yes measured | head -n 5000) --plan
+
 mesh 100 'width=1000 rise=10 run=1000 cross_slope=0:1' > good
 expect_report 0 'PASS Mesh' good
 
 # The search then has to show that none of the mesh leads to the booth.
 sed 's/unlocked/locked/' good > locked
 expect_report 1 '1 barrier:' locked
+expect_report 1 'Plan, 1 item:' locked --plan
 
 # The same mesh, as a garden of landings beside two ramps that need one between them.
 sed -e 's/^junction \(p.*_[0-9]*0\)$/landing \1 width=2000 length=2000 slope=0:1/' \
@@ -50,6 +54,15 @@ ramp lower lot p1_1 width=1000 rise=700 run=8400 cross_slope=0:1
 ramp upper p1_1 hall width=1000 rise=700 run=8400 cross_slope=0:1
 END
 expect_report 1 '1. junction "p1_1": needs a landing' garden
+expect_report 1 'No plan:' garden --plan
+
+# A garden of steps beside a route that needs three items leaves no doubt of the best plan.
+sed -e 's/^path \(.*\) width=.*/steps \1 width=1000 rise=100/' -e '/^ramp /d' garden > stepped
+cat >> stepped <<END
+steps curb lot p1_1 width=1000 rise=100
+door main p1_1 hall width=900 threshold=20 voting_day=locked
+END
+expect_report 1 'Plan, 3 items:' stepped --plan
 
 # If the ramps meet it at different places, a way through it is a good route.
 sed 's/upper p1_1/upper p2_1/' garden > on-the-way
@@ -62,3 +75,16 @@ expect_report 1 'too many routes to try them all' blank
 
 mesh 6 '' > small
 expect_report 1 'Route with the fewest barriers' small --exhaustive
+
+# In a mesh of steps, very many plans are cheaper than the best one but rise too far.
+mesh 100 'width=1000 rise=100' | sed 's/^path /steps /' > steps
+expect_report 1 'Plan, 198 items (a better one may exist):' steps --plan
+
+# So they are in a row of steps, of which any ten need the longer ramp.
+mesh 1 '' | sed 's/^arrive .*/arrive p18_1/' > row
+awk 'BEGIN { for (n = 2; n <= 18; n++) {
+  print "junction p" n "_1\nsteps s" n, "p" n "_1", "p" (n - 1) "_1 width=1000 rise=100"
+} }' >> row
+expect_report 1 'Plan, 17 items (a better one may exist):' row --plan
+expect_report 1 'Plan, 17 items:' row --plan --exhaustive
+expect_report 1 '  10 x 12 ft portable ramp' row --plan --exhaustive
