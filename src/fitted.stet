@@ -45,8 +45,8 @@ pub fn rise(id: LinkId, used: [Remedy], site: Site, limits: Limits) -> Length {
 pub fn rise_on_ramp(id: LinkId, remedy: Remedy, site: Site, limits: Limits) -> Length? {
   claim (result is not none) == rules.is_ramp_for(remedy, site.links[id], limits)
 
-  :ramp(ramp) = remedy.kind else return none
   link = site.links[id]
+  :ramp(ramp) = remedy.kind else return none
   found = faults.of_link(link, limits)
   fault = try found.first_where(fault => remedy.removes(fault, :link(id), site, limits))
   slope = Slope { rise: try ramp.rise_over(link, fault), run: ramp.run }

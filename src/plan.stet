@@ -32,6 +32,8 @@ pub fn Plan.opens(self, site: Site, limits: Limits, remedies: [Remedy]) -> Bool 
 }
 
 fn Plan.used_at(self, spot: Spot, remedies: [Remedy]) -> List<Remedy> {
+  claim identical(result[..], rules.used_at(spot, self, remedies))
+
   remedies.filter(remedy => @items.has(Item { spot, remedy: remedy.name }))
 }
 

@@ -15,6 +15,11 @@ pub data Planned { plan: Plan, is_cut_short: Bool }
 
 pub fn best_plan(site: Site, limits: Limits, remedies: [Remedy], effort: Effort) -> Outlook {
   claim if result is :opens(planned) { rules.opens(planned.plan, site, limits, remedies) }
+  claim if result is :opens(planned) {
+    every id in planned.plan.route.places { rules.is_fully_measured(site.places[id]) }
+      and every id in planned.plan.route.links { rules.is_fully_surveyed(site.links[id]) }
+  }
+
   claim if result is :no_plan {
     every plan: Plan { not rules.opens(plan, site, limits, remedies) }
   }

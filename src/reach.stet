@@ -5,7 +5,7 @@
 //
 // The same evidence shows that a site has no plan, if it holds with all the remedies in place
 // everywhere.
-part proofs/reach
+part proofs/at_best, proofs/reach
 
 import ./fitted
 import ./limits { Limits }

@@ -605,3 +605,13 @@ pub spec fn is_known_to_be_open(link: Link) -> Bool {
     :steps(_) => false
   }
 }
+
+// Nobody who brings a remedy for it has to guess at it.
+pub spec fn is_fully_surveyed(link: Link) -> Bool {
+  match link.kind {
+    :path(_) | :ramp(_) => is_known_to_be_open(link)
+    :door(door) =>
+      door.width is not none and door.threshold is not none and door.voting_day is not none
+    :steps(steps) => steps.width is not none and steps.rise is not none
+  }
+}

@@ -7,23 +7,6 @@ spec fn Goals.are_those_of(self, site: Site) -> Bool {
   }
 }
 
-// The route would be usable with all the remedies in place everywhere.
-spec fn is_usable_at_best(route: Route, site: Site, limits: Limits, remedies: [Remedy]) -> Bool {
-  rules.is_round_trip(route, site)
-    and every id in route.places {
-      Int(id) < site.places.size and rules.place_meets_with(site.places[id], remedies, limits)
-    }
-    and every i, id in route.links {
-      Int(id) < site.links.size
-        and rules.leads_with(site.links[id], route.places[i], route.places[i + 1], remedies, limits)
-    }
-    and rules.has_enough_landings(
-      route.links.map(id => rules.rise_with(site.links[id], remedies, limits)),
-      route.places.map(id => rules.is_landing_with(site.places[id], remedies, limits)),
-      limits.rise.max_between_landings,
-    )
-}
-
 spec fn leg_after(leg: Leg, place: PlaceId, site: Site) -> Leg {
   has_checked_in = leg is not :to_check_in or site.check_ins.has(place)
   has_voted = leg is :back or (has_checked_in and site.booths.has(place))
@@ -236,6 +219,7 @@ proof fn no_route_is_usable(
   claim not rules.is_usable(route, site, limits)
 
   if rules.is_usable(route, site, limits) {
+    usable_is_usable_at_best(route, site, limits, remedies)
     is_inside_at(route.links.size, reach, route, site, limits, remedies)
   }
 }
@@ -245,6 +229,7 @@ proof fn no_plan_opens(reach: Reach, plan: Plan, site: Site, limits: Limits, rem
   claim not rules.opens(plan, site, limits, remedies)
 
   if rules.opens(plan, site, limits, remedies) {
+    plan_is_usable_at_best(plan, site, limits, remedies)
     is_inside_at(plan.route.links.size, reach, plan.route, site, limits, remedies)
   }
 }
