@@ -18,15 +18,6 @@ spec fn is_usable_at_best(route: Route, site: Site, limits: Limits, remedies: [R
     )
 }
 
-proof fn lower_rises_sum_less(rises: [Int], lower: [Int], from: Int, to: Int) {
-  require lower.size == rises.size, 0 <= from <= to <= rises.size
-  require every at in 0..rises.size { lower[at] <= rises[at] }
-  decreases to
-  claim lower[from..to].sum() <= rises[from..to].sum()
-
-  if from < to { lower_rises_sum_less(rises, lower, from, to - 1) }
-}
-
 proof fn still_has_enough_landings(
   rises: [Int],
   is_landing: [Bool],
@@ -39,12 +30,6 @@ proof fn still_has_enough_landings(
   require every at in 0..rises.size { lower[at] <= rises[at] }
   require every at in 0..is_landing.size { more[at] or not is_landing[at] }
   claim rules.has_enough_landings(lower, more, limit)
-
-  prove every to in 0..=rises.size {
-    every from in 0..to { lower[from..to].sum() <= rises[from..to].sum() }
-  } by {
-    lower_rises_sum_less(rises, lower, from, to)
-  }
 }
 
 proof fn usable_is_usable_at_best(route: Route, site: Site, limits: Limits, remedies: [Remedy]) {
