@@ -103,7 +103,9 @@ test "so is one with missing measurements, few remedies or landings off to the s
   set_time_limit(120s)
   for seed in 0..1500 {
     _ = expect_model_agrees(drawn.case(seed, most_places: 8), seed)
-    _ = expect_model_agrees(drawn.hillside(seed, most_places: 7), seed)
+    hill = drawn.hillside(seed, most_places: 7)
+    _ = expect_model_agrees(hill, seed)
+    _ = expect_model_agrees(Case { ..hill, remedies: drawn.run_down(seed, 7).remedies }, seed)
   }
 }
 
