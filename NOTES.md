@@ -1,5 +1,11 @@
 # Notes
 
+## Open questions
+
+- A one-way door that the voter goes through forward on the way in, and backward on the way out,
+  needs its unlock only on the way out. Should that item be listed there? It's now listed where the
+  voter first comes to the door, beside the door's other items.
+
 ## Rules that must always hold
 
 1. A site passes only if a voter can go in one unbroken route from an arrival to check-in, then to a

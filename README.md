@@ -2,7 +2,8 @@
 
 Checks surveyed polling places for a continuous wheelchair route from arrival to check-in, to the
 booth and back. For a site that fails, it shows the route with the fewest barriers, and the
-temporary remedies that would remove them.
+temporary remedies that would remove them. With `--plan`, it also says which of those sites the
+remedies can open, and what to bring.
 
     stet release -o out/pollcheck
     out/pollcheck --limits examples/county.limits --remedies examples/county.remedies examples/grange.survey
@@ -56,6 +57,47 @@ most were instant and all but one took under 5 s. That one, with 64 places and a
 its only landing on the way, hadn't finished after two minutes. A plaza with a landing beside each
 of its 1,600 crossings took 24 s.
 
+## Plans
+
+`--plan` needs `--remedies`. After each failing site's report, it prints the fewest items that give
+the site a usable route, and that route, which needn't be the one with the fewest barriers. An item
+is one remedy at one place or link. In a tie, remedies that come earlier in the list win, and then
+the shorter route. PASS, FAIL and the exit code don't change. With Grange Hall's threshold measured
+as 20 mm, and `stock=0` on the threshold ramp, the output ends:
+
+```
+  Plan, 4 items:
+    1. parking "lot": Cone off the next space
+    2. steps "front step": 6 ft portable ramp
+    3. door "front door": Threshold ramp
+    4. door "front door": Offset hinges
+  Route with the plan:
+    Arrive at parking "lot"
+      ...
+    Leave
+
+0 passed, 1 failed
+With remedies, 1 can be opened and 0 can't
+To bring:
+  1 x Threshold ramp (1 short)
+  1 x 6 ft portable ramp
+  1 x Offset hinges
+  1 x Cone off the next space
+```
+
+Enlargements on one thing don't add up, and a portable ramp adds the height that it climbs to the
+rise between landings unless it's gentle enough to be exempt. NOTES.md has all the rules.
+
+If there are too many routes to try, the heading says `(a better one may exist)`. That plan still
+works and needs all of its items, but on a very large site it can be far from the best. This can
+happen with 17 sets of steps in a row and no landing, or a mesh of some hundreds of places that the
+route has to cross and that's full of barriers. `--exhaustive` finds the best, which can take very
+long. A garden off to the side is quick, even with 10,000 places.
+
+"No plan" is always exact. So it's like pass or fail for the site with every remedy in place, and
+has no bound on time or memory either. A mesh of 40,000 places, all joined by low steps and ramps,
+took 15 s and 2 GB to get a plan.
+
 ## The files
 
 They're UTF-8 text, and examples/ has each kind. A line has a keyword, names and `field=value`
@@ -86,7 +128,8 @@ except `exempt_up_to`. Rises add up, both up and down, until the route reaches a
 that meets the limits for one. With `exempt_up_to=1:20`, a path or ramp that's no steeper than that
 adds nothing.
 
-**The remedies** are of three kinds, and each needs a name of its own.
+**The remedies** are of three kinds, and each needs a name of its own. Any may have `stock`, the
+whole number that the county owns. That only says what's short, and never changes a plan.
 
 | Line | Fields | Applies to |
 |-|-|-|
@@ -118,6 +161,11 @@ there is one. That the program finishes without crashing is only tested.
   measurement, an unlock is only for a door, and only a ramp is for steps.
 - The advice chosen for a barrier is to measure it exactly when it's steps that lack a width or a
   rise, and some listed ramp would remove them for some value of what's missing.
+- The plan check accepts exactly the plans whose route is usable with their items in place, by the
+  rules in NOTES.md.
+- With `--plan`, each failing site is planned for once, and its report is given that answer. The
+  count of each remedy to bring is the total over just those plans, and the shortfall is what that's
+  over the stock.
 - Each survey that can be read is checked, and its report is printed, using the limits and remedies
   that were loaded from the files named for them. A report begins with PASS if its verdict is a pass,
   and otherwise with FAIL. If a run with a valid command line finishes, its exit code is 0 exactly
@@ -129,6 +177,8 @@ are. It's proved that they can't be skipped. If one fails, the program crashes w
 - A site fails only if it has no usable route at all, even when the search is cut short.
 - A failing site's route is unbroken, comes to no place twice within a part, and needs no landing
   besides those that are named.
+- A plan is shown only if the plan check accepts it, so nothing on its route lacks a measurement.
+- A site gets "No plan" only if no set of items would open it, even when the search is cut short.
 
 **Only tested**
 - That the route shown has the fewest barriers, and wins the ties in NOTES.md. That each new landing
@@ -138,12 +188,17 @@ are. It's proved that they can't be skipped. If one fails, the program crashes w
   places, each with its own limits and remedies, and on 1,500 with landings off to the side. So is
   that a passing route has the fewest links. The number of barriers is also compared on 3,000 sites
   under the sample limits.
+- That a plan has the fewest items and wins its ties, or says that it may not. That it needs each of
+  its items, and their order. These are compared with a slow model on 10,500 random sites of up to
+  10 places, both in full and with very little effort.
 - That a barrier is gone when its remedy is put in place and that spot is measured again, and that no
   enlargement that would remove one is left out. That the landings that are named are just those
   still needed once the rooms are brought up to their limits.
 - Loading the files and splitting them into lines, names and fields, that a good file is accepted,
   and which mistakes are refused. Generated files are written in many styles, and read back.
 - The rest of the report: the route, barriers, numbers and advice as they're printed, and the
-  totals. The output for 500 random counties is read back and compared with the verdicts.
+  totals. The output for 500 random counties is read back and compared with the verdicts. So are
+  the plans and the list of what to bring, as they're printed, for 300 more.
 - Size: 5,000 surveys in one run, and a grid of 10,000 places with one arrival, on the way or off
-  to the side, each take a few seconds at most. Other sites can take far more, as is said above.
+  to the side, each take a few seconds at most. So does `--plan`, on as many surveys and on four
+  such grids. Other sites can take far more, as is said above.
