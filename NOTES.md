@@ -2,9 +2,10 @@
 
 ## Open questions
 
-- A one-way door that the voter goes through forward on the way in, and backward on the way out,
-  needs its unlock only on the way out. Should that item be listed there? It's now listed where the
-  voter first comes to the door, beside the door's other items.
+- A slope's share of its run needn't be a whole number of millimeters, and the ticket doesn't say
+  how to round it. It's rounded up, since any other way could pass a route that rises too far (rule
+  5). So a stretch of several such links can fail by under 1 mm for each, though its exact rise is
+  within the limit, and a portable ramp can be turned down by under 1 mm. Is that what's wanted?
 
 ## Rules that must always hold
 
@@ -26,6 +27,9 @@
 10. With a plan's items in place, its route meets every limit, including the rise between landings.
 11. A site gets "No plan" only if no set of items would open it, even when the search is cut short.
 12. The list of what to bring is exactly the total of the plans that are shown.
+13. A file that has no percent, and no `slope` on a path or a ramp, gets the same answers as it did
+    before those were allowed.
+14. A reading that's badly written is refused, and never guessed at.
 
 ## Other rules
 
@@ -33,6 +37,15 @@
   so it may differ from the way in.
 - Every rise counts between landings, up or down, unless the county's limits exempt it. A path or a
   ramp with no measured run earns no exemption.
+- A path or a ramp may have a `slope` in place of its `rise`, but not both. Its rise is then that
+  share of its run, rounded up to a whole millimeter, and counts wherever a measured one does. Its
+  slope is held against the limit and the exemption as it was written, and not from that rise.
+- With a `slope` and no run, only the run is called unmeasured, and the slope is still judged. Such
+  a link adds no rise, and no portable ramp is offered for it.
+- A percent is digits, then optionally a point and one or two digits, then `%`. It may be over 100.
+  A barrier shows each slope and limit in the form that it was written in, with no needless zeros.
+- A percent whose hundredths don't fit in 63 bits is a mistake in the file, as such a length is. So
+  is a `slope` and a run whose rise doesn't.
 - A barrier that's met twice is one barrier.
 - Each limit that's missed and each missing measurement is one barrier, so a door can have several.
   Steps are one barrier, whatever they measure.
@@ -84,8 +97,9 @@
 - Stock never changes a plan, and a remedy with no stock given is never short. `stock=?` is a
   mistake in the file.
 - A site whose survey doesn't connect an arrival, a check-in and a booth fails, with no route shown.
-- An unknown keyword, field or place, a repeated name, or a value that isn't a whole number is a
-  mistake in the file, and not a missing measurement. Only a file's first mistake is reported.
-  That's the first that's found, which needn't be on the earliest line.
+- An unknown keyword, field or place, a repeated name, or a badly written length or slope is a
+  mistake in the file, and not a missing measurement. Steps have no `slope` field, so even `slope=?`
+  is a mistake there. Only a file's first mistake is reported. That's the first that's found, which
+  needn't be on the earliest line.
 - Lengths are whole millimeters, and a site's size isn't capped.
 - A bad survey doesn't stop the others from being checked. Bad limits or remedies stop the run.
