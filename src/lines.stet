@@ -125,8 +125,10 @@ pub fn Line.slope(self, key: Str) -> Slope? {
   claim if succeeds { written.has_slope(self, key, result) }
 
   value = try @field(key)
-  slope.parse_slope(value)
-    else fail @error("{key} has to be a whole rise and run, such as 1:12, not '{value}'")
+  slope.parse_slope(value) else fail @error(
+    "{key} has to be a whole rise and run, such as 1:12, "
+      + "or a percent with up to two decimals, such as 2.5%, not '{value}'"
+  )
 }
 
 pub fn Line.missing(self, key: Str) -> InputError { @error("{@keyword} needs {key}") }

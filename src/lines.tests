@@ -41,6 +41,14 @@ test "a value that isn't a whole number is refused, and not taken as missing" {
   expect line.slope("slope") fails InputError { .. }
 }
 
+test "a slope that's refused is told both of its forms" {
+  expect parse("room slope=2.083%")[0].slope("slope") fails InputError {
+    line_number: 1,
+    message: "slope has to be a whole rise and run, such as 1:12, "
+      + "or a percent with up to two decimals, such as 2.5%, not '2.083%'",
+  }
+}
+
 test "a run of 0 is refused" {
   expect parse("path run=0")[0].run("run") fails InputError {
     line_number: 1,

@@ -30,6 +30,17 @@ test "each kind of barrier says what's wrong, and by how much" {
     """
 }
 
+test "a slope and its limit are each shown in the form that they were written in" {
+  limits = limits.parse(samples.limits_text.replace("max_slope=1:12", "max_slope=8.30%"))
+  site = site_with("ramp low lot hall width=915 rise=100 run=1200 cross_slope=3.50%")
+  expect text(site, "file", verdict.of(site, limits), limits, []).cut_text("    Leave\n").1 == """
+      2 barriers:
+        1. ramp "low": slope is 100:1200, steeper than the maximum of 8.3%
+        2. ramp "low": cross slope is 3.5%, steeper than the maximum of 1:48
+
+    """
+}
+
 test "each barrier gets its remedies, or says why it has none" {
   site = site_with("""
     landing porch {good_floor}

@@ -4,11 +4,20 @@ import ./written
 pub type Length = Int where it >= 0  // In millimeters.
 pub type Run = Int where it >= 1
 
-// `rise` is the difference in height, whichever way the surface tilts.
-pub data Slope { rise: Length, run: Run }
+// A percent has two places, so 2.5% is a rise of 250 in this run.
+const percent_run = 10_000
+type Percent = Decimal(2)
+
+// `rise` is the difference in height, whichever way the surface tilts. `is_percent` says how it was
+// written, and so how it's shown.
+pub data Slope { rise: Length, run: Run, is_percent: Bool = false }
+  where not is_percent or run == percent_run
 
 Slope is Shown {
-  fn text(self) -> LogLine { "{@rise}:{@run}" }
+  fn text(self) -> Text {
+    if not @is_percent { return "{@rise}:{@run}" }
+    "{Percent.units(@rise).text().without_trailing_zeros()}%"
+  }
 }
 
 // Reads a whole number with no sign.
@@ -18,12 +27,31 @@ pub fn parse_length(text: Str) -> Length? {
   Length.of(try text.parse_digits(10))
 }
 
-// Reads a rise and a run, such as "1:12".
+// Reads a rise and a run, such as "1:12", or a percent, such as "2.5%".
 pub fn parse_slope(text: Str) -> Slope? {
   claim if result is some(slope) { written.spells_slope(text.bytes, slope) }
 
+  if text.strip_suffix("%") is some(number) {
+    return Slope { rise: try parse_hundredths(number), run: percent_run, is_percent: true }
+  }
+
   (rise, run) = text.cut(':')
   Slope { rise: try parse_length(rise), run: try Run.of(try parse_length(try run)) }
+}
+
+// Reads digits, and then optionally a point and one or two more. "2.5" is 250.
+fn parse_hundredths(text: Str) -> Length? {
+  claim if result is some(number) { written.spells_hundredths(text.bytes, number) }
+
+  (whole, places) = text.cut('.')
+  hundredths = match places {
+    none => 0
+    some(digits) if digits.size == 1 => 10 * (try parse_length(digits))
+    some(digits) if digits.size == 2 => try parse_length(digits)
+    some(_) => return none
+  }
+
+  Length.of(i128(try parse_length(whole)) * 100 + hundredths)
 }
 
 pub fn Slope.is_within(self, limit: Slope) -> Bool {

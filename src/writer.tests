@@ -60,7 +60,13 @@ pub fn survey_file(site: Site, seed: Int) -> Text {
 
 fn length(key: Str, value: Int?) -> Field { (key, value.map(n => "{n}")) }
 
-fn ratio(key: Str, value: Slope?) -> Field { (key, value.map(it => "{it.rise}:{it.run}")) }
+fn ratio(key: Str, value: Slope?) -> Field { (key, value.map(slope_text)) }
+
+// A percent always gets both of its decimals.
+fn slope_text(slope: Slope) -> Text {
+  if not slope.is_percent { return "{slope.rise}:{slope.run}" }
+  "{slope.rise / 100}.{(slope.rise % 100).zero_pad(2)}%"
+}
 
 fn floor_limits(limits: FloorLimits) -> List<Field> {
   [

@@ -7,13 +7,33 @@ import ./remedies { Enlargement, Remedy }
 import ./site { Floor, Link, LinkKind, Lock, Place, PlaceId, PlaceKind, Site, Way }
 import ./slope { Length, Slope }
 
+spec fn is_digits(text: [u8]) -> Bool {
+  text.size > 0 and every byte in text { '0' <= byte <= '9' }
+}
+
 pub spec fn spells(text: [u8], number: Int) -> Bool {
-  text.size > 0
-    and every byte in text { '0' <= byte <= '9' }
-    and number == value_of_digits(text, 10)
+  is_digits(text) and number == value_of_digits(text, 10)
+}
+
+// The text is digits, and then optionally a point and one or two digits.
+pub spec fn spells_hundredths(text: [u8], number: Int) -> Bool {
+  at = text.find('.') else return is_digits(text) and number == 100 * value_of_digits(text, 10)
+  (whole, places) = (text[..at], text[at + 1..])
+  is_digits(whole)
+    and is_digits(places)
+    and places.size <= 2
+    and number
+      == 100 * value_of_digits(whole, 10)
+        + (if places.size == 1 { 10 } else { 1 }) * value_of_digits(places, 10)
 }
 
 pub spec fn spells_slope(text: [u8], slope: Slope) -> Bool {
+  if slope.is_percent {
+    return text.last() == '%'
+      and spells_hundredths(text[..text.size - 1], slope.rise)
+      and slope.run == 100 * 100
+  }
+
   text.find(':') is some(at)
     and spells(text[..at], slope.rise)
     and spells(text[at + 1..], slope.run)
