@@ -88,9 +88,8 @@ fn brought_up_to(limits: FloorLimits, floor: Floor) -> Floor {
 
 fn is_exempt(way: Way, limits: Limits) -> Bool {
   limits.rise.exempt_up_to is some(gentle)
-    and way.rise is some(rise)
-    and way.run is some(run)
-    and Slope { rise, run }.is_within(gentle)
+    and way.running_slope() is some(slope)
+    and slope.is_within(gentle)
 }
 
 pub fn of_floor(floor: Floor, limits: FloorLimits) -> List<Fault> {
@@ -106,12 +105,14 @@ fn of_way(way: Way, limits: WayLimits) -> List<Fault> {
   claim result.is_empty() == rules.way_meets(way, limits)
   claim every fault: Fault { result.has(fault) == rules.way_has(way, fault, limits) }
 
-  running: List<Fault> = match (way.rise, way.run) {
-    (some(rise), some(run)) => no_steeper(:slope, Slope { rise, run }, limits.max_slope)
+  var running: List<Fault> = match (way.rise, way.run) {
+    (some(_), some(_)) => []
     (none, some(_)) => [:unmeasured(:rise)]
-    (some(_), none) => [:unmeasured(:run)]
-    (none, none) => [:unmeasured(:rise), :unmeasured(:run)]
+    (none, none) if way.slope is none => [:unmeasured(:rise), :unmeasured(:run)]
+    (_, none) => [:unmeasured(:run)]
   }
+
+  if way.running_slope() is some(slope) { running += no_steeper(:slope, slope, limits.max_slope) }
 
   at_least(:width, way.width, limits.min_width)
     + running

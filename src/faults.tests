@@ -62,6 +62,32 @@ test "every missing measurement is named" {
   expect link_faults("door", "") == [:unmeasured(:width), :unmeasured(:threshold), :lock_unknown]
 }
 
+test "a slope is judged as it's written, whatever its rise was rounded to" {
+  fine = "width=915 cross_slope=0%"
+  expect link_faults("ramp", "{fine} slope={each("1:12", "8.33%")} run={each(1, 1001, 9119)}") == []
+  expect link_faults("ramp", "{fine} slope=8.34% run={each(1, 12, 1200)}")
+    == [steep(:slope, "8.34%", "1:12")]
+}
+
+test "a slope with no run lacks only that, and is still judged" {
+  fine = "width=915 cross_slope=0%"
+  expect link_faults("path", "{fine} slope={each("0%", "5%")}") == [:unmeasured(:run)]
+  expect link_faults("path", "{fine} slope=5.01%")
+    == [:unmeasured(:run), steep(:slope, "5.01%", "1:20")]
+}
+
+test "a rise that's over the limit by a fraction of a millimeter is too high" {
+  fine = "width=915 cross_slope=0%"
+  expect link_faults("ramp", "{fine} slope=8% run=9500") == []
+  expect link_faults("ramp", "{fine} slope=8% run=9501") == [:too_high(:rise, 761, 760)]
+}
+
+test "a slope is exempt as it's written too" {
+  expect counted_rise(link("path", "slope=5% run=18001"), county_limits()) == 0
+  expect counted_rise(link("path", "slope=5.01% run=18000"), county_limits()) == 902
+  expect counted_rise(link("path", "slope=8%"), county_limits()) == 0
+}
+
 test "steps are one fault, whatever they measure" {
   expect link_faults("steps", each("", "width=2000 rise=0", "rise=5000")) == [:steps]
 }

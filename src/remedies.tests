@@ -42,6 +42,17 @@ test "a portable ramp covers a short steep slope or a threshold, but not a cross
   expect not helps(ramp, "door d lot hall width=700 threshold=20")
 }
 
+test "a portable ramp has to climb all of the rise that a slope gives" {
+  ramp = "ramp r width=915 run=1800"
+  expect helps(ramp, "ramp s lot hall width=915 slope=15% run=1000")
+  expect not helps(ramp, "ramp s lot hall width=915 slope=15.01% run=1000")
+
+  site = site_with("ramp s lot hall width=915 slope=15%")
+  for fault in faults.of_link(site.links[0], county_limits()) {
+    expect not parse(ramp)[0].removes(fault, :link(LinkId(0)), site, county_limits())
+  }
+}
+
 test "an enlargement has to gain enough, in the right measurement of the right feature" {
   hinges = "enlarge e for=door width=50"
   expect helps(hinges, "door d lot hall width=765")

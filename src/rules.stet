@@ -18,8 +18,12 @@ spec fn no_steeper(measured: Slope?, limit: Slope) -> Bool {
   measured is some(slope) and slope.rise * limit.run <= limit.rise * slope.run
 }
 
+// A slope that was given is judged as it's written, and not by the rise that was rounded from it.
 spec fn way_no_steeper(way: Way, limit: Slope) -> Bool {
-  way.rise is some(rise) and way.run is some(run) and rise * limit.run <= limit.rise * run
+  way.rise is some(rise) and way.run is some(run) and match way.slope {
+    some(given) => no_steeper(given, limit)
+    none => rise * limit.run <= limit.rise * run
+  }
 }
 
 pub spec fn floor_meets(floor: Floor, limits: FloorLimits) -> Bool {
@@ -166,10 +170,13 @@ pub spec fn place_has(place: Place, fault: Fault, limits: Limits) -> Bool {
 }
 
 pub spec fn way_has(way: Way, fault: Fault, limits: WayLimits) -> Bool {
+  lacks_only_run = way.slope is not none and way.run is none
   is_under(fault, :width, way.width, limits.min_width)
-    or (way.rise is none and fault == :unmeasured(:rise))
+    or (way.rise is none and not lacks_only_run and fault == :unmeasured(:rise))
     or (way.run is none and fault == :unmeasured(:run))
-    or (way.rise is some(rise)
+    or (way.slope is some(given) and is_steeper(fault, :slope, given, limits.max_slope))
+    or (way.slope is none
+      and way.rise is some(rise)
       and way.run is some(run)
       and is_steeper(fault, :slope, Slope { rise, run }, limits.max_slope))
     or is_steeper(fault, :cross_slope, way.cross_slope, limits.max_cross_slope)

@@ -25,7 +25,10 @@ pub data Floor { width: Length?, length: Length?, slope: Slope? }
 pub data Link { name: Text, from: PlaceId, to: PlaceId, kind: LinkKind }
 pub type LinkKind = path(Way) | ramp(Way) | door(Door) | steps(Steps)
 
-pub data Way { width: Length?, rise: Length?, run: Run?, cross_slope: Slope? }
+// A way has a `slope` if the survey gives that in place of its rise. Its `rise` is then worked out
+// from the run, in whole millimeters.
+pub data Way { width: Length?, rise: Length?, run: Run?, cross_slope: Slope?, slope: Slope? = none }
+
 pub data Door { width: Length?, threshold: Length?, voting_day: Lock? }
 pub data Steps { width: Length?, rise: Length? }
 
@@ -60,6 +63,9 @@ pub fn Site.feature_at(self, spot: Spot) -> Feature {
     }
   }
 }
+
+// The slope along the way, if it's known. One that was given is exact, and its rise may not be.
+pub fn Way.running_slope(self) -> Slope? { @slope else Slope { rise: try @rise, run: try @run } }
 
 pub fn Link.other_end(self, end: PlaceId) -> PlaceId {
   if end == @from { @to } else { @from }

@@ -61,6 +61,15 @@ pub fn Slope.is_within(self, limit: Slope) -> Bool {
   i128(@rise) * i128(limit.run) <= i128(limit.rise) * i128(@run)
 }
 
+// How far the slope rises over a run, or none if that's too much for a Length. It's rounded up, so
+// that the rises of a route's links never come to less than the route really rises.
+pub fn Slope.rise_over(self, run: Run) -> Length? {
+  claim if result is some(rise) { written.is_share(rise, self, run) }
+  claim (result is none) == (run * @rise > Int.max_value() * @run)
+
+  Length.of(try run.mul_div(@rise, @run, :ceiling))
+}
+
 // Nobody can get a slope accepted by making it higher or shorter.
 pub proof fn steeper_is_never_better(gentle: Slope, steep: Slope, limit: Slope) {
   require steep.rise >= gentle.rise, steep.run <= gentle.run

@@ -190,13 +190,27 @@ fn floor(line: Line) -> Floor {
 }
 
 fn way(line: Line) -> Way {
-  line.allow_fields(["width", "rise", "run", "cross_slope"])
-  Way {
+  claim if succeeds { written.gives_way(line, result) }
+
+  line.allow_fields(["width", "rise", "slope", "run", "cross_slope"])
+  var way = Way {
     width: line.length("width"),
     rise: line.length("rise"),
+    slope: line.slope("slope"),
     run: line.run("run"),
     cross_slope: line.slope("cross_slope"),
   }
+
+  slope = way.slope else return way
+  if way.rise is not none {
+    fail line.error("{line.keyword} takes a rise or a slope, not both")
+  }
+
+  if way.run is some(run) {
+    way.rise = slope.rise_over(run) else fail line.error("that slope and run give too large a rise")
+  }
+
+  way
 }
 
 fn door(line: Line) -> Door {

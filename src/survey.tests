@@ -38,6 +38,25 @@ test "each measurement goes where it belongs, and one that's left out is none" {
   ]
 }
 
+test "a slope gives the rise, which is rounded up to a whole millimeter" {
+  cases: List<(Str, Int?)> = [
+    ("slope=8% run=5000", 400),
+    ("slope=1:12 run=1200", 100),
+    ("slope=1:12 run=1201", 101),
+    ("slope=0.01% run=1", 1),
+    ("slope=0% run=9000", 0),
+    ("slope=100% run=9223372036854775807", Int.max_value()),
+    ("slope=8% rise=? run=5000", 400),
+    ("slope=? rise=7 run=5000", 7),
+    ("slope=? rise=? run=5000", none),
+    ("slope=8% run=?", none),
+  ]
+  for (fields, rise) in cases {
+    kind = parse("{hall}\n{each("path", "ramp")} back curb porch {fields}").links[4].kind
+    expect (kind is :path(way) | :ramp(way)) and way.rise == rise
+  }
+}
+
 test "a mistake in a line is refused, with the line's number" {
   (line, message) = each(
     ("site Annex", "a survey has only one site line"),
@@ -52,6 +71,14 @@ test "a mistake in a line is refused, with the line's number" {
     (
       "door back porch hall voting_day=yes",
       "voting_day has to be unlocked, locked or one_way, not 'yes'",
+    ),
+    ("ramp back curb porch rise=280 slope=7% run=4000", "ramp takes a rise or a slope, not both"),
+    ("path back curb porch rise=0 slope=0:1", "path takes a rise or a slope, not both"),
+    ("steps back curb porch slope=50%", "steps has no field 'slope' (it has width, rise)"),
+    ("steps back curb porch slope=?", "steps has no field 'slope' (it has width, rise)"),
+    (
+      "path back curb porch slope=100.01% run=9223372036854775807",
+      "that slope and run give too large a rise",
     ),
     ("vote", "vote takes one or more places"),
     ("vote gym", "there's no place named 'gym'"),
@@ -77,6 +104,21 @@ fn odd_name(index: Int) -> Text {
   odd_names[index % odd_names.size] + "'".repeat(index / odd_names.size)
 }
 
+// A way that has a slope gets its rise from that. If a file couldn't give so large a rise, the way
+// keeps the rise that was generated, and loses its slope.
+fn as_surveyed(take kind: LinkKind) -> LinkKind {
+  if (edit kind is :path(way) | :ramp(way)) and way.slope is some(given) {
+    if way.run is some(run) {
+      share = (i128(given.rise) * run + given.run - 1) / given.run
+      if slope.Length.of(share) is some(rise) { way.rise = rise } else { way.slope = none }
+    } else {
+      way.rise = none
+    }
+  }
+
+  kind
+}
+
 test "any survey is read as it was written" (
   kinds: List<PlaceKind>,
   joins: List<(LinkKind, u8, u8)>,
@@ -89,7 +131,7 @@ test "any survey is read as it was written" (
     (kind, start, offset) = joins[at]
     from = Int(start) % places.size
     to = (from + 1 + Int(offset) % (places.size - 1)) % places.size
-    Link { name: odd_name(at), from: PlaceId(from), to: PlaceId(to), kind }
+    Link { name: odd_name(at), from: PlaceId(from), to: PlaceId(to), kind: as_surveyed(kind) }
   })
 
   ids = List.filled_by(places.size, at => PlaceId(at))

@@ -95,3 +95,27 @@ test "a search that's cut short names no landing that the route can do without" 
   effort = Effort.limited(each(0, 2000, 4000))
   expect of(site, county_limits(), [], effort) is :blocked(blocked) and blocked.barriers.size == 1
 }
+
+// Ramps of 8% in a row from the parking space to the hall, with no landing between them.
+fn ramps_in_a_row(runs: [Int]) -> List<Text> {
+  stops = ["lot"] + List.filled_by(runs.size - 1, at => "j{at}") + ["hall"]
+  stops[1..runs.size].map(name => "junction {name}") + List.filled_by(runs.size, at => {
+    "ramp r{at} {stops[at]} {stops[at + 1]} width=915 slope=8% run={runs[at]} cross_slope=0%"
+  })
+}
+
+test "a slope that rises too far can't be made to pass by cutting it up" {
+  expect barriers_of(ramps_in_a_row([4750, 4750])) == []
+  expect barriers_of(ramps_in_a_row([4755, 4755])) == [("j0", :no_landing(762, 760))]
+
+  // These all come to 9,501 mm, and so rise 760.08 mm.
+  (pieces, run) = (each(1..12), each(1..40))
+  expect barriers_of(ramps_in_a_row(List.filled(pieces, run) + [9501 - pieces * run])) != []
+}
+
+test "slopes that give the largest rises are barriers, and overflow nothing" {
+  most = Int.max_value()
+  fields = "width=915 slope=100% run={most} cross_slope=0%"
+  named = barriers_of(["junction bend", "ramp a lot bend {fields}", "ramp b bend hall {fields}"])
+  expect named.has(("bend", :no_landing(2 * i128(most), 760)))
+}

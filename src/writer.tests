@@ -138,7 +138,8 @@ fn link_row(link: Link, site: Site) -> Row {
 fn way_fields(way: Way) -> List<Field> {
   [
     length("width", way.width),
-    length("rise", way.rise),
+    length("rise", if way.slope is none { way.rise } else { none }),
+    ratio("slope", way.slope),
     length("run", way.run),
     ratio("cross_slope", way.cross_slope),
   ]

@@ -123,9 +123,23 @@ pub spec fn gives_place(line: Line, place: Place) -> Bool {
   line.names is [name] and name == place.name and gives_place_kind(line, place.kind)
 }
 
-spec fn gives_way(line: Line, way: Way) -> Bool {
+// The rise is that share of the run, rounded up to a whole millimeter.
+pub spec fn is_share(rise: Int, slope: Slope, run: Int) -> Bool {
+  (rise - 1) * slope.run < run * slope.rise <= rise * slope.run
+}
+
+spec fn gives_rise(line: Line, way: Way) -> Bool {
+  slope = way.slope else return has_length(line, "rise", way.rise)
+  is_left_out(line, "rise") and match way.run {
+    some(run) => way.rise is some(rise) and is_share(rise, slope, run)
+    none => way.rise is none
+  }
+}
+
+pub spec fn gives_way(line: Line, way: Way) -> Bool {
   has_length(line, "width", way.width)
-    and has_length(line, "rise", way.rise)
+    and gives_rise(line, way)
+    and has_slope(line, "slope", way.slope)
     and has_length(line, "run", way.run)
     and has_slope(line, "cross_slope", way.cross_slope)
 }
