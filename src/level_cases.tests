@@ -1,0 +1,173 @@
+// Runs the real main on the cases that the owner gave for percents, and for a way's slope.
+import server/scenarios { CommandResult, run_command, write_file }
+import ./main
+import ./samples { limits_text, remedies_text }
+
+fn with_tool(scene: fn()) {
+  files: [(Str, [u8])] = [("limits", limits_text), ("remedies", remedies_text)]
+  scenarios.run(main.main, autostart: false, files: files, scene)
+}
+
+const good_walk = "slope=2% run=6000 cross_slope=1%"
+const good_front = "slope=7% run=4000 cross_slope=1%"
+
+// `walk` is on line 9 and `front` is on line 10.
+fn survey(walk: Str = good_walk, front: Str = good_front) -> Text {
+  """
+    site Sample
+    arrive lot
+    check_in hall
+    vote hall
+    parking lot width=2500 aisle=1600 slope=1.5%
+    junction curb
+    landing porch width=2000 length=2000 slope=1.2%
+    room hall width=9000 length=12000 slope=0%
+    path walk lot curb width=1500 {walk}
+    ramp front curb porch width=1000 {front}
+    door main porch hall width=900 threshold=6 voting_day=unlocked
+    """
+}
+
+const route = """
+      Arrive at parking "lot"
+        path "walk" to junction "curb"
+        ramp "front" to landing "porch"
+        door "main" to room "hall"
+      Check in
+      Vote
+        door "main" to landing "porch"
+        ramp "front" to junction "curb"
+        path "walk" to parking "lot"
+      Leave
+
+  """
+
+fn check(text: Str, options: Str = "") -> CommandResult {
+  write_file("s", text)
+  run_command("--limits limits s {options}")
+}
+
+fn passes() -> CommandResult {
+  CommandResult { stdout: "PASS Sample (s)\n  Route:\n{route}\n1 passed, 0 failed\n" }
+}
+
+fn fails_with(barriers: [Str], after: Str = "") -> CommandResult {
+  var text = "FAIL Sample (s)\n  Route with the fewest barriers:\n{route}"
+  text.add("  {barriers.size} barrier{if barriers.size == 1 { "" } else { "s" }}:\n")
+  for at, barrier in barriers { text.add("    {at + 1}. {barrier}\n") }
+  CommandResult { exit_code: 1, stdout: "{text}{after}\n0 passed, 1 failed\n" }
+}
+
+test "a site passes with percents, and with slopes in place of rises" with scenarios {
+  with_tool(() => {
+    elm = survey("slope=2.3% run=7350 cross_slope=1.4%", "slope=6.85% run=4270 cross_slope=0.75%")
+    oak = survey(
+      "rise=60 slope=? run=6000 cross_slope=1:60",
+      "rise=? slope=1:15 run=4500 cross_slope=1.0%",
+    )
+    expect check(elm) == passes() and check(oak) == passes()
+  })
+}
+
+test "a barrier shows a slope as it was written" with scenarios {
+  with_tool(() => {
+    depot = survey("slope=1:10 run=3000 cross_slope=3.50%", "slope=12.25% run=2000 cross_slope=10%")
+    expect check(depot.replace("slope=1.5%", "slope=4.0%")) == fails_with([
+      `parking "lot": slope is 4%, steeper than the maximum of 1:48`,
+      `path "walk": slope is 1:10, steeper than the maximum of 1:20`,
+      `path "walk": cross slope is 3.5%, steeper than the maximum of 1:48`,
+      `ramp "front": slope is 12.25%, steeper than the maximum of 1:12`,
+      `ramp "front": cross slope is 10%, steeper than the maximum of 1:48`,
+    ])
+  })
+}
+
+test "the rise that a slope gives counts between landings, unless it's exempt" with scenarios {
+  with_tool(() => {
+    eight_percent = "slope=8% run=5000 cross_slope=1%"
+    hill = survey(eight_percent, "rise=400 run=5000 cross_slope=1%").replace("path ", "ramp ")
+    expected = fails_with([
+      `junction "curb": needs a landing, as the rise between landings is 800 mm, over the maximum of 760 mm`,
+    ])
+    expect check(hill)
+      == CommandResult { ..expected, stdout: expected.stdout.replace("path ", "ramp ") }
+    expect check(survey(front: "slope=8% run=10000 cross_slope=1%"))
+      == fails_with([`ramp "front": rise is 800 mm, over the maximum of 760 mm`])
+    expect check(survey("slope=4% run=30000 cross_slope=1%", eight_percent)) == passes()
+  })
+}
+
+test "it counts in a plan too" with scenarios {
+  with_tool(() => {
+    expected = fails_with(
+      [`ramp "front": slope is 14%, steeper than the maximum of 1:12`],
+      "       Remedy: 12 ft portable ramp\n"
+        + "  Plan, 1 item:\n    1. ramp \"front\": 12 ft portable ramp\n"
+        + "  Route with the plan:\n{route}",
+    )
+    summary = "With remedies, 1 can be opened and 0 can't\nTo bring:\n  1 x 12 ft portable ramp\n"
+    expect check(survey(front: "slope=14% run=1500 cross_slope=1%"), "--remedies remedies --plan")
+      == CommandResult { ..expected, stdout: expected.stdout + summary }
+  })
+}
+
+test "the limits take percents" with scenarios {
+  with_tool(() => {
+    limits = limits_text
+      .replace("max_cross_slope=1:48", "max_cross_slope=2.0%")
+      .replace("max_slope=1:12", "max_slope=8.33%")
+      .replace("exempt_up_to=1:20", "exempt_up_to=5%")
+    write_file("limits", limits)
+    mill = survey("slope=3% run=40000 cross_slope=1:40", "rise=200 run=2000 cross_slope=2.75%")
+    expect check(mill) == fails_with([
+      `path "walk": cross slope is 1:40, steeper than the maximum of 2%`,
+      `ramp "front": slope is 200:2000, steeper than the maximum of 8.33%`,
+      `ramp "front": cross slope is 2.75%, steeper than the maximum of 2%`,
+    ])
+  })
+}
+
+test "a missing run or slope is a barrier" with scenarios {
+  with_tool(() => {
+    expect check(survey("slope=2% cross_slope=1%", "slope=? run=4000 cross_slope=1%"))
+      == fails_with([`path "walk": run wasn't measured`, `ramp "front": rise wasn't measured`])
+    expect check(survey(front: "slope=11% run=? cross_slope=1%")) == fails_with([
+      `ramp "front": run wasn't measured`,
+      `ramp "front": slope is 11%, steeper than the maximum of 1:12`,
+    ])
+  })
+}
+
+// Each of the surveys has a mistake on the given line, and a good one that follows is still
+// checked.
+fn expect_refused(surveys: [(Text, Int)]) {
+  var names = ""
+  for at, (text, _) in surveys {
+    write_file("bad{at}", text)
+    names.add(" bad{at}")
+  }
+
+  write_file("s", survey())
+  result = run_command("--limits limits{names} s")
+  expect result.exit_code == 2 and result.stderr.lines().size == surveys.size
+  expect result.stdout == "{passes().stdout.trim_end()}, {surveys.size} couldn't be checked\n"
+  for at, line in result.stderr.lines() {
+    expect line.starts_with("pollcheck: bad{at}:{surveys[at].1}: ")
+  }
+}
+
+test "a rise with a slope is refused, and so is a slope on steps" with scenarios {
+  with_tool(() => {
+    expect_refused([
+      (survey(front: "rise=280 {good_front}"), 10),
+      (survey(front: "{good_front}\nsteps side curb porch width=1000 slope=50%"), 11),
+    ])
+  })
+}
+
+test "a badly written reading is refused" with scenarios {
+  with_tool(() => {
+    readings = [".5%", "5.%", "-2%", "2.083%", "2.5", "%"]
+    expect_refused(readings.map(it => (survey("slope=2% run=6000 cross_slope={it}"), 9)))
+  })
+}
