@@ -162,6 +162,13 @@ test "so do those of larger sites" {
   }
 }
 
+test "so do those of sites that were read with a digital level" {
+  set_time_limit(120s)
+  for seed in 0..1000 {
+    expect_model_agrees(drawn.with_levels(drawn.case(seed, most_places: 8), seed), :exhaustive)
+  }
+}
+
 test "a search that runs out of effort names true barriers, and claims no more than it knows" {
   set_time_limit(120s)
   for seed in 0..3000 {

@@ -85,6 +85,55 @@ pub fn run_down(seed: Int, most_places: Int) -> Case {
   Case { limits, remedies, site }
 }
 
+// Nearly the same case, as surveyors with a digital level would give it. Many slopes are percents,
+// and most ways have a slope in place of a rise.
+pub fn with_levels(take case: Case, seed: Int) -> Case {
+  var dice = Dice { rng: random.new(seed), trouble: 0.0 }
+  edit limits = case.limits
+  dice.reread(edit limits.parking.max_slope)
+  dice.reread(edit limits.landing.max_slope)
+  dice.reread(edit limits.room.max_slope)
+  dice.reread(edit limits.path.max_slope)
+  dice.reread(edit limits.path.max_cross_slope)
+  dice.reread(edit limits.ramp.max_slope)
+  dice.reread(edit limits.ramp.max_cross_slope)
+  if edit limits.rise.exempt_up_to is some(gentle) { dice.reread(edit gentle) }
+
+  for edit place in case.site.places {
+    match edit place.kind {
+      :parking(space) => if edit space.slope is some(it) { dice.reread(edit it) }
+      :landing(floor) | :room(floor) => if edit floor.slope is some(it) { dice.reread(edit it) }
+      :junction => {}
+    }
+  }
+
+  for edit link in case.site.links {
+    if edit link.kind is :path(way) | :ramp(way) { dice.reread_way(edit way) }
+  }
+
+  case
+}
+
+// A percent is cut to two decimals, so it may land on either side of a limit that it tied with.
+fn Dice.reread(edit self, edit slope: Slope) {
+  if @rng.chance(0.5) { return }
+  slope = Slope { rise: slope.rise * 10_000 / slope.run, run: 10_000, is_percent: true }
+}
+
+fn Dice.reread_way(edit self, edit way: Way) {
+  if edit way.cross_slope is some(it) { @reread(edit it) }
+  rise = way.rise else return
+  if @rng.chance(0.25) { return }
+  var given = Slope { rise, run: way.run else @between(1, 30) }
+  @reread(edit given)
+  way.slope = given
+  way.rise = none
+  if edit way.run is some(run) {
+    run += @between(0, 1)
+    way.rise = (given.rise * run).ceil_div(given.run)
+  }
+}
+
 fn Dice.gain(edit self) -> slope.Length { @between(0, 5) }
 
 fn Dice.ramp(edit self, rise: Int, limits: Limits) -> LinkKind {

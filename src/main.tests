@@ -121,8 +121,8 @@ test "nothing is checked without good limits" with scenarios {
 }
 
 // Runs the tool on a drawn county, with some surveys that it drew and some that are bad.
-fn expect_output_shows_verdicts(seed: Int) {
-  county = drawn.case(seed, most_places: 8)
+fn expect_output_shows_verdicts(seed: Int, draw: fn(Int) -> Case) {
+  county = draw(8)
   write_file("limits", writer.limits_file(county.limits, seed))
   write_file("remedies", writer.remedies_file(county.remedies, seed))
   write_file("bad", "site")
@@ -135,7 +135,7 @@ fn expect_output_shows_verdicts(seed: Int) {
     }
 
     // The sites differ, but they're all drawn to match these limits.
-    case = drawn.case(seed, most_places: 8 - at * 2)
+    case = draw(8 - at * 2)
     write_file("s{at}", writer.survey_file(case.site, seed))
     names.push("s{at}")
     cases.push(("s{at}", Case { ..county, site: case.site }))
@@ -161,7 +161,20 @@ fn expect_output_shows_verdicts(seed: Int) {
 
 test "what's printed reads back as the verdicts, on random counties" with scenarios {
   set_time_limit(120s)
-  with_tool(() => for seed in 0..500 { expect_output_shows_verdicts(seed) })
+  with_tool(
+    () => for seed in 0..500 {
+      expect_output_shows_verdicts(seed, most_places => drawn.case(seed, most_places))
+    }
+  )
+}
+
+test "so it does for counties that read their slopes with a digital level" with scenarios {
+  set_time_limit(120s)
+  with_tool(
+    () => for seed in 0..300 {
+      expect_output_shows_verdicts(seed, most => drawn.with_levels(drawn.case(seed, most), seed))
+    }
+  )
 }
 
 // Runs the tool with and without --plan, and totals the items that it printed.

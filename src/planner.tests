@@ -109,6 +109,24 @@ test "so is one with missing measurements, few remedies or landings off to the s
   }
 }
 
+test "so is one for a site that was read with a digital level" {
+  set_time_limit(120s)
+  var ramps_on_slopes = 0
+  for seed in 0..1500 {
+    case = drawn.with_levels(drawn.run_down(seed, most_places: 9), seed)
+    _ = expect_model_agrees(case, seed)
+    :opens(planned) = best_plan(case.site, case.limits, case.remedies, :exhaustive) else continue
+    ramps_on_slopes += planned.plan.items.count(item => {
+      item.spot is :link(id)
+        and (case.site.links[id].kind is :path(way) | :ramp(way))
+        and way.slope is not none
+        and case.remedies.any(it => it.name == item.remedy and it.kind is :ramp(_))
+    })
+  }
+
+  expect ramps_on_slopes >= 20
+}
+
 fn plan_with(lines: [Text]) -> Planned {
   site = site_with(lines.join("\n"))
   :opens(planned) = best_plan(site, county_limits(), county_remedies(), search.usual_effort)

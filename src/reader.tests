@@ -6,6 +6,7 @@ import ./plan { Item }
 import ./planner { Outlook }
 import ./route { Route }
 import ./site { LinkId, PlaceId, Site, Spot, Steps }
+import ./slope { Slope }
 import ./verdict { Verdict }
 
 pub fn expect_report_shows(report: Str, source: Str, outcome: Verdict, case: Case) {
@@ -147,13 +148,25 @@ fn gist(fault: Fault) -> (Text, List<i128>) {
     :too_small(measure, actual, limit) =>
       ("{spoken(measure)} is {actual} mm, under", [actual, limit])
     :too_high(measure, actual, limit) => ("{spoken(measure)} is {actual} mm, over", [actual, limit])
-    :too_steep(measure, actual, limit) =>
-      ("{spoken(measure)} is ", [actual.rise, actual.run, limit.rise, limit.run])
+    :too_steep(measure, actual, limit) => {
+      words =
+        "{spoken(measure)} is {as_shown(actual)}, steeper than the maximum of {as_shown(limit)}"
+      (words, numbers_in(words))
+    }
     :steps => ("a wheelchair can't", [])
     :locked => ("locked", [])
     :lock_unknown => ("the survey doesn't say", [])
     :wrong_way => ("opens only", [])
     :no_landing(rise, limit) => ("needs a landing", [rise, limit])
+  }
+}
+
+fn as_shown(slope: Slope) -> Text {
+  if not slope.is_percent { return "{slope.rise}:{slope.run}" }
+  match (slope.rise / 100, slope.rise / 10 % 10, slope.rise % 10) {
+    (whole, 0, 0) => "{whole}%"
+    (whole, tenths, 0) => "{whole}.{tenths}%"
+    (whole, tenths, hundredths) => "{whole}.{tenths}{hundredths}%"
   }
 }
 

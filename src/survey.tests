@@ -1,3 +1,5 @@
+import ./drawn
+import ./limits
 import ./slope { Slope }
 import ./writer
 
@@ -146,4 +148,13 @@ test "any survey is read as it was written" (
   }
 
   expect parse(writer.survey_file(site, seed)) == site
+}
+
+// A generated Slope is hardly ever a percent.
+test "so are surveys and limits that have percents" {
+  for seed in 0..500 {
+    case = drawn.with_levels(drawn.case(seed, most_places: 8), seed)
+    expect parse(writer.survey_file(case.site, seed)) == case.site
+    expect limits.parse(writer.limits_file(case.limits, seed)) == case.limits
+  }
 }
