@@ -88,6 +88,7 @@ fn brought_up_to(limits: FloorLimits, floor: Floor) -> Floor {
 
 fn is_exempt(way: Way, limits: Limits) -> Bool {
   limits.rise.exempt_up_to is some(gentle)
+    and way.run is not none
     and way.running_slope() is some(slope)
     and slope.is_within(gentle)
 }
