@@ -40,6 +40,9 @@ expect_report 1 '  5000 x Threshold ramp' $(yes measured | head -n 5000) --plan
 mesh 100 'width=1000 rise=10 run=1000 cross_slope=0:1' > good
 expect_report 0 'PASS Mesh' good
 
+mesh 100 'width=1000 slope=1.25% run=999 cross_slope=0.5%' > leveled
+expect_report 0 'PASS Mesh' leveled
+
 # The search then has to show that none of the mesh leads to the booth.
 sed 's/unlocked/locked/' good > locked
 expect_report 1 '1 barrier:' locked
