@@ -102,8 +102,9 @@ took 15 s and 2 GB to get a plan.
 
 They're UTF-8 text, and examples/ has each kind. A line has a keyword, names and `field=value`
 pairs, and ends with LF or CR LF. Put a name in quotes if it has spaces, and begin a comment with
-`#`. **Lengths are whole millimeters.** A slope is `rise:run`, such as `1:12`. A rise has no sign,
-whichever way it goes.
+`#`. **Lengths are whole millimeters.** A slope is `rise:run`, such as `1:12`, or a percent with
+up to two decimals, such as `2.5%` or `0.75%`. A barrier shows it in the form that it was written
+in. A rise or a slope has no sign, whichever way it goes.
 
 **A survey** describes one site as places, and links that each join two places. Leave out a
 measurement that wasn't taken, or write it as `?`. It's then a barrier.
@@ -116,9 +117,13 @@ measurement that wasn't taken, or write it as `?`. It's then a barrier.
 | `parking NAME` | `width` `aisle` `slope` | |
 | `landing NAME`, `room NAME` | `width` `length` `slope` | Measure the clear floor |
 | `junction NAME` | | A point where links meet, with no landing |
-| `path NAME FROM TO`, `ramp NAME FROM TO` | `width` `rise` `run` `cross_slope` | |
+| `path NAME FROM TO`, `ramp NAME FROM TO` | `width` `rise` `run` `cross_slope` | Or `slope` in place of `rise`, but not both |
 | `door NAME FROM TO` | `width` `threshold` `voting_day` | `unlocked`, `locked`, or `one_way` from FROM to TO |
 | `steps NAME FROM TO` | `width` `rise` | Always a barrier. Measure them to see which ramps fit |
+
+With a `slope`, a path or a ramp rises by that share of its run, **rounded up** to a whole
+millimeter. So `slope=8% run=5000` rises 400 mm, and `slope=8% run=5001` rises 401 mm. The slope
+itself is judged exactly as it's written, even if the run wasn't measured.
 
 Any one arrival will do, even a junction. So a county that requires usable parking lists only
 parking spaces as arrivals.
@@ -145,8 +150,12 @@ there is one. That the program finishes without crashing is only tested.
 **Proved**
 - Reading. Once a file is split into lines, names and fields, every limit, measurement, link and
   remedy is just what its line gives, and no line is dropped. A measurement is missing exactly when
-  it's left out or written as `?`.
-- Slopes are compared exactly, with no rounding or overflow.
+  it's left out or written as `?`, except for a rise that a slope and a run give. That rise is the
+  slope's share of the run, rounded up: never under it, and less than 1 mm over it.
+- A slope is accepted only if it's a ratio or a percent in just the form above, and a path or a ramp
+  only if it doesn't have both a rise and a slope.
+- Slopes are compared exactly, with no rounding or overflow. A path's or a ramp's `slope` is held
+  against its limit and the exemption as it's written, and not by its rounded rise.
 - The faults found in a place or a link are exactly the limits that it misses, the measurements that
   it lacks, and steps or a lock, each with the right numbers.
 - The route check accepts exactly the usable routes. Those are unbroken from an arrival through
@@ -187,17 +196,17 @@ are. It's proved that they can't be skipped. If one fails, the program crashes w
   gives a true lower bound. These are compared with a slow model on 3,200 random sites of up to 14
   places, each with its own limits and remedies, and on 1,500 with landings off to the side. So is
   that a passing route has the fewest links. The number of barriers is also compared on 3,000 sites
-  under the sample limits.
+  under the sample limits. Another 1,000 sites have percents, and slopes in place of rises.
 - That a plan has the fewest items and wins its ties, or says that it may not. That it needs each of
-  its items, and their order. These are compared with a slow model on 10,500 random sites of up to
-  10 places, both in full and with very little effort.
+  its items, and their order. These are compared with a slow model on 12,000 random sites of up to
+  10 places, both in full and with very little effort. Of those, 1,500 have percents and slopes.
 - That a barrier is gone when its remedy is put in place and that spot is measured again, and that no
   enlargement that would remove one is left out. That the landings that are named are just those
   still needed once the rooms are brought up to their limits.
 - Loading the files and splitting them into lines, names and fields, that a good file is accepted,
-  and which mistakes are refused. Generated files are written in many styles, and read back.
+  and which other mistakes are refused. Generated files are written in many styles, and read back.
 - The rest of the report: the route, barriers, numbers and advice as they're printed, and the
-  totals. The output for 500 random counties is read back and compared with the verdicts. So are
+  totals. The output for 800 random counties is read back and compared with the verdicts. So are
   the plans and the list of what to bring, as they're printed, for 300 more.
 - Size: 5,000 surveys in one run, and a grid of 10,000 places with one arrival, on the way or off
   to the side, each take a few seconds at most. So does `--plan`, on as many surveys and on four
