@@ -144,41 +144,46 @@ whole number that the county owns. That only says what's short, and never change
 
 ## What's proved, and what's tested
 
-The proofs hold for every site, all limits and any remedies. They say that an answer is right if
-there is one. That the program finishes without crashing is only tested.
+The proofs hold for every site, all limits and any remedies, with three gaps:
+- They say that an answer is right if there is one. That the program finishes without crashing is
+  only tested, and REVIEWS.md has a site of 39 places that got no answer in nine minutes.
+- They cover what's decided. Apart from the word PASS or FAIL, how that's printed is only tested.
+- Where a slope and a run give a rise, they take that rise **rounded up**. So a site can fail, be
+  refused a portable ramp or get "No plan", though its exact rises are just within the limits.
 
 **Proved**
-- Reading. Once a file is split into lines, names and fields, every limit, measurement, link and
-  remedy is just what its line gives, and no line is dropped. A measurement is missing exactly when
-  it's left out or written as `?`, except for a rise that a slope and a run give. That rise is the
-  slope's share of the run, rounded up: never under it, and less than 1 mm over it.
-- A slope is accepted only if it's a ratio or a percent in just the form above, and a path or a ramp
-  only if it doesn't have both a rise and a slope.
-- Slopes are compared exactly, with no rounding or overflow. A path's or a ramp's `slope` is held
-  against its limit and the exemption as it's written, and not by its rounded rise.
+- Once a file is split into lines, names and fields, every limit, measurement, link and remedy is
+  just what its line gives, and no line is dropped. A measurement is missing exactly when it's left
+  out or written as `?`, except for a rise that a slope and a run give. That rise is never under the
+  slope's share of the run, and is less than 1 mm over it.
+- A slope is accepted only if it's a ratio or a percent in just the form above. A path or a ramp
+  with both a rise and a slope is refused.
+- A surveyed slope is compared with its limit, and with `exempt_up_to`, exactly as it's written,
+  with no rounding or overflow. A portable ramp's slope is worked out from the rise that it climbs,
+  which may have been rounded.
 - The faults found in a place or a link are exactly the limits that it misses, the measurements that
   it lacks, and steps or a lock, each with the right numbers.
 - The route check accepts exactly the usable routes. Those are unbroken from an arrival through
   check-in and a booth and back to that arrival, come to no place twice within a part, meet every
   limit, have no steps or missing measurements, use only doors that open in that direction, and
   never rise too far between landings.
-- A failing route's barriers are all the faults on it, and each door that it goes through backward,
-  once each. The only others are missing landings. Those are named only where the route rises too
-  far between landings, and by the amount that's given.
-- A remedy is judged to remove a barrier exactly when the table above says so, and for a portable
-  ramp, it fits as NOTES.md says and its whole rise is within the limit. None is for a missing
-  measurement, an unlock is only for a door, and only a ramp is for steps.
-- The advice chosen for a barrier is to measure it exactly when it's steps that lack a width or a
-  rise, and some listed ramp would remove them for some value of what's missing.
+- A failing route's barriers are all the faults on it, and each one-way door that it goes through
+  backward, once each. The only others are missing landings. Those are named only where the route
+  rises too far between landings, and by the amount that's given.
+- A remedy is judged to remove a barrier exactly when the table above says so. A portable ramp has
+  to fit as NOTES.md says, and climb no more than is allowed between landings. That the report lists
+  just those remedies under the barrier is only tested.
+- The advice for steps is to measure them exactly when they lack a width or a rise, and a listed
+  ramp might then fit.
 - The plan check accepts exactly the plans whose route is usable with their items in place, by the
   rules in NOTES.md.
-- With `--plan`, each failing site is planned for once, and its report is given that answer. The
-  count of each remedy to bring is the total over just those plans, and the shortfall is what that's
-  over the stock.
-- Each survey that can be read is checked, and its report is printed, using the limits and remedies
-  that were loaded from the files named for them. A report begins with PASS if its verdict is a pass,
-  and otherwise with FAIL. If a run with a valid command line finishes, its exit code is 0 exactly
-  when every survey was checked and passed, 2 exactly when one wasn't checked, and otherwise 1.
+- When plans are made, each failing site gets its own plan or "No plan". The count of each remedy to
+  bring is the total over the plans, and the shortfall is how far that's over the stock. That
+  `--plan` turns plans on, and that the printed list has those numbers, is only tested.
+- Once the limits and remedies have loaded, each survey that has no mistake is checked against them,
+  and its report is printed. It begins with PASS if the site passes, and otherwise with FAIL.
+- Given a valid command line, the exit code is 0 exactly when every survey was checked and passed, 2
+  exactly when one wasn't checked, and otherwise 1.
 
 **Checked on every run.** The search isn't proved, so each of its answers goes through checks that
 are. It's proved that they can't be skipped. If one fails, the program crashes with no verdict.
