@@ -231,3 +231,48 @@ test "a file's name can't forge a line of the report" with scenarios {
     expect result.exit_code == 1 and not result.stdout.lines().any(line => line.starts_with("PASS"))
   })
 }
+
+// A survey whose voters arrive at "lot", and check in and vote in "hall".
+fn survey_with(name: Str, lines: Str) -> Text {
+  "site {name}\narrive lot\ncheck_in hall\nvote hall\njunction lot\n"
+    + "room hall width=5000 length=5000 slope=0%\n{lines}\n"
+}
+
+const steep_ramp = "ramp front lot hall width=1000 rise=450 run=900 cross_slope=0%"
+
+test "a limit that's steeper than 1:1 stops the run, and lets no steep ramp pass" with scenarios {
+  (from, key, value, line) = each(
+    ("max_slope=1:12", "max_slope", "12:1", 6),
+    ("exempt_up_to=1:20", "exempt_up_to", "100.01%", 8),
+  )
+  with_tool(() => {
+    write_file("limits", limits_text.replace(from, "{key}={value}"))
+    write_file("steep", survey_with("Steep", steep_ramp))
+    expect run_command("--limits limits steep") == CommandResult {
+      exit_code: 2,
+      stderr: "pollcheck: limits:{line}: {key} can't be steeper than 1:1 (100%), "
+        + "and {value} is. A slope is rise:run, such as 1:12\n",
+    }
+  })
+}
+
+test "a limit may be just 1:1, and a survey may have any slope" with scenarios {
+  with_tool(() => {
+    steepest = "max_slope=1:1 max_cross_slope=100%"
+    write_file("limits", limits_text.replace("max_slope=1:12   max_cross_slope=1:48", steepest))
+    write_file("steep", survey_with("Steep", steep_ramp))
+    write_file(
+      "wall",
+      survey_with("Wall", steep_ramp.replace("rise=450 run=900", "slope=12:1 run=50")),
+    )
+    result = run_command("--limits limits steep wall")
+    expect result.exit_code == 1 and result.stdout.starts_with("PASS Steep")
+    expect result.stdout.ends_with("""
+        1 barrier:
+          1. ramp "front": slope is 12:1, steeper than the maximum of 1:1
+
+      1 passed, 1 failed
+
+      """)
+  })
+}
