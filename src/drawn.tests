@@ -165,7 +165,10 @@ fn Dice.limits(edit self) -> Limits {
 
 fn Dice.size(edit self) -> Int { @between(3, 6) }
 
-fn Dice.slope(edit self) -> Slope { Slope { rise: @between(1, 3), run: @between(2, 7) } }
+fn Dice.slope(edit self) -> limits.SlopeLimit {
+  (rise, run) = (@between(1, 3), @between(2, 7))
+  Slope { rise: min(rise, run), run }
+}
 
 fn Dice.remedy(edit self, limits: Limits) -> RemedyKind {
   feature: Feature = @one_of([Feature.parking, :landing, :room, :path, :ramp, :door])

@@ -13,13 +13,16 @@ pub data Limits {
   rise: RiseLimits,
 }
 
-pub data ParkingLimits { min_width: Length, min_aisle: Length, max_slope: Slope }
-pub data FloorLimits { min_width: Length, min_length: Length, max_slope: Slope }
-pub data WayLimits { min_width: Length, max_slope: Slope, max_cross_slope: Slope }
+// One that's steeper than 1:1 was probably written run first, and would let any slope pass.
+pub type SlopeLimit = Slope where it.rise <= it.run
+
+pub data ParkingLimits { min_width: Length, min_aisle: Length, max_slope: SlopeLimit }
+pub data FloorLimits { min_width: Length, min_length: Length, max_slope: SlopeLimit }
+pub data WayLimits { min_width: Length, max_slope: SlopeLimit, max_cross_slope: SlopeLimit }
 pub data DoorLimits { min_width: Length, max_threshold: Length }
 
 // A path or a ramp that's no steeper than `exempt_up_to` adds nothing to the rise between landings.
-pub data RiseLimits { max_between_landings: Length, exempt_up_to: Slope? }
+pub data RiseLimits { max_between_landings: Length, exempt_up_to: SlopeLimit? }
 
 type Section = parking | landing | room | path | ramp | door | rise
 

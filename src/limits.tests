@@ -69,3 +69,29 @@ test "no limit has a default" {
     }
   }
 }
+
+test "each limit that's a slope is accepted just when it's no steeper than 1:1" {
+  most = Int.max_value()
+  (value, is_accepted): (Text, Bool) = each(
+    ("1:1", true),
+    ("100%", true),
+    ("{most}:{most}", true),
+    ("12:1", false),
+    ("100.01%", false),
+    ("{most}:{most - 1}", false),
+  )
+  for index, line in limits_text.lines() {
+    for word in line.words().filter(it => it.has(':')) {
+      key = word.cut('=').0
+      var changed: List<Text> = limits_text.lines().map(it => "{it}")
+      changed[index] = line.replace(word, "{key}={value}")
+      _ = parse(changed.join("\n")) catch e {
+        expect not is_accepted and e.line_number == index + 1
+        expect e.message.starts_with("{key} ") and e.message.contains("rise:run")
+        continue
+      }
+
+      expect is_accepted
+    }
+  }
+}
