@@ -27,9 +27,10 @@
 10. With a plan's items in place, its route meets every limit, including the rise between landings.
 11. A site gets "No plan" only if no set of items would open it, even when the search is cut short.
 12. The list of what to bring is exactly the total of the plans that are shown.
-13. A file that has no percent, and no `slope` on a path or a ramp, gets the same answers as it did
-    before those were allowed.
+13. Allowing percents, and a `slope` on a path or a ramp, changes no answer to a file that has
+    neither.
 14. A reading that's badly written is refused, and never guessed at.
+15. No limit on a slope is steeper than 1:1.
 
 ## Other rules
 
@@ -42,8 +43,9 @@
   slope is held against the limit and the exemption as it was written, and not from that rise.
 - With a `slope` and no run, only the run is called unmeasured, and the slope is still judged. Such
   a link adds no rise, and no portable ramp is offered for it.
-- A percent is digits, then optionally a point and one or two digits, then `%`. It may be over 100.
-  A barrier shows each slope and limit in the form that it was written in, with no needless zeros.
+- A percent is digits, then optionally a point and one or two digits, then `%`. In a survey, it may be
+  over 100. A barrier shows each slope and limit in the form that it was written in, with no needless
+  zeros.
 - A percent whose hundredths don't fit in 63 bits is a mistake in the file, as such a length is. So
   is a `slope` and a run whose rise doesn't.
 - A barrier that's met twice is one barrier.

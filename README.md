@@ -131,7 +131,8 @@ parking spaces as arrivals.
 **The limits** need every line and field that [examples/county.limits](examples/county.limits) has,
 except `exempt_up_to`. Rises add up, both up and down, until the route reaches a landing, or a room
 that meets the limits for one. With `exempt_up_to=1:20`, a path or ramp that's no steeper than that
-adds nothing.
+adds nothing. A slope in the limits that's steeper than 1:1 (100%) is a mistake in the file, since it
+was probably written run first. A survey may have any slope.
 
 **The remedies** are of three kinds, and each needs a name of its own. Any may have `stock`, the
 whole number that the county owns. That only says what's short, and never changes a plan.

@@ -76,7 +76,7 @@ fn parking_limits(line: Line) -> ParkingLimits {
   ParkingLimits {
     min_width: line.required_length("min_width"),
     min_aisle: line.required_length("min_aisle"),
-    max_slope: line.required_slope("max_slope"),
+    max_slope: required_slope(line, "max_slope"),
   }
 }
 
@@ -87,7 +87,7 @@ fn floor_limits(line: Line) -> FloorLimits {
   FloorLimits {
     min_width: line.required_length("min_width"),
     min_length: line.required_length("min_length"),
-    max_slope: line.required_slope("max_slope"),
+    max_slope: required_slope(line, "max_slope"),
   }
 }
 
@@ -97,8 +97,8 @@ fn way_limits(line: Line) -> WayLimits {
   line.allow_fields(["min_width", "max_slope", "max_cross_slope"])
   WayLimits {
     min_width: line.required_length("min_width"),
-    max_slope: line.required_slope("max_slope"),
-    max_cross_slope: line.required_slope("max_cross_slope"),
+    max_slope: required_slope(line, "max_slope"),
+    max_cross_slope: required_slope(line, "max_cross_slope"),
   }
 }
 
@@ -114,6 +114,19 @@ fn rise_limits(line: Line) -> RiseLimits {
   line.allow_fields(["max_between_landings", "exempt_up_to"])
   RiseLimits {
     max_between_landings: line.required_length("max_between_landings"),
-    exempt_up_to: line.slope("exempt_up_to"),
+    exempt_up_to: slope_limit(line, "exempt_up_to"),
   }
+}
+
+fn slope_limit(line: Line, key: Str) -> SlopeLimit? {
+  claim if succeeds { written.has_slope(line, key, result) }
+
+  given = try line.slope(key)
+  SlopeLimit.of(given) else fail line.error(
+    "{key} can't be steeper than 1:1 (100%), and {given} is. A slope is rise:run, such as 1:12"
+  )
+}
+
+fn required_slope(line: Line, key: Str) -> SlopeLimit {
+  slope_limit(line, key) else fail line.missing(key)
 }

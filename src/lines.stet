@@ -134,5 +134,3 @@ pub fn Line.slope(self, key: Str) -> Slope? {
 pub fn Line.missing(self, key: Str) -> InputError { @error("{@keyword} needs {key}") }
 
 pub fn Line.required_length(self, key: Str) -> Length { @length(key) else fail @missing(key) }
-
-pub fn Line.required_slope(self, key: Str) -> Slope { @slope(key) else fail @missing(key) }
