@@ -62,3 +62,26 @@ test "a misspelled field is refused" {
     message: "door has no field 'widht' (it has width, threshold)",
   }
 }
+
+test "no word is dropped unless a # that stands alone comes before it" {
+  choices: List<Text> = ["a", "a#2", `"a #2"`, `"#"`, "k=#", "#", "#2", "##", "#k=1", `#"a"`]
+  words = [each(choices), each(choices), each("b", "#", "#2")]
+  gap = each(" ", "\t")
+  source = "room{gap}{words.join(gap)}{each("", " ", "\r\n")}"
+
+  meant = words[..words.find("#") else words.size]
+  read = parse(source) catch e {
+    expect meant.any(word => word.starts_with("#")) or meant.count(word => word == "k=#") == 2
+    expect e.line_number == 1
+    return
+  }
+
+  expect not meant.any(word => word.starts_with("#"))
+  expect read[0].names == meant.filter(word => not word.has('=')).map(it => it.replace("\"", ""))
+  expect read[0].fields.size == meant.count(word => word.has('='))
+}
+
+test "the same goes for a # right after a closing quote" {
+  expect parse(`room "a"# 2`)[0].names == ["a"]
+  expect parse(`room "a"#2`) fails InputError { line_number: 1, .. }
+}
