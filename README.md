@@ -101,10 +101,15 @@ took 15 s and 2 GB to get a plan.
 ## The files
 
 They're UTF-8 text, and examples/ has each kind. A line has a keyword, names and `field=value`
-pairs, and ends with LF or CR LF. Put a name in quotes if it has spaces, and begin a comment with
-`#`. **Lengths are whole millimeters.** A slope is `rise:run`, such as `1:12`, or a percent with
-up to two decimals, such as `2.5%` or `0.75%`. A barrier shows it in the form that it was written
-in. A rise or a slope has no sign, whichever way it goes.
+pairs, and ends with LF or CR LF. Put a name in quotes if it has spaces.
+
+A line that begins with `#`, even indented, is a comment. After other words, a `#` that begins a
+comment needs a space, a tab or the line's end after it. So `"lobby #2"` and `lobby#2` are names,
+and `lobby #2` is a mistake in the file. **`lobby # 2` still has a comment,** and names `lobby`.
+
+**Lengths are whole millimeters.** A slope is `rise:run`, such as `1:12`, or a percent with up to
+two decimals, such as `2.5%` or `0.75%`. A barrier shows it in the form that it was written in. A
+rise or a slope has no sign, whichever way it goes.
 
 **A survey** describes one site as places, and links that each join two places. Leave out a
 measurement that wasn't taken, or write it as `?`. It's then a barrier.

@@ -57,6 +57,14 @@ fn parse_line(source: Str, number: Int) -> Line {
     }
   }
 
+  // Otherwise `vote lobby #2` would name the wrong room.
+  (mark, _) = cut_word(rest)
+  if mark.size > 1 {
+    fail line.error(
+      "a comment needs a space after its #. Quote the name if '{mark}' is part of one, or add a space"
+    )
+  }
+
   line
 }
 
