@@ -5,7 +5,7 @@ import ./faults { Fault, Measure }
 import ./plan { Item }
 import ./planner { Outlook }
 import ./route { Route }
-import ./site { LinkId, PlaceId, Site, Spot, Steps }
+import ./site { LinkId, LinkKind, PlaceId, Site, Spot, Steps }
 import ./slope { Slope }
 import ./verdict { Verdict }
 
@@ -120,25 +120,39 @@ fn expect_entry_shows(entry: Str, barrier: Barrier, case: Case) {
 // How the advice has to begin for a barrier that has no remedy yet.
 fn other_advice(barrier: Barrier, case: Case) -> Str {
   if barrier.fault is :unmeasured(_) | :lock_unknown { return "Survey this" }
-  if could_get_a_remedy(barrier, case) { "Measure their" } else { "No listed remedy" }
+  if not could_get_a_remedy(barrier, case) { return "No listed remedy" }
+  if barrier.fault is :steps { "Measure their" } else { "Measure its" }
 }
 
-// Tries all that measuring some steps could show, to well past the sizes that are drawn.
+// Tries all that measuring a link could show, to well past the sizes that are drawn.
 fn could_get_a_remedy(barrier: Barrier, case: Case) -> Bool {
   :link(id) = barrier.spot else return false
-  :steps(known) = case.site.links[id].kind else return false
   var site = copy case.site
   for width in 0..16 {
-    for rise in 0..16 {
-      site.links[id].kind =
-        :steps(Steps { width: known.width else width, rise: known.rise else rise })
-      if case.remedies.any(it => it.removes(:steps, barrier.spot, site, case.limits)) {
+    for size in 0..32 {
+      site.links[id].kind = as_measured(case.site.links[id].kind, width, size)
+      if case.remedies.any(it => it.removes(barrier.fault, barrier.spot, site, case.limits)) {
         return true
       }
     }
   }
 
   false
+}
+
+// Fills in what's missing. `size` gives the rise of steps, or the run of a way.
+fn as_measured(take kind: LinkKind, width: Int, size: Int) -> LinkKind {
+  match edit kind {
+    :steps(steps) => steps = Steps { width: steps.width else width, rise: steps.rise else size }
+    :path(way) | :ramp(way) => {
+      run = way.run else (size + 1)
+      (way.width, way.run) = (way.width else width, run)
+      if way.slope is some(given) { way.rise = (given.rise * run).ceil_div(given.run) }
+    }
+    :door(door) => door.width = door.width else width
+  }
+
+  kind
 }
 
 // How a fault's description has to begin, and the numbers that it has to give.

@@ -56,11 +56,16 @@ fn route_heading(blocked: Blocked) -> Text {
     + "  Every route has at least {blocked.lower_bound.with_noun("barrier", "barriers")}. The best one found:"
 }
 
-const go_and_measure = "Measure their width and rise, to see whether a portable ramp would do."
+const measure_steps = "Measure their width and rise, to see whether a portable ramp would do."
+const measure_slope = "Measure its width and run, to see whether a portable ramp would do."
 
 fn advice(site: Site, barrier: Barrier, limits: Limits, remedies: [Remedy]) -> List<Text> {
   claim if rules.can_have(barrier.spot, barrier.fault, site, limits) {
-    result.has(go_and_measure) == rules.is_worth_measuring(barrier, remedies, site, limits)
+    result.has(measure_steps) == rules.is_worth_measuring(barrier, remedies, site, limits)
+  }
+
+  claim if rules.can_have(barrier.spot, barrier.fault, site, limits) {
+    result.has(measure_slope) == rules.is_slope_worth_measuring(barrier, remedies, site, limits)
   }
 
   if barrier.fault is :unmeasured(_) | :lock_unknown { return ["Survey this, and check again."] }
@@ -68,7 +73,7 @@ fn advice(site: Site, barrier: Barrier, limits: Limits, remedies: [Remedy]) -> L
       and site.links[id].kind is :steps(steps)
       and (steps.width is none or steps.rise is none)
       and remedies.any(remedy => remedy.could_fit(steps, limits)) {
-    return [go_and_measure]
+    return [measure_steps]
   }
 
   applicable = remedies.filter(remedy => remedy.removes(barrier.fault, barrier.spot, site, limits))

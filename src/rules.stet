@@ -7,7 +7,8 @@ import ./plan { Item, Plan }
 import ./remedies { Enlargement, PortableRamp, Remedy }
 import ./route { Route }
 import ./site { Feature, Floor, Link, Place, PlaceId, Site, Spot, Steps, Way }
-import ./slope { Length, Slope }
+import ./slope { Length, Run, Slope }
+import ./written
 
 // Each of these three is false of a missing measurement.
 spec fn at_least(measured: Length?, limit: Int) -> Bool { measured is some(n) and n >= limit }
@@ -401,6 +402,48 @@ pub spec fn would_fit(
   (steps.width is none or steps.width == width)
     and (steps.rise is none or steps.rise == rise)
     and width >= ramp.width
+    and ramp_meets(ramp.width, rise, ramp.run, limits)
+}
+
+// The barrier is the slope of a way that lacks its width or run, and those could turn out so that a
+// listed ramp removes it.
+pub spec fn is_slope_worth_measuring(
+  barrier: Barrier,
+  remedies: [Remedy],
+  site: Site,
+  limits: Limits,
+) -> Bool {
+  barrier.fault is :too_steep(:slope, _, _)
+    and barrier.spot is :link(id)
+    and (site.links[id].kind is :path(way) | :ramp(way))
+    and (way.width is none or way.run is none)
+    and any remedy in remedies { could_cover(remedy, way, limits) }
+}
+
+pub spec fn could_cover(remedy: Remedy, way: Way, limits: Limits) -> Bool {
+  remedy.kind is :ramp(ramp) and any width: Length {
+    any run: Run {
+      any rise: Length { would_cover(ramp, way, width, run, rise, limits) }
+    }
+  }
+}
+
+// The way may have this width and run. It would then have this rise, and the ramp would do.
+pub spec fn would_cover(
+  ramp: PortableRamp,
+  way: Way,
+  width: Length,
+  run: Run,
+  rise: Length,
+  limits: Limits,
+) -> Bool {
+  (way.width is none or way.width == width)
+    and match way.run {
+      some(known) => known == run and way.rise == rise
+      none => way.slope is some(given) and written.is_share(rise, given, run)
+    }
+    and width >= ramp.width
+    and run <= ramp.run
     and ramp_meets(ramp.width, rise, ramp.run, limits)
 }
 
