@@ -20,7 +20,7 @@
 6. A site that has a usable route passes, whether or not the search for the fewest barriers is cut
    short. Any other is shown the route with the fewest barriers, and all of that route's barriers.
 7. A remedy is offered only for a barrier that it would remove.
-8. Staff are told to measure steps only when a listed ramp might then fit.
+8. Staff are told to measure steps or a steep slope only when a listed ramp might then fit.
 9. A route has three parts: from the arrival to check-in, from there to the booth, and back to that
    arrival. Within one part, counting both of its ends, no place comes twice. That holds for every
    route that's shown, passing or failing, and for those that the other rules compare it with.
@@ -77,8 +77,9 @@
 - A portable ramp fits steps or a slope if it's no wider than they are, and it has to be at least as
   long as the slope that it covers. At a threshold, it may be wider than the door.
 - Staff are told to measure steps if one listed ramp would remove them for some value of what's
-  missing, even a rise of 0. Otherwise no listed remedy applies. In a tie between routes, steps that
-  lack a measurement have no remedy either way.
+  missing, even a rise of 0. So they are under the slope barrier of a path or a ramp that lacks its
+  width or run, even if only a run of 1 mm would do. Otherwise no listed remedy applies. In a tie
+  between routes, and in a plan, such steps and slopes have no remedy either way.
 - If no remedies are listed at all, the barriers are shown with no advice.
 - An item is one listed remedy at one place or link, however often the voter passes it. A plan is a
   set of items with which the site has a usable route, which may be any, from any arrival.

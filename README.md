@@ -180,7 +180,7 @@ The proofs hold for every site, all limits and any remedies, with three gaps:
   to fit as NOTES.md says, and climb no more than is allowed between landings. That the report lists
   just those remedies under the barrier is only tested.
 - The advice for steps is to measure them exactly when they lack a width or a rise, and a listed
-  ramp might then fit.
+  ramp might then fit. The same goes for the slope of a path or a ramp that lacks a width or a run.
 - The plan check accepts exactly the plans whose route is usable with their items in place, by the
   rules in NOTES.md.
 - When plans are made, each failing site gets its own plan or "No plan". The count of each remedy to

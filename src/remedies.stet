@@ -159,6 +159,19 @@ pub fn Remedy.could_fit(self, steps: Steps, limits: Limits) -> Bool {
   is_enough
 }
 
+// The same for a way's slope. The shortest run is the best, since it rises least.
+pub fn Remedy.could_cover(self, way: Way, limits: Limits) -> Bool {
+  claim result == rules.could_cover(self, way, limits)
+
+  :ramp(ramp) = @kind else return false
+  (width, run) = (way.width else ramp.width, way.run else 1)
+  least_rise = if way.run is none { way.slope?.rise_over(run) } else { way.rise }
+  rise = least_rise else return false
+  is_enough = ramp.covers(Way { ..way, width, run }) and ramp.can_climb(rise, limits)
+  prove is_enough == rules.would_cover(ramp, way, width, run, rise, limits)
+  is_enough
+}
+
 // Whether this is a room that the remedy makes big enough to be a landing.
 pub fn Remedy.makes_landing(self, place: Place, limits: Limits) -> Bool {
   (:enlarge(enlargement), :room(floor)) = (@kind, place.kind) else return false

@@ -76,6 +76,14 @@ fn advice(site: Site, barrier: Barrier, limits: Limits, remedies: [Remedy]) -> L
     return [measure_steps]
   }
 
+  if barrier.fault is :too_steep(:slope, _, _)
+      and barrier.spot is :link(id)
+      and (site.links[id].kind is :path(way) | :ramp(way))
+      and (way.width is none or way.run is none)
+      and remedies.any(remedy => remedy.could_cover(way, limits)) {
+    return [measure_slope]
+  }
+
   applicable = remedies.filter(remedy => remedy.removes(barrier.fault, barrier.spot, site, limits))
   if applicable.is_empty() { return ["No listed remedy applies."] }
   applicable.map(remedy => "Remedy: {remedy.name}")
