@@ -351,3 +351,30 @@ test "a steep slope that's partly measured is told to be measured, if a listed r
     expect plan.starts_with("No plan")
   })
 }
+
+const locked_door = "door side lot hall width=900 threshold=0 voting_day=locked"
+
+test "a survey that's named twice is counted once, even if it's bad" with scenarios {
+  with_tool(() => {
+    write_file("key", "unlock Key stock=1")
+    write_file("lodge", survey_with("Lodge", locked_door))
+    result = run_command("--limits limits --remedies key --plan lodge gone library lodge gone")
+    expect result.exit_code == 2 and result.stderr == "pollcheck: gone: no such file or folder\n"
+    expect result.stdout.starts_with("FAIL Lodge (lodge)\n") and result.stdout.ends_with("""
+      {library_report}
+      1 passed, 1 failed, 1 couldn't be checked
+      With remedies, 1 can be opened and 0 can't
+      To bring:
+        1 x Key
+
+      """)
+  })
+}
+
+test "copies and other spellings count separately" with scenarios {
+  with_tool(() => {
+    write_file("Grange", grange)
+    result = run_command("--limits limits grange ./grange Grange")
+    expect result.stdout.ends_with("\n0 passed, 3 failed\n")
+  })
+}
