@@ -378,3 +378,16 @@ test "copies and other spellings count separately" with scenarios {
     expect result.stdout.ends_with("\n0 passed, 3 failed\n")
   })
 }
+
+test "naming a survey again changes nothing, wherever it comes" with scenarios {
+  set_time_limit(120s)
+  choices: List<Text> = ["library", "grange", "lodge", "gone"]
+  names = [each(choices), each(choices), each(choices), each(choices)]
+  var firsts = List<Text>()
+  for name in names { firsts.push_unique(name) }
+  with_tool(() => {
+    write_file("lodge", survey_with("Lodge", locked_door))
+    command = "--limits limits --remedies remedies --plan"
+    expect run_command("{command} {names.join(" ")}") == run_command("{command} {firsts.join(" ")}")
+  })
+}
