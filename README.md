@@ -33,9 +33,12 @@ FAIL Grange Hall (examples/grange.survey)
 0 passed, 1 failed
 ```
 
-Name as many surveys as you like. `--remedies` is optional. It exits with 0 if every site passes, 1
-if some fail, and 2 if a file can't be read or has a mistake in it. Any other code means that it
-didn't finish, or that its output was lost.
+Name as many surveys as you like. A name that's repeated exactly is checked, reported and counted
+once, where it first comes. Copies and other spellings, such as `a` and `./a`, count separately.
+
+`--remedies` is optional. It exits with 0 if every site passes, 1 if some fail, and 2 if a file
+can't be read or has a mistake in it. Any other code means that it didn't finish, or that its output
+was lost.
 
 A landing has to be on the way. A route has three parts: to check-in, to the booth, and back. No
 place comes twice within a part, so going out to a landing and back, or round a loop, doesn't help.

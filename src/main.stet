@@ -55,8 +55,32 @@ fn complain(problem: BadFile) -> u8 {
   io.report(2, "pollcheck: {system.unquoted_line(problem.message)}")
 }
 
+// Leaves out each name that has come before.
+fn first_mentions(files: [cli.File]) -> List<cli.File> {
+  claim result.all_distinct(file => file.text())
+  claim result.is_empty() == files.is_empty()
+  claim every file in files {
+    any kept in result { kept.text() == file.text() }
+  }
+
+  var seen = Set<Text>(), firsts = List<cli.File>()
+  for at, file in files {
+    invariant every name in seen {
+      any kept in firsts { kept.text() == name }
+    }
+
+    invariant every done in files[..at] { seen.has(done.text()) }
+
+    if seen.add(file.text()) { firsts.push(file) }
+  }
+
+  firsts
+}
+
 // One bad survey doesn't stop the others from being checked.
 fn check_all(surveys: [cli.File], county: County, effort: Effort, should_plan: Bool) -> Tally {
+  proved require surveys.all_distinct(file => file.text())
+
   // Each survey that can be read is checked once, and its verdict is what's reported and printed.
   claim before load<Site>(file, _) { identical(surveys.get(load<Site>.calls.size), file) }
   claim verdict.of.calls.size == surveys.size - result.unchecked
@@ -168,18 +192,19 @@ fn main() -> u8 {
   claim cli.read<Options> called
   claim every cli.read<Options>(_, _, _, _, _) returned options {
     (result == 0)
-      == (verdict.of.calls.size == options.surveys.size
+      == (verdict.of.calls.size == first_mentions(options.surveys).size
         and every verdict.of(_) returned outcome { outcome is :passes(_) })
   }
 
   claim every cli.read<Options>(_, _, _, _, _) returned options {
-    (result == 2) == (verdict.of.calls.size < options.surveys.size) and result <= 2
+    (result == 2) == (verdict.of.calls.size < first_mentions(options.surveys).size) and result <= 2
   }
 
   options = cli.read<Options>("pollcheck", reject_repeats: true) catch e { return cli.report(e) }
+  surveys = first_mentions(options.surveys)
   county = load_county(options) catch problem { return complain(problem) }
   effort: Effort = if options.exhaustive { :exhaustive } else { search.usual_effort }
-  tally = check_all(options.surveys, county, effort, options.plan)
+  tally = check_all(surveys, county, effort, options.plan)
   unchecked = if tally.unchecked > 0 { ", {tally.unchecked} couldn't be checked" } else { "" }
   Console.print("{tally.passed} passed, {tally.failed} failed{unchecked}")
   if options.plan {

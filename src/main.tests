@@ -152,7 +152,7 @@ fn expect_output_shows_verdicts(seed: Int, draw: fn(Int) -> Case) {
     if outcome is :passes(_) { passed += 1 }
   }
 
-  (failed, bad) = (cases.size - passed, names.size - cases.size)
+  (failed, bad) = (cases.size - passed, Set.of(names).size - cases.size)
   unchecked = if bad > 0 { ", {bad} couldn't be checked" } else { "" }
   expect parts.last() == "{passed} passed, {failed} failed{unchecked}\n"
   expect result.stderr.lines().size == bad

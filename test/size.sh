@@ -29,13 +29,18 @@ expect_report() {
   grep -qF -- "$expected_text" out || { echo "$1: expected '$expected_text'"; exit 1; }
 }
 
-awk '{ survey = survey $0 "\n" } END {
-  for (n = 0; n < 5000; n++) { file = "county-" n; printf "%s", survey > file; close(file) }
-}' "$examples/grange.survey"
+# Saves 5,000 copies of the survey on standard input, as county-0 and so on.
+county() {
+  awk '{ survey = survey $0 "\n" } END {
+    for (n = 0; n < 5000; n++) { file = "county-" n; printf "%s", survey > file; close(file) }
+  }'
+}
+
+county < "$examples/grange.survey"
 expect_report 1 '0 passed, 5000 failed' county-*
 
-sed 's/threshold=?/threshold=20/' "$examples/grange.survey" > measured
-expect_report 1 '  5000 x Threshold ramp' $(yes measured | head -n 5000) --plan
+sed 's/threshold=?/threshold=20/' "$examples/grange.survey" | county
+expect_report 1 '  5000 x Threshold ramp' county-* --plan
 
 mesh 100 'width=1000 rise=10 run=1000 cross_slope=0:1' > good
 expect_report 0 'PASS Mesh' good
