@@ -84,3 +84,29 @@ grep -v '^unlock' "$examples/county.remedies" > no-unlock
 run narrow --remedies no-unlock --plan
 expect_exit 1
 expect_text 'No plan:'
+
+# Whatever its size, a site gets a report or is refused, and the next survey is checked. With a
+# walkway, it passes.
+expect_answer_or_refusal() {
+  cat > site
+  run site "$examples/library.survey"
+  expect_text 'PASS Maple Street Library'
+  if grep -q Plaza out; then
+    [ "$code" -le 1 ] || expect_exit 1
+  else
+    expect_exit 2
+    expect_text "1 passed, 0 failed, 1 couldn't be checked"
+    expect_text 'pollcheck: site: ' errors
+    expect_text --exhaustive errors
+  fi
+
+  { cat site; walkway; } > walkway
+  run walkway
+  expect_exit 0
+}
+
+for n in 5 8 20; do
+  { plaza $n; gated_patio ${n}_2 ${n}_3; } | expect_answer_or_refusal
+  { plaza $n; raised_patio 2_$n 1_$n; raised_patio $((n - 1))_$n $((n - 1))_$((n - 1)); } |
+    expect_answer_or_refusal
+done
