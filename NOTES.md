@@ -17,8 +17,9 @@
    at the limit passes.
 5. A passing route never rises more than the limit between two landings, however it's cut up into
    ramps and paths.
-6. A site that has a usable route passes, whether or not the search for the fewest barriers is cut
-   short. Any other is shown the route with the fewest barriers, and all of that route's barriers.
+6. A site that has a usable route never fails, whether or not the search for the fewest barriers is
+   cut short. One that fails is shown the route with the fewest barriers, and all of that route's
+   barriers.
 7. A remedy is offered only for a barrier that it would remove.
 8. Staff are told to measure steps or a steep slope only when a listed ramp might then fit.
 9. A route has three parts: from the arrival to check-in, from there to the booth, and back to that
@@ -31,6 +32,10 @@
     neither.
 14. A reading that's badly written is refused, and never guessed at.
 15. No limit on a slope is steeper than 1:1.
+16. No site is given PASS, FAIL or "No plan" by a guess. Without `--exhaustive`, one that a bounded
+    effort can't settle is refused, and that's the same on every run.
+17. No site is refused for effort if README.md calls it quick, or if the search would settle it
+    within two seconds with no bound.
 
 ## Other rules
 
@@ -66,7 +71,8 @@
 - Any listed check-in room or booth will do, even if the voter passes through another one first. A
   route may pass through the voting room before check-in.
 - Between routes with equally many barriers, the one with the fewest that no remedy removes is
-  shown. Of the usable routes, one with the fewest links is shown.
+  shown. Of the usable routes, one with the fewest links is shown. If the effort runs out before
+  that's settled, any usable one is, and the report doesn't say so.
 - A search that's cut short may miss the route with the fewest barriers, or the better of two that
   tie. Its report then says so. That's the one exception to rule 6, and it never changes a pass or a
   fail, or names a landing that its route can do without.
@@ -105,4 +111,6 @@
   is a mistake there. Only a file's first mistake is reported. That's the first that's found, which
   needn't be on the earliest line.
 - Lengths are whole millimeters, and a site's size isn't capped.
+- With `--plan`, a site that's known to fail is still refused if it can't be settled whether it has a
+  plan. It isn't counted as failed, or among those that can or can't be opened.
 - A bad survey doesn't stop the others from being checked. Bad limits or remedies stop the run.

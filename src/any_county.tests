@@ -4,7 +4,7 @@ import ./barriers { Barrier }
 import ./drawn { Case }
 import ./faults { Fault }
 import ./route { Route }
-import ./search { Effort }
+import ./search { Budget, Effort, Unsettled }
 import ./site { Floor, Link, LinkId, LinkKind, Place, PlaceId, Spot, Steps }
 import ./verdict { Blocked, Verdict }
 import ./world { Cost, Edge, Stop, World, free, repair_for }
@@ -122,13 +122,18 @@ fn expect_no_side_trip(route: Route) {
   }
 }
 
+fn has_no_first_try(effort: Effort) -> Bool { effort is :limited(Budget { first_try: 0, .. }) }
+
 fn expect_model_agrees(case: Case, effort: Effort) {
   model = case.world()
   best = model.least_cost()
   outcome = case.verdict(effort)
   if outcome is :passes(route) | :blocked(Blocked { route, .. }) { expect_no_side_trip(route) }
   match outcome {
-    :passes(route) => expect route.links.size == model.fewest_links([])
+    :passes(route) => {
+      fewest = model.fewest_links([]) else panic("the model has a usable route too")
+      expect route.links.size == fewest or (has_no_first_try(effort) and route.links.size > fewest)
+    }
     :unconnected(leg) => {
       expect best is none
       can_check_in = World { ..model, booths: model.check_ins }.least_cost() is not none
@@ -172,7 +177,10 @@ test "so do those of sites that were read with a digital level" {
 test "a search that runs out of effort names true barriers, and claims no more than it knows" {
   set_time_limit(120s)
   for seed in 0..3000 {
-    expect_model_agrees(drawn.case(seed, most_places: 8), :limited(seed % 8 * 2000))
+    expect_model_agrees(
+      drawn.case(seed, most_places: 8),
+      :limited(Budget { comparisons: seed % 8 * 2000 }),
+    )
   }
 }
 
@@ -182,7 +190,7 @@ test "no side trip helps a site, or hides its best route, however little effort 
   for seed in 0..1500 {
     case = drawn.hillside(seed, most_places: 7)
     expect_model_agrees(case, :exhaustive)
-    expect_model_agrees(case, :limited(seed % 8 * 8000))
+    expect_model_agrees(case, :limited(Budget { comparisons: seed % 8 * 8000 }))
 
     model = case.world()
     with_side_trips = World { ..model, allows_side_trips: true }.least_cost()
@@ -191,6 +199,51 @@ test "no side trip helps a site, or hides its best route, however little effort 
   }
 
   expect (min(helped_to_pass, 50), min(helped_otherwise, 50)) == (50, 50)
+}
+
+test "the second try has the same verdict, and claims no more than it knows" {
+  set_time_limit(120s)
+  for seed in 0..1500 {
+    comparisons = [0, 4000, 1_000_000][seed % 3]
+    effort = Effort.limited(Budget { comparisons, first_try: 0 })
+    expect_model_agrees(drawn.case(seed, most_places: 8), effort)
+    expect_model_agrees(drawn.hillside(seed, most_places: 7), effort)
+  }
+}
+
+test "wherever the steps run out, a site gets the right verdict or none" {
+  set_time_limit(120s)
+  var unsettled = 0
+  for seed in 0..3000 {
+    case = if seed % 2 == 0 { drawn.hillside(seed, most_places: 7) } else { drawn.plaza(seed) }
+    effort = Effort.limited(Budget { first_try: seed % 11 * 4000, second_try: seed % 7 * 9000 })
+    outcome = case.verdict(effort) catch Unsettled(_) {
+      unsettled += 1
+      continue
+    }
+
+    in_full = case.verdict()
+    expect (outcome is :passes(_)) == (in_full is :passes(_))
+    if (outcome, in_full) is (:blocked(found), :blocked(best)) {
+      expect 1 <= found.lower_bound <= best.barriers.size
+      expect found.is_cut_short or case.cost(found.barriers) == case.cost(best.barriers)
+    }
+  }
+
+  expect 300 <= unsettled <= 2000
+}
+
+test "the second try finds a way through a plaza just when there is one" {
+  set_time_limit(120s)
+  var passes = 0
+  for seed in 0..1000 {
+    case = drawn.plaza(seed)
+    outcome = case.verdict(:limited(Budget { first_try: 0 }))
+    expect (outcome is :passes(_)) == case.world().can_vote([])
+    if outcome is :passes(_) { passes += 1 }
+  }
+
+  expect 100 <= passes <= 900
 }
 
 test "the drawn cases include each kind of verdict, and each kind of tie" {

@@ -4,6 +4,7 @@ import random { Rng }
 import ./faults { Measure }
 import ./limits { DoorLimits, FloorLimits, Limits, ParkingLimits, RiseLimits, WayLimits }
 import ./remedies { Enlargement, PortableRamp, Remedy, RemedyKind }
+import ./samples { county_limits, county_remedies, good_door, good_floor, ramp, site_with }
 import ./site {
   Door, Feature, Floor, Link, LinkKind, Lock, Parking, Place, PlaceId, PlaceKind, Site, Steps, Way,
 }
@@ -49,6 +50,37 @@ pub fn hillside(seed: Int, most_places: Int) -> Case {
   }
 
   Case { limits, remedies, site: hill }
+}
+
+// Two ramps that need a landing between them, and a level plaza of 3 by 4 crossings. Its patios are
+// landings, and a route that goes through one can easily block its own way.
+pub fn plaza(seed: Int) -> Case {
+  var dice = Dice { rng: random.new(seed), trouble: 0.0 }
+  level = "width=915 rise=0 run=9 cross_slope=0:1"
+  var lines: List<Text> = [
+    ramp("lower lot p{dice.between(0, 11)}", 700),
+    ramp("upper p{dice.between(0, 11)} hall", 700),
+  ]
+
+  for at in 0..12 {
+    lines.push("junction p{at}")
+    if at % 3 > 0 { lines.push("path east{at} p{at - 1} p{at} {level}") }
+    if at >= 3 { lines.push("path north{at} p{at - 3} p{at} {level}") }
+  }
+
+  for n in 0..dice.between(1, 3) {
+    at = dice.between(0, 8)
+    ends = "on{n} {dice.one_of<Text>(["patio{n} p{at + 3}", "p{at + 3} patio{n}"])}"
+    lines += ["landing patio{n} {good_floor}", "path to{n} p{at} patio{n} {level}"]
+    lines.push(dice.one_of<Text>([
+      ramp(ends, 200),
+      "door {ends} {good_door} voting_day=one_way",
+      "steps {ends} width=915 rise=100",
+    ]))
+  }
+
+  remedies = county_remedies().filter(_ => dice.rng.chance(0.5))
+  Case { limits: county_limits(), remedies, site: site_with(lines.join("\n")) }
 }
 
 // A case that often has a plan, and several to choose from. Many links are steps or thresholds that

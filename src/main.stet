@@ -10,7 +10,7 @@ import ./lines { InputError }
 import ./planner { Outlook }
 import ./remedies { Remedy }
 import ./report
-import ./search { Effort }
+import ./search { Effort, Unsettled }
 import ./site { Site }
 import ./survey
 import ./verdict
@@ -20,7 +20,7 @@ data Options {
   limits: cli.File,     // the county's access limits
   remedies: cli.File?,  // the temporary remedies that the county has
   plan: Bool,           // say which failing sites the remedies can open, and what to bring
-  exhaustive: Bool,     // find the fewest barriers and the best plan, however long it takes
+  exhaustive: Bool,     // settle every site, with its best route and plan, however long it takes
   surveys: Surveys,     // one survey for each polling place
 } where not plan or remedies is not none, "--plan needs --remedies"
 
@@ -55,6 +55,13 @@ fn complain(problem: BadFile) -> u8 {
   io.report(2, "pollcheck: {system.unquoted_line(problem.message)}")
 }
 
+fn too_many_routes(file: cli.File, question: Str) -> BadFile {
+  BadFile {
+    message: "{file.text()}: there are too many routes to tell whether {question}. "
+      + "--exhaustive tries them all, which can take very long",
+  }
+}
+
 // Leaves out each name that has come before.
 fn first_mentions(files: [cli.File]) -> List<cli.File> {
   claim result.all_distinct(file => file.text())
@@ -81,10 +88,12 @@ fn first_mentions(files: [cli.File]) -> List<cli.File> {
 fn check_all(surveys: [cli.File], county: County, effort: Effort, should_plan: Bool) -> Tally {
   proved require surveys.all_distinct(file => file.text())
 
-  // Each survey that can be read is checked once, and its verdict is what's reported and printed.
+  // Each survey that can be read and settled is checked once, and its verdict is what's reported
+  // and printed.
   claim before load<Site>(file, _) { identical(surveys.get(load<Site>.calls.size), file) }
-  claim verdict.of.calls.size == surveys.size - result.unchecked
-  claim Console.print.calls.size == verdict.of.calls.size
+  claim load<Site>.calls.size == surveys.size
+  claim report.text.calls.size == surveys.size - result.unchecked
+  claim Console.print.calls.size == report.text.calls.size
   claim before verdict.of(site, limits_used, remedies_used, effort_used) {
     last load<Site> returned read
       and identical(site, read)
@@ -105,7 +114,7 @@ fn check_all(surveys: [cli.File], county: County, effort: Effort, should_plan: B
 
   // Each failing site gets a plan if they're asked for, and the tally has just those that are
   // shown.
-  claim planner.best_plan.calls.size == if should_plan { result.failed } else { 0 }
+  claim result.outlooks.size == if should_plan { result.failed } else { 0 }
   claim before planner.best_plan(site, limits_used, remedies_used, effort_used) {
     last verdict.of(judged) returned given
       and identical(judged, site)
@@ -125,15 +134,18 @@ fn check_all(surveys: [cli.File], county: County, effort: Effort, should_plan: B
     }
   }
 
-  claim result.outlooks.size == planner.best_plan.calls.size
-    and every at, outlook in result.outlooks {
-      identical(planner.best_plan.calls[at].result, outlook)
-    }
+  claim identical(result.outlooks, planner.best_plan.calls.filter_map(call => call.result))
 
   // The tally hides no failure.
   claim result.passed + result.failed + result.unchecked == surveys.size
-  claim (result.failed == 0) == every verdict.of(_) returned outcome { outcome is :passes(_) }
-  claim (result.unchecked == 0) == load<Site> never failed
+  claim (result.failed == 0)
+    == every report.text(_, _, outcome) returned _ { outcome is :passes(_) }
+  claim if result.unchecked == 0 {
+    (result.failed == 0) == every verdict.of(_) returned outcome { outcome is :passes(_) }
+  }
+
+  claim (result.unchecked == 0)
+    == (load<Site> never failed and verdict.of never failed and planner.best_plan never failed)
 
   var tally = Tally {}
   for file in surveys {
@@ -143,13 +155,22 @@ fn check_all(surveys: [cli.File], county: County, effort: Effort, should_plan: B
       continue
     }
 
-    outcome = verdict.of(site, county.limits, county.remedies, effort)
-    if outcome is :passes(_) { tally.passed += 1 } else { tally.failed += 1 }
-    var outlook: Outlook? = none
-    if should_plan and outcome is not :passes(_) {
-      outlook = planner.best_plan(site, county.limits, county.remedies, effort)
+    outcome = verdict.of(site, county.limits, county.remedies, effort) catch Unsettled(_) {
+      _ = complain(too_many_routes(file, "it passes"))
+      tally.unchecked += 1
+      continue
     }
 
+    var outlook: Outlook? = none
+    if should_plan and outcome is not :passes(_) {
+      outlook = planner.best_plan(site, county.limits, county.remedies, effort) catch Unsettled(_) {
+        _ = complain(too_many_routes(file, "there's a plan"))
+        tally.unchecked += 1
+        continue
+      }
+    }
+
+    if outcome is :passes(_) { tally.passed += 1 } else { tally.failed += 1 }
     source = printf.replace_control_chars(file.text())
     Console.print(report.text(site, source, outcome, county.limits, county.remedies, outlook))
     if outlook is some(shown) { tally.outlooks.push(shown) }
@@ -192,12 +213,12 @@ fn main() -> u8 {
   claim cli.read<Options> called
   claim every cli.read<Options>(_, _, _, _, _) returned options {
     (result == 0)
-      == (verdict.of.calls.size == first_mentions(options.surveys).size
+      == (report.text.calls.size == first_mentions(options.surveys).size
         and every verdict.of(_) returned outcome { outcome is :passes(_) })
   }
 
   claim every cli.read<Options>(_, _, _, _, _) returned options {
-    (result == 2) == (verdict.of.calls.size < first_mentions(options.surveys).size) and result <= 2
+    (result == 2) == (report.text.calls.size < first_mentions(options.surveys).size) and result <= 2
   }
 
   options = cli.read<Options>("pollcheck", reject_repeats: true) catch e { return cli.report(e) }

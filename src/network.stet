@@ -25,7 +25,7 @@ pub data Node {
   watched: Set<PlaceId> = Set(),  // The places that a trip still remembers when it gets here.
   // The least that it costs to get to a booth from here, whatever the rise.
   to_booth: Toll? = none,
-  links_left: [Int; 3] = [0; 3],  // No trip finishes from here with fewer, on each of its legs.
+  links_left: [u32; 3] = [0; 3],  // No trip finishes from here with fewer, on each of its legs.
 }
 
 pub data Network { max_rise: Length, nodes: SideTable<PlaceId, Node>, arrivals: List<PlaceId> }
@@ -39,6 +39,28 @@ pub fn Network.without_costs(take self) -> Network {
   }
 
   self
+}
+
+// What's left for a route that meets no obstacle.
+pub fn Network.without_obstacles(take self) -> Network {
+  @arrivals = @arrivals.filter(id => @nodes[id].obstacles.is_empty())
+  for edit node in @nodes.items {
+    if node.landing is :lacking(_) { node.landing = :impossible }
+    node.moves.retain(move => node.obstacles.is_empty() and move.obstacles.is_empty())
+  }
+
+  self
+}
+
+// No route that meets an obstacle costs less than this.
+pub fn Network.least_toll(self) -> Toll {
+  var all = List<Obstacle>()
+  for node in @nodes.items {
+    all += node.obstacles + node.moves.flat_map(move => move.obstacles)
+    if node.landing is :lacking(obstacle) { all.push(obstacle) }
+  }
+
+  all.map(it => (it.count, it.penalty)).min() else (0, 0)
 }
 
 // The places that only a side trip could visit, such as a garden with one gate. A leg runs between
@@ -98,7 +120,9 @@ pub fn Network.look_ahead(edit self, site: Site) {
   var links: List<Toll?> = List.filled(tolls.size, (0, 0))
   for leg, ends in reverse [site.check_ins, site.booths, @arrivals] {
     links = @least_tolls(ends.filter_map(id => (id, try links[Int(id)])), _ => (1, 0))
-    for at, edit node in @nodes.items { node.links_left[leg] = links[at].map(it => it.0) else 0 }
+    for at, edit node in @nodes.items {
+      node.links_left[leg] = links[at].map(it => u32(it.0)) else 0
+    }
   }
 }
 

@@ -5,7 +5,7 @@ import ./menu { Menu }
 import ./plan { Plan }
 import ./remedies { Remedy }
 import ./rules
-import ./search { Cost, Effort }
+import ./search { Cost, Effort, NoRoute }
 import ./site { Site }
 
 pub type Outlook = opens(Planned) | no_plan
@@ -14,21 +14,24 @@ pub type Outlook = opens(Planned) | no_plan
 pub data Planned { plan: Plan, is_cut_short: Bool }
 
 pub fn best_plan(site: Site, limits: Limits, remedies: [Remedy], effort: Effort) -> Outlook {
-  claim if result is :opens(planned) { rules.opens(planned.plan, site, limits, remedies) }
-  claim if result is :opens(planned) {
+  claim if succeeds and result is :opens(planned) {
+    rules.opens(planned.plan, site, limits, remedies)
+  }
+
+  claim if succeeds and result is :opens(planned) {
     every id in planned.plan.route.places { rules.is_fully_measured(site.places[id]) }
       and every id in planned.plan.route.links { rules.is_fully_surveyed(site.links[id]) }
   }
 
-  claim if result is :no_plan {
+  claim if succeeds and result is :no_plan {
     every plan: Plan { not rules.opens(plan, site, limits, remedies) }
   }
 
   var menu = Menu(site, limits, remedies)
   network = menu.network()
 
-  // Whether there's a plan doesn't depend on what it costs, and is always found out in full.
-  route = search.any_route(site, network.without_costs()) catch e {
+  // Whether there's a plan doesn't depend on what it costs, and is never guessed at.
+  route = search.any_route(site, network.without_costs(), effort) catch NoRoute(e) {
     if not e.reach.rules_out_a_route(site, limits, remedies) {
       panic("the search tries every plan")
     }

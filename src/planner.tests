@@ -3,6 +3,7 @@ import ./drawn { Case }
 import ./plan { Item }
 import ./route { Route }
 import ./samples { county_limits, county_remedies, good_door, ramp, site_with }
+import ./search { Budget, Unsettled }
 import ./site { Spot }
 import ./workshop { Score }
 
@@ -57,7 +58,7 @@ fn score_of(plan: Plan, case: Case) -> Score {
 fn expect_model_agrees(case: Case, seed: Int) -> List<Text> {
   best = workshop.best_score(case)
   var kinds = List<Text>()
-  for effort in [Effort.exhaustive, :limited(seed % 8 * 2000)] {
+  for effort in [Effort.exhaustive, :limited(Budget { comparisons: seed % 8 * 2000 })] {
     found = best_plan(case.site, case.limits, case.remedies, effort)
     expect (found is :no_plan) == (best is none)
     :opens(Planned { plan, is_cut_short }) = found else return ["no plan"]
@@ -125,6 +126,30 @@ test "so is one for a site that was read with a digital level" {
   }
 
   expect ramps_on_slopes >= 20
+}
+
+test "wherever the steps run out, a site gets no plan only if it has none" {
+  set_time_limit(120s)
+  var kinds = Map<Text, Int>()
+  for seed in 0..2000 {
+    case = if seed % 2 == 0 { drawn.run_down(seed, most_places: 9) } else { drawn.plaza(seed) }
+    second_try = [0, 20_000, 1_000_000_000][seed % 3]
+    effort = Effort.limited(Budget { comparisons: seed % 5 * 2000, first_try: 0, second_try })
+    found = best_plan(case.site, case.limits, case.remedies, effort) catch Unsettled(_) {
+      kinds.increment("unsettled")
+      continue
+    }
+
+    in_full = best_plan(case.site, case.limits, case.remedies, :exhaustive)
+    expect (found is :no_plan) == (in_full is :no_plan)
+    kinds.increment(if found is :no_plan { "no plan" } else { "a plan" })
+    if (found, in_full) is (:opens(planned), :opens(best)) {
+      expect_sound(planned.plan, case)
+      expect planned.is_cut_short or score_of(planned.plan, case) == score_of(best.plan, case)
+    }
+  }
+
+  expect kinds.size == 3 and kinds.all((_, count) => count >= 100)
 }
 
 fn plan_with(lines: [Text]) -> Planned {

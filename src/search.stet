@@ -15,6 +15,12 @@
 // where that begins is watched, and the search starts again. No true route is ever ruled out, so
 // the first best route that has no side trip is the answer.
 //
+// Trips with no barriers can't be dropped, and there can be exponentially many of those too. So
+// they have a limit of their own, on steps. When that's reached, a second try asks only whether
+// there's any usable route. If a direct search finds none, trips carry every place that they've
+// passed, which on a small site is far quicker than finding out which to watch. If that runs out of
+// steps too, the site is left unsettled.
+//
 // The same search finds a plan, in a network whose obstacles are the plan's items. There, a missing
 // landing often can't be made up for, so a search that's cut short may find no route at all. And
 // the trip that's extended first is the one that could finish cheapest, as in A*, which keeps the
@@ -23,6 +29,7 @@ import bitset { BitSet }
 import graph { UnionFind }
 import ./faults { Fault }
 import ./limits { Limits }
+import ./lookout { Lookout, WayAhead }
 import ./network { Landing, Move, Network, Node, Obstacle, Toll }
 import ./reach { Progress, Reach, Visit }
 import ./remedies { Remedy }
@@ -41,11 +48,27 @@ pub data Found {
   reach: Reach?,  // This is none if the route is usable.
 }
 
-// Effort is counted in comparisons of two trips, so that the answer is the same on every machine.
-pub type Effort = limited(Int) | exhaustive
+// Effort is counted and not timed, so that the answer is the same on every machine.
+pub type Effort = limited(Budget) | exhaustive
 
-pub const usual_effort: Effort = :limited(200_000_000)  // This takes a few seconds.
-const effort_per_queued_trip = 500                      // These are what fills the memory.
+// `comparisons` of two trips go to finding the best route or plan, and the usual number takes a few
+// seconds. The two tries at whether there's one at all are counted in steps, which each take about
+// a nanosecond. The second may show another route than the first would have, so the first gets
+// enough for any site that it can settle in two seconds.
+pub data Budget {
+  comparisons: Int = 200_000_000,
+  first_try: Int = 3_000_000_000,
+  second_try: Int = 3_000_000_000,
+}
+
+pub const usual_effort: Effort = :limited(Budget {})
+const effort_per_queued_trip = 500  // These are what fills the memory.
+
+const steps_per_queued_trip = 200
+const steps_per_look = 5  // At a trip or a place.
+
+// The steps ran out before it was known whether there's a route with no obstacles.
+pub data Unsettled {}
 
 pub type Leg = to_check_in | to_booth | back
 
@@ -63,27 +86,36 @@ pub data Cheapest { route: Route, met: BitSet, lower_bound: Cost }
 
 type Position { arrival: PlaceId, leg: Leg, place: PlaceId }
 
+// Searches slow down by a third if this grows past 128 bytes.
 type Trip {
   position: Position,
   risen: Length = 0,  // Since the last landing.
   met: BitSet = BitSet.new(),
   passed: List<PlaceId> = [],  // The watched places that came earlier in this leg.
+  passed_bits: u64 = 0,        // A bit for each of those, which settles most comparisons at once.
   count: Int = 0,
   penalty: Int = 0,
   owed: Toll = (0, 0),  // The part of those two that it's still bound to meet.
-  link_count: Int = 0,
-  links_left: Int = 0,                // No way of finishing has fewer.
+  link_count: u32 = 0,
+  links_left: u32 = 0,                // No way of finishing has fewer.
+  is_shut_in: Bool = false,           // Whether `passed` is known to block its way.
   last_move: (Size, LinkId)? = none,  // The kept trip that this one extends, and by which link.
 }
 
 // What a search that may take side trips shows of every route. None is cheaper than `cheapest`.
-type Bound { cheapest: Trip, reach: Reach? }
+type Bound { cheapest: Cost, reach: Reach? }
 
 // A leg leaves `start` and comes back to it. `aside` has the places in between, and all that they
 // lead to without meeting the rest of the leg.
 type SideTrip { start: PlaceId, aside: Set<PlaceId> }
 
-type Aim = fewest_barriers | any_route | fewest_items
+type Aim =
+  | fewest_barriers
+  | any_route
+  | fewest_items
+  // These two come after the first try has run out of steps.
+  | second_try
+  | failing_route
 
 type Search {
   aim: Aim,
@@ -97,6 +129,9 @@ type Search {
   kept_at: Map<Position, List<Size>> = Map(),
   effort_spent: Int = 0,
   first_dropped: Trip? = none,  // The cheapest trip that there was no effort left for.
+  steps_spent: Int = 0,         // On trips that can't be dropped, in all of its rounds.
+  failure: Bound? = none,       // What shows that the site fails, once that's known.
+  lookout: Lookout? = none,     // If it has one, every place is watched.
 }
 
 pub fn fewest_barriers(
@@ -106,16 +141,51 @@ pub fn fewest_barriers(
   effort: Effort = usual_effort,
 ) -> Found {
   var search = Search(:fewest_barriers, site, barriers_of(site, limits, remedies))
-  (trip, bound) = search.best_route(effort) else fail search.unconnected()
+  best = search.best_route(effort) catch Unsettled(_) {
+    failure = search.into_failure()
+    network = barriers_of(site, limits, remedies)
+    return if failure is some(bound) {
+      failing_route(site, network, bound, effort)
+    } else {
+      any_verdict(site, network, effort)
+    }
+  }
+
+  (trip, bound) = best else fail search.unconnected(search.reach())
   search.found(trip, bound)
 }
 
-// Finds some route through a network that has no obstacles, however long that takes.
-pub fn any_route(site: Site, take network: Network) -> Route {
+// Makes do with any usable route, if there is one.
+fn any_verdict(site: Site, network: Network, effort: Effort) -> Found {
+  route = clear_route(:second_try, site, network.without_obstacles(), effort) catch NoRoute(e) {
+    (count, penalty) = network.least_toll()
+    bound = Bound { cheapest: (count, penalty, 0), reach: e.reach }
+    return failing_route(site, network, bound, effort)
+  }
+
+  Found { route, missing_landings: Set(), lower_bound: 0, is_cut_short: false, reach: none }
+}
+
+// Finds a good route through a site that's known to fail.
+fn failing_route(site: Site, take network: Network, take bound: Bound, effort: Effort) -> Found {
+  var search = Search(:failing_route, site, network)
+  trip = search.cheapest_round_trip(effort, is_direct: true)
+    else fail search.unconnected(bound.reach else panic("a site that fails has evidence"))
+  search.found(trip, bound)
+}
+
+// Finds some route through a network that has no obstacles.
+pub fn any_route(site: Site, network: Network, effort: Effort) -> Route {
+  clear_route(:any_route, site, network, effort) catch Unsettled(_) {
+    clear_route(:second_try, site, network, effort)
+  }
+}
+
+fn clear_route(aim: Aim, site: Site, take network: Network, effort: Effort) -> Route {
   gates = network.watch_dead_ends(site)
-  var search = Search(:any_route, site, network)
+  var search = Search(aim, site, network)
   search.watched = gates
-  (trip, _) = search.best_route(:exhaustive) else fail NoRoute { reach: search.reach() }
+  (trip, _) = search.best_route(effort) else fail NoRoute { reach: search.reach() }
   search.route_of(trip)
 }
 
@@ -124,8 +194,9 @@ pub fn fewest_items(site: Site, take network: Network, effort: Effort) -> Cheape
   network.close_dead_ends(site)
   network.look_ahead(site)
   var search = Search(:fewest_items, site, network)
-  (trip, bound) = try search.best_route(effort)
-  Cheapest { route: search.route_of(trip), met: trip.met, lower_bound: bound.cheapest.cost() }
+  best = search.best_route(effort) catch Unsettled(_) { panic("all of its trips may be dropped") }
+  (trip, bound) = try best
+  Cheapest { route: search.route_of(trip), met: trip.met, lower_bound: bound.cheapest }
 }
 
 // Returns the best finished trip that has no side trip.
@@ -135,30 +206,54 @@ fn Search.best_route(edit self, effort: Effort) -> (Trip, Bound)? {
     trip = try @cheapest_round_trip(effort)
     route = @route_of(trip)
     reach: Reach? = if @aim is :fewest_barriers and trip.count > 0 { @reach() } else { none }
-    bound = Bound { cheapest: @first_dropped else trip, reach }
+    bound = Bound { cheapest: (@first_dropped else trip).cost(), reach }
     if route.has_no_side_trip() { return (trip, bound) }
+    if bound.reach is not none { @failure = bound }
 
     // Another trip often does as well with no side trip. Once the site is known to fail and the
     // effort is used up, a dearer one has to do.
     if @may_drop(trip) { total_effort += @effort_spent }
     is_last_try = @may_drop(trip) and effort.is_used_up(total_effort)
-    dearest: Trip? = if is_last_try or @aim is :any_route { none } else { trip }
+    dearest: Trip? = if is_last_try or @aim is :any_route | :second_try { none } else { trip }
     if @cheapest_round_trip(effort, is_direct: true, dearest: dearest) is some(direct) {
       return (direct, bound)
     }
 
     if is_last_try and @aim is :fewest_items { return none }
+    if @aim is :second_try {
+      @lookout = Lookout(@nodes.items)
+      continue
+    }
+
     @watch_side_trips(route.places[..=route.check_in_at])
     @watch_side_trips(route.places[route.check_in_at..=route.vote_at])
     @watch_side_trips(route.places[route.vote_at..])
   }
 }
 
-// Whether there's a route with no obstacles is never left in doubt. In a search for the fewest
-// items, that's known already.
-fn Search.may_drop(self, trip: Trip) -> Bool { trip.count > 0 or @aim is :fewest_items }
+// Whether there's a route with no obstacles is never guessed at. For these two aims, that's known
+// already.
+fn Search.may_drop(self, trip: Trip) -> Bool {
+  trip.count > 0 or @aim is :fewest_items | :failing_route
+}
 
-fn Effort.is_used_up(self, spent: Int) -> Bool { self is :limited(most) and spent >= most }
+fn Effort.is_used_up(self, spent: Int) -> Bool {
+  self is :limited(budget) and spent >= budget.comparisons
+}
+
+fn Search.spend(edit self, steps: Int, trip: Trip) {
+  if not @may_drop(trip) { @steps_spent += steps }
+}
+
+fn Search.is_out_of_steps(self, effort: Effort) -> Bool {
+  effort is :limited(budget)
+    and @steps_spent > if @aim is :second_try { budget.second_try } else { budget.first_try }
+}
+
+// Frees the trips, which may have filled a lot of memory.
+fn Search.into_failure(take self) -> Bound? { take @failure }
+
+fn Search.allows_side_trips(self) -> Bool { @watched.is_empty() and @lookout is none }
 
 // Starts afresh, with the places that are watched by now. A direct search takes no side trip at
 // all. It finds some route if there's any, but may miss the best, since a trip can be beaten by one
@@ -175,13 +270,14 @@ fn Search.cheapest_round_trip(
     trip.links_left = @nodes[arrival].links_left[0]
     if @nodes[arrival].to_booth is some(toll) { trip.owe(toll) }
     for obstacle in @nodes[arrival].obstacles { trip.meet(obstacle) }
-    @waiting.push(trip, is_cheaper)
+    @waiting.push(trip, (a, b) => @aim.prefers(a, b))
   }
 
-  while @waiting.pop(is_cheaper) is some(trip) {
+  while @waiting.pop((a, b) => @aim.prefers(a, b)) is some(trip) {
     if dearest is some(limit) and limit.cost() < trip.cost() { break }
     position = trip.position
     if position.leg is :back and position.place == position.arrival { return trip }
+    if not @may_drop(trip) and @is_out_of_steps(effort) { fail Unsettled {} }
 
     // A trip that can't finish matters only to `reach`, which needs those with no barriers.
     if trip.count > 0 and @last_legs.get(position.arrival) != :back { continue }
@@ -192,14 +288,15 @@ fn Search.cheapest_round_trip(
 }
 
 // Whether the trip's last move took it to a place that it had been to in that leg.
-fn Search.has_come_back(self, trip: Trip) -> Bool {
+fn Search.has_come_back(edit self, trip: Trip) -> Bool {
   (previous, _) = trip.last_move else return false
   again = Position { ..@kept[previous].position, place: trip.position.place }
-  earlier = @kept_at.get(again) else return false
+  earliest = (@kept_at.get(again) else return false)[0]
   var move = trip.last_move
-  while move is some((index, _)) and index >= earlier[0] {
+  while move is some((index, _)) and index >= earliest {
     if @kept[index].position == again { return true }
     move = @kept[index].last_move
+    @spend(steps_per_look, trip)
   }
 
   false
@@ -222,7 +319,7 @@ fn Search.watch_side_trips(edit self, leg: [PlaceId]) {
 
 // Going out and back makes a nest of side trips. This gives the outermost, the innermost, and those
 // that start at a watched place.
-fn Search.side_trips(self, leg: [PlaceId]) -> List<SideTrip> {
+fn Search.side_trips(edit self, leg: [PlaceId]) -> List<SideTrip> {
   var last_visit = Map<PlaceId, Size>(), nest_end = 0, found = List<SideTrip>()
   for at, id in leg { last_visit[id] = at }
   for from, start in leg {
@@ -230,6 +327,7 @@ fn Search.side_trips(self, leg: [PlaceId]) -> List<SideTrip> {
     if to == from { continue }
     is_outermost = from >= nest_end
     is_innermost = Set.of(leg[from..to]).size == to - from
+    @steps_spent += (to - from) * steps_per_look
     if is_outermost { nest_end = to }
     if not (is_outermost or is_innermost or @watched.has(start)) { continue }
 
@@ -237,6 +335,7 @@ fn Search.side_trips(self, leg: [PlaceId]) -> List<SideTrip> {
       @nodes[id].moves.map(move => move.to).filter(next => not last_visit.has(next))
     })
 
+    @steps_spent += aside.size * steps_per_queued_trip
     found.push(SideTrip { start, aside })
   }
 
@@ -249,9 +348,9 @@ fn Search.is_dead_end(self, side_trip: SideTrip) -> Bool {
   aside.all(id => id == start or @nodes[id].moves.all(it => it.to == start or aside.has(it.to)))
 }
 
-fn Search.unconnected(self) -> Unconnected {
+fn Search.unconnected(self, take reach: Reach) -> Unconnected {
   can_check_in = @last_legs.any((_, leg) => leg is :to_booth)
-  Unconnected { leg: if can_check_in { :to_booth } else { :to_check_in }, reach: @reach() }
+  Unconnected { leg: if can_check_in { :to_booth } else { :to_check_in }, reach }
 }
 
 // How far a voter could get if nothing were a barrier. Every link then leads both ways.
@@ -268,10 +367,20 @@ fn last_leg_from_each_arrival(site: Site) -> Map<PlaceId, Leg> {
   })
 }
 
-fn Trip.cost(self) -> Cost { (@count, @penalty, @link_count + @links_left) }
+fn Trip.cost(self) -> Cost { (@count, @penalty, Int(@link_count) + @links_left) }
 
-// In a tie, the trip that's nearer to its end goes first, so that the others needn't be tried.
-fn is_cheaper(a: Trip, b: Trip) -> Bool { (a.cost(), a.links_left) < (b.cost(), b.links_left) }
+// Whether `a` is extended before `b`.
+fn Aim.prefers(self, a: Trip, b: Trip) -> Bool {
+  // Any route will do, so it takes the trip that has got furthest, and then the one that beats
+  // most.
+  if self is :second_try {
+    return (Int(b.position.leg), a.risen, a.link_count)
+      < (Int(a.position.leg), b.risen, b.link_count)
+  }
+
+  // In a tie, the trip that's nearer to its end goes first, so that the others needn't be tried.
+  (a.cost(), a.links_left) < (b.cost(), b.links_left)
+}
 
 fn Trip.meet(edit self, obstacle: Obstacle) {
   if not @met.add(obstacle.id) { return }
@@ -345,6 +454,7 @@ fn ObstacleMaker.make(edit self, barriers: Int, unremedied: Int) -> Obstacle {
 
 fn Search.should_keep(edit self, trip: Trip, effort: Effort) -> Bool {
   rivals = @kept_at.get(trip.position) else return true
+  var steps = 0
   if @may_drop(trip) and effort.is_used_up(@effort_spent) {
     // A plan can't have a landing just anywhere, so the trip that has risen least may be needed.
     // Those get as much effort again.
@@ -354,23 +464,33 @@ fn Search.should_keep(edit self, trip: Trip, effort: Effort) -> Bool {
       return true
     }
 
-    if @first_dropped is none and not @kept[rivals[0]].beats(trip, @aim) { @first_dropped = trip }
+    if @first_dropped is none and not @kept[rivals[0]].beats(trip, @aim, edit steps) {
+      @first_dropped = trip
+    }
+
     return false
   }
 
-  winner = rivals.find_where(rival => @kept[rival].beats(trip, @aim))
+  winner = rivals.find_where(rival => @kept[rival].beats(trip, @aim, edit steps))
 
   // Larger sets take longer to compare.
   effort_per_rival = 1 + trip.met.key().size / 4 + trip.passed.size
   @effort_spent += (winner else rivals.size) * effort_per_rival
+  @spend(steps, trip)
   winner is none
 }
 
 // Having met fewer barriers isn't enough to beat a trip, which may meet its own again for free.
 // The two may then tie, and a tie between plans goes to the shorter route.
-fn Trip.beats(self, other: Trip, aim: Aim) -> Bool {
+fn Trip.beats(self, other: Trip, aim: Aim, edit steps: Int) -> Bool {
+  steps += steps_per_look
   if aim is :fewest_items and @link_count > other.link_count { return false }
-  @risen <= other.risen and other.met.has_all(@met) and @passed.all(id => other.passed.has(id))
+  if @risen > other.risen { return false }
+  steps += other.passed.size / 2
+  (@passed_bits & ~other.passed_bits) == 0 and other.met.has_all(@met) and @passed.all(id => {
+    steps += other.passed.size / 4
+    other.passed.has(id)
+  })
 }
 
 fn Search.extend(edit self, trip: Trip) {
@@ -392,35 +512,67 @@ fn Search.extend(edit self, trip: Trip) {
 
 fn Search.queue_moves(edit self, trip: Trip, index: Size) {
   here = trip.position
+  ahead = @lookout.map(lookout => trip.way_ahead(lookout))
+  var steps = (ahead?.looks else 0) * steps_per_look
   for move in @nodes[here.place].moves {
     if move.rise > @max_rise - trip.risen or trip.passed.has(move.to) { continue }
     there = @nodes[move.to]
     furthest = here.leg.after_reaching(there)
 
     // It can pay to pass a check-in or a booth and use another, but only to avoid a side trip.
-    for leg in Leg.all[Int(if @watched.is_empty() { furthest } else { here.leg })..=Int(furthest)] {
+    nearest = if @allows_side_trips() { furthest } else { here.leg }
+    for leg in Leg.all[Int(nearest)..=Int(furthest)] {
       var next = Trip {
         ..trip,
         position: Position { ..here, leg, place: move.to },
         risen: trip.risen + move.rise,
-        passed: if leg == here.leg { trip.remembered_at(there) } else { [] },
+        passed: [],
+        passed_bits: 0,
         link_count: trip.link_count + 1,
         links_left: there.links_left[Int(leg)],
         last_move: (index, move.link),
       }
 
+      if leg == here.leg {
+        if ahead is some(way) {
+          // A trip that can't finish matters only to `reach`. The less it carries, the more it
+          // beats.
+          next.is_shut_in = not way.open.has(Int(move.to))
+          next.remember(if next.is_shut_in { way.fence } else { trip.passed + [here.place] })
+        } else {
+          next.remember(trip.remembered_at(there))
+        }
+      }
+
       for obstacle in move.obstacles { next.meet(obstacle) }
       if there.to_booth is some(toll) and toll < next.owed { next.owe(toll) }
-      @waiting.push(next, is_cheaper)
+      @waiting.push(next, (a, b) => @aim.prefers(a, b))
       @effort_spent += effort_per_queued_trip
+      steps += steps_per_queued_trip + trip.passed.size
     }
   }
+
+  @spend(steps, trip)
 }
 
 fn Trip.remembered_at(self, next: Node) -> List<PlaceId> {
   var passed = @passed.filter(id => next.watched.has(id))
   if next.watched.has(@position.place) { passed.push(@position.place) }
   passed
+}
+
+fn Trip.way_ahead(self, lookout: Lookout) -> WayAhead {
+  if @is_shut_in {
+    return WayAhead { open: BitSet.new(), fence: @passed, looks: 0 }
+  }
+
+  lookout.way_ahead(@position.arrival, @position.leg, @passed + [@position.place])
+}
+
+fn Trip.remember(edit self, take passed: List<PlaceId>) {
+  @passed_bits = 0
+  for id in passed { @passed_bits |= u64(1) << (Int(id) % 64) }
+  @passed = passed
 }
 
 fn Leg.after_reaching(self, node: Node) -> Leg {
@@ -455,8 +607,8 @@ fn Search.found(self, trip: Trip, take bound: Bound) -> Found {
   Found {
     route,
     missing_landings: Set.of(missing_landings),
-    lower_bound: cheapest.count,
-    is_cut_short: (cheapest.count, cheapest.penalty) < (trip.count, trip.penalty),
+    lower_bound: cheapest.0,
+    is_cut_short: (cheapest.0, cheapest.1) < (trip.count, trip.penalty),
     reach,
   }
 }
@@ -472,5 +624,5 @@ fn Search.reach(self) -> Reach {
     best.push(Visit { risen: trip.risen, passed: trip.passed })
   }
 
-  Reach { visits, allows_side_trips: @watched.is_empty() }
+  Reach { visits, allows_side_trips: @allows_side_trips() }
 }

@@ -7,7 +7,7 @@ import ./reach { Reach }
 import ./remedies { Remedy }
 import ./route { Route }
 import ./rules
-import ./search { Effort, Leg }
+import ./search { Effort, Leg, Unconnected }
 import ./site { Site }
 
 pub type Verdict = passes(Route) | blocked(Blocked) | unconnected(Leg)
@@ -23,31 +23,34 @@ pub fn of(
   remedies: [Remedy] = [],
   effort: Effort = search.usual_effort,
 ) -> Verdict {
-  claim if result is :passes(route) { rules.is_usable(route, site, limits) }
-  claim if result is :passes(route) {
+  claim if succeeds and result is :passes(route) { rules.is_usable(route, site, limits) }
+  claim if succeeds and result is :passes(route) {
     every id in route.places { rules.is_fully_measured(site.places[id]) }
       and every id in route.links { rules.is_known_to_be_open(site.links[id]) }
   }
 
   // Nobody is shown a route that comes to a place twice within one part.
-  claim if result is :passes(route) | :blocked(Blocked { route, .. }) {
+  claim if succeeds and result is :passes(route) | :blocked(Blocked { route, .. }) {
     route.places[..=route.check_in_at].all_distinct(id => id)
       and route.places[route.check_in_at..=route.vote_at].all_distinct(id => id)
       and route.places[route.vote_at..].all_distinct(id => id)
   }
 
   // A site that has a usable route never fails.
-  claim result is :passes(_) or every route: Route { not rules.is_usable(route, site, limits) }
-  claim if result is :blocked(blocked) {
+  claim if succeeds {
+    result is :passes(_) or every route: Route { not rules.is_usable(route, site, limits) }
+  }
+
+  claim if succeeds and result is :blocked(blocked) {
     blocked.barriers.size > 0 and not rules.is_usable(blocked.route, site, limits)
   }
 
-  claim if result is :blocked(blocked) {
+  claim if succeeds and result is :blocked(blocked) {
     rules.is_unbroken(blocked.route, site)
       and rules.are_the_barriers(blocked.barriers, blocked.route, site, limits)
   }
 
-  found = search.fewest_barriers(site, limits, remedies, effort) catch e {
+  found = search.fewest_barriers(site, limits, remedies, effort) catch Unconnected(e) {
     confirm_no_route(e.reach, site, limits)
     return :unconnected(e.leg)
   }

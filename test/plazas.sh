@@ -110,3 +110,12 @@ for n in 5 8 20; do
   { plaza $n; raised_patio 2_$n 1_$n; raised_patio $((n - 1))_$n $((n - 1))_$((n - 1)); } |
     expect_answer_or_refusal
 done
+
+# This one fails at once, for its hall, but whether it has a plan can't be settled.
+{ plaza 8; gated_patio 8_2 8_3; } | sed 's/^room hall width=1600/room hall width=1400/' > narrow
+run narrow --remedies no-unlock --plan
+expect_exit 2
+expect_text "pollcheck: narrow: there are too many routes to tell whether there's a plan." errors
+expect_text --exhaustive errors
+[ "$(cat out)" = "0 passed, 0 failed, 1 couldn't be checked
+With remedies, 0 can be opened and 0 can't" ] || { cat out; exit 1; }
