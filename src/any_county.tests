@@ -233,7 +233,7 @@ test "wherever the steps run out, a site gets the right verdict or none" {
   expect 300 <= unsettled <= 2000
 }
 
-test "the second try finds a way through a plaza just when there is one" {
+test "the second try finds a way through a plaza just when there is one, or else the best route" {
   set_time_limit(120s)
   var passes = 0
   for seed in 0..1000 {
@@ -241,6 +241,9 @@ test "the second try finds a way through a plaza just when there is one" {
     outcome = case.verdict(:limited(Budget { first_try: 0 }))
     expect (outcome is :passes(_)) == case.world().can_vote([])
     if outcome is :passes(_) { passes += 1 }
+    if (outcome, case.verdict()) is (:blocked(found), :blocked(best)) {
+      expect not found.is_cut_short and case.cost(found.barriers) == case.cost(best.barriers)
+    }
   }
 
   expect 100 <= passes <= 900

@@ -171,7 +171,19 @@ fn failing_route(site: Site, take network: Network, take bound: Bound, effort: E
   var search = Search(:failing_route, site, network)
   trip = search.cheapest_round_trip(effort, is_direct: true)
     else fail search.unconnected(bound.reach else panic("a site that fails has evidence"))
-  search.found(trip, bound)
+  found = search.found(trip, bound)
+  if not found.is_cut_short { return found }
+
+  // A direct search can miss a better route, such as one through a door that can be unlocked.
+  search = Search(:second_try, site, network)
+  search.lookout = Lookout(search.nodes.items)
+  just_better = (trip.count, trip.penalty - 1, Int.max_value())
+  better = search.cheapest_round_trip(effort, dearest: just_better) catch Unsettled(_) {
+    return found
+  }
+
+  best = better else return Found { ..found, lower_bound: trip.count, is_cut_short: false }
+  search.found(best, Bound { cheapest: best.cost(), reach: found.reach })
 }
 
 // Finds some route through a network that has no obstacles.
@@ -214,7 +226,12 @@ fn Search.best_route(edit self, effort: Effort) -> (Trip, Bound)? {
     // effort is used up, a dearer one has to do.
     if @may_drop(trip) { total_effort += @effort_spent }
     is_last_try = @may_drop(trip) and effort.is_used_up(total_effort)
-    dearest: Trip? = if is_last_try or @aim is :any_route | :second_try { none } else { trip }
+    dearest: Cost? = if is_last_try or @aim is :any_route | :second_try {
+      none
+    } else {
+      trip.cost()
+    }
+
     if @cheapest_round_trip(effort, is_direct: true, dearest: dearest) is some(direct) {
       return (direct, bound)
     }
@@ -231,10 +248,14 @@ fn Search.best_route(edit self, effort: Effort) -> (Trip, Bound)? {
   }
 }
 
-// Whether there's a route with no obstacles is never guessed at. For these two aims, that's known
-// already.
+// Whether there's a route with no obstacles is never guessed at. A second try is exact, or gives
+// up.
 fn Search.may_drop(self, trip: Trip) -> Bool {
-  trip.count > 0 or @aim is :fewest_items | :failing_route
+  match @aim {
+    :fewest_barriers => trip.count > 0
+    :any_route | :second_try => false
+    :fewest_items | :failing_route => true  // That's known already.
+  }
 }
 
 fn Effort.is_used_up(self, spent: Int) -> Bool {
@@ -262,7 +283,7 @@ fn Search.cheapest_round_trip(
   edit self,
   effort: Effort,
   is_direct: Bool = false,
-  dearest: Trip? = none,
+  dearest: Cost? = none,
 ) -> Trip? {
   (@waiting, @kept, @kept_at, @effort_spent, @first_dropped) = (Heap(), [], Map(), 0, none)
   for arrival in @arrivals {
@@ -274,7 +295,7 @@ fn Search.cheapest_round_trip(
   }
 
   while @waiting.pop((a, b) => @aim.prefers(a, b)) is some(trip) {
-    if dearest is some(limit) and limit.cost() < trip.cost() { break }
+    if dearest is some(limit) and limit < trip.cost() { break }
     position = trip.position
     if position.leg is :back and position.place == position.arrival { return trip }
     if not @may_drop(trip) and @is_out_of_steps(effort) { fail Unsettled {} }
@@ -369,14 +390,15 @@ fn last_leg_from_each_arrival(site: Site) -> Map<PlaceId, Leg> {
 
 fn Trip.cost(self) -> Cost { (@count, @penalty, Int(@link_count) + @links_left) }
 
+// If length doesn't matter, the trip that has got furthest goes first, and then the one that's
+// likely to beat the most others.
+fn Trip.promise(self) -> (Int, Int, Int, Int, Int) {
+  (@count, @penalty, -Int(@position.leg), @risen, @link_count)
+}
+
 // Whether `a` is extended before `b`.
 fn Aim.prefers(self, a: Trip, b: Trip) -> Bool {
-  // Any route will do, so it takes the trip that has got furthest, and then the one that beats
-  // most.
-  if self is :second_try {
-    return (Int(b.position.leg), a.risen, a.link_count)
-      < (Int(a.position.leg), b.risen, b.link_count)
-  }
+  if self is :second_try { return a.promise() < b.promise() }
 
   // In a tie, the trip that's nearer to its end goes first, so that the others needn't be tried.
   (a.cost(), a.links_left) < (b.cost(), b.links_left)

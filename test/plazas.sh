@@ -79,6 +79,13 @@ expect_one_missing_landing
 run gated
 expect_one_missing_landing
 
+# A barrier that has a remedy wins the tie.
+run gated --remedies "$examples/county.remedies"
+expect_exit 1
+expect_text 'Route with the fewest barriers:'
+expect_text '  1 barrier:'
+expect_text '1. door "gate": opens only from the other side'
+
 sed 's/^room hall width=1600/room hall width=1400/' gated > narrow
 grep -v '^unlock' "$examples/county.remedies" > no-unlock
 run narrow --remedies no-unlock --plan
