@@ -570,7 +570,7 @@ fn Search.queue_moves(edit self, trip: Trip, index: Size) {
       if there.to_booth is some(toll) and toll < next.owed { next.owe(toll) }
       @waiting.push(next, (a, b) => @aim.prefers(a, b))
       @effort_spent += effort_per_queued_trip
-      steps += steps_per_queued_trip + trip.passed.size
+      steps += steps_per_queued_trip + trip.passed.size * steps_per_look
     }
   }
 
