@@ -2,10 +2,7 @@
 
 ## Open questions
 
-- A slope's share of its run needn't be a whole number of millimeters, and the ticket doesn't say
-  how to round it. It's rounded up, since any other way could pass a route that rises too far (rule
-  5). So a stretch of several such links can fail by under 1 mm for each, though its exact rise is
-  within the limit, and a portable ramp can be turned down by under 1 mm. Is that what's wanted?
+None.
 
 ## Rules that must always hold
 
@@ -45,12 +42,14 @@
   ramp with no measured run earns no exemption.
 - A path or a ramp may have a `slope` in place of its `rise`, but not both. Its rise is then that
   share of its run, rounded up to a whole millimeter, and counts wherever a measured one does. Its
-  slope is held against the limit and the exemption as it was written, and not from that rise.
+  slope is held against the limit and the exemption as it was written, and not from that rise. So a
+  stretch of such links can fail by under 1 mm for each, and a portable ramp can be turned down by
+  under 1 mm.
 - With a `slope` and no run, only the run is called unmeasured, and the slope is still judged. Such
   a link adds no rise, and no portable ramp is offered for it.
-- A percent is digits, then optionally a point and one or two digits, then `%`. In a survey, it may be
-  over 100. A barrier shows each slope and limit in the form that it was written in, with no needless
-  zeros.
+- A percent is digits, then optionally a point and one or two digits, then `%`. In a survey, it may
+  be over 100. A barrier shows each slope and limit in the form that it was written in, with no
+  needless zeros.
 - A percent whose hundredths don't fit in 63 bits is a mistake in the file, as such a length is. So
   is a `slope` and a run whose rise doesn't.
 - A barrier that's met twice is one barrier.
@@ -111,6 +110,6 @@
   is a mistake there. Only a file's first mistake is reported. That's the first that's found, which
   needn't be on the earliest line.
 - Lengths are whole millimeters, and a site's size isn't capped.
-- With `--plan`, a site that's known to fail is still refused if it can't be settled whether it has a
-  plan. It isn't counted as failed, or among those that can or can't be opened.
+- With `--plan`, a site that's known to fail is still refused if it can't be settled whether it has
+  a plan. It isn't counted as failed, or among those that can or can't be opened.
 - A bad survey doesn't stop the others from being checked. Bad limits or remedies stop the run.

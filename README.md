@@ -37,28 +37,37 @@ Name as many surveys as you like. A name that's repeated exactly is checked, rep
 once, where it first comes. Copies and other spellings, such as `a` and `./a`, count separately.
 
 `--remedies` is optional. It exits with 0 if every site passes, 1 if some fail, and 2 if a file
-can't be read or has a mistake in it. Any other code means that it didn't finish, or that its output
-was lost.
+can't be read or has a mistake in it, or a site can't be settled. Any other code means that it
+didn't finish, or that its output was lost.
 
 A landing has to be on the way. A route has three parts: to check-in, to the booth, and back. No
 place comes twice within a part, so going out to a landing and back, or round a loop, doesn't help.
 
 A site with very many loops and barriers can have too many routes to try. Its report then says so,
 and gives the best route found and the fewest barriers that any route could have. `--exhaustive`
-tries them all, which can take very long. Pass or fail is the same either way. This can happen with
-some 60 places, if the best route has about 20 barriers, or has a few and runs through a mesh of
-paths with landings off to the side.
+tries them all, which can take very long. Pass or fail is the same either way. **This can happen on
+just 16 places,** as in a row of 14 ramps with no landings and steps beside each, which is shown 17
+barriers where 13 would do. It can also happen in a mesh of paths with landings off to the side.
 
-Routes with no barriers are always tried in full, and that has no bound on time or memory. It's
-instant with 200 arrivals, but 2,000 took 2 GB, and a site that fails takes more. A thousand choices
-in a row between a short ramp and a longer level path took 10 s and 1.4 GB.
+### The limit on effort
 
-A garden off to the side is quick, even with 10,000 places. What can be slow is a mesh of paths that
-the route has to cross, between ramps that need a landing, where side trips reach one but a way
-through is hard to find or to rule out. Of 2,000 random meshes of that kind, with 64 or 144 places,
-most were instant and all but one took under 5 s. That one, with 64 places and a one-way door beside
-its only landing on the way, hadn't finished after two minutes. A plaza with a landing beside each
-of its 1,600 crossings took 24 s.
+Without `--exhaustive`, the search for a usable route gets **two tries, of 3 billion steps each.**
+With `--plan`, the search for whether there's a plan gets two more. Steps are counted and not timed,
+so the outcome is the same on every run and every machine. A try takes 1 to 4 s on a small site. On
+one with thousands of places or arrivals, it can take 10 s or more, and gigabytes of memory.
+
+The first try looks for the shortest usable route, and the second for any. If neither settles it,
+the survey **couldn't be checked.** It gets no report, standard error names it and `--exhaustive`,
+later surveys are checked, and the exit code is 2. `--exhaustive` has no limit, and can take hours.
+
+What can be refused is a mesh of paths that the route has to cross, between ramps that need a
+landing, where side trips reach one but a way through is hard to find or to rule out. A plaza of 6
+by 6 crossings with two patios was settled for each of 600 random layouts, most of them at once. At
+7 by 7 and above, some layouts are refused. So is a site that fails and has 3,000 arrivals, though
+it's instant with 200.
+
+A garden off to the side is quick, even with 10,000 places. If it's that large and also sloped, with
+several arrivals, it can take half a minute and 8 GB.
 
 ## Plans
 
@@ -97,14 +106,15 @@ happen with 17 sets of steps in a row and no landing, or a mesh of some hundreds
 route has to cross and that's full of barriers. `--exhaustive` finds the best, which can take very
 long. A garden off to the side is quick, even with 10,000 places.
 
-"No plan" is always exact. So it's like pass or fail for the site with every remedy in place, and
-has no bound on time or memory either. A mesh of 40,000 places, all joined by low steps and ramps,
-took 15 s and 2 GB to get a plan.
+"No plan" is always exact. It's like pass or fail for the site with every remedy in place, so if the
+limit on effort leaves that unsettled, the survey couldn't be checked, even if it's known to fail. A
+mesh of 40,000 places, all joined by low steps and ramps, took 15 s and 2 GB to get a plan.
 
 ## The files
 
 They're UTF-8 text, and examples/ has each kind. A line has a keyword, names and `field=value`
-pairs, and ends with LF or CR LF. Put a name in quotes if it has spaces.
+pairs, and ends with LF or CR LF. The last line needs no line end, so a file that's cut off inside a
+number isn't noticed. Put a name in quotes if it has spaces.
 
 A line that begins with `#`, even indented, is a comment. After other words, a `#` that begins a
 comment needs a space, a tab or the line's end after it. So `"lobby #2"` and `lobby#2` are names,
@@ -139,8 +149,8 @@ parking spaces as arrivals.
 **The limits** need every line and field that [examples/county.limits](examples/county.limits) has,
 except `exempt_up_to`. Rises add up, both up and down, until the route reaches a landing, or a room
 that meets the limits for one. With `exempt_up_to=1:20`, a path or ramp that's no steeper than that
-adds nothing. A slope in the limits that's steeper than 1:1 (100%) is a mistake in the file, since it
-was probably written run first. A survey may have any slope.
+adds nothing. A slope in the limits that's steeper than 1:1 (100%) is a mistake in the file, since
+it was probably written run first. A survey may have any slope.
 
 **The remedies** are of three kinds, and each needs a name of its own. Any may have `stock`, the
 whole number that the county owns. That only says what's short, and never changes a plan.
@@ -155,7 +165,7 @@ whole number that the county owns. That only says what's short, and never change
 
 The proofs hold for every site, all limits and any remedies, with three gaps:
 - They say that an answer is right if there is one. That the program finishes without crashing is
-  only tested, and REVIEWS.md has a site of 39 places that got no answer in nine minutes.
+  only tested, and so is which sites it refuses for effort.
 - They cover what's decided. Apart from the word PASS or FAIL, how that's printed is only tested.
 - Where a slope and a run give a rise, they take that rise **rounded up**. So a site can fail, be
   refused a portable ramp or get "No plan", though its exact rises are just within the limits.
@@ -186,13 +196,17 @@ The proofs hold for every site, all limits and any remedies, with three gaps:
   ramp might then fit. The same goes for the slope of a path or a ramp that lacks a width or a run.
 - The plan check accepts exactly the plans whose route is usable with their items in place, by the
   rules in NOTES.md.
-- When plans are made, each failing site gets its own plan or "No plan". The count of each remedy to
-  bring is the total over the plans, and the shortfall is how far that's over the stock. That
-  `--plan` turns plans on, and that the printed list has those numbers, is only tested.
-- Once the limits and remedies have loaded, each survey that has no mistake is checked against them,
-  and its report is printed. It begins with PASS if the site passes, and otherwise with FAIL.
+- When plans are made, each site that's reported as failing gets its own plan or "No plan". The
+  count of each remedy to bring is the total over the plans, and the shortfall is how far that's
+  over the stock. That `--plan` turns plans on, and that the printed list has those numbers, is only
+  tested.
+- Once the limits and remedies have loaded, each survey is read once, however often it's named.
+  Unless it has a mistake or its search gives up, it's checked against them and its report is
+  printed. That begins with PASS if the site passes, and otherwise with FAIL.
 - Given a valid command line, the exit code is 0 exactly when every survey was checked and passed, 2
   exactly when one wasn't checked, and otherwise 1.
+
+A limit's type keeps it from being steeper than 1:1. That such a file gets its message is tested.
 
 **Checked on every run.** The search isn't proved, so each of its answers goes through checks that
 are. It's proved that they can't be skipped. If one fails, the program crashes with no verdict.
@@ -211,14 +225,18 @@ are. It's proved that they can't be skipped. If one fails, the program crashes w
   places, each with its own limits and remedies, and on 1,500 with landings off to the side. So is
   that a passing route has the fewest links. The number of barriers is also compared on 3,000 sites
   under the sample limits. Another 1,000 sites have percents, and slopes in place of rises.
+- That the second try agrees with the model or with `--exhaustive`, wherever the steps run out, on
+  7,000 random sites and for 2,000 plans. That plazas of up to 20 by 20 crossings get an answer or a
+  refusal within 30 s, and pass if they have a walkway.
 - That a plan has the fewest items and wins its ties, or says that it may not. That it needs each of
   its items, and their order. These are compared with a slow model on 12,000 random sites of up to
   10 places, both in full and with very little effort. Of those, 1,500 have percents and slopes.
-- That a barrier is gone when its remedy is put in place and that spot is measured again, and that no
-  enlargement that would remove one is left out. That the landings that are named are just those
+- That a barrier is gone when its remedy is put in place and that spot is measured again, and that
+  no enlargement that would remove one is left out. That the landings that are named are just those
   still needed once the rooms are brought up to their limits.
-- Loading the files and splitting them into lines, names and fields, that a good file is accepted,
-  and which other mistakes are refused. Generated files are written in many styles, and read back.
+- Loading the files and splitting them into lines, names, fields and comments, that a good file is
+  accepted, and which other mistakes are refused. Generated files are written in many styles, and
+  read back.
 - The rest of the report: the route, barriers, numbers and advice as they're printed, and the
   totals. The output for 800 random counties is read back and compared with the verdicts. So are
   the plans and the list of what to bring, as they're printed, for 300 more.
