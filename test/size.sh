@@ -96,3 +96,22 @@ awk 'BEGIN { for (n = 2; n <= 18; n++) {
 expect_report 1 'Plan, 17 items (a better one may exist):' row --plan
 expect_report 1 'Plan, 17 items:' row --plan --exhaustive
 expect_report 1 '  10 x 12 ft portable ramp' row --plan --exhaustive
+
+# These two take a second or so, and the limit on effort mustn't change their answers. A second try
+# would take the longer way at each of this row's 500 choices.
+mesh 1 '' | sed 's/^arrive .*/arrive p501_1/' > choices
+awk 'BEGIN { for (n = 2; n <= 501; n++) {
+  here = "p" n "_1"; next_place = "p" (n - 1) "_1"; level = "width=915 rise=0 run=9 cross_slope=0%"
+  print "junction " here "\njunction bend" n
+  print "ramp r" n, here, next_place, "width=915 rise=1 run=12 cross_slope=0%"
+  print "path out" n, here, "bend" n, level "\npath in" n, "bend" n, next_place, level
+} }' >> choices
+expect_report 0 'PASS Mesh' choices
+! grep -q bend out || { echo "choices: expected the shortest route"; exit 1; }
+
+mesh 1 '' | sed 's/unlocked/locked/' > arrivals
+awk 'BEGIN { for (n = 0; n < 1200; n++) {
+  print "junction a" n "\narrive a" n
+  print "path w" n, "a" n, "p1_1 width=915 rise=0 run=9 cross_slope=0%"
+} }' >> arrivals
+expect_report 1 '1 barrier:' arrivals
