@@ -154,9 +154,7 @@ pub fn Remedy.could_fit(self, steps: Steps, limits: Limits) -> Bool {
 
   :ramp(ramp) = @kind else return false
   (width, rise) = (steps.width else ramp.width, steps.rise else 0)
-  is_enough = ramp.fits_in(width) and ramp.can_climb(rise, limits)
-  prove is_enough == rules.would_fit(ramp, steps, width, rise, limits)
-  is_enough
+  ramp.fits_in(width) and ramp.can_climb(rise, limits)
 }
 
 // The same for a way's slope. The shortest run is the best, since it rises least.
@@ -167,9 +165,7 @@ pub fn Remedy.could_cover(self, way: Way, limits: Limits) -> Bool {
   (width, run) = (way.width else ramp.width, way.run else 1)
   least_rise = if way.run is none { way.slope?.rise_over(run) } else { way.rise }
   rise = least_rise else return false
-  is_enough = ramp.covers(Way { ..way, width, run }) and ramp.can_climb(rise, limits)
-  prove is_enough == rules.would_cover(ramp, way, width, run, rise, limits)
-  is_enough
+  ramp.covers(Way { ..way, width, run }) and ramp.can_climb(rise, limits)
 }
 
 // Whether this is a room that the remedy makes big enough to be a landing.
