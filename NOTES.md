@@ -6,55 +6,72 @@ None.
 
 ## Rules that must always hold
 
+### Routes
+
 1. A site passes only if a voter can go in one unbroken route from an arrival to check-in, then to a
-   booth, and back to that same arrival, and everything on that route meets the county's limits.
-2. A passing route uses only doors that open on voting day, in the direction that the voter goes.
-3. A missing measurement never counts as a pass.
-4. Slopes are compared exactly: one that's over the limit by any amount fails, and one that's right
+   booth, and back to that same arrival. Everything on that route meets the county's limits, its
+   doors open on voting day in the direction that the voter goes, and it never rises more than the
+   limit between two landings, however it's cut up into ramps and paths.
+2. Within one of a route's three parts, counting both of its ends, no place comes twice. That holds
+   for every route that's shown, passing or failing, and for those that it's compared with.
+3. A site that fails is shown all the barriers on one route. That's the route with the fewest,
+   unless the report says that the search was cut short.
+
+### Measurements
+
+4. A missing measurement never counts as a pass, and one that's badly written is refused.
+5. Slopes are compared exactly: one that's over the limit by any amount fails, and one that's right
    at the limit passes.
-5. A passing route never rises more than the limit between two landings, however it's cut up into
-   ramps and paths.
-6. A site that has a usable route never fails, whether or not the search for the fewest barriers is
-   cut short. One that fails is shown the route with the fewest barriers, and all of that route's
-   barriers.
+6. No limit on a slope is steeper than 1:1.
+
+### Remedies and plans
+
 7. A remedy is offered only for a barrier that it would remove.
 8. Staff are told to measure steps or a steep slope only when a listed ramp might then fit.
-9. A route has three parts: from the arrival to check-in, from there to the booth, and back to that
-   arrival. Within one part, counting both of its ends, no place comes twice. That holds for every
-   route that's shown, passing or failing, and for those that the other rules compare it with.
-10. With a plan's items in place, its route meets every limit, including the rise between landings.
-11. A site gets "No plan" only if no set of items would open it, even when the search is cut short.
-12. The list of what to bring is exactly the total of the plans that are shown.
-13. Allowing percents, and a `slope` on a path or a ramp, changes no answer to a file that has
-    neither.
-14. A reading that's badly written is refused, and never guessed at.
-15. No limit on a slope is steeper than 1:1.
-16. No site is given PASS, FAIL or "No plan" by a guess. Without `--exhaustive`, one that a bounded
-    effort can't settle is refused, and that's the same on every run.
-17. No site is refused for effort if README.md calls it quick, or if the search would settle it
+9. With a plan's items in place, its route meets every limit, including the rise between landings.
+10. The list of what to bring is exactly the total of the plans that are shown.
+
+### Effort
+
+11. No answer is a guess, even when the search is cut short. A site fails only if it has no usable
+    route, and gets "No plan" only if no set of items would open it. Without `--exhaustive`, a site
+    that a bounded effort can't settle is refused, and that's the same on every run.
+12. No site is refused for effort if README.md calls it quick, or if the search would settle it
     within two seconds with no bound.
 
 ## Other rules
 
-- Any one arrival will do, even a junction. The exit is any way from the booth back to that arrival,
-  so it may differ from the way in.
-- Every rise counts between landings, up or down, unless the county's limits exempt it. A path or a
-  ramp with no measured run earns no exemption.
-- A path or a ramp may have a `slope` in place of its `rise`, but not both. Its rise is then that
-  share of its run, rounded up to a whole millimeter, and counts wherever a measured one does. Its
-  slope is held against the limit and the exemption as it was written, and not from that rise. So a
-  stretch of such links can fail by under 1 mm for each, and a portable ramp can be turned down by
-  under 1 mm.
-- With a `slope` and no run, only the run is called unmeasured, and the slope is still judged. Such
-  a link adds no rise, and no portable ramp is offered for it.
-- A percent is digits, then optionally a point and one or two digits, then `%`. In a survey, it may
-  be over 100. A barrier shows each slope and limit in the form that it was written in, with no
-  needless zeros.
-- A percent whose hundredths don't fit in 63 bits is a mistake in the file, as such a length is. So
-  is a `slope` and a run whose rise doesn't.
-- A barrier that's met twice is one barrier.
-- Each limit that's missed and each missing measurement is one barrier, so a door can have several.
-  Steps are one barrier, whatever they measure.
+### Mistakes in a file
+
+- An unknown keyword, field or place, a repeated name, or a badly written length or slope is a
+  mistake in the file, and not a missing measurement. So are `stock=?`, and `slope=?` on steps.
+- A percent has digits before its point, and one or two after it if it has one.
+- A length, a percent's hundredths, and the rise that a slope and a run give each have to fit in 63
+  bits.
+- Only a file's first mistake is reported. That's the first that's found, which needn't be on the
+  earliest line.
+
+### Routes
+
+- The way out is any way from the booth back to the arrival, so it may differ from the way in.
+- Different parts of a route may use the same places and links. A longer way through a landing is a
+  good route, if it repeats no place within a part.
+- A voter may pass through one check-in room or booth to use another, and may pass through the
+  voting room before check-in.
+- Of the usable routes, one with the fewest links is shown. If the effort runs out before that's
+  settled, any usable one is, and the report doesn't say so.
+- Between routes with equally many barriers, the one with the fewest that no remedy removes is
+  shown. A search that's cut short may miss the better of the two, and its report then says so.
+- A site whose survey doesn't connect an arrival, a check-in and a booth fails, with no route shown.
+
+### Rise and landings
+
+- A level path, a door or a parking space doesn't count as a landing. The rise carries over from one
+  part of a route to the next.
+- Steps add their rise, and a threshold doesn't unless a plan puts a ramp there.
+- A path or a ramp with no measured run earns no exemption.
+- With a `slope` and no run, only the run is called unmeasured. Such a link adds no rise, and no
+  portable ramp is offered for it.
 - A landing that misses its limits is a barrier even where the rise is small. The rise still starts
   again there, so that it isn't reported twice. It does so too at a room that misses its limits, if
   meeting them is sure to make it a landing.
@@ -62,21 +79,13 @@ None.
   in one path or ramp is a barrier of that link. Steps or a link that's too high by itself count as
   just at the limit when new landings are placed.
 - A missing landing reports the most that the route rises, through that place, between the landings
-  that exist.
-- A level path, a door or a parking space doesn't count as a landing. Steps add their rise, and a
-  threshold doesn't unless a plan puts a ramp there.
-- Different parts of a route may use the same places and links, and the rise carries over from one
-  part to the next. A longer way through a landing is a good route, if it repeats no place.
-- Any listed check-in room or booth will do, even if the voter passes through another one first. A
-  route may pass through the voting room before check-in.
-- Between routes with equally many barriers, the one with the fewest that no remedy removes is
-  shown. Of the usable routes, one with the fewest links is shown. If the effort runs out before
-  that's settled, any usable one is, and the report doesn't say so.
-- A search that's cut short may miss the route with the fewest barriers, or the better of two that
-  tie. Its report then says so. That's the one exception to rule 6, and it never changes a pass or a
-  fail, or names a landing that its route can do without.
-- Neither a remedy nor a plan makes a site pass. Staff put it in place, measure again, and check the
-  new survey.
+  that exist. None is named that the route can do without, even when the search is cut short.
+
+### Barriers and advice
+
+- Each limit that's missed and each missing measurement is one barrier, so a door can have several.
+  Steps are one barrier, whatever they measure, and so is a barrier that's met twice.
+- A barrier shows a percent with no needless zeros.
 - In the advice under a barrier, each remedy is judged alone, against that barrier, and not by its
   effect on the rise between landings. Only a plan combines remedies.
 - A portable ramp fits steps or a slope if it's no wider than they are, and it has to be at least as
@@ -86,10 +95,12 @@ None.
   width or run, even if only a run of 1 mm would do. Otherwise no listed remedy applies. In a tie
   between routes, and in a plan, such steps and slopes have no remedy either way.
 - If no remedies are listed at all, the barriers are shown with no advice.
-- An item is one listed remedy at one place or link, however often the voter passes it. A plan is a
-  set of items with which the site has a usable route, which may be any, from any arrival.
-- In a plan, an unlock opens a locked or one-way door both ways. It does nothing for a door whose
-  lock wasn't surveyed, and no item makes up for any other missing measurement.
+
+### Plans
+
+- A plan's route may start from any arrival. An item counts once, however often the voter passes it.
+- An unlock opens a locked or one-way door both ways. It does nothing for a door whose lock wasn't
+  surveyed, and no item makes up for any other missing measurement.
 - An enlargement adds all of its gains to one thing of its kind, which may make a room a landing. If
   several are on one thing, each measurement takes the largest gain.
 - A link takes one portable ramp at most, and only one that's offered for its steps, threshold or
@@ -97,19 +108,9 @@ None.
   barrier takes none, even to save rise. The link's other barriers stay.
 - A link with a portable ramp adds the height that the ramp climbs to the rise between landings,
   even at a threshold, unless that height over the portable ramp's run is exempt.
-- The plan that's shown has the fewest items, then the least total of their positions in the list of
-  remedies, then the fewest links in its route. If the search was cut short and may have missed a
-  better one by any of the three, its heading says so. It has no item that its route can do without.
+- Between plans with equally many items, the one with the least total of their positions in the list
+  of remedies wins, and then the one with the fewest links in its route. The heading says that a
+  better one may exist if the search may have missed one that has fewer items or wins either tie.
 - A plan's items are listed where the voter first comes to their place or link, even one that's only
   needed on the way back, and in the list's order there.
-- Stock never changes a plan, and a remedy with no stock given is never short. `stock=?` is a
-  mistake in the file.
-- A site whose survey doesn't connect an arrival, a check-in and a booth fails, with no route shown.
-- An unknown keyword, field or place, a repeated name, or a badly written length or slope is a
-  mistake in the file, and not a missing measurement. Steps have no `slope` field, so even `slope=?`
-  is a mistake there. Only a file's first mistake is reported. That's the first that's found, which
-  needn't be on the earliest line.
-- Lengths are whole millimeters, and a site's size isn't capped.
-- With `--plan`, a site that's known to fail is still refused if it can't be settled whether it has
-  a plan. It isn't counted as failed, or among those that can or can't be opened.
-- A bad survey doesn't stop the others from being checked. Bad limits or remedies stop the run.
+- A remedy with no stock given is never short.
