@@ -1,4 +1,4 @@
-// The items that a plan could have at each place and link, and what they cost. An obstacle's count
+// The items that a plan could have at each place and link, and what they cost. A toll's count
 // is its items, and its penalty is the total of their positions in the list of remedies.
 //
 // A spot has one cheapest way to be made usable. It may have an upgrade too, which saves rise: a
@@ -8,7 +8,7 @@ import ./faults { Fault }
 import ./fitted
 import ./landings
 import ./limits { FloorLimits, Limits }
-import ./network { Landing, Move, Network, Node, Obstacle }
+import ./network { Landing, Move, Network, Node, Obstacle, Toll }
 import ./plan { Item, Plan }
 import ./remedies { Remedy }
 import ./route { Route }
@@ -87,10 +87,11 @@ fn Menu.upgrade(edit self, spot: Spot, picks: Picks, in_place_of: Picks) -> Obst
 
 fn Menu.extra(edit self, picks: Picks, in_place_of: Picks) -> List<Obstacle> {
   if picks == in_place_of { return [] }
-  penalty = picks.sum(at => at + 1) - in_place_of.sum(at => at + 1)
   @next_id += 1
-  [Obstacle { id: @next_id - 1, count: picks.size - in_place_of.size, penalty }]
+  [Obstacle { id: @next_id - 1, toll: toll_of(picks).minus(toll_of(in_place_of)) }]
 }
+
+fn toll_of(picks: Picks) -> Toll { Toll { count: picks.size, penalty: picks.sum(at => at + 1) } }
 
 fn Menu.for_place(self, id: PlaceId) -> Picks? {
   @cheapest(faults.of_place(@site.places[id], @limits), :place(id))

@@ -3,15 +3,37 @@ import graph { Graph }
 import ./site { LinkId, PlaceId, Site }
 import ./slope { Length }
 
-// Something that a route pays for once, however often it's met, such as all the faults of one door.
-// The best route has the least total `count`, and then the least total `penalty`.
-pub data Obstacle { id: Size, count: Int, penalty: Int }
+// `count` is a number of barriers or of a plan's items, and `penalty` breaks a tie in that.
+pub data Toll { count: Int, penalty: Int }
 
-// The total count and penalty of some obstacles.
-pub type Toll = (Int, Int)
+Toll is Ordered
+
+pub const free = Toll { count: 0, penalty: 0 }
+
+pub fn Toll.plus(self, other: Toll) -> Toll {
+  Toll { count: @count + other.count, penalty: @penalty + other.penalty }
+}
+
+pub fn Toll.minus(self, other: Toll) -> Toll {
+  Toll { count: @count - other.count, penalty: @penalty - other.penalty }
+}
+
+// The best route has the least toll, and then the fewest links.
+pub data Cost { toll: Toll, links: Int }
+
+Cost is Ordered
+
+// Something that a route pays for once, however often it's met, such as all the faults of one door.
+pub data Obstacle { id: Size, toll: Toll }
 
 // `obstacles` has those of the link, and those of the place where it ends.
 pub data Move { link: LinkId, to: PlaceId, rise: Length, obstacles: List<Obstacle> }
+
+fn Move.toll(self) -> Toll {
+  var total = free
+  for obstacle in @obstacles { total = total.plus(obstacle.toll) }
+  total
+}
 
 // Whether the rise starts again at a place, or can be made to.
 pub type Landing = present | lacking(Obstacle) | impossible
@@ -60,7 +82,7 @@ pub fn Network.least_toll(self) -> Toll {
     if node.landing is :lacking(obstacle) { all.push(obstacle) }
   }
 
-  all.map(it => (it.count, it.penalty)).min() else (0, 0)
+  all.map(it => it.toll).min() else free
 }
 
 // The places that only a side trip could visit, such as a garden with one gate. A leg runs between
@@ -109,19 +131,17 @@ pub fn Network.watch_dead_ends(edit self, site: Site) -> Set<PlaceId> {
 
 // Works out each node's `to_booth` and `links_left`, and drops the arrivals that reach no booth.
 pub fn Network.look_ahead(edit self, site: Site) {
-  tolls = @least_tolls(site.booths.map(id => (id, (0, 0))), move => {
-    (move.obstacles.sum(it => it.count), move.obstacles.sum(it => it.penalty))
-  })
-
+  tolls = @least_tolls(site.booths.map(id => (id, free)), move => move.toll())
   for at, edit node in @nodes.items { node.to_booth = tolls[at] }
   @arrivals = @arrivals.filter(id => @nodes[id].to_booth is not none)
 
-  // Each leg ends where the next one starts, so the last comes first. Every link has a toll of 1.
-  var links: List<Toll?> = List.filled(tolls.size, (0, 0))
+  // Each leg ends where the next one starts, so the last comes first. These tolls count links.
+  one_link = Toll { count: 1, penalty: 0 }
+  var links: List<Toll?> = List.filled(tolls.size, free)
   for leg, ends in reverse [site.check_ins, site.booths, @arrivals] {
-    links = @least_tolls(ends.filter_map(id => (id, try links[Int(id)])), _ => (1, 0))
+    links = @least_tolls(ends.filter_map(id => (id, try links[Int(id)])), _ => one_link)
     for at, edit node in @nodes.items {
-      node.links_left[leg] = links[at].map(it => u32(it.0)) else 0
+      node.links_left[leg] = links[at].map(it => u32(it.count)) else 0
     }
   }
 }
@@ -138,9 +158,7 @@ fn Network.least_tolls(self, ends: [(PlaceId, Toll)], toll_of: fn(Move) -> Toll)
   while waiting.pop((a, b) => a < b) is some((toll, at)) {
     if least[at] is not none { continue }
     least[at] = toll
-    for (step, from) in ways_in[at] {
-      waiting.push(((toll.0 + step.0, toll.1 + step.1), from), (a, b) => a < b)
-    }
+    for (way_in, from) in ways_in[at] { waiting.push((toll.plus(way_in), from), (a, b) => a < b) }
   }
 
   least

@@ -2,10 +2,11 @@
 // have the last word.
 import ./limits { Limits }
 import ./menu { Menu }
+import ./network { Cost, Toll }
 import ./plan { Plan }
 import ./remedies { Remedy }
 import ./rules
-import ./search { Cost, Effort, NoRoute }
+import ./search { Effort, NoRoute }
 import ./site { Site }
 
 pub type Outlook = opens(Planned) | no_plan
@@ -55,5 +56,6 @@ fn cost_of(plan: Plan, remedies: [Remedy]) -> Cost {
     1 + (remedies.find_where(remedy => remedy.name == item.remedy) else panic("it's listed"))
   })
 
-  (plan.items.size, positions.sum(), plan.route.links.size)
+  toll = Toll { count: plan.items.size, penalty: positions.sum() }
+  Cost { toll, links: plan.route.links.size }
 }

@@ -30,7 +30,7 @@ import graph { UnionFind }
 import ./faults { Fault }
 import ./limits { Limits }
 import ./lookout { Lookout, WayAhead }
-import ./network { Landing, Move, Network, Node, Obstacle, Toll }
+import ./network { Cost, Landing, Move, Network, Node, Obstacle, Toll, free }
 import ./reach { Progress, Reach, Visit }
 import ./remedies { Remedy }
 import ./route { Route }
@@ -78,9 +78,6 @@ pub data Unconnected { leg: Leg, reach: Reach }
 // A network has no route at all.
 pub data NoRoute { reach: Reach }
 
-// A route's count, its penalty and its number of links. The lesser is the better.
-pub type Cost = (Int, Int, Int)
-
 // A route, the ids of the obstacles that it meets, and a cost that no route can beat.
 pub data Cheapest { route: Route, met: BitSet, lower_bound: Cost }
 
@@ -93,9 +90,8 @@ type Trip {
   met: BitSet = BitSet.new(),
   passed: List<PlaceId> = [],  // The watched places that came earlier in this leg.
   passed_bits: u64 = 0,        // A bit for each of those, which settles most comparisons at once.
-  count: Int = 0,
-  penalty: Int = 0,
-  owed: Toll = (0, 0),  // The part of those two that it's still bound to meet.
+  toll: Toll = free,
+  owed: Toll = free,  // The part of its toll that it's still bound to meet.
   link_count: u32 = 0,
   links_left: u32 = 0,                // No way of finishing has fewer.
   is_shut_in: Bool = false,           // Whether `passed` is known to block its way.
@@ -108,6 +104,17 @@ type Bound { cheapest: Cost, reach: Reach? }
 // A leg leaves `start` and comes back to it. `aside` has the places in between, and all that they
 // lead to without meeting the rest of the leg.
 type SideTrip { start: PlaceId, aside: Set<PlaceId> }
+
+// How dear a trip may be, and still be of interest.
+type Ceiling = any_cost | at_most(Cost) | under(Toll)
+
+fn Ceiling.allows(self, cost: Cost) -> Bool {
+  match self {
+    :any_cost => true
+    :at_most(limit) => cost <= limit
+    :under(limit) => cost.toll < limit
+  }
+}
 
 type Aim =
   | fewest_barriers
@@ -158,8 +165,7 @@ pub fn fewest_barriers(
 // Makes do with any usable route, if there is one.
 fn any_verdict(site: Site, network: Network, effort: Effort) -> Found {
   route = clear_route(:second_try, site, network.without_obstacles(), effort) catch NoRoute(e) {
-    (count, penalty) = network.least_toll()
-    bound = Bound { cheapest: (count, penalty, 0), reach: e.reach }
+    bound = Bound { cheapest: Cost { toll: network.least_toll(), links: 0 }, reach: e.reach }
     return failing_route(site, network, bound, effort)
   }
 
@@ -177,12 +183,11 @@ fn failing_route(site: Site, take network: Network, take bound: Bound, effort: E
   // A direct search can miss a better route, such as one through a door that can be unlocked.
   search = Search(:second_try, site, network)
   search.lookout = Lookout(search.nodes.items)
-  just_better = (trip.count, trip.penalty - 1, Int.max_value())
-  better = search.cheapest_round_trip(effort, dearest: just_better) catch Unsettled(_) {
+  better = search.cheapest_round_trip(effort, ceiling: :under(trip.toll)) catch Unsettled(_) {
     return found
   }
 
-  best = better else return Found { ..found, lower_bound: trip.count, is_cut_short: false }
+  best = better else return Found { ..found, lower_bound: trip.toll.count, is_cut_short: false }
   search.found(best, Bound { cheapest: best.cost(), reach: found.reach })
 }
 
@@ -217,7 +222,7 @@ fn Search.best_route(edit self, effort: Effort) -> (Trip, Bound)? {
   loop {
     trip = try @cheapest_round_trip(effort)
     route = @route_of(trip)
-    reach: Reach? = if @aim is :fewest_barriers and trip.count > 0 { @reach() } else { none }
+    reach: Reach? = if @aim is :fewest_barriers and trip.toll.count > 0 { @reach() } else { none }
     bound = Bound { cheapest: (@first_dropped else trip).cost(), reach }
     if route.has_no_side_trip() { return (trip, bound) }
     if bound.reach is not none { @failure = bound }
@@ -226,13 +231,13 @@ fn Search.best_route(edit self, effort: Effort) -> (Trip, Bound)? {
     // effort is used up, a dearer one has to do.
     if @may_drop(trip) { total_effort += @effort_spent }
     is_last_try = @may_drop(trip) and effort.is_used_up(total_effort)
-    dearest: Cost? = if is_last_try or @aim is :any_route | :second_try {
-      none
+    ceiling: Ceiling = if is_last_try or @aim is :any_route | :second_try {
+      :any_cost
     } else {
-      trip.cost()
+      :at_most(trip.cost())
     }
 
-    if @cheapest_round_trip(effort, is_direct: true, dearest: dearest) is some(direct) {
+    if @cheapest_round_trip(effort, is_direct: true, ceiling: ceiling) is some(direct) {
       return (direct, bound)
     }
 
@@ -252,7 +257,7 @@ fn Search.best_route(edit self, effort: Effort) -> (Trip, Bound)? {
 // up.
 fn Search.may_drop(self, trip: Trip) -> Bool {
   match @aim {
-    :fewest_barriers => trip.count > 0
+    :fewest_barriers => trip.toll.count > 0
     :any_route | :second_try => false
     :fewest_items | :failing_route => true  // That's known already.
   }
@@ -283,7 +288,7 @@ fn Search.cheapest_round_trip(
   edit self,
   effort: Effort,
   is_direct: Bool = false,
-  dearest: Cost? = none,
+  ceiling: Ceiling = :any_cost,
 ) -> Trip? {
   (@waiting, @kept, @kept_at, @effort_spent, @first_dropped) = (Heap(), [], Map(), 0, none)
   for arrival in @arrivals {
@@ -295,13 +300,13 @@ fn Search.cheapest_round_trip(
   }
 
   while @waiting.pop((a, b) => @aim.prefers(a, b)) is some(trip) {
-    if dearest is some(limit) and limit < trip.cost() { break }
+    if not ceiling.allows(trip.cost()) { break }
     position = trip.position
     if position.leg is :back and position.place == position.arrival { return trip }
     if not @may_drop(trip) and @is_out_of_steps(effort) { fail Unsettled {} }
 
     // A trip that can't finish matters only to `reach`, which needs those with no barriers.
-    if trip.count > 0 and @last_legs.get(position.arrival) != :back { continue }
+    if trip.toll.count > 0 and @last_legs.get(position.arrival) != :back { continue }
     if @should_keep(trip, effort) and not (is_direct and @has_come_back(trip)) { @extend(trip) }
   }
 
@@ -388,13 +393,11 @@ fn last_leg_from_each_arrival(site: Site) -> Map<PlaceId, Leg> {
   })
 }
 
-fn Trip.cost(self) -> Cost { (@count, @penalty, Int(@link_count) + @links_left) }
+fn Trip.cost(self) -> Cost { Cost { toll: @toll, links: Int(@link_count) + @links_left } }
 
 // If length doesn't matter, the trip that has got furthest goes first, and then the one that's
 // likely to beat the most others.
-fn Trip.promise(self) -> (Int, Int, Int, Int, Int) {
-  (@count, @penalty, -Int(@position.leg), @risen, @link_count)
-}
+fn Trip.promise(self) -> (Toll, Int, Int, Int) { (@toll, -Int(@position.leg), @risen, @link_count) }
 
 // Whether `a` is extended before `b`.
 fn Aim.prefers(self, a: Trip, b: Trip) -> Bool {
@@ -405,16 +408,13 @@ fn Aim.prefers(self, a: Trip, b: Trip) -> Bool {
 }
 
 fn Trip.meet(edit self, obstacle: Obstacle) {
-  if not @met.add(obstacle.id) { return }
-  @count += obstacle.count
-  @penalty += obstacle.penalty
+  if @met.add(obstacle.id) { @toll = @toll.plus(obstacle.toll) }
 }
 
 // A trip may go back to any place that it has been to for free, but from there to a booth, all that
 // it meets is new. So it owes the least `to_booth` of those places.
 fn Trip.owe(edit self, toll: Toll) {
-  @count += toll.0 - @owed.0
-  @penalty += toll.1 - @owed.1
+  @toll = @toll.plus(toll.minus(@owed))
   @owed = toll
 }
 
@@ -469,7 +469,7 @@ fn ObstacleMaker.for_landing(edit self, place: Place) -> Landing {
 }
 
 fn ObstacleMaker.make(edit self, barriers: Int, unremedied: Int) -> Obstacle {
-  obstacle = Obstacle { id: @next_id, count: barriers, penalty: unremedied }
+  obstacle = Obstacle { id: @next_id, toll: Toll { count: barriers, penalty: unremedied } }
   @next_id += 1
   obstacle
 }
@@ -629,8 +629,8 @@ fn Search.found(self, trip: Trip, take bound: Bound) -> Found {
   Found {
     route,
     missing_landings: Set.of(missing_landings),
-    lower_bound: cheapest.0,
-    is_cut_short: (cheapest.0, cheapest.1) < (trip.count, trip.penalty),
+    lower_bound: cheapest.toll.count,
+    is_cut_short: cheapest.toll < trip.toll,
     reach,
   }
 }
@@ -639,7 +639,7 @@ fn Search.found(self, trip: Trip, take bound: Bound) -> Found {
 fn Search.reach(self) -> Reach {
   var visits = List.filled(@nodes.items.size, Map<Progress, List<Visit>>())
   for trip in @kept {
-    if trip.count > 0 { break }
+    if trip.toll.count > 0 { break }
     Position { arrival, leg, place } = trip.position
     edit best = visits[Int(place)].get_or_insert(Progress { arrival, leg }, [])
     best.retain(it => it.risen < trip.risen or it.passed != trip.passed)
