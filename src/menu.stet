@@ -50,8 +50,7 @@ pub fn Menu.network(edit self) -> Network {
     }
   }
 
-  arrivals = @site.arrivals.filter(id => open.has(id))
-  Network { max_rise: @limits.rise.max_between_landings, nodes, arrivals }
+  Network(@site, @limits, nodes, @site.arrivals.filter(id => open.has(id)))
 }
 
 fn Menu.landing(edit self, id: PlaceId, picks: Picks) -> Landing {

@@ -1,5 +1,6 @@
 // A site as the search sees it: the moves that a voter can make, and what each one costs.
 import graph { Graph }
+import ./limits { Limits }
 import ./site { LinkId, PlaceId, Site }
 import ./slope { Length }
 
@@ -51,6 +52,17 @@ pub data Node {
 }
 
 pub data Network { max_rise: Length, nodes: SideTable<PlaceId, Node>, arrivals: List<PlaceId> }
+
+pub fn Network.new(
+  site: Site,
+  limits: Limits,
+  take nodes: SideTable<PlaceId, Node>,
+  take arrivals: List<PlaceId>,
+) -> Network {
+  for id in site.check_ins { nodes[id].is_check_in = true }
+  for id in site.booths { nodes[id].is_booth = true }
+  Network { max_rise: limits.rise.max_between_landings, nodes, arrivals }
+}
 
 // The same network, once every obstacle has been paid for.
 pub fn Network.without_costs(take self) -> Network {

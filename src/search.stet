@@ -27,14 +27,14 @@
 // search out of gardens and from trying upgrades that aren't needed.
 import bitset { BitSet }
 import graph { UnionFind }
-import ./faults { Fault }
+import ./barrier_network
 import ./limits { Limits }
 import ./lookout { Lookout, WayAhead }
-import ./network { Cost, Landing, Move, Network, Node, Obstacle, Toll, free }
+import ./network { Cost, Network, Node, Obstacle, Toll, free }
 import ./reach { Progress, Reach, Visit }
 import ./remedies { Remedy }
 import ./route { Route }
-import ./site { LinkId, Place, PlaceId, Site, Spot }
+import ./site { LinkId, PlaceId, Site }
 import ./slope { Length }
 
 // The route would be usable if it had no faults, and had a landing at each of `missing_landings`.
@@ -147,10 +147,10 @@ pub fn fewest_barriers(
   remedies: [Remedy],
   effort: Effort = usual_effort,
 ) -> Found {
-  var search = Search(:fewest_barriers, site, barriers_of(site, limits, remedies))
+  var search = Search(:fewest_barriers, site, barrier_network.of(site, limits, remedies))
   best = search.best_route(effort) catch Unsettled(_) {
     failure = search.into_failure()
-    network = barriers_of(site, limits, remedies)
+    network = barrier_network.of(site, limits, remedies)
     return if failure is some(bound) {
       failing_route(site, network, bound, effort)
     } else {
@@ -419,59 +419,9 @@ fn Trip.owe(edit self, toll: Toll) {
 }
 
 fn Search.new(aim: Aim, site: Site, take network: Network) -> Search {
-  var nodes = take network.nodes
-  for id in site.check_ins { nodes[id].is_check_in = true }
-  for id in site.booths { nodes[id].is_booth = true }
+  nodes = take network.nodes
   last_legs = last_leg_from_each_arrival(site)
   Search { aim, max_rise: network.max_rise, nodes, arrivals: network.arrivals, last_legs }
-}
-
-// An obstacle's count is its barriers, and its penalty is how many of those have no remedy.
-fn barriers_of(site: Site, limits: Limits, remedies: [Remedy]) -> Network {
-  var maker = ObstacleMaker { site, limits, remedies }, nodes = SideTable<PlaceId, Node>.new()
-  for id: PlaceId, place in site.places {
-    obstacles = maker.for_faults(faults.of_place(place, limits), :place(id))
-    nodes.push(Node { obstacles, landing: maker.for_landing(place) })
-  }
-
-  max_rise = limits.rise.max_between_landings
-  for id: LinkId, link in site.links {
-    both_ways = maker.for_faults(faults.of_link(link, limits), :link(id))
-
-    // A link that's too high by itself has a fault for that, and can't be mended at its ends.
-    rise = min(faults.counted_rise(link, limits), max_rise)
-    for from in [link.from, link.to] {
-      to = link.other_end(from)
-      var obstacles = both_ways + nodes[to].obstacles
-      if link.is_wrong_way_from(from) { obstacles += maker.for_faults([:wrong_way], :link(id)) }
-      nodes[from].moves.push(Move { link: id, to, rise, obstacles })
-    }
-  }
-
-  Network { max_rise, nodes, arrivals: site.arrivals }
-}
-
-type ObstacleMaker { site: read Site, limits: read Limits, remedies: [Remedy], next_id: Size = 0 }
-
-fn ObstacleMaker.for_faults(edit self, found: [Fault], spot: Spot) -> List<Obstacle> {
-  if found.is_empty() { return [] }
-  unremedied = found.count(fault => {
-    not @remedies.any(remedy => remedy.removes(fault, spot, @site, @limits))
-  })
-
-  [@make(found.size, unremedied)]
-}
-
-fn ObstacleMaker.for_landing(edit self, place: Place) -> Landing {
-  if faults.is_landing(place, @limits) { return :present }
-  has_remedy = @remedies.any(remedy => remedy.makes_landing(place, @limits))
-  :lacking(@make(1, unremedied: if has_remedy { 0 } else { 1 }))
-}
-
-fn ObstacleMaker.make(edit self, barriers: Int, unremedied: Int) -> Obstacle {
-  obstacle = Obstacle { id: @next_id, toll: Toll { count: barriers, penalty: unremedied } }
-  @next_id += 1
-  obstacle
 }
 
 fn Search.should_keep(edit self, trip: Trip, effort: Effort) -> Bool {

@@ -118,7 +118,7 @@ test "a site that isn't connected has no route" {
 
 test "a usable site's own reach doesn't rule out a route" {
   site = site_with("junction porch\n{ramp("up lot porch", 300)}\ndoor main porch hall {open}")
-  var search = Search(:fewest_barriers, site, barriers_of(site, county_limits(), []))
+  var search = Search(:fewest_barriers, site, barrier_network.of(site, county_limits(), []))
   expect search.cheapest_round_trip(:exhaustive) is not none
   expect not search.reach().rules_out_a_route(site, county_limits())
 }
