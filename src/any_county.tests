@@ -2,9 +2,9 @@
 // is told each place's and link's faults, and their remedies, by code that's proved.
 import ./barriers { Barrier }
 import ./drawn { Case }
+import ./effort { Budget, Effort, Unsettled }
 import ./faults { Fault }
 import ./route { Route }
-import ./search { Budget, Effort, Unsettled }
 import ./site { Floor, Link, LinkId, LinkKind, Place, PlaceId, Spot, Steps }
 import ./verdict { Blocked, Verdict }
 import ./world { Cost, Edge, Stop, World, free, repair_for }
@@ -179,7 +179,7 @@ test "a search that runs out of effort names true barriers, and claims no more t
   for seed in 0..3000 {
     expect_model_agrees(
       drawn.case(seed, most_places: 8),
-      :limited(Budget { comparisons: seed % 8 * 2000 }),
+      :limited(Budget { choosing: seed % 8 * 2000 }),
     )
   }
 }
@@ -190,7 +190,7 @@ test "no side trip helps a site, or hides its best route, however little effort 
   for seed in 0..1500 {
     case = drawn.hillside(seed, most_places: 7)
     expect_model_agrees(case, :exhaustive)
-    expect_model_agrees(case, :limited(Budget { comparisons: seed % 8 * 8000 }))
+    expect_model_agrees(case, :limited(Budget { choosing: seed % 8 * 8000 }))
 
     model = case.world()
     with_side_trips = World { ..model, allows_side_trips: true }.least_cost()
@@ -204,19 +204,20 @@ test "no side trip helps a site, or hides its best route, however little effort 
 test "the second try has the same verdict, and claims no more than it knows" {
   set_time_limit(120s)
   for seed in 0..1500 {
-    comparisons = [0, 4000, 1_000_000][seed % 3]
-    effort = Effort.limited(Budget { comparisons, first_try: 0 })
+    choosing = [0, 4000, 1_000_000][seed % 3]
+    effort = Effort.limited(Budget { choosing, first_try: 0 })
     expect_model_agrees(drawn.case(seed, most_places: 8), effort)
     expect_model_agrees(drawn.hillside(seed, most_places: 7), effort)
   }
 }
 
-test "wherever the steps run out, a site gets the right verdict or none" {
+test "wherever the effort runs out, a site gets the right verdict or none" {
   set_time_limit(120s)
   var unsettled = 0
   for seed in 0..3000 {
     case = if seed % 2 == 0 { drawn.hillside(seed, most_places: 7) } else { drawn.plaza(seed) }
-    effort = Effort.limited(Budget { first_try: seed % 11 * 4000, second_try: seed % 7 * 9000 })
+    (first_try, second_try) = (seed % 11 * 4000, seed % 7 * 9000)
+    effort = Effort.limited(Budget { first_try, second_try, better_route: second_try })
     outcome = case.verdict(effort) catch Unsettled(_) {
       unsettled += 1
       continue

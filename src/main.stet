@@ -5,12 +5,12 @@ import cli
 import io
 import printf
 import system
+import ./effort { Effort, Unsettled, usual_effort }
 import ./limits { Limits }
 import ./lines { InputError }
 import ./planner { Outlook }
 import ./remedies { Remedy }
 import ./report
-import ./search { Effort, Unsettled }
 import ./site { Site }
 import ./survey
 import ./verdict
@@ -224,7 +224,7 @@ fn main() -> u8 {
   options = cli.read<Options>("pollcheck", reject_repeats: true) catch e { return cli.report(e) }
   surveys = first_mentions(options.surveys)
   county = load_county(options) catch problem { return complain(problem) }
-  effort: Effort = if options.exhaustive { :exhaustive } else { search.usual_effort }
+  effort: Effort = if options.exhaustive { :exhaustive } else { usual_effort }
   tally = check_all(surveys, county, effort, options.plan)
   unchecked = if tally.unchecked > 0 { ", {tally.unchecked} couldn't be checked" } else { "" }
   Console.print("{tally.passed} passed, {tally.failed} failed{unchecked}")

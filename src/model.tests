@@ -1,8 +1,8 @@
 // Compares verdicts on small random sites with the slow model in world.tests, under the sample
 // limits. How many barriers each piece has comes from the tables below, and not from the code.
 import random
+import ./effort { Budget, Effort }
 import ./samples { county_limits, county_remedies, good_floor, good_parking }
-import ./search { Budget, Effort }
 import ./survey
 import ./verdict
 import ./world { Edge, Stop, World, free, repair_for }
@@ -120,7 +120,7 @@ test "the verdict and the number of barriers match the model's" {
 test "a search that runs out of effort has the same verdict, and a true lower bound" {
   set_time_limit(120s)
   for seed in 0..1500 {
-    expect_model_agrees(random_sketch(seed), :limited(Budget { comparisons: seed % 5 * 2000 }))
+    expect_model_agrees(random_sketch(seed), :limited(Budget { choosing: seed % 5 * 2000 }))
   }
 }
 

@@ -1,12 +1,13 @@
 // Finds the plan for a site that fails. As with a verdict, the search proposes, and proved checks
 // have the last word.
+import ./effort { Effort }
 import ./limits { Limits }
 import ./menu { Menu }
 import ./network { Cost, Toll }
 import ./plan { Plan }
 import ./remedies { Remedy }
 import ./rules
-import ./search { Effort, NoRoute }
+import ./search { NoRoute }
 import ./site { Site }
 
 pub type Outlook = opens(Planned) | no_plan

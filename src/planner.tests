@@ -1,9 +1,9 @@
 // Compares plans with the slow model in workshop.tests, under random limits and remedies.
 import ./drawn { Case }
+import ./effort { Budget, Effort, Unsettled, usual_effort }
 import ./plan { Item }
 import ./route { Route }
 import ./samples { county_limits, county_remedies, good_door, ramp, site_with }
-import ./search { Budget, Unsettled }
 import ./site { Spot }
 import ./workshop { Score }
 
@@ -58,7 +58,7 @@ fn score_of(plan: Plan, case: Case) -> Score {
 fn expect_model_agrees(case: Case, seed: Int) -> List<Text> {
   best = workshop.best_score(case)
   var kinds = List<Text>()
-  for effort in [Effort.exhaustive, :limited(Budget { comparisons: seed % 8 * 2000 })] {
+  for effort in [Effort.exhaustive, :limited(Budget { choosing: seed % 8 * 2000 })] {
     found = best_plan(case.site, case.limits, case.remedies, effort)
     expect (found is :no_plan) == (best is none)
     :opens(Planned { plan, is_cut_short }) = found else return ["no plan"]
@@ -128,13 +128,13 @@ test "so is one for a site that was read with a digital level" {
   expect ramps_on_slopes >= 20
 }
 
-test "wherever the steps run out, a site gets no plan only if it has none" {
+test "wherever the effort runs out, a site gets no plan only if it has none" {
   set_time_limit(120s)
   var kinds = Map<Text, Int>()
   for seed in 0..2000 {
     case = if seed % 2 == 0 { drawn.run_down(seed, most_places: 9) } else { drawn.plaza(seed) }
     second_try = [0, 20_000, 1_000_000_000][seed % 3]
-    effort = Effort.limited(Budget { comparisons: seed % 5 * 2000, first_try: 0, second_try })
+    effort = Effort.limited(Budget { choosing: seed % 5 * 2000, first_try: 0, second_try })
     found = best_plan(case.site, case.limits, case.remedies, effort) catch Unsettled(_) {
       kinds.increment("unsettled")
       continue
@@ -154,8 +154,8 @@ test "wherever the steps run out, a site gets no plan only if it has none" {
 
 fn plan_with(lines: [Text]) -> Planned {
   site = site_with(lines.join("\n"))
-  :opens(planned) = best_plan(site, county_limits(), county_remedies(), search.usual_effort)
-    else panic("there's a plan")
+  :opens(planned) =
+    best_plan(site, county_limits(), county_remedies(), usual_effort) else panic("there's a plan")
   planned
 }
 
@@ -230,5 +230,5 @@ test "a plaza with a landing behind a gate at each crossing has no plan" {
   }
 
   site = site_with(lines.join("\n"))
-  expect best_plan(site, county_limits(), county_remedies(), search.usual_effort) is :no_plan
+  expect best_plan(site, county_limits(), county_remedies(), usual_effort) is :no_plan
 }

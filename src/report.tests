@@ -1,5 +1,5 @@
+import ./effort { Budget }
 import ./samples { county_limits, county_remedies, good_door, good_floor, ramp, site_with }
-import ./search { Budget }
 import ./verdict
 
 fn report_on(site: Site, remedies: [Remedy] = []) -> Text {
@@ -115,7 +115,7 @@ test "a route that may not have the fewest barriers says so" {
     door b porch hall width=1 threshold=0 voting_day=one_way
     door main lot hall width=1 threshold=99 voting_day=unlocked
     """)
-  hurried = verdict.of(site, county_limits(), effort: :limited(Budget { comparisons: 0 }))
+  hurried = verdict.of(site, county_limits(), effort: :limited(Budget { choosing: 0 }))
   expect text(site, "file", hurried, county_limits(), []).starts_with("""
     FAIL Sample (file)
       There were too many routes to try them all, which --exhaustive does.
@@ -131,8 +131,7 @@ test "so does one that has the fewest, but may not be the one that remedies can 
     door gate lot bend width=800 threshold=0 voting_day=unlocked
     {ramp("high bend hall", 500)}
     """)
-  hurried =
-    verdict.of(site, county_limits(), county_remedies(), :limited(Budget { comparisons: 0 }))
+  hurried = verdict.of(site, county_limits(), county_remedies(), :limited(Budget { choosing: 0 }))
   report = text(site, "file", hurried, county_limits(), county_remedies())
   expect report.contains("1 barrier:") and report.contains("No listed remedy applies.")
   expect report.contains("too many routes to try them all")

@@ -16,10 +16,10 @@
 // the first best route that has no side trip is the answer.
 //
 // Trips with no barriers can't be dropped, and there can be exponentially many of those too. So
-// they have a limit of their own, on steps. When that's reached, a second try asks only whether
+// they have a limit of their own. When that's reached, a second try asks only whether
 // there's any usable route. If a direct search finds none, trips carry every place that they've
-// passed, which on a small site is far quicker than finding out which to watch. If that runs out of
-// steps too, the site is left unsettled.
+// passed, which on a small site is far quicker than finding out which to watch. If that runs out
+// too, the site is left unsettled.
 //
 // The same search finds a plan, in a network whose obstacles are the plan's items. There, a missing
 // landing often can't be made up for, so a search that's cut short may find no route at all. And
@@ -28,6 +28,7 @@
 import bitset { BitSet }
 import graph { UnionFind }
 import ./barrier_network
+import ./effort { Budget, Comparisons, Effort, Meter, Unsettled, Work, usual_effort }
 import ./limits { Limits }
 import ./lookout { Lookout, WayAhead }
 import ./network { Cost, Network, Node, Obstacle, Toll, free }
@@ -47,28 +48,6 @@ pub data Found {
   is_cut_short: Bool,
   reach: Reach?,  // This is none if the route is usable.
 }
-
-// Effort is counted and not timed, so that the answer is the same on every machine.
-pub type Effort = limited(Budget) | exhaustive
-
-// `comparisons` of two trips go to finding the best route or plan, and the usual number takes a few
-// seconds. The two tries at whether there's one at all are counted in steps, which each take about
-// a nanosecond. The second may show another route than the first would have, so the first gets
-// enough for any site that it can settle in two seconds.
-pub data Budget {
-  comparisons: Int = 200_000_000,
-  first_try: Int = 3_000_000_000,
-  second_try: Int = 3_000_000_000,
-}
-
-pub const usual_effort: Effort = :limited(Budget {})
-const effort_per_queued_trip = 500  // These are what fills the memory.
-
-const steps_per_queued_trip = 200
-const steps_per_look = 5  // At a trip or a place.
-
-// The steps ran out before it was known whether there's a route with no obstacles.
-pub data Unsettled {}
 
 pub type Leg = to_check_in | to_booth | back
 
@@ -120,7 +99,7 @@ type Aim =
   | fewest_barriers
   | any_route
   | fewest_items
-  // These two come after the first try has run out of steps.
+  // These two come after the first try has run out.
   | second_try
   | failing_route
 
@@ -134,9 +113,8 @@ type Search {
   waiting: Heap<Trip> = Heap(),
   kept: List<Trip> = [],
   kept_at: Map<Position, List<Size>> = Map(),
-  effort_spent: Int = 0,
+  meter: Meter,
   first_dropped: Trip? = none,  // The cheapest trip that there was no effort left for.
-  steps_spent: Int = 0,         // On trips that can't be dropped, in all of its rounds.
   failure: Bound? = none,       // What shows that the site fails, once that's known.
   lookout: Lookout? = none,     // If it has one, every place is watched.
 }
@@ -147,14 +125,16 @@ pub fn fewest_barriers(
   remedies: [Remedy],
   effort: Effort = usual_effort,
 ) -> Found {
-  var search = Search(:fewest_barriers, site, barrier_network.of(site, limits, remedies))
-  best = search.best_route(effort) catch Unsettled(_) {
+  budget = effort.budget()
+  meter = Meter(choosing: budget.choosing, settling: budget.first_try)
+  var search = Search(:fewest_barriers, site, barrier_network.of(site, limits, remedies), meter)
+  best = search.best_route() catch Unsettled(_) {
     failure = search.into_failure()
     network = barrier_network.of(site, limits, remedies)
     return if failure is some(bound) {
-      failing_route(site, network, bound, effort)
+      failing_route(site, network, bound, budget)
     } else {
-      any_verdict(site, network, effort)
+      any_verdict(site, network, budget)
     }
   }
 
@@ -163,27 +143,32 @@ pub fn fewest_barriers(
 }
 
 // Makes do with any usable route, if there is one.
-fn any_verdict(site: Site, network: Network, effort: Effort) -> Found {
-  route = clear_route(:second_try, site, network.without_obstacles(), effort) catch NoRoute(e) {
+fn any_verdict(site: Site, network: Network, budget: Budget) -> Found {
+  route = clear_route(
+    :second_try,
+    site,
+    network.without_obstacles(),
+    Meter(settling: budget.second_try),
+  ) catch NoRoute(e) {
     bound = Bound { cheapest: Cost { toll: network.least_toll(), links: 0 }, reach: e.reach }
-    return failing_route(site, network, bound, effort)
+    return failing_route(site, network, bound, budget)
   }
 
   Found { route, missing_landings: Set(), lower_bound: 0, is_cut_short: false, reach: none }
 }
 
 // Finds a good route through a site that's known to fail.
-fn failing_route(site: Site, take network: Network, take bound: Bound, effort: Effort) -> Found {
-  var search = Search(:failing_route, site, network)
-  trip = search.cheapest_round_trip(effort, is_direct: true)
+fn failing_route(site: Site, take network: Network, take bound: Bound, budget: Budget) -> Found {
+  var search = Search(:failing_route, site, network, Meter(choosing: budget.choosing))
+  trip = search.cheapest_round_trip(is_direct: true)
     else fail search.unconnected(bound.reach else panic("a site that fails has evidence"))
   found = search.found(trip, bound)
   if not found.is_cut_short { return found }
 
   // A direct search can miss a better route, such as one through a door that can be unlocked.
-  search = Search(:second_try, site, network)
+  search = Search(:second_try, site, network, Meter(settling: budget.better_route))
   search.lookout = Lookout(search.nodes.items)
-  better = search.cheapest_round_trip(effort, ceiling: :under(trip.toll)) catch Unsettled(_) {
+  better = search.cheapest_round_trip(ceiling: :under(trip.toll)) catch Unsettled(_) {
     return found
   }
 
@@ -193,16 +178,17 @@ fn failing_route(site: Site, take network: Network, take bound: Bound, effort: E
 
 // Finds some route through a network that has no obstacles.
 pub fn any_route(site: Site, network: Network, effort: Effort) -> Route {
-  clear_route(:any_route, site, network, effort) catch Unsettled(_) {
-    clear_route(:second_try, site, network, effort)
+  budget = effort.budget()
+  clear_route(:any_route, site, network, Meter(settling: budget.first_try)) catch Unsettled(_) {
+    clear_route(:second_try, site, network, Meter(settling: budget.second_try))
   }
 }
 
-fn clear_route(aim: Aim, site: Site, take network: Network, effort: Effort) -> Route {
+fn clear_route(aim: Aim, site: Site, take network: Network, meter: Meter) -> Route {
   gates = network.watch_dead_ends(site)
-  var search = Search(aim, site, network)
+  var search = Search(aim, site, network, meter)
   search.watched = gates
-  (trip, _) = search.best_route(effort) else fail NoRoute { reach: search.reach() }
+  (trip, _) = search.best_route() else fail NoRoute { reach: search.reach() }
   search.route_of(trip)
 }
 
@@ -210,17 +196,16 @@ fn clear_route(aim: Aim, site: Site, take network: Network, effort: Effort) -> R
 pub fn fewest_items(site: Site, take network: Network, effort: Effort) -> Cheapest? {
   network.close_dead_ends(site)
   network.look_ahead(site)
-  var search = Search(:fewest_items, site, network)
-  best = search.best_route(effort) catch Unsettled(_) { panic("all of its trips may be dropped") }
+  var search = Search(:fewest_items, site, network, Meter(choosing: effort.budget().choosing))
+  best = search.best_route() catch Unsettled(_) { panic("all of its trips may be dropped") }
   (trip, bound) = try best
   Cheapest { route: search.route_of(trip), met: trip.met, lower_bound: bound.cheapest }
 }
 
 // Returns the best finished trip that has no side trip.
-fn Search.best_route(edit self, effort: Effort) -> (Trip, Bound)? {
-  var total_effort = 0
+fn Search.best_route(edit self) -> (Trip, Bound)? {
   loop {
-    trip = try @cheapest_round_trip(effort)
+    trip = try @cheapest_round_trip()
     route = @route_of(trip)
     reach: Reach? = if @aim is :fewest_barriers and trip.toll.count > 0 { @reach() } else { none }
     bound = Bound { cheapest: (@first_dropped else trip).cost(), reach }
@@ -229,15 +214,15 @@ fn Search.best_route(edit self, effort: Effort) -> (Trip, Bound)? {
 
     // Another trip often does as well with no side trip. Once the site is known to fail and the
     // effort is used up, a dearer one has to do.
-    if @may_drop(trip) { total_effort += @effort_spent }
-    is_last_try = @may_drop(trip) and effort.is_used_up(total_effort)
+    if @may_drop(trip) { @meter.waste_round() }
+    is_last_try = @may_drop(trip) and @meter.is_out_of_rounds()
     ceiling: Ceiling = if is_last_try or @aim is :any_route | :second_try {
       :any_cost
     } else {
       :at_most(trip.cost())
     }
 
-    if @cheapest_round_trip(effort, is_direct: true, ceiling: ceiling) is some(direct) {
+    if @cheapest_round_trip(is_direct: true, ceiling: ceiling) is some(direct) {
       return (direct, bound)
     }
 
@@ -263,17 +248,8 @@ fn Search.may_drop(self, trip: Trip) -> Bool {
   }
 }
 
-fn Effort.is_used_up(self, spent: Int) -> Bool {
-  self is :limited(budget) and spent >= budget.comparisons
-}
-
-fn Search.spend(edit self, steps: Int, trip: Trip) {
-  if not @may_drop(trip) { @steps_spent += steps }
-}
-
-fn Search.is_out_of_steps(self, effort: Effort) -> Bool {
-  effort is :limited(budget)
-    and @steps_spent > if @aim is :second_try { budget.second_try } else { budget.first_try }
+fn Search.charge(edit self, trip: Trip, work: Work) {
+  @meter.charge(work, is_optional: @may_drop(trip))
 }
 
 // Frees the trips, which may have filled a lot of memory.
@@ -286,11 +262,11 @@ fn Search.allows_side_trips(self) -> Bool { @watched.is_empty() and @lookout is 
 // that has blocked its own way.
 fn Search.cheapest_round_trip(
   edit self,
-  effort: Effort,
   is_direct: Bool = false,
   ceiling: Ceiling = :any_cost,
 ) -> Trip? {
-  (@waiting, @kept, @kept_at, @effort_spent, @first_dropped) = (Heap(), [], Map(), 0, none)
+  (@waiting, @kept, @kept_at, @first_dropped) = (Heap(), [], Map(), none)
+  @meter.start_round()
   for arrival in @arrivals {
     var trip = Trip { position: Position { arrival, leg: :to_check_in, place: arrival } }
     trip.links_left = @nodes[arrival].links_left[0]
@@ -303,11 +279,11 @@ fn Search.cheapest_round_trip(
     if not ceiling.allows(trip.cost()) { break }
     position = trip.position
     if position.leg is :back and position.place == position.arrival { return trip }
-    if not @may_drop(trip) and @is_out_of_steps(effort) { fail Unsettled {} }
+    if not @may_drop(trip) and @meter.is_out_of_settling() { fail Unsettled {} }
 
     // A trip that can't finish matters only to `reach`, which needs those with no barriers.
     if trip.toll.count > 0 and @last_legs.get(position.arrival) != :back { continue }
-    if @should_keep(trip, effort) and not (is_direct and @has_come_back(trip)) { @extend(trip) }
+    if @should_keep(trip) and not (is_direct and @has_come_back(trip)) { @extend(trip) }
   }
 
   none
@@ -322,7 +298,7 @@ fn Search.has_come_back(edit self, trip: Trip) -> Bool {
   while move is some((index, _)) and index >= earliest {
     if @kept[index].position == again { return true }
     move = @kept[index].last_move
-    @spend(steps_per_look, trip)
+    @charge(trip, Work.looking_at(1))
   }
 
   false
@@ -353,7 +329,7 @@ fn Search.side_trips(edit self, leg: [PlaceId]) -> List<SideTrip> {
     if to == from { continue }
     is_outermost = from >= nest_end
     is_innermost = Set.of(leg[from..to]).size == to - from
-    @steps_spent += (to - from) * steps_per_look
+    @meter.charge(Work.looking_at(to - from))
     if is_outermost { nest_end = to }
     if not (is_outermost or is_innermost or @watched.has(start)) { continue }
 
@@ -361,7 +337,7 @@ fn Search.side_trips(edit self, leg: [PlaceId]) -> List<SideTrip> {
       @nodes[id].moves.map(move => move.to).filter(next => not last_visit.has(next))
     })
 
-    @steps_spent += aside.size * steps_per_queued_trip
+    @meter.charge(Work.collecting(aside.size))
     found.push(SideTrip { start, aside })
   }
 
@@ -418,49 +394,46 @@ fn Trip.owe(edit self, toll: Toll) {
   @owed = toll
 }
 
-fn Search.new(aim: Aim, site: Site, take network: Network) -> Search {
+fn Search.new(aim: Aim, site: Site, take network: Network, meter: Meter) -> Search {
   nodes = take network.nodes
   last_legs = last_leg_from_each_arrival(site)
-  Search { aim, max_rise: network.max_rise, nodes, arrivals: network.arrivals, last_legs }
+  Search { aim, max_rise: network.max_rise, nodes, arrivals: network.arrivals, last_legs, meter }
 }
 
-fn Search.should_keep(edit self, trip: Trip, effort: Effort) -> Bool {
+fn Search.should_keep(edit self, trip: Trip) -> Bool {
   rivals = @kept_at.get(trip.position) else return true
-  var steps = 0
-  if @may_drop(trip) and effort.is_used_up(@effort_spent) {
+  var made = Comparisons {}
+  if @may_drop(trip) and @meter.is_out_of_choosing() {
     // A plan can't have a landing just anywhere, so the trip that has risen least may be needed.
     // Those get as much effort again.
     if @aim is :fewest_items
-        and not effort.is_used_up(@effort_spent / 2)
+        and not @meter.is_out_of_overtime()
         and rivals.all(rival => @kept[rival].risen > trip.risen) {
       return true
     }
 
-    if @first_dropped is none and not @kept[rivals[0]].beats(trip, @aim, edit steps) {
+    if @first_dropped is none and not @kept[rivals[0]].beats(trip, @aim, edit made) {
       @first_dropped = trip
     }
 
     return false
   }
 
-  winner = rivals.find_where(rival => @kept[rival].beats(trip, @aim, edit steps))
-
-  // Larger sets take longer to compare.
-  effort_per_rival = 1 + trip.met.key().size / 4 + trip.passed.size
-  @effort_spent += (winner else rivals.size) * effort_per_rival
-  @spend(steps, trip)
-  winner is none
+  is_beaten = rivals.any(rival => @kept[rival].beats(trip, @aim, edit made))
+  made.is_beaten = is_beaten
+  @charge(trip, Work.comparing(made, trip.met.key().size, trip.passed.size))
+  not is_beaten
 }
 
 // Having met fewer barriers isn't enough to beat a trip, which may meet its own again for free.
 // The two may then tie, and a tie between plans goes to the shorter route.
-fn Trip.beats(self, other: Trip, aim: Aim, edit steps: Int) -> Bool {
-  steps += steps_per_look
+fn Trip.beats(self, other: Trip, aim: Aim, edit made: Comparisons) -> Bool {
+  made.rivals += 1
   if aim is :fewest_items and @link_count > other.link_count { return false }
   if @risen > other.risen { return false }
-  steps += other.passed.size / 2
+  made.passed_sets += 1
   (@passed_bits & ~other.passed_bits) == 0 and other.met.has_all(@met) and @passed.all(id => {
-    steps += other.passed.size / 4
+    made.passed_places += 1
     other.passed.has(id)
   })
 }
@@ -485,7 +458,8 @@ fn Search.extend(edit self, trip: Trip) {
 fn Search.queue_moves(edit self, trip: Trip, index: Size) {
   here = trip.position
   ahead = @lookout.map(lookout => trip.way_ahead(lookout))
-  var steps = (ahead?.looks else 0) * steps_per_look
+  if ahead is some(way) { @charge(trip, Work.looking_at(way.looks)) }
+  already_waiting = @waiting.size
   for move in @nodes[here.place].moves {
     if move.rise > @max_rise - trip.risen or trip.passed.has(move.to) { continue }
     there = @nodes[move.to]
@@ -519,12 +493,10 @@ fn Search.queue_moves(edit self, trip: Trip, index: Size) {
       for obstacle in move.obstacles { next.meet(obstacle) }
       if there.to_booth is some(toll) and toll < next.owed { next.owe(toll) }
       @waiting.push(next, (a, b) => @aim.prefers(a, b))
-      @effort_spent += effort_per_queued_trip
-      steps += steps_per_queued_trip + trip.passed.size * steps_per_look
     }
   }
 
-  @spend(steps, trip)
+  @charge(trip, Work.queuing(@waiting.size - already_waiting, trip.passed.size))
 }
 
 fn Trip.remembered_at(self, next: Node) -> List<PlaceId> {

@@ -118,7 +118,8 @@ test "a site that isn't connected has no route" {
 
 test "a usable site's own reach doesn't rule out a route" {
   site = site_with("junction porch\n{ramp("up lot porch", 300)}\ndoor main porch hall {open}")
-  var search = Search(:fewest_barriers, site, barrier_network.of(site, county_limits(), []))
-  expect search.cheapest_round_trip(:exhaustive) is not none
+  var search =
+    Search(:fewest_barriers, site, barrier_network.of(site, county_limits(), []), Meter())
+  expect search.cheapest_round_trip() is not none
   expect not search.reach().rules_out_a_route(site, county_limits())
 }

@@ -1,11 +1,11 @@
 // Sites with two ramps that need a landing between them, which may or may not be on the way.
+import ./effort { Budget, Effort, usual_effort }
 import ./report
 import ./samples { county_limits, county_remedies, good_door, good_floor, good_parking, ramp }
-import ./search { Budget, Effort }
 import ./survey
 import ./verdict
 
-fn report_on(lines: [Text], check_ins: Str = "hall", effort: Effort = search.usual_effort) -> Text {
+fn report_on(lines: [Text], check_ins: Str = "hall", effort: Effort = usual_effort) -> Text {
   site = survey.parse("""
     site Church
     arrive lot
@@ -263,7 +263,7 @@ test "a search that's cut short shows no side trip, and says how good a route co
     level("side bend patio"),
     ramp("upper bend hall", 700),
   ]
-  hurried = report_on(lines, effort: :limited(Budget { comparisons: 0 }))
+  hurried = report_on(lines, effort: :limited(Budget { choosing: 0 }))
   expect hurried.contains("Every route has at least 1 barrier. The best one found:")
   expect hurried.contains("  2 barriers:") and not hurried.contains("patio")
   expect report_on(lines).contains("Route with the fewest barriers:")
@@ -283,9 +283,8 @@ test "nor does it pass a check-in room and come back to it" {
     door("back nook yard"),
     ramp("upper nook hall", 700),
   ]
-  report = report_on(lines, check_ins: "nook", effort: :limited(Budget {
-    comparisons: each(0..40) * 2000,
-  }))
+  report =
+    report_on(lines, check_ins: "nook", effort: :limited(Budget { choosing: each(0..40) * 2000 }))
 
   expect report.starts_with("FAIL") and not report.contains("patio") and not report.contains("yard")
 }

@@ -1,13 +1,14 @@
 // Decides whether a site passes. The search proposes a route, and the proved check has the last
 // word.
 import ./barriers { Barrier }
+import ./effort { Effort, usual_effort }
 import ./landings
 import ./limits { Limits }
 import ./reach { Reach }
 import ./remedies { Remedy }
 import ./route { Route }
 import ./rules
-import ./search { Effort, Leg, Unconnected }
+import ./search { Leg, Unconnected }
 import ./site { Site }
 
 pub type Verdict = passes(Route) | blocked(Blocked) | unconnected(Leg)
@@ -21,7 +22,7 @@ pub fn of(
   site: Site,
   limits: Limits,
   remedies: [Remedy] = [],
-  effort: Effort = search.usual_effort,
+  effort: Effort = usual_effort,
 ) -> Verdict {
   claim if succeeds and result is :passes(route) { rules.is_usable(route, site, limits) }
   claim if succeeds and result is :passes(route) {

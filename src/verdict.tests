@@ -1,6 +1,6 @@
+import ./effort { Budget, Effort }
 import ./faults { Fault }
 import ./samples { county_limits, good_door, ramp, site_with }
-import ./search { Budget }
 
 // Each barrier, with the name of its place or link.
 fn barriers_of(lines: [Text]) -> List<(Text, Fault)> {
@@ -93,7 +93,7 @@ test "a search that's cut short names no landing that the route can do without" 
   (low, middle, high) = (each(260, 300, 460), each(260, 300), each(260, 300, 460))
   ramps = [ramp("a lot p", low), ramp("b p q", middle), ramp("c q hall", high)].join("\n")
   site = site_with("junction p\njunction q\n{ramps}")
-  effort = Effort.limited(Budget { comparisons: each(0, 2000, 4000) })
+  effort = Effort.limited(Budget { choosing: each(0, 2000, 4000) })
   expect of(site, county_limits(), [], effort) is :blocked(blocked) and blocked.barriers.size == 1
 }
 
