@@ -45,7 +45,6 @@ pub data Node {
   is_check_in: Bool = false,
   is_booth: Bool = false,
   moves: List<Move> = [],
-  watched: Set<PlaceId> = Set(),  // The places that a trip still remembers when it gets here.
   // The least that it costs to get to a booth from here, whatever the rise.
   to_booth: Toll? = none,
   links_left: [u32; 3] = [0; 3],  // No trip finishes from here with fewer, on each of its legs.
@@ -99,7 +98,7 @@ pub fn Network.least_toll(self) -> Toll {
 
 // The places that only a side trip could visit, such as a garden with one gate. A leg runs between
 // two different goals, so each place on it has two separate ways to a goal.
-fn Network.dead_ends(self, site: Site) -> List<Bool> {
+pub fn Network.dead_ends(self, site: Site) -> List<Bool> {
   // This graph has every move in both directions, and a last node that leads to each goal.
   root = @nodes.items.size
   var neighbors = List.filled(root, List<Int>())
@@ -118,27 +117,6 @@ fn Network.dead_ends(self, site: Site) -> List<Bool> {
 pub fn Network.close_dead_ends(edit self, site: Site) {
   is_dead_end = @dead_ends(site)
   for edit node in @nodes.items { node.moves.retain(move => not is_dead_end[Int(move.to)]) }
-}
-
-// Watches each dead end's gate all over it, and returns the gates. This stands in for closing it,
-// where the evidence has to show that it's of no use.
-pub fn Network.watch_dead_ends(edit self, site: Site) -> Set<PlaceId> {
-  is_dead_end = @dead_ends(site)
-  var gates = Set<PlaceId>()
-  for at in 0..is_dead_end.size {
-    if is_dead_end[at] { continue }
-    aside = graph.reachable([PlaceId(at)], id => {
-      @nodes[id].moves.map(move => move.to).filter(next => is_dead_end[Int(next)])
-    })
-
-    for id in aside {
-      if not is_dead_end[Int(id)] { continue }
-      @nodes[id].watched.add(PlaceId(at))
-      gates.add(PlaceId(at))
-    }
-  }
-
-  gates
 }
 
 // Works out each node's `to_booth` and `links_left`, and drops the arrivals that reach no booth.

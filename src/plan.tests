@@ -1,5 +1,4 @@
-import ./samples { county_limits, good_door, ramp, site_with }
-import ./search
+import ./samples { county_limits, good_door, ramp, search_site, site_with }
 
 // Whether the route with the fewest barriers is usable with all these remedies at the spot named x.
 fn opens(survey: [Text], remedy_lines: [Str], limits: Limits = county_limits()) -> Bool {
@@ -11,7 +10,7 @@ fn opens(survey: [Text], remedy_lines: [Str], limits: Limits = county_limits()) 
   }
 
   items = Set.of(listed.map(remedy => Item { spot, remedy: remedy.name }))
-  Plan { items, route: search.fewest_barriers(site, limits, []).route }.opens(site, limits, listed)
+  Plan { items, route: search_site(site, limits, []).route }.opens(site, limits, listed)
 }
 
 const short_ramp = "ramp short width=915 run=1820"

@@ -1,4 +1,4 @@
-import ./samples { county_limits, good_door, good_floor, ramp, site_with }
+import ./samples { county_limits, good_door, good_floor, ramp, search_site, site_with }
 
 fn site_with_door(voting_day: Str) -> Site {
   site_with("""
@@ -9,7 +9,7 @@ fn site_with_door(voting_day: Str) -> Site {
 }
 
 fn reach_of(site: Site) -> Reach {
-  search.fewest_barriers(site, county_limits(), []).reach else panic("the site fails")
+  search_site(site, county_limits(), []).reach else panic("the site fails")
 }
 
 test "the evidence against a site is accepted, until its door is unlocked" {

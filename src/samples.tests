@@ -1,6 +1,8 @@
 // Inputs that several modules' tests share.
+import ./barrier_network
 import ./limits { Limits }
 import ./remedies { Remedy }
+import ./search { Found }
 import ./site { Site }
 import ./survey
 
@@ -34,4 +36,8 @@ pub fn site_with(lines: Str) -> Site {
     vote hall
     {lines}
     """)
+}
+
+pub fn search_site(site: Site, limits: Limits, remedies: [Remedy]) -> Found {
+  search.fewest_barriers(site, barrier_network.of(site, limits, remedies))
 }

@@ -9,12 +9,6 @@
 // effort, a place takes no second trip that has barriers. It still finds a usable route if there is
 // one, and some route if there's any.
 //
-// A route can't take a side trip, which is to come to a place twice within one leg. If trips
-// carried every place that they've passed, few would beat another, and each way through a garden
-// would be tried. So at first they carry none. If the best route then has a side trip, the place
-// where that begins is watched, and the search starts again. No true route is ever ruled out, so
-// the first best route that has no side trip is the answer.
-//
 // Trips with no barriers can't be dropped, and there can be exponentially many of those too. So
 // they have a limit of their own. When that's reached, a second try asks only whether
 // there's any usable route. If a direct search finds none, trips carry every place that they've
@@ -27,16 +21,14 @@
 // search out of gardens and from trying upgrades that aren't needed.
 import bitset { BitSet }
 import graph { UnionFind }
-import ./barrier_network
 import ./effort { Budget, Comparisons, Effort, Meter, Unsettled, Work, usual_effort }
-import ./limits { Limits }
 import ./lookout { Lookout, WayAhead }
 import ./network { Cost, Network, Node, Obstacle, Toll, free }
 import ./reach { Progress, Reach, Visit }
-import ./remedies { Remedy }
 import ./route { Route }
 import ./site { LinkId, PlaceId, Site }
 import ./slope { Length }
+import ./watchlist { Watchlist }
 
 // The route would be usable if it had no faults, and had a landing at each of `missing_landings`.
 // If the search was cut short, another route may be better, but none has fewer barriers than
@@ -80,10 +72,6 @@ type Trip {
 // What a search that may take side trips shows of every route. None is cheaper than `cheapest`.
 type Bound { cheapest: Cost, reach: Reach? }
 
-// A leg leaves `start` and comes back to it. `aside` has the places in between, and all that they
-// lead to without meeting the rest of the leg.
-type SideTrip { start: PlaceId, aside: Set<PlaceId> }
-
 // How dear a trip may be, and still be of interest.
 type Ceiling = any_cost | at_most(Cost) | under(Toll)
 
@@ -105,32 +93,23 @@ type Aim =
 
 type Search {
   aim: Aim,
-  max_rise: Length,
-  nodes: SideTable<PlaceId, Node>,
-  arrivals: List<PlaceId>,
+  network: read Network,
   last_legs: Map<PlaceId, Leg>,
-  watched: Set<PlaceId> = Set(),  // All that any node watches.
+  watchlist: Watchlist,
   waiting: Heap<Trip> = Heap(),
   kept: List<Trip> = [],
   kept_at: Map<Position, List<Size>> = Map(),
   meter: Meter,
   first_dropped: Trip? = none,  // The cheapest trip that there was no effort left for.
   failure: Bound? = none,       // What shows that the site fails, once that's known.
-  lookout: Lookout? = none,     // If it has one, every place is watched.
 }
 
-pub fn fewest_barriers(
-  site: Site,
-  limits: Limits,
-  remedies: [Remedy],
-  effort: Effort = usual_effort,
-) -> Found {
+pub fn fewest_barriers(site: Site, network: Network, effort: Effort = usual_effort) -> Found {
   budget = effort.budget()
   meter = Meter(choosing: budget.choosing, settling: budget.first_try)
-  var search = Search(:fewest_barriers, site, barrier_network.of(site, limits, remedies), meter)
+  var search = Search(:fewest_barriers, site, network, meter)
   best = search.best_route() catch Unsettled(_) {
     failure = search.into_failure()
-    network = barrier_network.of(site, limits, remedies)
     return if failure is some(bound) {
       failing_route(site, network, bound, budget)
     } else {
@@ -158,7 +137,7 @@ fn any_verdict(site: Site, network: Network, budget: Budget) -> Found {
 }
 
 // Finds a good route through a site that's known to fail.
-fn failing_route(site: Site, take network: Network, take bound: Bound, budget: Budget) -> Found {
+fn failing_route(site: Site, network: Network, take bound: Bound, budget: Budget) -> Found {
   var search = Search(:failing_route, site, network, Meter(choosing: budget.choosing))
   trip = search.cheapest_round_trip(is_direct: true)
     else fail search.unconnected(bound.reach else panic("a site that fails has evidence"))
@@ -167,7 +146,7 @@ fn failing_route(site: Site, take network: Network, take bound: Bound, budget: B
 
   // A direct search can miss a better route, such as one through a door that can be unlocked.
   search = Search(:second_try, site, network, Meter(settling: budget.better_route))
-  search.lookout = Lookout(search.nodes.items)
+  search.watchlist.watch_every_place()
   better = search.cheapest_round_trip(ceiling: :under(trip.toll)) catch Unsettled(_) {
     return found
   }
@@ -184,10 +163,9 @@ pub fn any_route(site: Site, network: Network, effort: Effort) -> Route {
   }
 }
 
-fn clear_route(aim: Aim, site: Site, take network: Network, meter: Meter) -> Route {
-  gates = network.watch_dead_ends(site)
+fn clear_route(aim: Aim, site: Site, network: Network, meter: Meter) -> Route {
   var search = Search(aim, site, network, meter)
-  search.watched = gates
+  search.watchlist.watch_dead_ends(site)
   (trip, _) = search.best_route() else fail NoRoute { reach: search.reach() }
   search.route_of(trip)
 }
@@ -228,13 +206,11 @@ fn Search.best_route(edit self) -> (Trip, Bound)? {
 
     if is_last_try and @aim is :fewest_items { return none }
     if @aim is :second_try {
-      @lookout = Lookout(@nodes.items)
+      @watchlist.watch_every_place()
       continue
     }
 
-    @watch_side_trips(route.places[..=route.check_in_at])
-    @watch_side_trips(route.places[route.check_in_at..=route.vote_at])
-    @watch_side_trips(route.places[route.vote_at..])
+    @watchlist.watch_side_trips(route, edit @meter)
   }
 }
 
@@ -255,8 +231,6 @@ fn Search.charge(edit self, trip: Trip, work: Work) {
 // Frees the trips, which may have filled a lot of memory.
 fn Search.into_failure(take self) -> Bound? { take @failure }
 
-fn Search.allows_side_trips(self) -> Bool { @watched.is_empty() and @lookout is none }
-
 // Starts afresh, with the places that are watched by now. A direct search takes no side trip at
 // all. It finds some route if there's any, but may miss the best, since a trip can be beaten by one
 // that has blocked its own way.
@@ -267,11 +241,11 @@ fn Search.cheapest_round_trip(
 ) -> Trip? {
   (@waiting, @kept, @kept_at, @first_dropped) = (Heap(), [], Map(), none)
   @meter.start_round()
-  for arrival in @arrivals {
+  for arrival in @network.arrivals {
     var trip = Trip { position: Position { arrival, leg: :to_check_in, place: arrival } }
-    trip.links_left = @nodes[arrival].links_left[0]
-    if @nodes[arrival].to_booth is some(toll) { trip.owe(toll) }
-    for obstacle in @nodes[arrival].obstacles { trip.meet(obstacle) }
+    trip.links_left = @network.nodes[arrival].links_left[0]
+    if @network.nodes[arrival].to_booth is some(toll) { trip.owe(toll) }
+    for obstacle in @network.nodes[arrival].obstacles { trip.meet(obstacle) }
     @waiting.push(trip, (a, b) => @aim.prefers(a, b))
   }
 
@@ -302,52 +276,6 @@ fn Search.has_come_back(edit self, trip: Trip) -> Bool {
   }
 
   false
-}
-
-// Rules out at least one of the leg's side trips, if it has any. Its start is watched all over its
-// `aside`, so that a whole garden is ruled out at once. Past there it's forgotten, or the choices
-// at separate side trips would multiply.
-fn Search.watch_side_trips(edit self, leg: [PlaceId]) {
-  var chosen = @side_trips(leg)
-
-  // Each new place that's watched in the open can double the trips that have to be kept there.
-  cheap = chosen.filter(it => @watched.has(it.start) or @is_dead_end(it))
-  if not cheap.is_empty() { chosen = cheap }
-  for side_trip in chosen {
-    for id in side_trip.aside { @nodes[id].watched.add(side_trip.start) }
-    @watched.add(side_trip.start)
-  }
-}
-
-// Going out and back makes a nest of side trips. This gives the outermost, the innermost, and those
-// that start at a watched place.
-fn Search.side_trips(edit self, leg: [PlaceId]) -> List<SideTrip> {
-  var last_visit = Map<PlaceId, Size>(), nest_end = 0, found = List<SideTrip>()
-  for at, id in leg { last_visit[id] = at }
-  for from, start in leg {
-    to = last_visit.get(start) else panic("that's in the leg")
-    if to == from { continue }
-    is_outermost = from >= nest_end
-    is_innermost = Set.of(leg[from..to]).size == to - from
-    @meter.charge(Work.looking_at(to - from))
-    if is_outermost { nest_end = to }
-    if not (is_outermost or is_innermost or @watched.has(start)) { continue }
-
-    aside = graph.reachable(leg[from + 1..to], id => {
-      @nodes[id].moves.map(move => move.to).filter(next => not last_visit.has(next))
-    })
-
-    @meter.charge(Work.collecting(aside.size))
-    found.push(SideTrip { start, aside })
-  }
-
-  found
-}
-
-// Whether the only way out is by its start.
-fn Search.is_dead_end(self, side_trip: SideTrip) -> Bool {
-  SideTrip { start, aside } = side_trip
-  aside.all(id => id == start or @nodes[id].moves.all(it => it.to == start or aside.has(it.to)))
 }
 
 fn Search.unconnected(self, take reach: Reach) -> Unconnected {
@@ -394,10 +322,9 @@ fn Trip.owe(edit self, toll: Toll) {
   @owed = toll
 }
 
-fn Search.new(aim: Aim, site: Site, take network: Network, meter: Meter) -> Search {
-  nodes = take network.nodes
+fn Search.new(aim: Aim, site: Site, network: read Network, meter: Meter) -> Search {
   last_legs = last_leg_from_each_arrival(site)
-  Search { aim, max_rise: network.max_rise, nodes, arrivals: network.arrivals, last_legs, meter }
+  Search { aim, network, last_legs, meter, watchlist: Watchlist(network) }
 }
 
 fn Search.should_keep(edit self, trip: Trip) -> Bool {
@@ -444,7 +371,7 @@ fn Search.extend(edit self, trip: Trip) {
   @kept_at.get_or_insert(trip.position, []).push(index)
 
   var ready = trip
-  landing = @nodes[trip.position.place].landing
+  landing = @network.nodes[trip.position.place].landing
   if landing is :lacking(no_landing) and trip.risen > 0 {
     // A landing here is tried even if the next link fits, since the way back may need it here.
     @queue_moves(trip, index)
@@ -457,16 +384,16 @@ fn Search.extend(edit self, trip: Trip) {
 
 fn Search.queue_moves(edit self, trip: Trip, index: Size) {
   here = trip.position
-  ahead = @lookout.map(lookout => trip.way_ahead(lookout))
+  ahead = @watchlist.lookout.map(lookout => trip.way_ahead(lookout))
   if ahead is some(way) { @charge(trip, Work.looking_at(way.looks)) }
   already_waiting = @waiting.size
-  for move in @nodes[here.place].moves {
-    if move.rise > @max_rise - trip.risen or trip.passed.has(move.to) { continue }
-    there = @nodes[move.to]
+  for move in @network.nodes[here.place].moves {
+    if move.rise > @network.max_rise - trip.risen or trip.passed.has(move.to) { continue }
+    there = @network.nodes[move.to]
     furthest = here.leg.after_reaching(there)
 
     // It can pay to pass a check-in or a booth and use another, but only to avoid a side trip.
-    nearest = if @allows_side_trips() { furthest } else { here.leg }
+    nearest = if @watchlist.is_empty() { furthest } else { here.leg }
     for leg in Leg.all[Int(nearest)..=Int(furthest)] {
       var next = Trip {
         ..trip,
@@ -486,7 +413,7 @@ fn Search.queue_moves(edit self, trip: Trip, index: Size) {
           next.is_shut_in = not way.open.has(Int(move.to))
           next.remember(if next.is_shut_in { way.fence } else { trip.passed + [here.place] })
         } else {
-          next.remember(trip.remembered_at(there))
+          next.remember(trip.remembered(@watchlist.at(move.to)))
         }
       }
 
@@ -499,9 +426,9 @@ fn Search.queue_moves(edit self, trip: Trip, index: Size) {
   @charge(trip, Work.queuing(@waiting.size - already_waiting, trip.passed.size))
 }
 
-fn Trip.remembered_at(self, next: Node) -> List<PlaceId> {
-  var passed = @passed.filter(id => next.watched.has(id))
-  if next.watched.has(@position.place) { passed.push(@position.place) }
+fn Trip.remembered(self, watched: Set<PlaceId>) -> List<PlaceId> {
+  var passed = @passed.filter(id => watched.has(id))
+  if watched.has(@position.place) { passed.push(@position.place) }
   passed
 }
 
@@ -544,7 +471,7 @@ fn Search.route_of(self, trip: Trip) -> Route {
 fn Search.found(self, trip: Trip, take bound: Bound) -> Found {
   route = @route_of(trip)
   missing_landings = route.places.filter(id => {
-    @nodes[id].landing is :lacking(obstacle) and trip.met.has(obstacle.id)
+    @network.nodes[id].landing is :lacking(obstacle) and trip.met.has(obstacle.id)
   })
 
   Bound { cheapest, reach } = take bound
@@ -559,7 +486,7 @@ fn Search.found(self, trip: Trip, take bound: Bound) -> Found {
 
 // The trips with no barriers are the cheapest, so they're all tried before any other.
 fn Search.reach(self) -> Reach {
-  var visits = List.filled(@nodes.items.size, Map<Progress, List<Visit>>())
+  var visits = List.filled(@network.nodes.items.size, Map<Progress, List<Visit>>())
   for trip in @kept {
     if trip.toll.count > 0 { break }
     Position { arrival, leg, place } = trip.position
@@ -568,5 +495,5 @@ fn Search.reach(self) -> Reach {
     best.push(Visit { risen: trip.risen, passed: trip.passed })
   }
 
-  Reach { visits, allows_side_trips: @allows_side_trips() }
+  Reach { visits, allows_side_trips: @watchlist.is_empty() }
 }

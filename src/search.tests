@@ -1,17 +1,18 @@
+import ./barrier_network
 import ./samples {
-  county_limits, county_remedies, good_door, good_floor, good_parking, ramp, site_with,
+  county_limits, county_remedies, good_door, good_floor, good_parking, ramp, search_site, site_with,
 }
 
 // The names of the links on the best route.
 fn best(lines: Str) -> Text {
   site = site_with(lines)
-  found = fewest_barriers(site, county_limits(), county_remedies())
+  found = search_site(site, county_limits(), county_remedies())
   found.route.links.map(id => site.links[id].name).join(" ")
 }
 
 fn missing_landings(lines: Str) -> List<Text> {
   site = site_with(lines)
-  fewest_barriers(site, county_limits(), []).missing_landings.map(id => site.places[id].name)
+  search_site(site, county_limits(), []).missing_landings.map(id => site.places[id].name)
 }
 
 const open = "{good_door} voting_day=unlocked"
@@ -105,7 +106,7 @@ test "a new landing goes where a remedy can make one" {
     door inner lobby foot {open}
     {ramp("high foot hall", 500)}
     """)
-  found = fewest_barriers(site, limits, county_remedies())
+  found = search_site(site, limits, county_remedies())
   expect found.missing_landings.map(id => site.places[id].name) == ["lobby"]
 }
 
@@ -113,13 +114,13 @@ test "a site that isn't connected has no route" {
   expect best("") fails Unconnected { leg: :to_check_in, .. }
   var site = site_with("door main lot hall\nroom annex")
   site.booths = [PlaceId(2)]
-  expect fewest_barriers(site, county_limits(), []) fails Unconnected { leg: :to_booth, .. }
+  expect search_site(site, county_limits(), []) fails Unconnected { leg: :to_booth, .. }
 }
 
 test "a usable site's own reach doesn't rule out a route" {
   site = site_with("junction porch\n{ramp("up lot porch", 300)}\ndoor main porch hall {open}")
-  var search =
-    Search(:fewest_barriers, site, barrier_network.of(site, county_limits(), []), Meter())
+  network = barrier_network.of(site, county_limits(), [])
+  var search = Search(:fewest_barriers, site, network, Meter())
   expect search.cheapest_round_trip() is not none
   expect not search.reach().rules_out_a_route(site, county_limits())
 }

@@ -1,5 +1,6 @@
 // Decides whether a site passes. The search proposes a route, and the proved check has the last
 // word.
+import ./barrier_network
 import ./barriers { Barrier }
 import ./effort { Effort, usual_effort }
 import ./landings
@@ -51,7 +52,8 @@ pub fn of(
       and rules.are_the_barriers(blocked.barriers, blocked.route, site, limits)
   }
 
-  found = search.fewest_barriers(site, limits, remedies, effort) catch Unconnected(e) {
+  network = barrier_network.of(site, limits, remedies)
+  found = search.fewest_barriers(site, network, effort) catch Unconnected(e) {
     confirm_no_route(e.reach, site, limits)
     return :unconnected(e.leg)
   }
