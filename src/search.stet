@@ -69,8 +69,8 @@ type Trip {
   last_move: (Size, LinkId)? = none,  // The kept trip that this one extends, and by which link.
 }
 
-// What a search that may take side trips shows of every route. None is cheaper than `cheapest`.
-type Bound { cheapest: Cost, reach: Reach? }
+// What shows that a site has no usable route, and a toll that none of its routes is under.
+type Failure { reach: Reach, least: Toll }
 
 // How dear a trip may be, and still be of interest.
 type Ceiling = any_cost | at_most(Cost) | under(Toll)
@@ -83,16 +83,22 @@ fn Ceiling.allows(self, cost: Cost) -> Bool {
   }
 }
 
-type Aim =
-  | fewest_barriers
-  | any_route
-  | fewest_items
-  // These two come after the first try has run out.
-  | second_try
-  | failing_route
+// Which trips may be dropped, once the effort for choosing has run out. The rest are never guessed
+// at, so their work counts as settling.
+type Droppable = no_trip | trips_with_obstacles | any_trip
+
+// Which goes first, of two trips that have the same toll.
+type Order = shortest_first | furthest_first
+
+data Tactics {
+  may_drop: Droppable,
+  order: Order = :shortest_first,
+  keeps_shorter: Bool = false,  // A trip can't be beaten by one that has more links.
+  keeps_lowest: Bool = false,   // The trip that has risen least isn't dropped during overtime.
+}
 
 type Search {
-  aim: Aim,
+  tactics: Tactics,
   network: read Network,
   last_legs: Map<PlaceId, Leg>,
   watchlist: Watchlist,
@@ -100,127 +106,191 @@ type Search {
   kept: List<Trip> = [],
   kept_at: Map<Position, List<Size>> = Map(),
   meter: Meter,
-  first_dropped: Trip? = none,  // The cheapest trip that there was no effort left for.
-  failure: Bound? = none,       // What shows that the site fails, once that's known.
+  first_dropped: Cost? = none,  // That of the cheapest trip that there was no effort left for.
 }
 
+// Finds the route with the fewest barriers, and among those, the fewest that have no remedy.
 pub fn fewest_barriers(site: Site, network: Network, effort: Effort = usual_effort) -> Found {
   budget = effort.budget()
-  meter = Meter(choosing: budget.choosing, settling: budget.first_try)
-  var search = Search(:fewest_barriers, site, network, meter)
-  best = search.best_route() catch Unsettled(_) {
-    failure = search.into_failure()
-    return if failure is some(bound) {
-      failing_route(site, network, bound, budget)
-    } else {
-      any_verdict(site, network, budget)
+  var known: Failure? = none
+  first_try(site, network, budget, edit known) catch Unsettled(_) {
+    match take known {
+      some(failure) => failing_route(site, network, failure, budget)
+      none => second_try(site, network, budget)
     }
   }
+}
 
-  (trip, bound) = best else fail search.unconnected(search.reach())
-  search.found(trip, bound)
+// Looks for the best route. If it runs out, `known` says whether it had shown that the site fails.
+fn first_try(site: Site, network: Network, budget: Budget, edit known: Failure?) -> Found {
+  meter = Meter(choosing: budget.choosing, settling: budget.first_try)
+  var search = Search(site, network, Tactics { may_drop: :trips_with_obstacles }, meter)
+  loop {
+    trip = search.round() else fail search.unconnected(search.reach())
+    route = search.route_of(trip)
+    failure: Failure? = if trip.has_obstacles() {
+      Failure { reach: search.reach(), least: search.lower_bound(trip).toll }
+    } else {
+      none
+    }
+
+    if route.has_no_side_trip() { return Found(search, trip, failure) }
+    if failure is not none { known = failure }
+    if search.stand_in_for(trip) is some(direct) { return Found(search, direct, failure) }
+    search.watch_side_trips(route)
+  }
 }
 
 // Makes do with any usable route, if there is one.
-fn any_verdict(site: Site, network: Network, budget: Budget) -> Found {
-  route = clear_route(
-    :second_try,
-    site,
-    network.without_obstacles(),
-    Meter(settling: budget.second_try),
-  ) catch NoRoute(e) {
-    bound = Bound { cheapest: Cost { toll: network.least_toll(), links: 0 }, reach: e.reach }
-    return failing_route(site, network, bound, budget)
+fn second_try(site: Site, network: Network, budget: Budget) -> Found {
+  route = clear_route_on_second_try(site, network.without_obstacles(), budget) catch NoRoute(e) {
+    failure = Failure { reach: e.reach, least: network.least_toll() }
+    return failing_route(site, network, failure, budget)
   }
 
   Found { route, missing_landings: Set(), lower_bound: 0, is_cut_short: false, reach: none }
 }
 
-// Finds a good route through a site that's known to fail.
-fn failing_route(site: Site, network: Network, take bound: Bound, budget: Budget) -> Found {
-  var search = Search(:failing_route, site, network, Meter(choosing: budget.choosing))
-  trip = search.cheapest_round_trip(is_direct: true)
-    else fail search.unconnected(bound.reach else panic("a site that fails has evidence"))
-  found = search.found(trip, bound)
-  if not found.is_cut_short { return found }
+// Finds a good route through a site that's known to fail, so that nothing is left to settle.
+fn failing_route(site: Site, network: Network, take failure: Failure, budget: Budget) -> Found {
+  (hurried, toll) = direct_route(site, network, failure, budget)
+  if not hurried.is_cut_short { return hurried }
+  improved(hurried, toll, site, network, budget)
+}
 
-  // A direct search can miss a better route, such as one through a door that can be unlocked.
-  search = Search(:second_try, site, network, Meter(settling: budget.better_route))
+fn direct_route(
+  site: Site,
+  network: Network,
+  take failure: Failure,
+  budget: Budget,
+) -> (Found, Toll) {
+  meter = Meter(choosing: budget.choosing)
+  var search = Search(site, network, Tactics { may_drop: :any_trip }, meter)
+  trip = search.round(is_direct: true) else fail search.unconnected(failure.reach)
+  (Found(search, trip, failure), trip.toll)
+}
+
+// A direct route may not be the best, as when another goes through a door that can be unlocked.
+// This finds the best one or shows that there's none better, unless its budget runs out.
+fn improved(take direct: Found, toll: Toll, site: Site, network: Network, budget: Budget) -> Found {
+  tactics = Tactics { may_drop: :no_trip, order: :furthest_first }
+  var search = Search(site, network, tactics, Meter(settling: budget.better_route))
   search.watchlist.watch_every_place()
-  better = search.cheapest_round_trip(ceiling: :under(trip.toll)) catch Unsettled(_) {
-    return found
-  }
-
-  best = better else return Found { ..found, lower_bound: trip.toll.count, is_cut_short: false }
-  search.found(best, Bound { cheapest: best.cost(), reach: found.reach })
+  better = search.round(ceiling: :under(toll)) catch Unsettled(_) { return direct }
+  best = better else return Found { ..direct, lower_bound: toll.count, is_cut_short: false }
+  reach = direct.reach else panic("a site that fails has evidence")
+  Found(search, best, Failure { reach, least: best.toll })
 }
 
 // Finds some route through a network that has no obstacles.
 pub fn any_route(site: Site, network: Network, effort: Effort) -> Route {
-  budget = effort.budget()
-  clear_route(:any_route, site, network, Meter(settling: budget.first_try)) catch Unsettled(_) {
-    clear_route(:second_try, site, network, Meter(settling: budget.second_try))
+  clear_route_on_first_try(site, network, effort.budget()) catch Unsettled(_) {
+    clear_route_on_second_try(site, network, effort.budget())
   }
 }
 
-fn clear_route(aim: Aim, site: Site, network: Network, meter: Meter) -> Route {
-  var search = Search(aim, site, network, meter)
+fn clear_route_on_first_try(site: Site, network: Network, budget: Budget) -> Route {
+  meter = Meter(settling: budget.first_try)
+  var search = Search(site, network, Tactics { may_drop: :no_trip }, meter)
   search.watchlist.watch_dead_ends(site)
-  (trip, _) = search.best_route() else fail NoRoute { reach: search.reach() }
-  search.route_of(trip)
+  loop {
+    route = propose_route(edit search)
+    if route.has_no_side_trip() { return route }
+    search.watch_side_trips(route)
+  }
 }
 
-// Returns none if there's no route, or if the effort ran out before one was found.
+fn clear_route_on_second_try(site: Site, network: Network, budget: Budget) -> Route {
+  tactics = Tactics { may_drop: :no_trip, order: :furthest_first }
+  var search = Search(site, network, tactics, Meter(settling: budget.second_try))
+  search.watchlist.watch_dead_ends(site)
+  route = propose_route(edit search)
+  if route.has_no_side_trip() { return route }
+  search.watchlist.watch_every_place()
+  propose_route(edit search)
+}
+
+// The route may have any length. It has a side trip only if a direct round finds none.
+fn propose_route(edit search: Search) -> Route {
+  trip = search.round() else fail NoRoute { reach: search.reach() }
+  route = search.route_of(trip)
+  if route.has_no_side_trip() { return route }
+  direct = search.round(is_direct: true) else return route
+  search.route_of(direct)
+}
+
+// Finds the best route through a network whose obstacles are a plan's items. Returns none if
+// there's no route, or if the effort ran out before one was found.
 pub fn fewest_items(site: Site, take network: Network, effort: Effort) -> Cheapest? {
+  // The trip that could finish cheapest then goes first, as in A*, which keeps the search out of
+  // gardens and from trying upgrades that aren't needed.
   network.close_dead_ends(site)
   network.look_ahead(site)
-  var search = Search(:fewest_items, site, network, Meter(choosing: effort.budget().choosing))
-  best = search.best_route() catch Unsettled(_) { panic("all of its trips may be dropped") }
-  (trip, bound) = try best
-  Cheapest { route: search.route_of(trip), met: trip.met, lower_bound: bound.cheapest }
+
+  // A tie between plans goes to the shorter route. A plan can't have a landing just anywhere, so
+  // the trip that has risen least may be the only one that can finish.
+  tactics = Tactics { may_drop: :any_trip, keeps_shorter: true, keeps_lowest: true }
+  var search = Search(site, network, tactics, Meter(choosing: effort.budget().choosing))
+  cheapest_route(edit search) catch Unsettled(_) { panic("all of its trips may be dropped") }
 }
 
-// Returns the best finished trip that has no side trip.
-fn Search.best_route(edit self) -> (Trip, Bound)? {
+fn cheapest_route(edit search: Search) -> Cheapest? {
   loop {
-    trip = try @cheapest_round_trip()
-    route = @route_of(trip)
-    reach: Reach? = if @aim is :fewest_barriers and trip.toll.count > 0 { @reach() } else { none }
-    bound = Bound { cheapest: (@first_dropped else trip).cost(), reach }
-    if route.has_no_side_trip() { return (trip, bound) }
-    if bound.reach is not none { @failure = bound }
-
-    // Another trip often does as well with no side trip. Once the site is known to fail and the
-    // effort is used up, a dearer one has to do.
-    if @may_drop(trip) { @meter.waste_round() }
-    is_last_try = @may_drop(trip) and @meter.is_out_of_rounds()
-    ceiling: Ceiling = if is_last_try or @aim is :any_route | :second_try {
-      :any_cost
-    } else {
-      :at_most(trip.cost())
+    trip = try search.round()
+    (route, lower_bound) = (search.route_of(trip), search.lower_bound(trip))
+    if route.has_no_side_trip() { return Cheapest { route, met: trip.met, lower_bound } }
+    if search.stand_in_for(trip) is some(direct) {
+      return Cheapest { route: search.route_of(direct), met: direct.met, lower_bound }
     }
 
-    if @cheapest_round_trip(is_direct: true, ceiling: ceiling) is some(direct) {
-      return (direct, bound)
-    }
-
-    if is_last_try and @aim is :fewest_items { return none }
-    if @aim is :second_try {
-      @watchlist.watch_every_place()
-      continue
-    }
-
-    @watchlist.watch_side_trips(route, edit @meter)
+    if search.meter.is_out_of_rounds() { return none }
+    search.watch_side_trips(route)
   }
 }
 
-// Whether there's a route with no obstacles is never guessed at. A second try is exact, or gives
-// up.
+// There's no `failure` if the trip is usable.
+fn Found.new(search: Search, trip: Trip, take failure: Failure?) -> Found {
+  route = search.route_of(trip)
+  missing_landings = route.places.filter(id => {
+    search.network.nodes[id].landing is :lacking(obstacle) and trip.met.has(obstacle.id)
+  })
+
+  least = failure?.least else free
+  Found {
+    route,
+    missing_landings: Set.of(missing_landings),
+    lower_bound: least.count,
+    is_cut_short: least < trip.toll,
+    reach: match take failure {
+      some(Failure { reach, .. }) => reach
+      none => none
+    },
+  }
+}
+
+// The round's best trip has a side trip, but another often does as well without one. Once too much
+// choosing has gone to such rounds, a dearer one has to do.
+fn Search.stand_in_for(edit self, best: Trip) -> Trip? {
+  if @may_drop(best) {
+    @meter.waste_round()
+    if @meter.is_out_of_rounds() { return @round(is_direct: true) }
+  }
+
+  @round(is_direct: true, ceiling: :at_most(best.cost()))
+}
+
+// No route costs less than this, given the best trip of a round that wasn't direct.
+fn Search.lower_bound(self, best: Trip) -> Cost { @first_dropped else best.cost() }
+
+fn Search.watch_side_trips(edit self, route: Route) {
+  @watchlist.watch_side_trips(route, edit @meter)
+}
+
 fn Search.may_drop(self, trip: Trip) -> Bool {
-  match @aim {
-    :fewest_barriers => trip.toll.count > 0
-    :any_route | :second_try => false
-    :fewest_items | :failing_route => true  // That's known already.
+  match @tactics.may_drop {
+    :no_trip => false
+    :trips_with_obstacles => trip.has_obstacles()
+    :any_trip => true
   }
 }
 
@@ -228,17 +298,10 @@ fn Search.charge(edit self, trip: Trip, work: Work) {
   @meter.charge(work, is_optional: @may_drop(trip))
 }
 
-// Frees the trips, which may have filled a lot of memory.
-fn Search.into_failure(take self) -> Bound? { take @failure }
-
-// Starts afresh, with the places that are watched by now. A direct search takes no side trip at
+// Starts afresh, with the places that are watched by now. A direct round takes no side trip at
 // all. It finds some route if there's any, but may miss the best, since a trip can be beaten by one
 // that has blocked its own way.
-fn Search.cheapest_round_trip(
-  edit self,
-  is_direct: Bool = false,
-  ceiling: Ceiling = :any_cost,
-) -> Trip? {
+fn Search.round(edit self, is_direct: Bool = false, ceiling: Ceiling = :any_cost) -> Trip? {
   (@waiting, @kept, @kept_at, @first_dropped) = (Heap(), [], Map(), none)
   @meter.start_round()
   for arrival in @network.arrivals {
@@ -246,17 +309,17 @@ fn Search.cheapest_round_trip(
     trip.links_left = @network.nodes[arrival].links_left[0]
     if @network.nodes[arrival].to_booth is some(toll) { trip.owe(toll) }
     for obstacle in @network.nodes[arrival].obstacles { trip.meet(obstacle) }
-    @waiting.push(trip, (a, b) => @aim.prefers(a, b))
+    @waiting.push(trip, (a, b) => @tactics.order.prefers(a, b))
   }
 
-  while @waiting.pop((a, b) => @aim.prefers(a, b)) is some(trip) {
+  while @waiting.pop((a, b) => @tactics.order.prefers(a, b)) is some(trip) {
     if not ceiling.allows(trip.cost()) { break }
     position = trip.position
     if position.leg is :back and position.place == position.arrival { return trip }
     if not @may_drop(trip) and @meter.is_out_of_settling() { fail Unsettled {} }
 
     // A trip that can't finish matters only to `reach`, which needs those with no barriers.
-    if trip.toll.count > 0 and @last_legs.get(position.arrival) != :back { continue }
+    if trip.has_obstacles() and @last_legs.get(position.arrival) != :back { continue }
     if @should_keep(trip) and not (is_direct and @has_come_back(trip)) { @extend(trip) }
   }
 
@@ -297,6 +360,8 @@ fn last_leg_from_each_arrival(site: Site) -> Map<PlaceId, Leg> {
   })
 }
 
+fn Trip.has_obstacles(self) -> Bool { @toll.count > 0 }
+
 fn Trip.cost(self) -> Cost { Cost { toll: @toll, links: Int(@link_count) + @links_left } }
 
 // If length doesn't matter, the trip that has got furthest goes first, and then the one that's
@@ -304,8 +369,8 @@ fn Trip.cost(self) -> Cost { Cost { toll: @toll, links: Int(@link_count) + @link
 fn Trip.promise(self) -> (Toll, Int, Int, Int) { (@toll, -Int(@position.leg), @risen, @link_count) }
 
 // Whether `a` is extended before `b`.
-fn Aim.prefers(self, a: Trip, b: Trip) -> Bool {
-  if self is :second_try { return a.promise() < b.promise() }
+fn Order.prefers(self, a: Trip, b: Trip) -> Bool {
+  if self is :furthest_first { return a.promise() < b.promise() }
 
   // In a tie, the trip that's nearer to its end goes first, so that the others needn't be tried.
   (a.cost(), a.links_left) < (b.cost(), b.links_left)
@@ -322,41 +387,40 @@ fn Trip.owe(edit self, toll: Toll) {
   @owed = toll
 }
 
-fn Search.new(aim: Aim, site: Site, network: read Network, meter: Meter) -> Search {
+fn Search.new(site: Site, network: read Network, tactics: Tactics, meter: Meter) -> Search {
   last_legs = last_leg_from_each_arrival(site)
-  Search { aim, network, last_legs, meter, watchlist: Watchlist(network) }
+  Search { tactics, network, last_legs, meter, watchlist: Watchlist(network) }
 }
 
 fn Search.should_keep(edit self, trip: Trip) -> Bool {
   rivals = @kept_at.get(trip.position) else return true
   var made = Comparisons {}
   if @may_drop(trip) and @meter.is_out_of_choosing() {
-    // A plan can't have a landing just anywhere, so the trip that has risen least may be needed.
-    // Those get as much effort again.
-    if @aim is :fewest_items
+    if @tactics.keeps_lowest
         and not @meter.is_out_of_overtime()
         and rivals.all(rival => @kept[rival].risen > trip.risen) {
       return true
     }
 
-    if @first_dropped is none and not @kept[rivals[0]].beats(trip, @aim, edit made) {
-      @first_dropped = trip
+    if @first_dropped is none
+        and not @kept[rivals[0]].beats(trip, @tactics.keeps_shorter, edit made) {
+      @first_dropped = trip.cost()
     }
 
     return false
   }
 
-  is_beaten = rivals.any(rival => @kept[rival].beats(trip, @aim, edit made))
+  is_beaten = rivals.any(rival => @kept[rival].beats(trip, @tactics.keeps_shorter, edit made))
   made.is_beaten = is_beaten
   @charge(trip, Work.comparing(made, trip.met.key().size, trip.passed.size))
   not is_beaten
 }
 
 // Having met fewer barriers isn't enough to beat a trip, which may meet its own again for free.
-// The two may then tie, and a tie between plans goes to the shorter route.
-fn Trip.beats(self, other: Trip, aim: Aim, edit made: Comparisons) -> Bool {
+// The two may then tie, so with `by_length`, a longer trip beats none.
+fn Trip.beats(self, other: Trip, by_length: Bool, edit made: Comparisons) -> Bool {
   made.rivals += 1
-  if aim is :fewest_items and @link_count > other.link_count { return false }
+  if by_length and @link_count > other.link_count { return false }
   if @risen > other.risen { return false }
   made.passed_sets += 1
   (@passed_bits & ~other.passed_bits) == 0 and other.met.has_all(@met) and @passed.all(id => {
@@ -419,7 +483,7 @@ fn Search.queue_moves(edit self, trip: Trip, index: Size) {
 
       for obstacle in move.obstacles { next.meet(obstacle) }
       if there.to_booth is some(toll) and toll < next.owed { next.owe(toll) }
-      @waiting.push(next, (a, b) => @aim.prefers(a, b))
+      @waiting.push(next, (a, b) => @tactics.order.prefers(a, b))
     }
   }
 
@@ -468,27 +532,11 @@ fn Search.route_of(self, trip: Trip) -> Route {
   }
 }
 
-fn Search.found(self, trip: Trip, take bound: Bound) -> Found {
-  route = @route_of(trip)
-  missing_landings = route.places.filter(id => {
-    @network.nodes[id].landing is :lacking(obstacle) and trip.met.has(obstacle.id)
-  })
-
-  Bound { cheapest, reach } = take bound
-  Found {
-    route,
-    missing_landings: Set.of(missing_landings),
-    lower_bound: cheapest.toll.count,
-    is_cut_short: cheapest.toll < trip.toll,
-    reach,
-  }
-}
-
 // The trips with no barriers are the cheapest, so they're all tried before any other.
 fn Search.reach(self) -> Reach {
   var visits = List.filled(@network.nodes.items.size, Map<Progress, List<Visit>>())
   for trip in @kept {
-    if trip.toll.count > 0 { break }
+    if trip.has_obstacles() { break }
     Position { arrival, leg, place } = trip.position
     edit best = visits[Int(place)].get_or_insert(Progress { arrival, leg }, [])
     best.retain(it => it.risen < trip.risen or it.passed != trip.passed)

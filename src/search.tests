@@ -120,7 +120,7 @@ test "a site that isn't connected has no route" {
 test "a usable site's own reach doesn't rule out a route" {
   site = site_with("junction porch\n{ramp("up lot porch", 300)}\ndoor main porch hall {open}")
   network = barrier_network.of(site, county_limits(), [])
-  var search = Search(:fewest_barriers, site, network, Meter())
-  expect search.cheapest_round_trip() is not none
+  var search = Search(site, network, Tactics { may_drop: :trips_with_obstacles }, Meter())
+  expect search.round() is not none
   expect not search.reach().rules_out_a_route(site, county_limits())
 }
