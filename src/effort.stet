@@ -7,6 +7,7 @@
 //   search that runs out fails with `Unsettled`. A unit takes about a nanosecond.
 // - Choosing finds the best of the routes that have obstacles. A search that runs out is cut short,
 //   and makes do with a worse one. The usual amount takes a few seconds.
+import ./trip { Comparisons, Trip }
 
 pub type Effort = limited(Budget) | exhaustive
 
@@ -42,29 +43,22 @@ pub fn Work.looking_at(places: Int) -> Work { Work { settling: places * settling
 
 pub fn Work.collecting(places: Int) -> Work { Work { settling: places * settling_per_entry } }
 
-// The trips all extend one that remembers `passed` places.
-pub fn Work.queuing(trips: Int, passed: Int) -> Work {
+pub fn Work.queuing(trips: Int, extending: Trip) -> Work {
   Work {
     choosing: trips * choosing_per_entry,
-    settling: trips * (settling_per_entry + passed * settling_per_look),
+    settling: trips * (settling_per_entry + extending.passed.size * settling_per_look),
   }
 }
 
-// What it took to hold one trip against its rivals.
-pub data Comparisons {
-  rivals: Int = 0,
-  passed_sets: Int = 0,     // The rivals whose passed places had to be compared.
-  passed_places: Int = 0,   // Those places that were then looked up one by one.
-  is_beaten: Bool = false,  // By the last rival.
-}
-
-// The trip's set of obstacles takes `met_words` of memory, and it remembers `passed` places.
-pub fn Work.comparing(made: Comparisons, met_words: Int, passed: Int) -> Work {
+// The trip was held against each of its rivals in turn, until the one at `winner` beat it. Larger
+// sets take longer to compare.
+pub fn Work.comparing(trip: Trip, rivals: Size, winner: Size?, made: Comparisons) -> Work {
+  (losers, passed) = (winner else rivals, trip.passed.size)
   Work {
-    choosing: (made.rivals - Int(made.is_beaten)) * (1 + met_words / 4 + passed),
-    settling: made.rivals * settling_per_look
-      + made.passed_sets * (passed / 2)
-      + made.passed_places * (passed / 4),
+    choosing: losers * (1 + trip.met.key().size / 4 + passed),
+    settling: (losers + Int(winner is not none)) * settling_per_look
+      + made.of_sets * (passed / 2)
+      + made.of_places * (passed / 4),
   }
 }
 

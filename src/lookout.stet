@@ -1,7 +1,7 @@
 // Tells whether a trip has blocked its own way to the end of its leg, and with which places.
 import bitset { BitSet }
 import ./network { Node }
-import ./search { Leg }
+import ./route { Leg }
 import ./site { PlaceId }
 
 pub type Lookout { ways_in: List<List<PlaceId>>, check_ins: List<PlaceId>, booths: List<PlaceId> }

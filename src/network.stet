@@ -1,6 +1,7 @@
 // A site as the search sees it: the moves that a voter can make, and what each one costs.
 import graph { Graph }
 import ./limits { Limits }
+import ./route { Leg }
 import ./site { LinkId, PlaceId, Site }
 import ./slope { Length }
 
@@ -48,6 +49,12 @@ pub data Node {
   // The least that it costs to get to a booth from here, whatever the rise.
   to_booth: Toll? = none,
   links_left: [u32; 3] = [0; 3],  // No trip finishes from here with fewer, on each of its legs.
+}
+
+// The furthest leg that a voter can leave on, having got here on this one.
+pub fn Node.leg_after(self, leg: Leg) -> Leg {
+  if leg is :to_check_in and not @is_check_in { return :to_check_in }
+  if leg is :back or @is_booth { :back } else { :to_booth }
 }
 
 pub data Network { max_rise: Length, nodes: SideTable<PlaceId, Node>, arrivals: List<PlaceId> }

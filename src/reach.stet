@@ -11,9 +11,8 @@ import ./fitted
 import ./limits { Limits }
 import ./plan { Plan }
 import ./remedies { Remedy }
-import ./route { Route }
+import ./route { Leg, Route }
 import ./rules
-import ./search { Leg }
 import ./site { Link, LinkId, PlaceId, Site }
 import ./slope { Length }
 

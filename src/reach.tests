@@ -1,3 +1,6 @@
+import ./barrier_network
+import ./effort { Meter }
+import ./rounds { Search, Tactics }
 import ./samples { county_limits, good_door, good_floor, ramp, search_site, site_with }
 
 fn site_with_door(voting_day: Str) -> Site {
@@ -59,4 +62,12 @@ test "evidence that a landing is only on a side trip is accepted, until it's on 
   }
 
   expect not forged.rules_out_a_route(on_the_way, county_limits())
+}
+
+test "a usable site's own reach doesn't rule out a route" {
+  site = site_with_door("unlocked")
+  network = barrier_network.of(site, county_limits(), [])
+  var search = Search(site, network, Tactics { may_drop: :trips_with_obstacles }, Meter())
+  expect search.round() is not none
+  expect not search.reach().rules_out_a_route(site, county_limits())
 }

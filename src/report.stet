@@ -4,9 +4,8 @@ import ./faults { Fault, Measure }
 import ./limits { Limits }
 import ./planner { Outlook }
 import ./remedies { Remedy }
-import ./route { Route }
+import ./route { Leg, Route }
 import ./rules
-import ./search { Leg }
 import ./site { Site, Spot }
 import ./supplies
 import ./verdict { Blocked, Verdict }

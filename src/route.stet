@@ -8,6 +8,9 @@ import ./slope { Length }
 // `links[i]` joins `places[i]` to `places[i + 1]`. The last two fields are positions in `places`.
 pub data Route { places: List<PlaceId>, links: List<LinkId>, check_in_at: Size, vote_at: Size }
 
+// A route's three parts.
+pub type Leg = to_check_in | to_booth | back
+
 pub fn Route.is_usable(self, site: Site, limits: Limits) -> Bool {
   claim result == rules.is_usable(self, site, limits)
 

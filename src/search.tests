@@ -1,4 +1,3 @@
-import ./barrier_network
 import ./samples {
   county_limits, county_remedies, good_door, good_floor, good_parking, ramp, search_site, site_with,
 }
@@ -115,12 +114,4 @@ test "a site that isn't connected has no route" {
   var site = site_with("door main lot hall\nroom annex")
   site.booths = [PlaceId(2)]
   expect search_site(site, county_limits(), []) fails Unconnected { leg: :to_booth, .. }
-}
-
-test "a usable site's own reach doesn't rule out a route" {
-  site = site_with("junction porch\n{ramp("up lot porch", 300)}\ndoor main porch hall {open}")
-  network = barrier_network.of(site, county_limits(), [])
-  var search = Search(site, network, Tactics { may_drop: :trips_with_obstacles }, Meter())
-  expect search.round() is not none
-  expect not search.reach().rules_out_a_route(site, county_limits())
 }

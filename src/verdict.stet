@@ -7,9 +7,9 @@ import ./landings
 import ./limits { Limits }
 import ./reach { Reach }
 import ./remedies { Remedy }
-import ./route { Route }
+import ./route { Leg, Route }
 import ./rules
-import ./search { Leg, Unconnected }
+import ./search { Unconnected }
 import ./site { Site }
 
 pub type Verdict = passes(Route) | blocked(Blocked) | unconnected(Leg)
