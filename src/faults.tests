@@ -1,4 +1,4 @@
-import ./samples { county_limits, site_with }
+import ./testing/samples { county_limits, site_with }
 
 fn place_faults(kind: Str, fields: Str) -> List<Fault> {
   of_place(site_with("{kind} it {fields}").places[2], county_limits())

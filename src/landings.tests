@@ -1,5 +1,5 @@
-import ./samples { county_limits, ramp, site_with }
 import ./site { LinkId }
+import ./testing/samples { county_limits, ramp, site_with }
 
 test "the check refuses a landing that's left out or misplaced, and a broken route" {
   ramps = [ramp("a lot p", 500), ramp("b p q", 300), ramp("c q hall", 100)].join("\n")

@@ -1,7 +1,7 @@
 // Runs the real main on the cases that the owner gave for percents, and for a way's slope.
 import server/scenarios { CommandResult, run_command, write_file }
 import ./main
-import ./samples { limits_text, remedies_text }
+import ./testing/samples { limits_text, remedies_text }
 
 fn with_tool(scene: fn()) {
   files: [(Str, [u8])] = [("limits", limits_text), ("remedies", remedies_text)]
@@ -97,7 +97,7 @@ test "the rise that a slope gives counts between landings, unless it's exempt" w
   })
 }
 
-test "it counts in a plan too" with scenarios {
+test "the rise that a slope gives counts in a plan" with scenarios {
   with_tool(() => {
     expected = fails_with(
       [`ramp "front": slope is 14%, steeper than the maximum of 1:12`],

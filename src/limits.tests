@@ -1,5 +1,5 @@
-import ./samples { limits_text }
-import ./writer
+import ./testing/samples { limits_text }
+import ./testing/writer
 
 fn one_in(run: slope.Run) -> Slope { Slope { rise: 1, run } }
 

@@ -81,7 +81,7 @@ test "no word is dropped unless a # that stands alone comes before it" {
   expect read[0].fields.size == meant.count(word => word.has('='))
 }
 
-test "the same goes for a # right after a closing quote" {
+test "a # right after a closing quote begins a comment only if it stands alone" {
   expect parse(`room "a"# 2`)[0].names == ["a"]
   expect parse(`room "a"#2`) fails InputError { line_number: 1, .. }
 }

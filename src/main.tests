@@ -1,10 +1,10 @@
 // These tests run the real main on a simulated machine.
 import random
 import server/scenarios { CommandResult, run_command, write_file }
-import ./drawn { Case }
-import ./reader
-import ./samples { limits_text, remedies_text }
-import ./writer
+import ./testing/drawn { Case }
+import ./testing/reader
+import ./testing/samples { limits_text, remedies_text }
+import ./testing/writer
 
 const library: Str = embed "../examples/library.survey"
 const grange: Str = embed "../examples/grange.survey"
@@ -168,7 +168,7 @@ test "what's printed reads back as the verdicts, on random counties" with scenar
   )
 }
 
-test "so it does for counties that read their slopes with a digital level" with scenarios {
+test "what's printed reads back as the verdicts, with slopes from a digital level" with scenarios {
   set_time_limit(120s)
   with_tool(
     () => for seed in 0..300 {

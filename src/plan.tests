@@ -1,4 +1,4 @@
-import ./samples { county_limits, good_door, ramp, search_site, site_with }
+import ./testing/samples { county_limits, good_door, ramp, search_site, site_with }
 
 // Whether the route with the fewest barriers is usable with all these remedies at the spot named x.
 fn opens(survey: [Text], remedy_lines: [Str], limits: Limits = county_limits()) -> Bool {

@@ -1,7 +1,7 @@
 // Runs the real main with --plan, on the cases that the owner gave.
 import server/scenarios { CommandResult, run_command, write_file }
 import ./main
-import ./samples { limits_text, remedies_text }
+import ./testing/samples { limits_text, remedies_text }
 
 fn with_tool(scene: fn()) {
   files: [(Str, [u8])] = [("limits", limits_text), ("remedies", remedies_text)]

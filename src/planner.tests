@@ -1,11 +1,11 @@
-// Compares plans with the slow model in workshop.tests, under random limits and remedies.
-import ./drawn { Case }
+// Compares plans with the slow model in testing/plan_model.tests, under random limits and remedies.
 import ./effort { Budget, Effort, Unsettled, usual_effort }
 import ./plan { Item }
 import ./route { Route }
-import ./samples { county_limits, county_remedies, good_door, ramp, site_with }
 import ./site { Spot }
-import ./workshop { Score }
+import ./testing/drawn { Case }
+import ./testing/plan_model { Score }
+import ./testing/samples { county_limits, county_remedies, good_door, ramp, site_with }
 
 fn used_at(spot: Spot, items: [Item], case: Case) -> List<Remedy> {
   case.remedies.filter(remedy => items.has(Item { spot, remedy: remedy.name }))
@@ -15,10 +15,10 @@ fn used_at(spot: Spot, items: [Item], case: Case) -> List<Remedy> {
 fn can_follow(route: Route, items: [Item], case: Case) -> Bool {
   var risen = 0
   for at, id in route.places {
-    here = workshop.state_of(:place(id), used_at(:place(id), items, case), case)
+    here = plan_model.state_of(:place(id), used_at(:place(id), items, case), case)
     if not here.is_open { return false }
     link = route.links.get(at) else break
-    way = workshop.state_of(:link(link), used_at(:link(link), items, case), case)
+    way = plan_model.state_of(:link(link), used_at(:link(link), items, case), case)
     if not way.is_open or (way.is_one_way and case.site.links[link].from != id) { return false }
     risen = way.rise + if here.is_landing { 0 } else { risen }
     if risen > case.limits.rise.max_between_landings { return false }
@@ -56,7 +56,7 @@ fn score_of(plan: Plan, case: Case) -> Score {
 
 // Tries the case in full, and with very little effort. Returns the kinds of answer that it got.
 fn expect_model_agrees(case: Case, seed: Int) -> List<Text> {
-  best = workshop.best_score(case)
+  best = plan_model.best_score(case)
   var kinds = List<Text>()
   for effort in [Effort.exhaustive, :limited(Budget { choosing: seed % 8 * 2000 })] {
     found = best_plan(case.site, case.limits, case.remedies, effort)
@@ -76,15 +76,15 @@ fn expect_model_agrees(case: Case, seed: Int) -> List<Text> {
 fn kinds_of(plan: Plan, case: Case) -> List<Text> {
   plan.items.filter_map(item => {
     used = used_at(item.spot, plan.items.keys(), case)
-    state = workshop.state_of(item.spot, used, case)
+    state = plan_model.state_of(item.spot, used, case)
     if item.spot is :place(_) and used.size == 2 { return "two enlargements at a place" }
-    if item.spot is :place(_) and workshop.state_of(item.spot, [], case).is_open {
+    if item.spot is :place(_) and plan_model.state_of(item.spot, [], case).is_open {
       return "a new landing"
     }
 
     earlier = case.remedies[..case.remedies.find(used[0]) else 0]
     is_longer = used.size == 1
-      and earlier.any(it => workshop.state_of(item.spot, [it], case).rise > state.rise)
+      and earlier.any(it => plan_model.state_of(item.spot, [it], case).rise > state.rise)
     if is_longer { "a longer ramp" } else { none }
   })
 }
@@ -100,7 +100,7 @@ test "a plan is the model's best, or says that it may not be, and needs all of i
   expect kinds.size == 5 and kinds.all((_, count) => count >= 20)
 }
 
-test "so is one with missing measurements, few remedies or landings off to the side" {
+test "plans match the model's with missing measurements, few remedies or landings off to the side" {
   set_time_limit(120s)
   for seed in 0..1500 {
     _ = expect_model_agrees(drawn.case(seed, most_places: 8), seed)
@@ -110,7 +110,7 @@ test "so is one with missing measurements, few remedies or landings off to the s
   }
 }
 
-test "so is one for a site that was read with a digital level" {
+test "plans match the model's on sites that were read with a digital level" {
   set_time_limit(120s)
   var ramps_on_slopes = 0
   for seed in 0..1500 {
@@ -210,7 +210,7 @@ test "a garden of steps off to the side doesn't put the best plan in doubt" {
   expect (planned.plan.items.size, planned.is_cut_short) == (10, false)
 }
 
-test "nor do the choices of a longer ramp that isn't needed multiply" {
+test "the choices of a longer ramp that isn't needed don't multiply" {
   planned = plan_with(row(36, ends => "door {ends} width=815 threshold=20 voting_day=unlocked"))
   expect planned.plan.items.all(item => item.remedy == "Threshold ramp")
   expect (planned.plan.items.size, planned.is_cut_short) == (36, false)

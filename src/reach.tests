@@ -1,7 +1,7 @@
 import ./barrier_network
 import ./effort { Meter }
 import ./rounds { Search, Tactics }
-import ./samples { county_limits, good_door, good_floor, ramp, search_site, site_with }
+import ./testing/samples { county_limits, good_door, good_floor, ramp, search_site, site_with }
 
 fn site_with_door(voting_day: Str) -> Site {
   site_with("""

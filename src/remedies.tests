@@ -1,8 +1,8 @@
-import ./drawn { Case }
 import ./lines { InputError }
-import ./samples { county_limits, site_with }
 import ./site { LinkId, PlaceId }
-import ./writer
+import ./testing/drawn { Case }
+import ./testing/samples { county_limits, site_with }
+import ./testing/writer
 
 // Whether a remedy removes the first fault of a link, or of a place if there's no link.
 fn helps(remedy: Str, survey_line: Str) -> Bool {

@@ -1,5 +1,5 @@
 import ./effort { Budget }
-import ./samples { county_limits, county_remedies, good_door, good_floor, ramp, site_with }
+import ./testing/samples { county_limits, county_remedies, good_door, good_floor, ramp, site_with }
 import ./verdict
 
 fn report_on(site: Site, remedies: [Remedy] = []) -> Text {
@@ -124,7 +124,7 @@ test "a route that may not have the fewest barriers says so" {
   expect report_on(site).contains("Route with the fewest barriers:")
 }
 
-test "so does one that has the fewest, but may not be the one that remedies can open" {
+test "a route that has the fewest barriers says so if it may have lost a tie on remedies" {
   site = site_with("""
     junction bend
     {ramp("low lot bend", 500)}

@@ -1,4 +1,4 @@
-import ./samples { county_limits, good_door, good_floor, site_with }
+import ./testing/samples { county_limits, good_door, good_floor, site_with }
 
 // Follows the named links from the first place, and checks in and votes at the stop `turn`.
 fn follow(site: Site, names: [Str], turn: Size) -> Route {

@@ -1,4 +1,4 @@
-import ./samples {
+import ./testing/samples {
   county_limits, county_remedies, good_door, good_floor, good_parking, ramp, search_site, site_with,
 }
 

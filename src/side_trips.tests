@@ -1,8 +1,10 @@
 // Sites with two ramps that need a landing between them, which may or may not be on the way.
 import ./effort { Budget, Effort, usual_effort }
 import ./report
-import ./samples { county_limits, county_remedies, good_door, good_floor, good_parking, ramp }
 import ./survey
+import ./testing/samples {
+  county_limits, county_remedies, good_door, good_floor, good_parking, ramp,
+}
 import ./verdict
 
 fn report_on(lines: [Text], check_ins: Str = "hall", effort: Effort = usual_effort) -> Text {
@@ -91,12 +93,12 @@ test "going out to a landing and back doesn't help" {
   expect report_on(hill() + [landing("patio"), level("side bend patio")]) == hill_report
 }
 
-test "nor does going round a loop" {
+test "going round a loop through a landing doesn't help" {
   paths = [level("out bend patio"), level("across patio gate"), level("back gate bend")]
   expect report_on(hill() + [landing("patio"), "junction gate"] + paths) == hill_report
 }
 
-test "nor does a garden of crossing paths off to the side" {
+test "a garden of crossing paths off to the side doesn't help" {
   paths = garden(8, (y, x) => (y + x) % 3 == 2)
   expect report_on(hill() + [level("side bend g0_0")] + paths) == hill_report
 }
@@ -220,7 +222,7 @@ test "a plaza with a landing beside every crossing has none on the way" {
   expect report.contains("Route with the fewest barriers:") and report.contains("  1 barrier:")
 }
 
-test "nor do those landings slow the search for a way through one that's of no use" {
+test "landings beside a plaza don't slow the search for a way through one that's of no use" {
   var lines = two_ramps("g11_11", "g10_11") + garden(12, (_, _) => false)
   lines += [landing("corner"), level("in g0_0 corner"), ramp("out corner g0_1", 300)]
   for at in 0..144 by 5 {
@@ -269,7 +271,7 @@ test "a search that's cut short shows no side trip, and says how good a route co
   expect report_on(lines).contains("Route with the fewest barriers:")
 }
 
-test "nor does it pass a check-in room and come back to it" {
+test "a search that's cut short doesn't pass a check-in room and come back to it" {
   lines: List<Text> = [
     "room nook width=1525 length=1300 slope=0:1",
     "junction bend",

@@ -1,7 +1,7 @@
-import ./drawn
 import ./limits
 import ./slope { Slope }
-import ./writer
+import ./testing/drawn
+import ./testing/writer
 
 const hall = """
   site "Town Hall"
@@ -151,7 +151,7 @@ test "any survey is read as it was written" (
 }
 
 // A generated Slope is hardly ever a percent.
-test "so are surveys and limits that have percents" {
+test "surveys and limits that have percents are read as they were written" {
   for seed in 0..500 {
     case = drawn.with_levels(drawn.case(seed, most_places: 8), seed)
     expect parse(writer.survey_file(case.site, seed)) == case.site

@@ -1,6 +1,6 @@
 import ./effort { Budget, Effort }
 import ./faults { Fault }
-import ./samples { county_limits, good_door, ramp, site_with }
+import ./testing/samples { county_limits, good_door, ramp, site_with }
 
 // Each barrier, with the name of its place or link.
 fn barriers_of(lines: [Text]) -> List<(Text, Fault)> {

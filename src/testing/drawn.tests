@@ -1,14 +1,14 @@
 // Draws a county's limits and remedies, and a site to match. The numbers are small and each
 // measurement is close to its limit, so that ties and near misses are common.
 import random { Rng }
-import ./faults { Measure }
-import ./limits { DoorLimits, FloorLimits, Limits, ParkingLimits, RiseLimits, WayLimits }
-import ./remedies { Enlargement, PortableRamp, Remedy, RemedyKind }
-import ./samples { county_limits, county_remedies, good_door, good_floor, ramp, site_with }
-import ./site {
+import /src/faults { Measure }
+import /src/limits { DoorLimits, FloorLimits, Limits, ParkingLimits, RiseLimits, WayLimits }
+import /src/remedies { Enlargement, PortableRamp, Remedy, RemedyKind }
+import /src/site {
   Door, Feature, Floor, Link, LinkKind, Lock, Parking, Place, PlaceId, PlaceKind, Site, Steps, Way,
 }
-import ./slope { Slope }
+import /src/slope { Slope }
+import ./samples { county_limits, county_remedies, good_door, good_floor, ramp, site_with }
 
 pub data Case { limits: Limits, remedies: List<Remedy>, site: Site }
 

@@ -1,16 +1,16 @@
 // Inputs that several modules' tests share.
-import ./barrier_network
-import ./limits { Limits }
-import ./remedies { Remedy }
-import ./search { Found }
-import ./site { Site }
-import ./survey
+import /src/barrier_network
+import /src/limits { Limits }
+import /src/remedies { Remedy }
+import /src/search { Found }
+import /src/site { Site }
+import /src/survey
 
-pub const limits_text: Str = embed "../examples/county.limits"
+pub const limits_text: Str = embed "../../examples/county.limits"
 
 pub fn county_limits() -> Limits { limits.parse(limits_text) }
 
-pub const remedies_text: Str = embed "../examples/county.remedies"
+pub const remedies_text: Str = embed "../../examples/county.remedies"
 
 pub fn county_remedies() -> List<Remedy> { remedies.parse(remedies_text) }
 

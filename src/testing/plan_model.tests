@@ -1,12 +1,12 @@
-// A slow model of a plan, from the ticket's words. It puts items in place, measures each spot
-// again, and asks the model in world.tests whether a voter gets through. Of the code, it uses only
-// what's proved: a spot's faults, and which ramps are offered for them.
+// A slow model of a plan, from the rules in NOTES.md. It puts items in place, measures each spot
+// again, and asks the model in route_model.tests whether a voter gets through. Of the code, it uses
+// only what's proved: a spot's faults, and which ramps are offered for them.
+import /src/faults { Measure }
+import /src/remedies { Remedy }
+import /src/site { Feature, LinkId, PlaceId, Spot }
+import /src/slope { Length }
 import ./drawn { Case }
-import ./faults { Fault, Measure }
-import ./remedies { Remedy }
-import ./site { Feature, LinkId, PlaceId, Spot }
-import ./slope { Length }
-import ./world { Edge, Stop, World, free }
+import ./route_model { Edge, Stop, World, free }
 
 const closed = (1, 1)
 

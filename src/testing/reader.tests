@@ -1,13 +1,13 @@
 // Reads a printed report back, as county staff would, and holds it against the verdict.
-import ./barriers { Barrier }
+import /src/barriers { Barrier }
+import /src/faults { Fault, Measure }
+import /src/plan { Item }
+import /src/planner { Outlook }
+import /src/route { Route }
+import /src/site { LinkId, LinkKind, PlaceId, Site, Spot, Steps }
+import /src/slope { Slope }
+import /src/verdict { Verdict }
 import ./drawn { Case }
-import ./faults { Fault, Measure }
-import ./plan { Item }
-import ./planner { Outlook }
-import ./route { Route }
-import ./site { LinkId, LinkKind, PlaceId, Site, Spot, Steps }
-import ./slope { Slope }
-import ./verdict { Verdict }
 
 pub fn expect_report_shows(report: Str, source: Str, outcome: Verdict, case: Case) {
   [title, heading, ..] = report.lines() else panic("a report has a title and a heading")

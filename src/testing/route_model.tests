@@ -1,6 +1,6 @@
 // A slow model of the search. It tries every set of repairs to a site, and asks of each whether a
 // voter could then get through. It calls none of the code.
-import ./barriers { Barrier }
+import /src/barriers { Barrier }
 
 // A number of barriers, and how many of those no remedy removes. The lesser pair is the better.
 pub type Cost = (Int, Int)

@@ -2,10 +2,10 @@
 // reads them. A seed varies all that shouldn't matter: the order of lines and fields, spacing,
 // quotes, comments, line endings, and how a missing measurement is written.
 import random { Rng }
-import ./limits { FloorLimits, Limits, WayLimits }
-import ./remedies { Remedy }
-import ./site { Floor, Link, Place, PlaceId, Site, Way }
-import ./slope { Slope }
+import /src/limits { FloorLimits, Limits, WayLimits }
+import /src/remedies { Remedy }
+import /src/site { Floor, Link, Place, PlaceId, Site, Way }
+import /src/slope { Slope }
 
 type Field = (Text, Text?)
 type Row { keyword: Text, names: List<Text> = [], fields: List<Field> = [] }

@@ -1,13 +1,14 @@
-// Compares verdicts with the slow model in world.tests, under random limits and remedies. The model
-// is told each place's and link's faults, and their remedies, by code that's proved.
+// Compares verdicts with the slow model in testing/route_model.tests, under random limits and
+// remedies. The model is told each place's and link's faults, and their remedies, by code that's
+// proved. In verdicts_from_tables.tests, it's told them by hand.
 import ./barriers { Barrier }
-import ./drawn { Case }
 import ./effort { Budget, Effort, Unsettled }
 import ./faults { Fault }
 import ./route { Route }
 import ./site { Floor, Link, LinkId, LinkKind, Place, PlaceId, Spot, Steps }
+import ./testing/drawn { Case }
+import ./testing/route_model { Cost, Edge, Stop, World, free, repair_for }
 import ./verdict { Blocked, Verdict }
-import ./world { Cost, Edge, Stop, World, free, repair_for }
 
 fn Case.verdict(self, effort: Effort = :exhaustive) -> Verdict {
   verdict.of(@site, @limits, @remedies, effort)
@@ -160,14 +161,14 @@ test "the route, its barriers and the ties between routes match the model's" {
   }
 }
 
-test "so do those of larger sites" {
+test "verdicts match the model's on sites of up to 14 places" {
   set_time_limit(120s)
   for seed in 0..200 {
     expect_model_agrees(drawn.case(seed, most_places: 14), :exhaustive)
   }
 }
 
-test "so do those of sites that were read with a digital level" {
+test "verdicts match the model's on sites that were read with a digital level" {
   set_time_limit(120s)
   for seed in 0..1000 {
     expect_model_agrees(drawn.with_levels(drawn.case(seed, most_places: 8), seed), :exhaustive)
@@ -322,7 +323,7 @@ test "a hundred dead ends don't change the best route's cost" (seed: Int) {
   expect padded.best_cost() == case.world().least_cost()
 }
 
-test "nor does an arrival in a maze that lacks a check-in or a booth" {
+test "an arrival in a maze that lacks a check-in or a booth doesn't change the best route's cost" {
   (case, has_check_in) = (drawn.case(each(0..200), most_places: 8), each(true, false))
   var padded = copy case
   first = case.site.places.size

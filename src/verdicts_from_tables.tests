@@ -1,11 +1,13 @@
-// Compares verdicts on small random sites with the slow model in world.tests, under the sample
-// limits. How many barriers each piece has comes from the tables below, and not from the code.
+// Compares verdicts on small random sites with the slow model in testing/route_model.tests. How
+// many barriers each piece has comes from the handwritten tables below, so this shares nothing with
+// the code, but it only covers the sample limits. verdicts_under_random_limits.tests covers the
+// others.
 import random
 import ./effort { Budget, Effort }
-import ./samples { county_limits, county_remedies, good_floor, good_parking }
 import ./survey
+import ./testing/route_model { Edge, Stop, World, free, repair_for }
+import ./testing/samples { county_limits, county_remedies, good_floor, good_parking }
 import ./verdict
-import ./world { Edge, Stop, World, free, repair_for }
 
 table PlacePiece | keyword: Str | fields: Str                         | barriers: Int | is_landing: Bool {
   room           | "room"       | good_floor                          | 0             | true
