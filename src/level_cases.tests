@@ -1,31 +1,25 @@
 // Runs the real main on the cases that the owner gave for percents, and for a way's slope.
 import server/scenarios { CommandResult, run_command, write_file }
-import ./main
-import ./testing/samples { limits_text, remedies_text }
-
-fn with_tool(scene: fn()) {
-  files: [(Str, [u8])] = [("limits", limits_text), ("remedies", remedies_text)]
-  scenarios.run(main.main, autostart: false, files: files, scene)
-}
+import ./testing/samples { door, limits_text, survey_with }
+import ./testing/tool { check, with_tool }
 
 const good_walk = "slope=2% run=6000 cross_slope=1%"
 const good_front = "slope=7% run=4000 cross_slope=1%"
 
 // `walk` is on line 9 and `front` is on line 10.
-fn survey(walk: Str = good_walk, front: Str = good_front) -> Text {
-  """
-    site Sample
-    arrive lot
-    check_in hall
-    vote hall
-    parking lot width=2500 aisle=1600 slope=1.5%
+fn readings(walk: Str = good_walk, front: Str = good_front) -> Text {
+  lines = """
     junction curb
     landing porch width=2000 length=2000 slope=1.2%
-    room hall width=9000 length=12000 slope=0%
     path walk lot curb width=1500 {walk}
     ramp front curb porch width=1000 {front}
-    door main porch hall width=900 threshold=6 voting_day=unlocked
+    {door("main porch hall")}
     """
+  survey_with(
+    lines,
+    lot: "width=2500 aisle=1600 slope=1.5%",
+    hall: "width=9000 length=12000 slope=0%",
+  )
 }
 
 const route = """
@@ -42,11 +36,6 @@ const route = """
 
   """
 
-fn check(text: Str, options: Str = "") -> CommandResult {
-  write_file("s", text)
-  run_command("--limits limits s {options}")
-}
-
 fn passes() -> CommandResult {
   CommandResult { stdout: "PASS Sample (s)\n  Route:\n{route}\n1 passed, 0 failed\n" }
 }
@@ -60,8 +49,8 @@ fn fails_with(barriers: [Str], after: Str = "") -> CommandResult {
 
 test "a site passes with percents, and with slopes in place of rises" with scenarios {
   with_tool(() => {
-    elm = survey("slope=2.3% run=7350 cross_slope=1.4%", "slope=6.85% run=4270 cross_slope=0.75%")
-    oak = survey(
+    elm = readings("slope=2.3% run=7350 cross_slope=1.4%", "slope=6.85% run=4270 cross_slope=0.75%")
+    oak = readings(
       "rise=60 slope=? run=6000 cross_slope=1:60",
       "rise=? slope=1:15 run=4500 cross_slope=1.0%",
     )
@@ -71,7 +60,8 @@ test "a site passes with percents, and with slopes in place of rises" with scena
 
 test "a barrier shows a slope as it was written" with scenarios {
   with_tool(() => {
-    depot = survey("slope=1:10 run=3000 cross_slope=3.50%", "slope=12.25% run=2000 cross_slope=10%")
+    depot =
+      readings("slope=1:10 run=3000 cross_slope=3.50%", "slope=12.25% run=2000 cross_slope=10%")
     expect check(depot.replace("slope=1.5%", "slope=4.0%")) == fails_with([
       `parking "lot": slope is 4%, steeper than the maximum of 1:48`,
       `path "walk": slope is 1:10, steeper than the maximum of 1:20`,
@@ -85,15 +75,15 @@ test "a barrier shows a slope as it was written" with scenarios {
 test "the rise that a slope gives counts between landings, unless it's exempt" with scenarios {
   with_tool(() => {
     eight_percent = "slope=8% run=5000 cross_slope=1%"
-    hill = survey(eight_percent, "rise=400 run=5000 cross_slope=1%").replace("path ", "ramp ")
+    hill = readings(eight_percent, "rise=400 run=5000 cross_slope=1%").replace("path ", "ramp ")
     expected = fails_with([
       `junction "curb": needs a landing, as the rise between landings is 800 mm, over the maximum of 760 mm`,
     ])
     expect check(hill)
       == CommandResult { ..expected, stdout: expected.stdout.replace("path ", "ramp ") }
-    expect check(survey(front: "slope=8% run=10000 cross_slope=1%"))
+    expect check(readings(front: "slope=8% run=10000 cross_slope=1%"))
       == fails_with([`ramp "front": rise is 800 mm, over the maximum of 760 mm`])
-    expect check(survey("slope=4% run=30000 cross_slope=1%", eight_percent)) == passes()
+    expect check(readings("slope=4% run=30000 cross_slope=1%", eight_percent)) == passes()
   })
 }
 
@@ -106,7 +96,7 @@ test "the rise that a slope gives counts in a plan" with scenarios {
         + "  Route with the plan:\n{route}",
     )
     summary = "With remedies, 1 can be opened and 0 can't\nTo bring:\n  1 x 12 ft portable ramp\n"
-    expect check(survey(front: "slope=14% run=1500 cross_slope=1%"), "--remedies remedies --plan")
+    expect check(readings(front: "slope=14% run=1500 cross_slope=1%"), "--remedies remedies --plan")
       == CommandResult { ..expected, stdout: expected.stdout + summary }
   })
 }
@@ -118,7 +108,7 @@ test "the limits take percents" with scenarios {
       .replace("max_slope=1:12", "max_slope=8.33%")
       .replace("exempt_up_to=1:20", "exempt_up_to=5%")
     write_file("limits", limits)
-    mill = survey("slope=3% run=40000 cross_slope=1:40", "rise=200 run=2000 cross_slope=2.75%")
+    mill = readings("slope=3% run=40000 cross_slope=1:40", "rise=200 run=2000 cross_slope=2.75%")
     expect check(mill) == fails_with([
       `path "walk": cross slope is 1:40, steeper than the maximum of 2%`,
       `ramp "front": slope is 200:2000, steeper than the maximum of 8.33%`,
@@ -129,9 +119,9 @@ test "the limits take percents" with scenarios {
 
 test "a missing run or slope is a barrier" with scenarios {
   with_tool(() => {
-    expect check(survey("slope=2% cross_slope=1%", "slope=? run=4000 cross_slope=1%"))
+    expect check(readings("slope=2% cross_slope=1%", "slope=? run=4000 cross_slope=1%"))
       == fails_with([`path "walk": run wasn't measured`, `ramp "front": rise wasn't measured`])
-    expect check(survey(front: "slope=11% run=? cross_slope=1%")) == fails_with([
+    expect check(readings(front: "slope=11% run=? cross_slope=1%")) == fails_with([
       `ramp "front": run wasn't measured`,
       `ramp "front": slope is 11%, steeper than the maximum of 1:12`,
     ])
@@ -147,7 +137,7 @@ fn expect_refused(surveys: [(Text, Int)]) {
     names.add(" bad{at}")
   }
 
-  write_file("s", survey())
+  write_file("s", readings())
   result = run_command("--limits limits{names} s")
   expect result.exit_code == 2 and result.stderr.lines().size == surveys.size
   expect result.stdout == "{passes().stdout.trim_end()}, {surveys.size} couldn't be checked\n"
@@ -159,15 +149,15 @@ fn expect_refused(surveys: [(Text, Int)]) {
 test "a rise with a slope is refused, and so is a slope on steps" with scenarios {
   with_tool(() => {
     expect_refused([
-      (survey(front: "rise=280 {good_front}"), 10),
-      (survey(front: "{good_front}\nsteps side curb porch width=1000 slope=50%"), 11),
+      (readings(front: "rise=280 {good_front}"), 10),
+      (readings(front: "{good_front}\nsteps side curb porch width=1000 slope=50%"), 11),
     ])
   })
 }
 
 test "a badly written reading is refused" with scenarios {
   with_tool(() => {
-    readings = [".5%", "5.%", "-2%", "2.083%", "2.5", "%"]
-    expect_refused(readings.map(it => (survey("slope=2% run=6000 cross_slope={it}"), 9)))
+    values = [".5%", "5.%", "-2%", "2.083%", "2.5", "%"]
+    expect_refused(values.map(it => (readings("slope=2% run=6000 cross_slope={it}"), 9)))
   })
 }

@@ -3,21 +3,9 @@ import random
 import server/scenarios { CommandResult, run_command, write_file }
 import ./testing/drawn { Case }
 import ./testing/reader
-import ./testing/samples { limits_text, remedies_text }
+import ./testing/samples { door, grange, limits_text, remedies_text, survey_with }
+import ./testing/tool { with_tool }
 import ./testing/writer
-
-const library: Str = embed "../examples/library.survey"
-const grange: Str = embed "../examples/grange.survey"
-
-fn with_tool(scene: fn()) {
-  files: [(Str, [u8])] = [
-    ("limits", limits_text),
-    ("remedies", remedies_text),
-    ("library", library),
-    ("grange", grange),
-  ]
-  scenarios.run(main, autostart: false, files: files, scene)
-}
 
 const library_report = """
   PASS Maple Street Library (library)
@@ -232,12 +220,6 @@ test "a file's name can't forge a line of the report" with scenarios {
   })
 }
 
-// A survey whose voters arrive at "lot", and check in and vote in "hall".
-fn survey_with(name: Str, lines: Str) -> Text {
-  "site {name}\narrive lot\ncheck_in hall\nvote hall\njunction lot\n"
-    + "room hall width=5000 length=5000 slope=0%\n{lines}\n"
-}
-
 const steep_ramp = "ramp front lot hall width=1000 rise=450 run=900 cross_slope=0%"
 
 test "a limit that's steeper than 1:1 stops the run, and lets no steep ramp pass" with scenarios {
@@ -247,7 +229,7 @@ test "a limit that's steeper than 1:1 stops the run, and lets no steep ramp pass
   )
   with_tool(() => {
     write_file("limits", limits_text.replace(from, "{key}={value}"))
-    write_file("steep", survey_with("Steep", steep_ramp))
+    write_file("steep", survey_with(steep_ramp, name: "Steep"))
     expect run_command("--limits limits steep") == CommandResult {
       exit_code: 2,
       stderr: "pollcheck: limits:{line}: {key} can't be steeper than 1:1 (100%), "
@@ -260,10 +242,10 @@ test "a limit may be just 1:1, and a survey may have any slope" with scenarios {
   with_tool(() => {
     steepest = "max_slope=1:1 max_cross_slope=100%"
     write_file("limits", limits_text.replace("max_slope=1:12   max_cross_slope=1:48", steepest))
-    write_file("steep", survey_with("Steep", steep_ramp))
+    write_file("steep", survey_with(steep_ramp, name: "Steep"))
     write_file(
       "wall",
-      survey_with("Wall", steep_ramp.replace("rise=450 run=900", "slope=12:1 run=50")),
+      survey_with(steep_ramp.replace("rise=450 run=900", "slope=12:1 run=50"), name: "Wall"),
     )
     result = run_command("--limits limits steep wall")
     expect result.exit_code == 1 and result.stdout.starts_with("PASS Steep")
@@ -288,7 +270,7 @@ const stray_hash =
 
 test "a name that isn't quoted doesn't lose its #2 to a comment" with scenarios {
   with_tool(() => {
-    write_file("bare", survey_with("Annex", annex).replace("vote hall", "vote hall #2"))
+    write_file("bare", survey_with(annex, name: "Annex").replace("vote hall", "vote hall #2"))
     expect run_command("--limits limits bare") == CommandResult {
       exit_code: 2,
       stdout: "0 passed, 0 failed, 1 couldn't be checked\n",
@@ -307,7 +289,7 @@ test "a name that isn't quoted doesn't lose its #2 to a comment" with scenarios 
 
 test "a name may have a #, and a line that begins with one is a comment" with scenarios {
   with_tool(() => {
-    text = survey_with(`"Precinct #12" # was #11`, annex)
+    text = survey_with(annex, name: `"Precinct #12" # was #11`)
       .replace("arrive lot", "arrive lot #")
       .replace("check_in hall", "check_in hall #\tby the desk")
       .replace("vote hall", "  #vote hall\nvote \"hall #2\"")
@@ -341,7 +323,7 @@ test "a steep slope that's partly measured is told to be measured, if a listed r
   }
 
   with_tool(() => {
-    write_file("s", survey_with("Apron", "{link} cross_slope=5%"))
+    write_file("s", survey_with("{link} cross_slope=5%"))
     lines = run_command("--limits limits --remedies remedies --plan s").stdout.lines()
     [.., slope, for_slope, cross_slope, for_cross_slope, plan, _, _, _] =
       lines.map(it => it.trim()) else panic("the report ends with those")
@@ -352,12 +334,12 @@ test "a steep slope that's partly measured is told to be measured, if a listed r
   })
 }
 
-const locked_door = "door side lot hall width=900 threshold=0 voting_day=locked"
+fn lodge() -> Text { survey_with(door("side lot hall", "locked"), name: "Lodge") }
 
 test "a survey that's named twice is counted once, even if it's bad" with scenarios {
   with_tool(() => {
     write_file("key", "unlock Key stock=1")
-    write_file("lodge", survey_with("Lodge", locked_door))
+    write_file("lodge", lodge())
     result = run_command("--limits limits --remedies key --plan lodge gone library lodge gone")
     expect result.exit_code == 2 and result.stderr == "pollcheck: gone: no such file or folder\n"
     expect result.stdout.starts_with("FAIL Lodge (lodge)\n") and result.stdout.ends_with("""
@@ -386,7 +368,7 @@ test "naming a survey again changes nothing, wherever it comes" with scenarios {
   var firsts = List<Text>()
   for name in names { firsts.push_unique(name) }
   with_tool(() => {
-    write_file("lodge", survey_with("Lodge", locked_door))
+    write_file("lodge", lodge())
     command = "--limits limits --remedies remedies --plan"
     expect run_command("{command} {names.join(" ")}") == run_command("{command} {firsts.join(" ")}")
   })

@@ -1,12 +1,7 @@
 // Runs the real main with --plan, on the cases that the owner gave.
 import server/scenarios { CommandResult, run_command, write_file }
-import ./main
 import ./testing/samples { limits_text, remedies_text }
-
-fn with_tool(scene: fn()) {
-  files: [(Str, [u8])] = [("limits", limits_text), ("remedies", remedies_text)]
-  scenarios.run(main.main, autostart: false, files: files, scene)
-}
+import ./testing/tool { with_tool }
 
 const hall = "room hall width=6000 length=9000 slope=0:1"
 const porch = "landing porch width=2000 length=2000 slope=1:60"

@@ -5,7 +5,9 @@ import ./route { Route }
 import ./site { Spot }
 import ./testing/drawn { Case }
 import ./testing/plan_model { Score }
-import ./testing/samples { county_limits, county_remedies, good_door, ramp, site_with }
+import ./testing/samples {
+  county_limits, county_remedies, door, garden, landing, level, ramp, site_with, steps,
+}
 
 fn used_at(spot: Spot, items: [Item], case: Case) -> List<Remedy> {
   case.remedies.filter(remedy => items.has(Item { spot, remedy: remedy.name }))
@@ -163,33 +165,14 @@ test "an item that's needed on the way out is used on the way in too, if that's 
   planned = plan_with([
     "junction yard",
     ramp("round lot yard", 10),
-    "door in yard hall {good_door} voting_day=one_way",
-    "steps front lot hall width=915 rise=100",
+    door("in yard hall", "one_way"),
+    curb("front lot hall"),
   ])
   expect (planned.plan.items.size, planned.plan.route.links.size) == (1, 2)
   expect not planned.is_cut_short
 }
 
-fn level(name_and_ends: Str) -> Text {
-  "path {name_and_ends} width=915 rise=0 run=9 cross_slope=0:1"
-}
-
-fn curb(name_and_ends: Str) -> Text { "steps {name_and_ends} width=915 rise=100" }
-
-// A square of crossing links, from g0_0 on.
-fn garden(size: Int, link: fn(Str) -> Text) -> List<Text> {
-  var lines = List<Text>()
-  for y in 0..size {
-    for x in 0..size {
-      here = "g{y}_{x}"
-      lines.push("junction {here}")
-      if y > 0 { lines.push(link("n{y}_{x} g{y - 1}_{x} {here}")) }
-      if x > 0 { lines.push(link("w{y}_{x} g{y}_{x - 1} {here}")) }
-    }
-  }
-
-  lines
-}
+fn curb(name_and_ends: Str) -> Text { steps(name_and_ends, 100) }
 
 // Links in a row from the lot to the hall, through the junctions j1, j2 and so on.
 fn row(size: Int, link: fn(Str) -> Text) -> List<Text> {
@@ -211,13 +194,13 @@ test "a garden of steps off to the side doesn't put the best plan in doubt" {
 }
 
 test "the choices of a longer ramp that isn't needed don't multiply" {
-  planned = plan_with(row(36, ends => "door {ends} width=815 threshold=20 voting_day=unlocked"))
+  planned = plan_with(row(36, ends => door(ends, threshold: 20)))
   expect planned.plan.items.all(item => item.remedy == "Threshold ramp")
   expect (planned.plan.items.size, planned.is_cut_short) == (36, false)
 }
 
 test "one of very many plans that tie is known to be the best" {
-  gates = garden(12, ends => "door {ends} {good_door} voting_day=locked")
+  gates = garden(12, ends => door(ends, "locked"))
   planned = plan_with(gates + [level("in lot g0_0"), level("out g11_11 hall")])
   expect (planned.plan.items.size, planned.is_cut_short) == (22, false)
 }
@@ -225,8 +208,8 @@ test "one of very many plans that tie is known to be the best" {
 test "a plaza with a landing behind a gate at each crossing has no plan" {
   var lines = garden(30, level) + [ramp("lower lot g0_0", 700), ramp("upper g29_29 hall", 700)]
   for at in 0..900 {
-    gate = "door gate{at} g{at / 30}_{at % 30} bench{at} {good_door} voting_day=locked"
-    lines += ["landing bench{at} {samples.good_floor}", gate]
+    gate = door("gate{at} g{at / 30}_{at % 30} bench{at}", "locked")
+    lines += [landing("bench{at}"), gate]
   }
 
   site = site_with(lines.join("\n"))

@@ -1,7 +1,7 @@
 import ./lines { InputError }
 import ./site { LinkId, PlaceId }
 import ./testing/drawn { Case }
-import ./testing/samples { county_limits, site_with }
+import ./testing/samples { county_limits, site_with, spots_of }
 import ./testing/writer
 
 // Whether a remedy removes the first fault of a link, or of a place if there's no link.
@@ -130,11 +130,6 @@ test "any remedies are read as they were written" (
   }
 
   expect parse(writer.remedies_file(listed, seed)) == listed
-}
-
-fn spots_of(site: Site) -> List<Spot> {
-  List.filled_by(site.places.size, at => Spot.place(PlaceId(at)))
-    + List.filled_by(site.links.size, at => Spot.link(LinkId(at)))
 }
 
 // All that any route could meet there. A remedy doesn't depend on a missing landing's numbers.

@@ -1,9 +1,6 @@
-import ./effort { Budget }
-import ./testing/samples { county_limits, county_remedies, good_door, good_floor, ramp, site_with }
-import ./verdict
-
-fn report_on(site: Site, remedies: [Remedy] = []) -> Text {
-  text(site, "file", verdict.of(site, county_limits(), remedies), county_limits(), remedies)
+import ./effort { Budget, Effort }
+import ./testing/samples {
+  county_limits, county_remedies, good_door, good_floor, ramp, report_on, site_with,
 }
 
 test "each kind of barrier says what's wrong, and by how much" {
@@ -34,7 +31,7 @@ test "each kind of barrier says what's wrong, and by how much" {
 test "a slope and its limit are each shown in the form that they were written in" {
   limits = limits.parse(samples.limits_text.replace("max_slope=1:12", "max_slope=8.30%"))
   site = site_with("ramp low lot hall width=915 rise=100 run=1200 cross_slope=3.50%")
-  expect text(site, "file", verdict.of(site, limits), limits, []).cut_text("    Leave\n").1 == """
+  expect report_on(site, limits: limits).cut_text("    Leave\n").1 == """
       2 barriers:
         1. ramp "low": slope is 100:1200, steeper than the maximum of 8.3%
         2. ramp "low": cross slope is 3.5%, steeper than the maximum of 1:48
@@ -99,14 +96,15 @@ test "a room that's too small to be a landing gets the remedy that makes it one"
     {ramp("low lot lobby", 500)}
     {ramp("high lobby hall", 500)}
     """)
-  outcome = verdict.of(site, limits, county_remedies())
-  expect text(site, "file", outcome, limits, county_remedies()).cut_text("    Leave\n").1 == """
+  expect report_on(site, county_remedies(), limits).cut_text("    Leave\n").1 == """
       1 barrier:
         1. room "lobby": needs a landing, as the rise between landings is 1000 mm, over the maximum of 760 mm
            Remedy: Move the tables and chairs
 
     """
 }
+
+const hurried = Effort.limited(Budget { choosing: 0 })
 
 test "a route that may not have the fewest barriers says so" {
   site = site_with("""
@@ -115,8 +113,7 @@ test "a route that may not have the fewest barriers says so" {
     door b porch hall width=1 threshold=0 voting_day=one_way
     door main lot hall width=1 threshold=99 voting_day=unlocked
     """)
-  hurried = verdict.of(site, county_limits(), effort: :limited(Budget { choosing: 0 }))
-  expect text(site, "file", hurried, county_limits(), []).starts_with("""
+  expect report_on(site, effort: hurried).starts_with("""
     FAIL Sample (file)
       There were too many routes to try them all, which --exhaustive does.
       Every route has at least 2 barriers. The best one found:
@@ -131,8 +128,7 @@ test "a route that has the fewest barriers says so if it may have lost a tie on 
     door gate lot bend width=800 threshold=0 voting_day=unlocked
     {ramp("high bend hall", 500)}
     """)
-  hurried = verdict.of(site, county_limits(), county_remedies(), :limited(Budget { choosing: 0 }))
-  report = text(site, "file", hurried, county_limits(), county_remedies())
+  report = report_on(site, county_remedies(), effort: hurried)
   expect report.contains("1 barrier:") and report.contains("No listed remedy applies.")
   expect report.contains("too many routes to try them all")
   expect report_on(site, county_remedies()).contains("Remedy: Offset hinges")

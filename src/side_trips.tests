@@ -1,35 +1,17 @@
 // Sites with two ramps that need a landing between them, which may or may not be on the way.
 import ./effort { Budget, Effort, usual_effort }
-import ./report
 import ./survey
 import ./testing/samples {
-  county_limits, county_remedies, good_door, good_floor, good_parking, ramp,
+  county_limits, county_remedies, door, garden, good_floor, landing, level, ramp, report_on,
+  survey_with,
 }
-import ./verdict
 
-fn report_on(lines: [Text], check_ins: Str = "hall", effort: Effort = usual_effort) -> Text {
-  site = survey.parse("""
-    site Church
-    arrive lot
-    check_in {check_ins}
-    vote hall
-    parking lot {good_parking}
-    room hall {good_floor}
-    {lines.join("\n")}
-    """)
+fn church_report(lines: [Text], check_ins: Str = "hall", effort: Effort = usual_effort) -> Text {
+  site = survey.parse(survey_with(lines.join("\n"), "Church", check_ins))
   var limits = county_limits()
   limits.room.min_length = 1200  // So a room can be too small to be a landing.
-  outcome = verdict.of(site, limits, county_remedies(), effort)
-  report.text(site, "file", outcome, limits, county_remedies())
+  report_on(site, county_remedies(), limits, effort)
 }
-
-fn level(name_and_ends: Str) -> Text {
-  "path {name_and_ends} width=1200 rise=0 run=6000 cross_slope=1:60"
-}
-
-fn door(name_and_ends: Str) -> Text { "door {name_and_ends} {good_door} voting_day=unlocked" }
-
-fn landing(name: Str) -> Text { "landing {name} {good_floor}" }
 
 fn hill() -> List<Text> {
   [
@@ -45,24 +27,9 @@ fn hill() -> List<Text> {
 fn back_way() -> List<Text> {
   [
     landing("terrace"),
-    "door exit hall terrace {good_door} voting_day=one_way",
+    door("exit hall terrace", "one_way"),
     "path drive terrace lot width=1200 rise=1400 run=28000 cross_slope=1:60",
   ]
-}
-
-// A square of crossing paths, from g0_0 on.
-fn garden(size: Int, is_landing: fn(Int, Int) -> Bool) -> List<Text> {
-  var lines = List<Text>()
-  for y in 0..size {
-    for x in 0..size {
-      here = "g{y}_{x}"
-      lines.push(if is_landing(y, x) { landing(here) } else { "junction {here}" })
-      if y > 0 { lines.push(level("n{y}_{x} g{y - 1}_{x} {here}")) }
-      if x > 0 { lines.push(level("w{y}_{x} g{y}_{x - 1} {here}")) }
-    }
-  }
-
-  lines
 }
 
 const bend_needs_a_landing = """
@@ -89,22 +56,22 @@ const hill_report = """
   """
 
 test "going out to a landing and back doesn't help" {
-  expect report_on(hill()) == hill_report
-  expect report_on(hill() + [landing("patio"), level("side bend patio")]) == hill_report
+  expect church_report(hill()) == hill_report
+  expect church_report(hill() + [landing("patio"), level("side bend patio")]) == hill_report
 }
 
 test "going round a loop through a landing doesn't help" {
   paths = [level("out bend patio"), level("across patio gate"), level("back gate bend")]
-  expect report_on(hill() + [landing("patio"), "junction gate"] + paths) == hill_report
+  expect church_report(hill() + [landing("patio"), "junction gate"] + paths) == hill_report
 }
 
 test "a garden of crossing paths off to the side doesn't help" {
-  paths = garden(8, (y, x) => (y + x) % 3 == 2)
-  expect report_on(hill() + [level("side bend g0_0")] + paths) == hill_report
+  paths = garden(8, level, (y, x) => (y + x) % 3 == 2)
+  expect church_report(hill() + [level("side bend g0_0")] + paths) == hill_report
 }
 
 test "a longer way through a landing is a good route" {
-  expect report_on([
+  expect church_report([
     "junction top",
     "junction foot",
     landing("patio"),
@@ -144,7 +111,7 @@ test "different parts may use the same place, so a check-in to the side helps on
           door "front" to room "hall"
         Vote
     """
-  expect report_on(one_door + back_way(), check_ins: "office") == """
+  expect church_report(one_door + back_way(), check_ins: "office") == """
     PASS Church (file)
       Route:
     {way_in}
@@ -153,7 +120,7 @@ test "different parts may use the same place, so a check-in to the side helps on
         Leave
 
     """
-  expect report_on(one_door, check_ins: "office") == """
+  expect church_report(one_door, check_ins: "office") == """
     FAIL Church (file)
       Route with the fewest barriers:
     {way_in}
@@ -173,7 +140,7 @@ test "a voter may pass through one check-in room to use another" {
     door("side nook office"),
     ramp("upper nook hall", 700),
   ]
-  expect report_on(rooms + back_way(), check_ins: "nook office") == """
+  expect church_report(rooms + back_way(), check_ins: "nook office") == """
     PASS Church (file)
       Route:
         Arrive at parking "lot"
@@ -197,39 +164,40 @@ fn two_ramps(top: Str, foot: Str) -> List<Text> {
 fn link_count(report: Str) -> Int { report.lines().count(line => line.contains("\" to ")) }
 
 test "a garden is still off to the side if steps lead out of it" {
-  paths = garden(20, (y, x) => (y + x) % 3 == 2)
+  paths = garden(20, level, (y, x) => (y + x) % 3 == 2)
   ways: List<Text> = [
     level("side bend g0_0"),
     "steps far g19_19 lot rise=700",
     "steps near g19_19 porch",
   ]
-  report = report_on(hill() + paths + ways)
+  report = church_report(hill() + paths + ways)
   expect report.contains("Route with the fewest barriers:") and report.contains("  1 barrier:")
 }
 
 test "the shortest way through a garden's far corner is found, of very many that tie" {
-  report = report_on(two_ramps("g0_0", "g0_1") + garden(30, (y, x) => y == 29 and x == 29))
+  report =
+    church_report(two_ramps("g0_0", "g0_1") + garden(30, level, (y, x) => y == 29 and x == 29))
   expect report.starts_with("PASS") and link_count(report) == 2 * (1 + 58 + 57 + 1)
 }
 
 test "a plaza with a landing beside every crossing has none on the way" {
-  var lines = two_ramps("g0_0", "g7_7") + garden(8, (_, _) => false)
+  var lines = two_ramps("g0_0", "g7_7") + garden(8, level)
   for at in 0..64 {
     lines += [landing("bench{at}"), level("to{at} g{at / 8}_{at % 8} bench{at}")]
   }
 
-  report = report_on(lines)
+  report = church_report(lines)
   expect report.contains("Route with the fewest barriers:") and report.contains("  1 barrier:")
 }
 
 test "landings beside a plaza don't slow the search for a way through one that's of no use" {
-  var lines = two_ramps("g11_11", "g10_11") + garden(12, (_, _) => false)
+  var lines = two_ramps("g11_11", "g10_11") + garden(12, level)
   lines += [landing("corner"), level("in g0_0 corner"), ramp("out corner g0_1", 300)]
   for at in 0..144 by 5 {
     lines += [landing("bench{at}"), level("to{at} g{at / 12}_{at % 12} bench{at}")]
   }
 
-  report = report_on(lines)
+  report = church_report(lines)
   expect report.contains("Route with the fewest barriers:") and report.contains("  1 barrier:")
 }
 
@@ -251,7 +219,7 @@ test "the choices at a row of side trips don't multiply" {
     }
   }
 
-  report = report_on(lines)
+  report = church_report(lines)
   expect report.starts_with("PASS") and link_count(report) == 2 * (2 + 40 * 6)
 }
 
@@ -265,10 +233,10 @@ test "a search that's cut short shows no side trip, and says how good a route co
     level("side bend patio"),
     ramp("upper bend hall", 700),
   ]
-  hurried = report_on(lines, effort: :limited(Budget { choosing: 0 }))
+  hurried = church_report(lines, effort: :limited(Budget { choosing: 0 }))
   expect hurried.contains("Every route has at least 1 barrier. The best one found:")
   expect hurried.contains("  2 barriers:") and not hurried.contains("patio")
-  expect report_on(lines).contains("Route with the fewest barriers:")
+  expect church_report(lines).contains("Route with the fewest barriers:")
 }
 
 test "a search that's cut short doesn't pass a check-in room and come back to it" {
@@ -285,8 +253,9 @@ test "a search that's cut short doesn't pass a check-in room and come back to it
     door("back nook yard"),
     ramp("upper nook hall", 700),
   ]
-  report =
-    report_on(lines, check_ins: "nook", effort: :limited(Budget { choosing: each(0..40) * 2000 }))
+  report = church_report(lines, check_ins: "nook", effort: :limited(Budget {
+    choosing: each(0..40) * 2000,
+  }))
 
   expect report.starts_with("FAIL") and not report.contains("patio") and not report.contains("yard")
 }

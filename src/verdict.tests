@@ -1,6 +1,6 @@
 import ./effort { Budget, Effort }
 import ./faults { Fault }
-import ./testing/samples { county_limits, good_door, ramp, site_with }
+import ./testing/samples { county_limits, door, garden, ramp, site_with }
 
 // Each barrier, with the name of its place or link.
 fn barriers_of(lines: [Text]) -> List<(Text, Fault)> {
@@ -34,7 +34,7 @@ test "barriers are named once each, in the order that they're met" {
 
 test "a way in with no way out fails, and so does the reverse" {
   ends = each("lot hall", "hall lot")
-  expect barriers_of(["door main {ends} {good_door} voting_day=one_way"]) == [("main", :wrong_way)]
+  expect barriers_of([door("main {ends}", "one_way")]) == [("main", :wrong_way)]
 }
 
 test "ramps that are fine alone need a landing between them" {
@@ -43,10 +43,7 @@ test "ramps that are fine alone need a landing between them" {
 }
 
 test "neither a level path nor a door stands in for a landing" {
-  level = each(
-    "path flat p q width=2000 rise=0 run=9000 cross_slope=0:1",
-    "door gate p q {good_door} voting_day=unlocked",
-  )
+  level = each("path flat p q width=2000 rise=0 run=9000 cross_slope=0:1", door("gate p q"))
   lines = ["junction p", "junction q", ramp("low lot p", 400), level, ramp("high q hall", 400)]
   expect barriers_of(lines).map(((_, fault)) => fault) == [:no_landing(800, 760)]
 }
@@ -78,13 +75,7 @@ test "a site that isn't connected fails" {
 }
 
 test "an exhaustive search doesn't try every route through a yard that leads nowhere" {
-  var lines: List<Text> = ["steps curb lot p0"]
-  for at in 0..36 {
-    lines.push("junction p{at}")
-    if at % 6 > 0 { lines.push("steps east{at} p{at - 1} p{at}") }
-    if at >= 6 { lines.push("steps north{at} p{at - 6} p{at}") }
-  }
-
+  lines = garden(6, ends => "steps {ends}") + ["steps curb lot g0_0"]
   expect of(site_with(lines.join("\n")), county_limits(), [], :exhaustive)
     == :unconnected(:to_check_in)
 }

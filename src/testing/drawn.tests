@@ -8,7 +8,7 @@ import /src/site {
   Door, Feature, Floor, Link, LinkKind, Lock, Parking, Place, PlaceId, PlaceKind, Site, Steps, Way,
 }
 import /src/slope { Slope }
-import ./samples { county_limits, county_remedies, good_door, good_floor, ramp, site_with }
+import ./samples { county_limits, county_remedies, level, ramp, site_with }
 
 pub data Case { limits: Limits, remedies: List<Remedy>, site: Site }
 
@@ -56,7 +56,6 @@ pub fn hillside(seed: Int, most_places: Int) -> Case {
 // landings, and a route that goes through one can easily block its own way.
 pub fn plaza(seed: Int) -> Case {
   var dice = Dice { rng: random.new(seed), trouble: 0.0 }
-  level = "width=915 rise=0 run=9 cross_slope=0:1"
   var lines: List<Text> = [
     ramp("lower lot p{dice.between(0, 11)}", 700),
     ramp("upper p{dice.between(0, 11)} hall", 700),
@@ -64,18 +63,18 @@ pub fn plaza(seed: Int) -> Case {
 
   for at in 0..12 {
     lines.push("junction p{at}")
-    if at % 3 > 0 { lines.push("path east{at} p{at - 1} p{at} {level}") }
-    if at >= 3 { lines.push("path north{at} p{at - 3} p{at} {level}") }
+    if at % 3 > 0 { lines.push(level("east{at} p{at - 1} p{at}")) }
+    if at >= 3 { lines.push(level("north{at} p{at - 3} p{at}")) }
   }
 
   for n in 0..dice.between(1, 3) {
     at = dice.between(0, 8)
     ends = "on{n} {dice.one_of<Text>(["patio{n} p{at + 3}", "p{at + 3} patio{n}"])}"
-    lines += ["landing patio{n} {good_floor}", "path to{n} p{at} patio{n} {level}"]
+    lines += [samples.landing("patio{n}"), level("to{n} p{at} patio{n}")]
     lines.push(dice.one_of<Text>([
       ramp(ends, 200),
-      "door {ends} {good_door} voting_day=one_way",
-      "steps {ends} width=915 rise=100",
+      samples.door(ends, "one_way"),
+      samples.steps(ends, 100),
     ]))
   }
 

@@ -7,6 +7,7 @@ import /src/site { Feature, LinkId, PlaceId, Spot }
 import /src/slope { Length }
 import ./drawn { Case }
 import ./route_model { Edge, Stop, World, free }
+import ./samples { spots_of }
 
 const closed = (1, 1)
 
@@ -84,11 +85,6 @@ pub fn state_of(spot: Spot, used: [Remedy], case: Case) -> State {
   }
 }
 
-fn spots_of(case: Case) -> List<Spot> {
-  List.filled_by(case.site.places.size, at => Spot.place(PlaceId(at)))
-    + List.filled_by(case.site.links.size, at => Spot.link(LinkId(at)))
-}
-
 // `states` has the places, and then the links.
 fn fewest_links(states: [State], case: Case) -> Int? {
   site = case.site
@@ -149,7 +145,7 @@ fn ideal(choices: [Choice]) -> State {
 
 // The best plan's score, or none if no set of items opens the site.
 pub fn best_score(case: Case) -> Score? {
-  choices = spots_of(case).map(spot => choices_at(spot, case))
+  choices = spots_of(case.site).map(spot => choices_at(spot, case))
   var best: Score? = none, states = choices.map(it => ideal(it))
   try_choices(0, (0, 0), choices, edit states, edit best, case)
   best
