@@ -1,21 +1,29 @@
 // Runs the real main with --plan, on the cases that the owner gave.
 import server/scenarios { CommandResult, run_command, write_file }
-import ./testing/samples { limits_text, remedies_text }
+import ./testing/samples {
+  door, good_floor, landing, level, limits_text, ramp, remedies_text, steps, survey_with,
+}
 import ./testing/tool { with_tool }
 
-const hall = "room hall width=6000 length=9000 slope=0:1"
-const porch = "landing porch width=2000 length=2000 slope=1:60"
-const walk = "path walk lot porch width=1500 rise=0 run=9000 cross_slope=1:60"
-
-// Each of these lines is added to a survey that has a good parking space.
-fn survey(lines: [Str]) -> Text {
-  "site Sample\narrive lot\ncheck_in hall\nvote hall\n"
-    + "parking lot width=2500 aisle=1600 slope=1:60\n{lines.join("\n")}"
+fn front(width: Int = 900, threshold: Int = 0) -> Text {
+  door("front porch hall", width: width, threshold: threshold)
 }
 
+// A survey whose voters go from the lot to a porch by `approach`, and then into the hall.
+fn with_porch(
+  approach: Str = level("walk lot porch"),
+  entrance: Str = front(),
+  hall: Str = good_floor,
+) -> Text {
+  survey_with("{landing("porch")}\n{approach}\n{entrance}", hall: hall)
+}
+
+const nothing_added = ""
 const no_plan = "  No plan: the listed remedies can't open this site.\n"
 
-fn plan(heading: Str, items: [Str], arrival: Str, way_in: [(Str, Str)]) -> Text {
+// `way_in` has each link and the place that it leads to. The way out is the same.
+fn plan(items: [Str], way_in: [(Str, Str)], arrival: Str = "lot") -> Text {
+  heading = "{items.size} item{if items.size == 1 { "" } else { "s" }}"
   var text = "  Plan, {heading}:\n", way_out = "", here: Text = "parking \"{arrival}\""
   for at, item in items { text.add("    {at + 1}. {item}\n") }
   text.add("  Route with the plan:\n    Arrive at {here}\n")
@@ -26,6 +34,10 @@ fn plan(heading: Str, items: [Str], arrival: Str, way_in: [(Str, Str)]) -> Text 
   }
 
   text + "    Check in\n    Vote\n{way_out}    Leave\n"
+}
+
+fn porch_plan(items: [Str], approach: Str = `path "walk"`) -> Text {
+  plan(items, [(approach, `landing "porch"`), (`door "front"`, `room "hall"`)])
 }
 
 // --plan adds each site's text to the end of its report, and the summary after the totals. It
@@ -64,31 +76,23 @@ const school = """
   """
 
 test "a plan lists its items as the voter meets them" with scenarios {
+  items: List<Str> = [
+    `parking "accessible space": Cone off the next space`,
+    `steps "curb": 6 ft portable ramp`,
+    `door "main": Threshold ramp`,
+    `door "main": Unlock it, and post a worker there`,
+    `room "corridor": Move the tables and chairs`,
+    `door "gymdoor": Offset hinges`,
+  ]
+  way_in: List<(Str, Str)> = [
+    (`path "crossing"`, `junction "curbfoot"`),
+    (`steps "curb"`, `junction "curbtop"`),
+    (`path "walk"`, `landing "porch"`),
+    (`door "main"`, `room "corridor"`),
+    (`door "gymdoor"`, `room "gym"`),
+  ]
   with_tool(() => {
-    sites: List<(Text, Text)> = [
-      (
-        school,
-        plan(
-          "6 items",
-          [
-            `parking "accessible space": Cone off the next space`,
-            `steps "curb": 6 ft portable ramp`,
-            `door "main": Threshold ramp`,
-            `door "main": Unlock it, and post a worker there`,
-            `room "corridor": Move the tables and chairs`,
-            `door "gymdoor": Offset hinges`,
-          ],
-          "accessible space",
-          [
-            (`path "crossing"`, `junction "curbfoot"`),
-            (`steps "curb"`, `junction "curbtop"`),
-            (`path "walk"`, `landing "porch"`),
-            (`door "main"`, `room "corridor"`),
-            (`door "gymdoor"`, `room "gym"`),
-          ],
-        ),
-      ),
-    ]
+    sites: List<(Text, Text)> = [(school, plan(items, way_in, "accessible space"))]
     expect_plans(sites, [
       "With remedies, 1 can be opened and 0 can't",
       "To bring:",
@@ -103,26 +107,18 @@ test "a plan lists its items as the voter meets them" with scenarios {
 }
 
 test "a plan may take another route than the one with the fewest barriers" with scenarios {
+  site = """
+    {with_porch(steps(`"front steps" lot porch`, 900))}
+    {landing("yard")}
+    path "side walk" lot yard width=1200 rise=100 run=20000 cross_slope=1:60
+    {door("side yard hall", "locked", threshold: 20)}
+    """
+  by_the_side = plan(
+    [`door "side": Threshold ramp`, `door "side": Unlock it, and post a worker there`],
+    [(`path "side walk"`, `landing "yard"`), (`door "side"`, `room "hall"`)],
+  )
   with_tool(() => {
-    sites: List<(Text, Text)> = [
-      (
-        survey([
-          hall,
-          porch,
-          "landing yard width=2000 length=2000 slope=1:60",
-          `steps "front steps" lot porch width=3000 rise=900`,
-          "door front porch hall width=900 threshold=0 voting_day=unlocked",
-          `path "side walk" lot yard width=1200 rise=100 run=20000 cross_slope=1:60`,
-          "door side yard hall width=900 threshold=20 voting_day=locked",
-        ]),
-        plan(
-          "2 items",
-          [`door "side": Threshold ramp`, `door "side": Unlock it, and post a worker there`],
-          "lot",
-          [(`path "side walk"`, `landing "yard"`), (`door "side"`, `room "hall"`)],
-        ),
-      ),
-    ]
+    sites: List<(Text, Text)> = [(site, by_the_side)]
     expect_plans(sites, [
       "With remedies, 1 can be opened and 0 can't",
       "To bring:",
@@ -132,30 +128,24 @@ test "a plan may take another route than the one with the fewest barriers" with 
   })
 }
 
+// The ramp uses up all the rise that's allowed.
+fn door_above_long_ramp(threshold: Int) -> Text {
+  survey_with("""
+    junction top
+    {ramp(`"long ramp" lot top`, 760)}
+    {door("front top hall", threshold: threshold)}
+    """)
+}
+
 test "a remedy that's offered may add too much rise" with scenarios {
+  exempt_ramp = plan(
+    [`door "front": 12 ft portable ramp`],
+    [(`ramp "long ramp"`, `junction "top"`), (`door "front"`, `room "hall"`)],
+  )
   with_tool(() => {
     sites: List<(Text, Text)> = [
-      (
-        survey([
-          hall,
-          "junction top",
-          `ramp "long ramp" lot top width=1000 rise=760 run=9120 cross_slope=1:60`,
-          "door front top hall width=900 threshold=150 voting_day=unlocked",
-        ]),
-        plan("1 item", [`door "front": 12 ft portable ramp`], "lot", [
-          (`ramp "long ramp"`, `junction "top"`),
-          (`door "front"`, `room "hall"`),
-        ]),
-      ),
-      (
-        survey([
-          hall,
-          "junction top",
-          `ramp "long ramp" lot top width=1000 rise=760 run=9120 cross_slope=1:60`,
-          "door front top hall width=900 threshold=200 voting_day=unlocked",
-        ]),
-        no_plan,
-      ),
+      (door_above_long_ramp(threshold: 150), exempt_ramp),
+      (door_above_long_ramp(threshold: 200), no_plan),
     ]
     expect_plans(sites, [
       "With remedies, 1 can be opened and 1 can't",
@@ -171,37 +161,13 @@ test "one enlargement may remove two barriers, but two don't add up" with scenar
     write_file("remedies", "enlarge \"Fold the screen\" for=room width=600\n{remedies_text}{more}")
     sites: List<(Text, Text)> = [
       (
-        survey([
-          "room hall width=1000 length=1200 slope=0:1",
-          porch,
-          walk,
-          "door front porch hall width=900 threshold=0 voting_day=unlocked",
-        ]),
-        plan("1 item", [`room "hall": Move the tables and chairs`], "lot", [
-          (`path "walk"`, `landing "porch"`),
-          (`door "front"`, `room "hall"`),
-        ]),
+        with_porch(hall: "width=1000 length=1200 slope=0:1"),
+        porch_plan([`room "hall": Move the tables and chairs`]),
       ),
+      (with_porch(entrance: front(width: 740)), no_plan),
       (
-        survey([
-          hall,
-          porch,
-          walk,
-          "door front porch hall width=740 threshold=0 voting_day=unlocked",
-        ]),
-        no_plan,
-      ),
-      (
-        survey([
-          hall,
-          porch,
-          walk,
-          "door front hall porch width=900 threshold=0 voting_day=one_way",
-        ]),
-        plan("1 item", [`door "front": Unlock it, and post a worker there`], "lot", [
-          (`path "walk"`, `landing "porch"`),
-          (`door "front"`, `room "hall"`),
-        ]),
+        with_porch(entrance: door("front hall porch", "one_way")),
+        porch_plan([`door "front": Unlock it, and post a worker there`]),
       ),
     ]
     expect_plans(sites, [
@@ -215,48 +181,34 @@ test "one enlargement may remove two barriers, but two don't add up" with scenar
 
 test "a room can be made a landing, and a portable ramp leaves a link's other barriers"
     with scenarios {
+  small_lobby = survey_with("""
+    junction foot
+    room lobby width=1300 length=1300 slope=0:1
+    {landing("porch")}
+    {ramp("lower lot foot", 500)}
+    {door("outer foot lobby")}
+    {ramp("upper lobby porch", 500)}
+    {door("inner porch hall")}
+    """)
+  larger_lobby = plan(
+    [`room "lobby": Move the tables and chairs`],
+    [
+      (`ramp "lower"`, `junction "foot"`),
+      (`door "outer"`, `room "lobby"`),
+      (`ramp "upper"`, `landing "porch"`),
+      (`door "inner"`, `room "hall"`),
+    ],
+  )
+  apron = "path apron lot porch width=1500 rise=120 run=1200"
   with_tool(() => {
     write_file("limits", limits_text.replace("1525  min_length=1525", "1200  min_length=1200"))
     sites: List<(Text, Text)> = [
+      (small_lobby, larger_lobby),
       (
-        survey([
-          hall,
-          "junction foot",
-          "room lobby width=1300 length=1300 slope=0:1",
-          porch,
-          "ramp lower lot foot width=1000 rise=500 run=6000 cross_slope=1:60",
-          "door outer foot lobby width=900 threshold=0 voting_day=unlocked",
-          "ramp upper lobby porch width=1000 rise=500 run=6000 cross_slope=1:60",
-          "door inner porch hall width=900 threshold=0 voting_day=unlocked",
-        ]),
-        plan("1 item", [`room "lobby": Move the tables and chairs`], "lot", [
-          (`ramp "lower"`, `junction "foot"`),
-          (`door "outer"`, `room "lobby"`),
-          (`ramp "upper"`, `landing "porch"`),
-          (`door "inner"`, `room "hall"`),
-        ]),
+        with_porch("{apron} cross_slope=1:60"),
+        porch_plan([`path "apron": 6 ft portable ramp`], `path "apron"`),
       ),
-      (
-        survey([
-          hall,
-          porch,
-          "path apron lot porch width=1500 rise=120 run=1200 cross_slope=1:60",
-          "door front porch hall width=900 threshold=0 voting_day=unlocked",
-        ]),
-        plan("1 item", [`path "apron": 6 ft portable ramp`], "lot", [
-          (`path "apron"`, `landing "porch"`),
-          (`door "front"`, `room "hall"`),
-        ]),
-      ),
-      (
-        survey([
-          hall,
-          porch,
-          "path apron lot porch width=1500 rise=120 run=1200 cross_slope=1:30",
-          "door front porch hall width=900 threshold=0 voting_day=unlocked",
-        ]),
-        no_plan,
-      ),
+      (with_porch("{apron} cross_slope=1:30"), no_plan),
     ]
     expect_plans(sites, [
       "With remedies, 2 can be opened and 1 can't",
@@ -274,69 +226,28 @@ fn stocked_remedies() -> Text {
     .replace("run=3640", "run=3640 stock=0")
 }
 
+fn with_curb(rise: Int, entrance: Str = front()) -> Text {
+  with_porch(steps("curb lot porch", rise), entrance)
+}
+
+fn curb_plan(items: [Str]) -> Text { porch_plan(items, `steps "curb"`) }
+
 test "what to bring is totaled over the plans, and held against the stock" with scenarios {
   with_tool(() => {
     write_file("remedies", stocked_remedies())
     sites: List<(Text, Text)> = [
+      (with_porch(), nothing_added),
       (
-        survey([
-          hall,
-          porch,
-          walk,
-          "door front porch hall width=900 threshold=0 voting_day=unlocked",
-        ]),
-        "",
+        with_curb(150, front(threshold: 20)),
+        curb_plan([`steps "curb": 6 ft portable ramp`, `door "front": Threshold ramp`]),
       ),
       (
-        survey([
-          hall,
-          porch,
-          "steps curb lot porch width=2000 rise=150",
-          "door front porch hall width=900 threshold=20 voting_day=unlocked",
-        ]),
-        plan(
-          "2 items",
-          [`steps "curb": 6 ft portable ramp`, `door "front": Threshold ramp`],
-          "lot",
-          [(`steps "curb"`, `landing "porch"`), (`door "front"`, `room "hall"`)],
-        ),
+        with_curb(100, front(width: 790)),
+        curb_plan([`steps "curb": 6 ft portable ramp`, `door "front": Offset hinges`]),
       ),
-      (
-        survey([
-          hall,
-          porch,
-          "steps curb lot porch width=2000 rise=100",
-          "door front porch hall width=790 threshold=0 voting_day=unlocked",
-        ]),
-        plan(
-          "2 items",
-          [`steps "curb": 6 ft portable ramp`, `door "front": Offset hinges`],
-          "lot",
-          [(`steps "curb"`, `landing "porch"`), (`door "front"`, `room "hall"`)],
-        ),
-      ),
-      (
-        survey([
-          hall,
-          porch,
-          "steps curb lot porch width=2000 rise=300",
-          "door front porch hall width=900 threshold=0 voting_day=unlocked",
-        ]),
-        plan("1 item", [`steps "curb": 12 ft portable ramp`], "lot", [
-          (`steps "curb"`, `landing "porch"`),
-          (`door "front"`, `room "hall"`),
-        ]),
-      ),
-      (
-        survey([
-          hall,
-          porch,
-          "steps curb lot porch width=2000 rise=150",
-          "door front porch hall width=900 threshold=? voting_day=unlocked",
-        ]),
-        no_plan,
-      ),
-      (survey([hall, porch, walk]), no_plan),
+      (with_curb(300), curb_plan([`steps "curb": 12 ft portable ramp`])),
+      (with_curb(150, front().replace("threshold=0", "threshold=?")), no_plan),
+      (with_porch(entrance: ""), no_plan),
     ]
     expect_plans(sites, [
       "With remedies, 3 can be opened and 2 can't",
@@ -353,16 +264,8 @@ test "a site that passes or can't be checked gets no plan, and isn't counted" wi
   with_tool(() => {
     write_file("remedies", stocked_remedies())
     sites: List<(Text, Text)> = [
-      (
-        survey([
-          hall,
-          porch,
-          walk,
-          "door front porch hall width=900 threshold=0 voting_day=unlocked",
-        ]),
-        "",
-      ),
-      ("site Bad\nstairs a b c\n", ""),
+      (with_porch(), nothing_added),
+      ("site Bad\nstairs a b c\n", nothing_added),
     ]
     expect_plans(sites, ["With remedies, 0 can be opened and 0 can't"])
   })
