@@ -1,4 +1,6 @@
-import ./testing/samples { limits_text }
+import server/scenarios { CommandResult, run_command, write_file }
+import ./testing/samples { limits_text, survey_with }
+import ./testing/tool { with_tool }
 import ./testing/writer
 
 fn one_in(run: slope.Run) -> Slope { Slope { rise: 1, run } }
@@ -94,4 +96,43 @@ test "each limit that's a slope is accepted just when it's no steeper than 1:1" 
       expect is_accepted
     }
   }
+}
+
+const steep_ramp = "ramp front lot hall width=1000 rise=450 run=900 cross_slope=0%"
+
+test "a limit that's steeper than 1:1 stops the run, and lets no steep ramp pass" with scenarios {
+  (from, key, value, line) = each(
+    ("max_slope=1:12", "max_slope", "12:1", 6),
+    ("exempt_up_to=1:20", "exempt_up_to", "100.01%", 8),
+  )
+  with_tool(() => {
+    write_file("limits", limits_text.replace(from, "{key}={value}"))
+    write_file("steep", survey_with(steep_ramp, name: "Steep"))
+    expect run_command("--limits limits steep") == CommandResult {
+      exit_code: 2,
+      stderr: "pollcheck: limits:{line}: {key} can't be steeper than 1:1 (100%), "
+        + "and {value} is. A slope is rise:run, such as 1:12\n",
+    }
+  })
+}
+
+test "a limit may be just 1:1, and a survey may have any slope" with scenarios {
+  with_tool(() => {
+    steepest = "max_slope=1:1 max_cross_slope=100%"
+    write_file("limits", limits_text.replace("max_slope=1:12   max_cross_slope=1:48", steepest))
+    write_file("steep", survey_with(steep_ramp, name: "Steep"))
+    write_file(
+      "wall",
+      survey_with(steep_ramp.replace("rise=450 run=900", "slope=12:1 run=50"), name: "Wall"),
+    )
+    result = run_command("--limits limits steep wall")
+    expect result.exit_code == 1 and result.stdout.starts_with("PASS Steep")
+    expect result.stdout.ends_with("""
+        1 barrier:
+          1. ramp "front": slope is 12:1, steeper than the maximum of 1:1
+
+      1 passed, 1 failed
+
+      """)
+  })
 }

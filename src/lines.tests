@@ -1,3 +1,7 @@
+import server/scenarios { CommandResult, run_command, write_file }
+import ./testing/samples { limits_text, remedies_text, survey_with }
+import ./testing/tool { with_tool }
+
 test "a line has a keyword, names and fields" {
   lines =
     parse("\u{feff}# notes\r\n\r\n  door \"Café #2 = side\"\ta b width=850 threshold=? # ok\r\n")
@@ -32,6 +36,17 @@ test "however its lines end, a file is read in full or refused" {
   }
 
   expect read.map(line => line.names) == parse(file.join("\n")).map(line => line.names)
+}
+
+test "remedies whose lines end in a bare CR are refused, and not read as one comment"
+    with scenarios {
+  with_tool(() => {
+    write_file("old", remedies_text.replace("\n", "\r"))
+    expect run_command("--limits limits --remedies old grange") == CommandResult {
+      exit_code: 2,
+      stderr: "pollcheck: old:1: a line has to end with LF or CR LF\n",
+    }
+  })
 }
 
 test "a value that isn't a whole number is refused, and not taken as missing" {
@@ -84,4 +99,46 @@ test "no word is dropped unless a # that stands alone comes before it" {
 test "a # right after a closing quote begins a comment only if it stands alone" {
   expect parse(`room "a"# 2`)[0].names == ["a"]
   expect parse(`room "a"#2`) fails InputError { line_number: 1, .. }
+}
+
+const annex = """
+  room "hall #2" width=5000 length=5000 slope=0%
+  door door#1 lot hall width=900 threshold=0 voting_day=unlocked
+  steps stairs hall "hall #2" width=1200 rise=450
+  """
+
+const stray_hash =
+  "a comment needs a space after its #. Quote the name if '#2' is part of one, or add a space\n"
+
+test "a name that isn't quoted doesn't lose its #2 to a comment" with scenarios {
+  with_tool(() => {
+    write_file("bare", survey_with(annex, name: "Annex").replace("vote hall", "vote hall #2"))
+    expect run_command("--limits limits bare") == CommandResult {
+      exit_code: 2,
+      stdout: "0 passed, 0 failed, 1 couldn't be checked\n",
+      stderr: "pollcheck: bare:4: {stray_hash}",
+    }
+
+    write_file("remedies", "unlock Key #2 stock=0\n")
+    expect run_command("--limits limits --remedies remedies --plan grange")
+      == CommandResult { exit_code: 2, stderr: "pollcheck: remedies:1: {stray_hash}" }
+
+    write_file("limits", limits_text.replace("exempt_up_to", "#2 exempt_up_to"))
+    expect run_command("--limits limits grange")
+      == CommandResult { exit_code: 2, stderr: "pollcheck: limits:8: {stray_hash}" }
+  })
+}
+
+test "a name may have a #, and a line that begins with one is a comment" with scenarios {
+  with_tool(() => {
+    text = survey_with(annex, name: `"Precinct #12" # was #11`)
+      .replace("arrive lot", "arrive lot #")
+      .replace("check_in hall", "check_in hall #\tby the desk")
+      .replace("vote hall", "  #vote hall\nvote \"hall #2\"")
+    write_file("quoted", "#Surveyed in May\n{text}")
+    result = run_command("--limits limits quoted")
+    expect result.exit_code == 1 and result.stdout.starts_with("FAIL Precinct #12 (quoted)\n")
+    expect result.stdout.contains("door \"door#1\" to room \"hall\"\n    Check in\n")
+    expect result.stdout.contains("steps \"stairs\" to room \"hall #2\"\n    Vote\n")
+  })
 }

@@ -1,7 +1,9 @@
+import server/scenarios { run_command, write_file }
 import ./effort { Budget, Effort }
 import ./testing/samples {
-  county_limits, county_remedies, good_door, good_floor, ramp, report_on, site_with,
+  county_limits, county_remedies, good_door, good_floor, ramp, report_on, site_with, survey_with,
 }
+import ./testing/tool { with_tool }
 
 test "each kind of barrier says what's wrong, and by how much" {
   site = site_with("""
@@ -86,6 +88,39 @@ test "staff are sent to measure steps only if a listed ramp might then fit" {
 
   report = report_on(site_with("steps front lot hall {known}"), remedies.parse(listed))
   expect report.ends_with("a wheelchair can't use steps\n       {expected}\n")
+}
+
+test "a steep slope that's partly measured is told to be measured, if a listed ramp might fit"
+    with scenarios {
+  (link, is_worth_it) = each(
+    ("path apron lot hall slope=20% run=500", true),
+    ("ramp apron lot hall width=915 slope=20%", true),
+    ("path apron lot hall slope=20% run=2000", false),
+    ("path apron lot hall width=914 slope=20%", false),
+    ("path apron lot hall rise=100 run=500", true),
+    ("path apron lot hall slope=10% run=3030", true),
+    ("path apron lot hall slope=10% run=3031", false),
+    ("path apron lot hall slope=6% run=3641", false),
+    // However short it is, its run is at least 1 mm, and the longest ramp climbs 303 mm.
+    ("path apron lot hall slope=303:1", true),
+    ("path apron lot hall slope=304:1", false),
+  )
+  expected = if is_worth_it {
+    "Measure its width and run, to see whether a portable ramp would do."
+  } else {
+    "No listed remedy applies."
+  }
+
+  with_tool(() => {
+    write_file("s", survey_with("{link} cross_slope=5%"))
+    lines = run_command("--limits limits --remedies remedies --plan s").stdout.lines()
+    [.., slope, for_slope, cross_slope, for_cross_slope, plan, _, _, _] =
+      lines.map(it => it.trim()) else panic("the report ends with those")
+    expect slope.contains(": slope is ") and for_slope == expected
+    expect cross_slope.contains(": cross slope is ")
+      and for_cross_slope == "No listed remedy applies."
+    expect plan.starts_with("No plan")
+  })
 }
 
 test "a room that's too small to be a landing gets the remedy that makes it one" {

@@ -1,4 +1,4 @@
-// Runs the real main with --plan, on the cases that the owner gave.
+// What --plan adds to the reports, and the list of what to bring.
 import server/scenarios { CommandResult, run_command, write_file }
 import ./testing/samples {
   door, good_floor, landing, level, limits_text, ramp, remedies_text, steps, survey_with,

@@ -1,4 +1,5 @@
-// Runs the real main on the cases that the owner gave for percents, and for a way's slope.
+// Surveys and limits that have percents, or a slope in place of a rise, from the file to the
+// report.
 import server/scenarios { CommandResult, run_command, write_file }
 import ./testing/samples { door, limits_text, survey_with }
 import ./testing/tool { check, with_tool }
