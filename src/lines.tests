@@ -1,5 +1,5 @@
 import server/scenarios { CommandResult, run_command, write_file }
-import ./testing/samples { limits_text, remedies_text, survey_with }
+import ./testing/samples { door, from_junction, limits_text, remedies_text, survey_with }
 import ./testing/tool { with_tool }
 
 test "a line has a keyword, names and fields" {
@@ -140,5 +140,36 @@ test "a name may have a #, and a line that begins with one is a comment" with sc
     expect result.exit_code == 1 and result.stdout.starts_with("FAIL Precinct #12 (quoted)\n")
     expect result.stdout.contains("door \"door#1\" to room \"hall\"\n    Check in\n")
     expect result.stdout.contains("steps \"stairs\" to room \"hall #2\"\n    Vote\n")
+  })
+}
+
+test "a survey may have a byte-order mark, CR LF, no last line end, and # 2 as a comment"
+    with scenarios {
+  inn = from_junction("Inn", [door("main lot hall")]).replace("vote hall", "vote hall # 2")
+  with_tool(() => {
+    write_file("inn", "\u{feff}" + inn.replace("\n", "\r\n"))
+    stdout = """
+      PASS Inn (inn)
+        Route:
+          Arrive at junction "lot"
+            door "main" to room "hall"
+          Check in
+          Vote
+            door "main" to junction "lot"
+          Leave
+
+      PASS Inn (./inn)
+        Route:
+          Arrive at junction "lot"
+            door "main" to room "hall"
+          Check in
+          Vote
+            door "main" to junction "lot"
+          Leave
+
+      2 passed, 0 failed
+
+      """
+    expect run_command("--limits limits inn ./inn") == CommandResult { stdout }
   })
 }

@@ -78,6 +78,16 @@ test "nothing is checked if the remedies can't be read" with scenarios {
   })
 }
 
+test "nothing is checked if the remedies have a mistake" with scenarios {
+  with_tool(() => {
+    write_file("remedies", "ramp Short width=915 run=305 stock=2\nunlock Key stock=?\n")
+    expect run_command("--limits limits --remedies remedies library") == CommandResult {
+      exit_code: 2,
+      stderr: "pollcheck: remedies:2: stock has to be a whole number with no sign, not '?'\n",
+    }
+  })
+}
+
 test "nothing is checked without good limits" with scenarios {
   with_tool(() => {
     write_file("empty", "")

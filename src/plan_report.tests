@@ -1,7 +1,8 @@
 // What --plan adds to the reports, and the list of what to bring.
 import server/scenarios { CommandResult, run_command, write_file }
 import ./testing/samples {
-  door, good_floor, landing, level, limits_text, ramp, remedies_text, steps, survey_with,
+  door, from_junction, good_floor, landing, level, limits_text, ramp, remedies_text, steps,
+  survey_with,
 }
 import ./testing/tool { with_tool }
 
@@ -268,6 +269,38 @@ test "a site that passes or can't be checked gets no plan, and isn't counted" wi
       ("site Bad\nstairs a b c\n", nothing_added),
     ]
     expect_plans(sites, ["With remedies, 0 can be opened and 0 can't"])
+  })
+}
+
+test "a site has no plan if its booth isn't connected, or its lock wasn't surveyed" with scenarios {
+  annex = from_junction("Annex", ["room gym {good_floor}", door("main lot hall")])
+  with_tool(() => {
+    write_file("annex", annex.replace("vote hall", "vote gym"))
+    write_file("lodge", from_junction("Lodge", [door("main lot hall", "?")]))
+    stdout = """
+      FAIL Annex (annex)
+        The survey has no way from check-in to a booth.
+        No plan: the listed remedies can't open this site.
+
+      FAIL Lodge (lodge)
+        Route with the fewest barriers:
+          Arrive at junction "lot"
+            door "main" to room "hall"
+          Check in
+          Vote
+            door "main" to junction "lot"
+          Leave
+        1 barrier:
+          1. door "main": the survey doesn't say whether it's unlocked on voting day
+             Survey this, and check again.
+        No plan: the listed remedies can't open this site.
+
+      0 passed, 2 failed
+      With remedies, 0 can be opened and 2 can't
+
+      """
+    expect run_command("--limits limits --remedies remedies --plan annex lodge")
+      == CommandResult { exit_code: 1, stdout }
   })
 }
 

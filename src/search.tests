@@ -1,6 +1,9 @@
+import server/scenarios { CommandResult, run_command, write_file }
 import ./testing/samples {
-  county_limits, county_remedies, good_door, good_floor, good_parking, ramp, search_site, site_with,
+  county_limits, county_remedies, door, from_junction, good_door, good_floor, good_parking, ramp,
+  search_site, site_with, steps, survey_with,
 }
+import ./testing/tool { with_tool }
 
 // The names of the links on the best route.
 fn best(lines: Str) -> Text {
@@ -64,12 +67,90 @@ test "the voter has to get back to the same arrival" {
   expect links == "in out gate" or links == "gate in out"
 }
 
+test "one usable arrival is enough, but a way out to another isn't" with scenarios {
+  spaces = """
+    arrive van
+    parking van {good_parking}
+    {door("front lot hall")}
+    {door("side van hall")}
+    """
+  depot = survey_with(spaces, "Depot", lot: "parking lot width=2440 aisle=1524 slope=1%")
+  mill = from_junction("Mill", [
+    "junction street",
+    "junction yard",
+    door("in lot hall", "one_way"),
+    door("out hall yard", "one_way"),
+    door("gate yard street", "one_way"),
+  ])
+  with_tool(() => {
+    write_file("depot", depot)
+    write_file("mill", mill.replace("arrive lot", "arrive street lot"))
+    stdout = """
+      PASS Depot (depot)
+        Route:
+          Arrive at parking "van"
+            door "side" to room "hall"
+          Check in
+          Vote
+            door "side" to parking "van"
+          Leave
+
+      FAIL Mill (mill)
+        Route with the fewest barriers:
+          Arrive at junction "lot"
+            door "in" to room "hall"
+          Check in
+          Vote
+            door "in" to junction "lot"
+          Leave
+        1 barrier:
+          1. door "in": opens only from the other side
+
+      1 passed, 1 failed
+
+      """
+    expect run_command("--limits limits depot mill") == CommandResult { exit_code: 1, stdout }
+  })
+}
+
 test "remedies break a tie, but don't outweigh a barrier" {
   high_steps = "steps high lot hall width=1000 rise=900"
   yard = "junction yard\nsteps low lot yard width=1000 rise=100"
   expect best("{high_steps}\n{yard}\ndoor side yard hall {open}") == "low side side low"
   expect best("{high_steps}\n{yard}\ndoor side yard hall {good_door} voting_day=locked")
     == "high high"
+}
+
+test "steps that a ramp fits are shown in place of nearer ones that none does" with scenarios {
+  court = from_junction("Court", [
+    steps("front lot hall", 900),
+    "junction yard",
+    steps("curb lot yard", 200),
+    door("side yard hall"),
+  ])
+  with_tool(() => {
+    write_file("court", court)
+    stdout = """
+      FAIL Court (court)
+        Route with the fewest barriers:
+          Arrive at junction "lot"
+            steps "curb" to junction "yard"
+            door "side" to room "hall"
+          Check in
+          Vote
+            door "side" to junction "yard"
+            steps "curb" to junction "lot"
+          Leave
+        1 barrier:
+          1. steps "curb": a wheelchair can't use steps
+             Remedy: 12 ft portable ramp
+
+      0 passed, 1 failed
+
+      """
+    expect run_command("--limits limits --remedies remedies court")
+      == CommandResult { exit_code: 1, stdout }
+  })
 }
 
 test "a side trip to a landing isn't taken, even when the rise calls for one" {
@@ -107,6 +188,41 @@ test "a new landing goes where a remedy can make one" {
     """)
   found = search_site(site, limits, county_remedies())
   expect found.missing_landings.map(id => site.places[id].name) == ["lobby"]
+}
+
+test "--exhaustive finds the fewest barriers in a row of ramps with steps beside them"
+    with scenarios {
+  stops = ["lot"] + List.filled_by(11, at => "j{at + 1}") + ["hall"]
+  var lines = stops[1..12].map(name => "junction {name}"), way_in = "", way_out = "", barriers = ""
+  for n in 1..=12 {
+    (from, to) = (stops[n - 1], stops[n])
+    lines += [ramp("r{n} {from} {to}", 400), steps("s{n} {from} {to}", 390)]
+    way_in.add("\n      ramp \"r{n}\" to {if n < 12 { "junction" } else { "room" }} \"{to}\"")
+    way_out = "\n      ramp \"r{n}\" to junction \"{from}\"{way_out}"
+  }
+
+  for n in 1..12 {
+    barriers.add("\n    {n}. junction \"j{n}\": needs a landing, ")
+    barriers.add("as the rise between landings is 4800 mm, over the maximum of 760 mm")
+  }
+
+  with_tool(() => {
+    write_file("bluff", from_junction("Bluff", lines))
+    stdout = """
+      FAIL Bluff (bluff)
+        Route with the fewest barriers:
+          Arrive at junction "lot"{way_in}
+          Check in
+          Vote{way_out}
+          Leave
+        11 barriers:{barriers}
+
+      0 passed, 1 failed
+
+      """
+    expect run_command("--limits limits --exhaustive bluff")
+      == CommandResult { exit_code: 1, stdout }
+  })
 }
 
 test "a site that isn't connected has no route" {

@@ -1,7 +1,7 @@
 // Surveys and limits that have percents, or a slope in place of a rise, from the file to the
 // report.
 import server/scenarios { CommandResult, run_command, write_file }
-import ./testing/samples { door, limits_text, survey_with }
+import ./testing/samples { door, from_junction, limits_text, survey_with }
 import ./testing/tool { check, with_tool }
 
 const good_walk = "slope=2% run=6000 cross_slope=1%"
@@ -18,7 +18,7 @@ fn readings(walk: Str = good_walk, front: Str = good_front) -> Text {
     """
   survey_with(
     lines,
-    lot: "width=2500 aisle=1600 slope=1.5%",
+    lot: "parking lot width=2500 aisle=1600 slope=1.5%",
     hall: "width=9000 length=12000 slope=0%",
   )
 }
@@ -85,6 +85,95 @@ test "the rise that a slope gives counts between landings, unless it's exempt" w
     expect check(readings(front: "slope=8% run=10000 cross_slope=1%"))
       == fails_with([`ramp "front": rise is 800 mm, over the maximum of 760 mm`])
     expect check(readings("slope=4% run=30000 cross_slope=1%", eight_percent)) == passes()
+  })
+}
+
+fn two_ramps(lower_run: Int, upper_run: Int) -> List<Text> {
+  [
+    "junction bend",
+    "ramp lower lot bend width=1000 slope=8% run={lower_run} cross_slope=0%",
+    "ramp upper bend hall width=1000 slope=8% run={upper_run} cross_slope=0%",
+  ]
+}
+
+test "each link's rise is rounded up before they're added" with scenarios {
+  with_tool(() => {
+    write_file("even", from_junction("Even", two_ramps(4750, 4750)))
+    write_file("uneven", from_junction("Uneven", two_ramps(4740, 4760)))
+    stdout = """
+      PASS Even (even)
+        Route:
+          Arrive at junction "lot"
+            ramp "lower" to junction "bend"
+            ramp "upper" to room "hall"
+          Check in
+          Vote
+            ramp "upper" to junction "bend"
+            ramp "lower" to junction "lot"
+          Leave
+
+      FAIL Uneven (uneven)
+        Route with the fewest barriers:
+          Arrive at junction "lot"
+            ramp "lower" to junction "bend"
+            ramp "upper" to room "hall"
+          Check in
+          Vote
+            ramp "upper" to junction "bend"
+            ramp "lower" to junction "lot"
+          Leave
+        1 barrier:
+          1. junction "bend": needs a landing, as the rise between landings is 761 mm, over the maximum of 760 mm
+
+      1 passed, 1 failed
+
+      """
+    expect run_command("--limits limits even uneven") == CommandResult { exit_code: 1, stdout }
+  })
+}
+
+test "a slope is held against its limit as it's written, and not by its rise" with scenarios {
+  front = "ramp front lot hall width=1000 run=1001 cross_slope=0%"
+  with_tool(() => {
+    write_file("a", from_junction("A", ["{front} slope=8.33%"]))
+    write_file("b", from_junction("B", ["{front} slope=8.34%"]))
+    write_file("c", from_junction("C", ["{front} rise=84"]))
+    stdout = """
+      PASS A (a)
+        Route:
+          Arrive at junction "lot"
+            ramp "front" to room "hall"
+          Check in
+          Vote
+            ramp "front" to junction "lot"
+          Leave
+
+      FAIL B (b)
+        Route with the fewest barriers:
+          Arrive at junction "lot"
+            ramp "front" to room "hall"
+          Check in
+          Vote
+            ramp "front" to junction "lot"
+          Leave
+        1 barrier:
+          1. ramp "front": slope is 8.34%, steeper than the maximum of 1:12
+
+      FAIL C (c)
+        Route with the fewest barriers:
+          Arrive at junction "lot"
+            ramp "front" to room "hall"
+          Check in
+          Vote
+            ramp "front" to junction "lot"
+          Leave
+        1 barrier:
+          1. ramp "front": slope is 84:1001, steeper than the maximum of 1:12
+
+      1 passed, 2 failed
+
+      """
+    expect run_command("--limits limits a b c") == CommandResult { exit_code: 1, stdout }
   })
 }
 

@@ -79,7 +79,7 @@ pub fn survey_with(
   lines: Str,
   name: Str = "Sample",
   check_ins: Str = "hall",
-  lot: Str = good_parking,
+  lot: Str = "parking lot {good_parking}",
   hall: Str = good_floor,
 ) -> Text {
   """
@@ -87,10 +87,15 @@ pub fn survey_with(
     arrive lot
     check_in {check_ins}
     vote hall
-    parking lot {lot}
+    {lot}
     room hall {hall}
     {lines}
     """
+}
+
+// The same, for a site whose lot is only a junction.
+pub fn from_junction(name: Str, lines: [Text]) -> Text {
+  survey_with(lines.join("\n"), name, lot: "junction lot")
 }
 
 pub fn site_with(lines: Str) -> Site { survey.parse(survey_with(lines)) }
