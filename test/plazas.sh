@@ -1,9 +1,11 @@
 #!/bin/sh
 # Runs the built program on small sites that have very many routes: two ramps that need a landing
 # between them, and a level plaza with patios that may or may not be on the way.
-set -eu
+. "$(dirname "$0")/helpers.sh"
 
-examples=$(dirname "$0")/../examples
+# The owner allows 10 s. This allows more, since the machine may be slow or busy.
+time_limit=30
+
 level='width=1200 slope=0% run=3000 cross_slope=0%'
 floor='width=1600 length=1600 slope=0%'
 
@@ -44,21 +46,6 @@ walkway() {
   } }'
 }
 
-# The owner allows 10 s. This allows more, since the machine may be slow or busy.
-run() {
-  code=0
-  timeout 30 "$PROGRAM" --limits "$examples/county.limits" "$@" > out 2> errors || code=$?
-  command=$*
-}
-
-expect_exit() {
-  [ "$code" = "$1" ] || { echo "$command: exited with $code, not $1"; exit 1; }
-}
-
-expect_text() {
-  grep -qF -- "$1" "${2:-out}" || { echo "$command: expected '$1'"; exit 1; }
-}
-
 expect_one_missing_landing() {
   expect_exit 1
   expect_text 'Route with the fewest barriers:'
@@ -70,7 +57,7 @@ expect_one_missing_landing() {
 { cat patios; walkway; } > walkway
 run walkway
 expect_exit 0
-[ "$(grep -c '" to ' out) $(grep -c 'path "way' out)" = '90 90' ] || { cat out; exit 1; }
+[ "$(grep -c '" to ' out) $(grep -c 'path "way' out)" = '90 90' ] || fail 'expected just the walkway'
 
 run patios
 expect_one_missing_landing
@@ -103,8 +90,8 @@ expect_answer_or_refusal() {
   else
     expect_exit 2
     expect_text "1 passed, 0 failed, 1 couldn't be checked"
-    expect_text 'pollcheck: site: ' errors
-    expect_text --exhaustive errors
+    expect_error 'pollcheck: site: '
+    expect_error --exhaustive
   fi
 
   { cat site; walkway; } > walkway
@@ -122,7 +109,7 @@ done
 { plaza 8; gated_patio 8_2 8_3; } | sed 's/^room hall width=1600/room hall width=1400/' > narrow
 run narrow --remedies no-unlock --plan
 expect_exit 2
-expect_text "pollcheck: narrow: there are too many routes to tell whether there's a plan." errors
-expect_text --exhaustive errors
+expect_error "pollcheck: narrow: there are too many routes to tell whether there's a plan."
+expect_error --exhaustive
 [ "$(cat out)" = "0 passed, 0 failed, 1 couldn't be checked
-With remedies, 0 can be opened and 0 can't" ] || { cat out; exit 1; }
+With remedies, 0 can be opened and 0 can't" ] || fail 'expected just the totals'

@@ -1,8 +1,6 @@
 #!/bin/sh
 # Runs the built program on a very large county, and on sites far larger than any real one.
-set -eu
-
-examples=$(dirname "$0")/../examples
+. "$(dirname "$0")/helpers.sh"
 
 # Prints a square mesh of paths that all have the given measurements.
 mesh() {
@@ -19,14 +17,13 @@ mesh() {
   }'
 }
 
+# Takes an exit code, some text to expect, and then the arguments. It adds the sample remedies.
 expect_report() {
   expected_code=$1 expected_text=$2
   shift 2
-  code=0
-  timeout 120 "$PROGRAM" --limits "$examples/county.limits" \
-    --remedies "$examples/county.remedies" "$@" > out || code=$?
-  [ "$code" = "$expected_code" ] || { echo "$1: exited with $code, not $expected_code"; exit 1; }
-  grep -qF -- "$expected_text" out || { echo "$1: expected '$expected_text'"; exit 1; }
+  run "$@" --remedies "$examples/county.remedies"
+  expect_exit "$expected_code"
+  expect_text "$expected_text"
 }
 
 # Saves 5,000 copies of the survey on standard input, as county-0 and so on.
@@ -107,7 +104,7 @@ awk 'BEGIN { for (n = 2; n <= 501; n++) {
   print "path out" n, here, "bend" n, level "\npath in" n, "bend" n, next_place, level
 } }' >> choices
 expect_report 0 'PASS Mesh' choices
-! grep -q bend out || { echo "choices: expected the shortest route"; exit 1; }
+! grep -q bend out || fail 'expected the shortest route'
 
 mesh 1 '' | sed 's/unlocked/locked/' > arrivals
 awk 'BEGIN { for (n = 0; n < 1200; n++) {
