@@ -56,7 +56,7 @@ pub fn counted_rise(link: Link, limits: Limits) -> Length {
   claim result == rules.rise_of(link, limits)
 
   match link.kind {
-    :path(way) | :ramp(way) => if is_exempt(way, limits) { 0 } else { way.rise else 0 }
+    :path(way) | :ramp(way) => if is_exempt(way, limits) { 0 } else { way.rise() else 0 }
     :steps(steps) => steps.rise else 0
     :door(_) => 0
   }
@@ -89,7 +89,7 @@ fn brought_up_to(limits: FloorLimits, floor: Floor) -> Floor {
 fn is_exempt(way: Way, limits: Limits) -> Bool {
   limits.rise.exempt_up_to is some(gentle)
     and way.run is not none
-    and way.running_slope() is some(slope)
+    and way.slope() is some(slope)
     and slope.is_within(gentle)
 }
 
@@ -106,14 +106,10 @@ fn of_way(way: Way, limits: WayLimits) -> List<Fault> {
   claim result.is_empty() == rules.way_meets(way, limits)
   claim every fault: Fault { result.has(fault) == rules.way_has(way, fault, limits) }
 
-  var running: List<Fault> = match (way.rise, way.run) {
-    (some(_), some(_)) => []
-    (none, some(_)) => [:unmeasured(:rise)]
-    (none, none) if way.slope is none => [:unmeasured(:rise), :unmeasured(:run)]
-    (_, none) => [:unmeasured(:run)]
-  }
-
-  if way.running_slope() is some(slope) { running += no_steeper(:slope, slope, limits.max_slope) }
+  var running = List<Fault>()
+  if way.incline is none { running.push(:unmeasured(:rise)) }
+  if way.run is none { running.push(:unmeasured(:run)) }
+  if way.slope() is some(slope) { running += no_steeper(:slope, slope, limits.max_slope) }
 
   at_least(:width, way.width, limits.min_width)
     + running

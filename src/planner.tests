@@ -122,7 +122,7 @@ test "plans match the model's on sites that were read with a digital level" {
     ramps_on_slopes += planned.plan.items.count(item => {
       item.spot is :link(id)
         and (case.site.links[id].kind is :path(way) | :ramp(way))
-        and way.slope is not none
+        and way.incline is some(:slope(_))
         and case.remedies.any(it => it.name == item.remedy and it.kind is :ramp(_))
     })
   }

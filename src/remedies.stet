@@ -162,10 +162,8 @@ pub fn Remedy.could_cover(self, way: Way, limits: Limits) -> Bool {
   claim result == rules.could_cover(self, way, limits)
 
   :ramp(ramp) = @kind else return false
-  (width, run) = (way.width else ramp.width, way.run else 1)
-  least_rise = if way.run is none { way.slope?.rise_over(run) } else { way.rise }
-  rise = least_rise else return false
-  ramp.covers(Way { ..way, width, run }) and ramp.can_climb(rise, limits)
+  at_best = Way { ..way, width: way.width else ramp.width, run: way.run else 1 }
+  ramp.covers(at_best) and at_best.rise() is some(rise) and ramp.can_climb(rise, limits)
 }
 
 // Whether this is a room that the remedy makes big enough to be a landing.
@@ -191,7 +189,7 @@ pub fn PortableRamp.rise_over(self, link: Link, fault: Fault) -> Length? {
   match (link.kind, fault) {
     (:steps(steps), :steps) => if @fits_in(steps.width) { steps.rise } else { none }
     (:path(way) | :ramp(way), :too_steep(:slope, _, _)) => if @covers(way) {
-      way.rise
+      way.rise()
     } else {
       none
     }

@@ -1,5 +1,5 @@
 import ./lines { InputError }
-import ./site { LinkId, PlaceId }
+import ./site { Incline, LinkId, PlaceId }
 import ./testing/drawn { Case }
 import ./testing/samples { county_limits, site_with, spots_of }
 import ./testing/writer
@@ -170,14 +170,14 @@ fn with_remedy(remedy: Remedy, spot: Spot, take site: Site) -> Site {
     }
     (:ramp(ramp), :link(id)) => {
       rise = match site.links[id].kind {
-        :path(way) | :ramp(way) => way.rise
+        :path(way) | :ramp(way) => way.rise()
         :steps(steps) => steps.rise
         :door(door) => door.threshold
       }
 
-      level = Slope { rise: 0, run: 1 }
+      (incline, level) = (rise.map(it => Incline.rise(it)), Slope { rise: 0, run: 1 })
       site.links[id].kind =
-        :ramp(Way { width: ramp.width, rise, run: ramp.run, cross_slope: level })
+        :ramp(Way { width: ramp.width, incline, run: ramp.run, cross_slope: level })
     }
     (:unlock | :ramp(_), :place(_)) => {}
   }

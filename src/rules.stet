@@ -19,11 +19,24 @@ spec fn no_steeper(measured: Slope?, limit: Slope) -> Bool {
   measured is some(slope) and slope.rise * limit.run <= limit.rise * slope.run
 }
 
-// A slope that was given is judged as it's written, and not by the rise that was rounded from it.
+// How far a way rises, if that's known. A slope gives its share of the run, rounded up.
+pub spec fn way_rise(way: Way) -> Length? {
+  claim if way.incline is some(:slope(given)) and way.run is some(run) {
+    result is some(rise) and written.is_share(rise, given, run)
+  }
+
+  match (way.incline, way.run) {
+    (some(:rise(measured)), _) => measured
+    (some(:slope(given)), some(run)) => (run * given.rise).ceil_div(given.run)
+    (some(:slope(_)), none) | (none, _) => none
+  }
+}
+
+// A slope that was given is judged as it's written, and not by the rise that's rounded from it.
 spec fn way_no_steeper(way: Way, limit: Slope) -> Bool {
-  way.rise is some(rise) and way.run is some(run) and match way.slope {
-    some(given) => no_steeper(given, limit)
-    none => rise * limit.run <= limit.rise * run
+  way.incline is some(incline) and way.run is some(run) and match incline {
+    :rise(rise) => rise * limit.run <= limit.rise * run
+    :slope(given) => no_steeper(given, limit)
   }
 }
 
@@ -57,7 +70,7 @@ pub spec fn rise_of(link: Link, limits: Limits) -> Int {
   match link.kind {
     :path(way) | :ramp(way) => {
       is_exempt = limits.rise.exempt_up_to is some(gentle) and way_no_steeper(way, gentle)
-      if is_exempt { 0 } else { way.rise else 0 }
+      if is_exempt { 0 } else { way_rise(way) else 0 }
     }
     :steps(steps) => steps.rise else 0
     :door(_) => 0
@@ -171,13 +184,11 @@ pub spec fn place_has(place: Place, fault: Fault, limits: Limits) -> Bool {
 }
 
 pub spec fn way_has(way: Way, fault: Fault, limits: WayLimits) -> Bool {
-  lacks_only_run = way.slope is not none and way.run is none
   is_under(fault, :width, way.width, limits.min_width)
-    or (way.rise is none and not lacks_only_run and fault == :unmeasured(:rise))
+    or (way.incline is none and fault == :unmeasured(:rise))
     or (way.run is none and fault == :unmeasured(:run))
-    or (way.slope is some(given) and is_steeper(fault, :slope, given, limits.max_slope))
-    or (way.slope is none
-      and way.rise is some(rise)
+    or (way.incline is some(:slope(given)) and is_steeper(fault, :slope, given, limits.max_slope))
+    or (way.incline is some(:rise(rise))
       and way.run is some(run)
       and is_steeper(fault, :slope, Slope { rise, run }, limits.max_slope))
     or is_steeper(fault, :cross_slope, way.cross_slope, limits.max_cross_slope)
@@ -351,7 +362,7 @@ pub spec fn can_have(spot: Spot, fault: Fault, site: Site, limits: Limits) -> Bo
 // What a portable ramp has to climb to get over a link.
 pub spec fn height_of(link: Link) -> Length? {
   match link.kind {
-    :path(way) | :ramp(way) => way.rise
+    :path(way) | :ramp(way) => way_rise(way)
     :steps(steps) => steps.rise
     :door(door) => door.threshold
   }
@@ -438,9 +449,11 @@ pub spec fn would_cover(
   limits: Limits,
 ) -> Bool {
   (way.width is none or way.width == width)
-    and match way.run {
-      some(known) => known == run and way.rise == rise
-      none => way.slope is some(given) and written.is_share(rise, given, run)
+    and (way.run is none or way.run == run)
+    and match way.incline {
+      some(:rise(measured)) => measured == rise
+      some(:slope(given)) => written.is_share(rise, given, run)
+      none => false
     }
     and width >= ramp.width
     and run <= ramp.run
@@ -645,7 +658,7 @@ pub spec fn is_fully_measured(place: Place) -> Bool {
 pub spec fn is_known_to_be_open(link: Link) -> Bool {
   match link.kind {
     :path(way) | :ramp(way) => way.width is not none
-      and way.rise is not none
+      and way.incline is not none
       and way.run is not none
       and way.cross_slope is not none
     :door(door) => door.width is not none

@@ -1,5 +1,6 @@
 // A surveyed polling place: a network of places, and the links between them. A measurement that
 // wasn't taken is none.
+import ./rules
 import ./slope { Length, Run, Slope }
 
 pub type PlaceId = index of Site.places
@@ -25,9 +26,11 @@ pub data Floor { width: Length?, length: Length?, slope: Slope? }
 pub data Link { name: Text, from: PlaceId, to: PlaceId, kind: LinkKind }
 pub type LinkKind = path(Way) | ramp(Way) | door(Door) | steps(Steps)
 
-// A way has a `slope` if the survey gives that in place of its rise. Its `rise` is then worked out
-// from the run, in whole millimeters.
-pub data Way { width: Length?, rise: Length?, run: Run?, cross_slope: Slope?, slope: Slope? = none }
+pub data Way { width: Length?, incline: Incline?, run: Run?, cross_slope: Slope? }
+  where rise_fits(incline, run)
+
+// A survey gives either how far a way rises, or how steep it is.
+pub type Incline = rise(Length) | slope(Slope)
 
 pub data Door { width: Length?, threshold: Length?, voting_day: Lock? }
 pub data Steps { width: Length?, rise: Length? }
@@ -64,8 +67,29 @@ pub fn Site.feature_at(self, spot: Spot) -> Feature {
   }
 }
 
-// The slope along the way, if it's known. One that was given is exact, and its rise may not be.
-pub fn Way.running_slope(self) -> Slope? { @slope else Slope { rise: try @rise, run: try @run } }
+// Whether a way that has these would rise by no more than a Length can hold.
+pub fn rise_fits(incline: Incline?, run: Run?) -> Bool {
+  (some(:slope(given)), some(long)) = (incline, run) else return true
+  i128(long) * i128(given.rise) <= i128(Int.max_value()) * i128(given.run)
+}
+
+// A rise that's worked out from a slope is rounded up to a whole millimeter.
+pub fn Way.rise(self) -> Length? {
+  claim result == rules.way_rise(self)
+
+  match try @incline {
+    :rise(measured) => measured
+    :slope(given) => given.rise_over(try @run)
+  }
+}
+
+// The slope along the way, which is never rounded.
+pub fn Way.slope(self) -> Slope? {
+  match try @incline {
+    :rise(rise) => Slope { rise, run: try @run }
+    :slope(given) => given
+  }
+}
 
 pub fn Link.other_end(self, end: PlaceId) -> PlaceId {
   if end == @from { @to } else { @from }

@@ -3,7 +3,8 @@ part proofs/survey
 
 import ./lines { InputError, Line }
 import ./site {
-  Door, Feature, Floor, Link, LinkKind, Lock, Parking, Place, PlaceId, PlaceKind, Site, Steps, Way,
+  Door, Feature, Floor, Incline, Link, LinkKind, Lock, Parking, Place, PlaceId, PlaceKind, Site,
+  Steps, Way, rise_fits,
 }
 import ./written
 
@@ -193,24 +194,17 @@ fn way(line: Line) -> Way {
   claim if succeeds { written.gives_way(line, result) }
 
   line.allow_fields(["width", "rise", "slope", "run", "cross_slope"])
-  var way = Way {
-    width: line.length("width"),
-    rise: line.length("rise"),
-    slope: line.slope("slope"),
-    run: line.run("run"),
-    cross_slope: line.slope("cross_slope"),
+  (width, rise, slope) = (line.length("width"), line.length("rise"), line.slope("slope"))
+  (run, cross_slope) = (line.run("run"), line.slope("cross_slope"))
+  incline: Incline? = match (rise, slope) {
+    (some(_), some(_)) => fail line.error("{line.keyword} takes a rise or a slope, not both")
+    (some(measured), none) => :rise(measured)
+    (none, some(given)) => :slope(given)
+    (none, none) => none
   }
 
-  slope = way.slope else return way
-  if way.rise is not none {
-    fail line.error("{line.keyword} takes a rise or a slope, not both")
-  }
-
-  if way.run is some(run) {
-    way.rise = slope.rise_over(run) else fail line.error("that slope and run give too large a rise")
-  }
-
-  way
+  if not rise_fits(incline, run) { fail line.error("that slope and run give too large a rise") }
+  Way { width, incline, run, cross_slope }
 }
 
 fn door(line: Line) -> Door {

@@ -33,8 +33,8 @@ test "each measurement goes where it belongs, and one that's left out is none" {
   expect site.links.map(link => (link.from, link.to))
     == [(lot, curb), (curb, porch), (curb, porch), (porch, room)]
   expect site.links.map(link => link.kind) == [
-    :path(Way { width: 1, rise: 2, run: 3, cross_slope: Slope { rise: 4, run: 5 } }),
-    :ramp(Way { width: none, rise: none, run: none, cross_slope: none }),
+    :path(Way { width: 1, incline: :rise(2), run: 3, cross_slope: Slope { rise: 4, run: 5 } }),
+    :ramp(Way { width: none, incline: none, run: none, cross_slope: none }),
     :steps(Steps { width: 6, rise: 7 }),
     :door(Door { width: 8, threshold: 9, voting_day: :one_way }),
   ]
@@ -55,7 +55,7 @@ test "a slope gives the rise, which is rounded up to a whole millimeter" {
   ]
   for (fields, rise) in cases {
     kind = parse("{hall}\n{each("path", "ramp")} back curb porch {fields}").links[4].kind
-    expect (kind is :path(way) | :ramp(way)) and way.rise == rise
+    expect (kind is :path(way) | :ramp(way)) and way.rise() == rise
   }
 }
 
@@ -106,21 +106,6 @@ fn odd_name(index: Int) -> Text {
   odd_names[index % odd_names.size] + "'".repeat(index / odd_names.size)
 }
 
-// A way that has a slope gets its rise from that. If a file couldn't give so large a rise, the way
-// keeps the rise that was generated, and loses its slope.
-fn as_surveyed(take kind: LinkKind) -> LinkKind {
-  if (edit kind is :path(way) | :ramp(way)) and way.slope is some(given) {
-    if way.run is some(run) {
-      share = (i128(given.rise) * run + given.run - 1) / given.run
-      if slope.Length.of(share) is some(rise) { way.rise = rise } else { way.slope = none }
-    } else {
-      way.rise = none
-    }
-  }
-
-  kind
-}
-
 test "any survey is read as it was written" (
   kinds: List<PlaceKind>,
   joins: List<(LinkKind, u8, u8)>,
@@ -133,7 +118,7 @@ test "any survey is read as it was written" (
     (kind, start, offset) = joins[at]
     from = Int(start) % places.size
     to = (from + 1 + Int(offset) % (places.size - 1)) % places.size
-    Link { name: odd_name(at), from: PlaceId(from), to: PlaceId(to), kind: as_surveyed(kind) }
+    Link { name: odd_name(at), from: PlaceId(from), to: PlaceId(to), kind }
   })
 
   ids = List.filled_by(places.size, at => PlaceId(at))

@@ -4,7 +4,7 @@ import ./faults { Measure }
 import ./limits { FloorLimits, Limits, WayLimits }
 import ./lines { Line }
 import ./remedies { Enlargement, Remedy }
-import ./site { Floor, Link, LinkKind, Lock, Place, PlaceId, PlaceKind, Site, Way }
+import ./site { Floor, Incline, Link, LinkKind, Lock, Place, PlaceId, PlaceKind, Site, Way }
 import ./slope { Length, Slope }
 
 spec fn is_digits(text: [u8]) -> Bool {
@@ -128,18 +128,17 @@ pub spec fn is_share(rise: Int, slope: Slope, run: Int) -> Bool {
   (rise - 1) * slope.run < run * slope.rise <= rise * slope.run
 }
 
-spec fn gives_rise(line: Line, way: Way) -> Bool {
-  slope = way.slope else return has_length(line, "rise", way.rise)
-  is_left_out(line, "rise") and match way.run {
-    some(run) => way.rise is some(rise) and is_share(rise, slope, run)
-    none => way.rise is none
+spec fn gives_incline(line: Line, incline: Incline?) -> Bool {
+  match incline {
+    some(:rise(rise)) => has_length(line, "rise", rise) and is_left_out(line, "slope")
+    some(:slope(slope)) => has_slope(line, "slope", slope) and is_left_out(line, "rise")
+    none => is_left_out(line, "rise") and is_left_out(line, "slope")
   }
 }
 
 pub spec fn gives_way(line: Line, way: Way) -> Bool {
   has_length(line, "width", way.width)
-    and gives_rise(line, way)
-    and has_slope(line, "slope", way.slope)
+    and gives_incline(line, way.incline)
     and has_length(line, "run", way.run)
     and has_slope(line, "cross_slope", way.cross_slope)
 }

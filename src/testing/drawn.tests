@@ -5,7 +5,8 @@ import /src/faults { Measure }
 import /src/limits { DoorLimits, FloorLimits, Limits, ParkingLimits, RiseLimits, WayLimits }
 import /src/remedies { Enlargement, PortableRamp, Remedy, RemedyKind }
 import /src/site {
-  Door, Feature, Floor, Link, LinkKind, Lock, Parking, Place, PlaceId, PlaceKind, Site, Steps, Way,
+  Door, Feature, Floor, Incline, Link, LinkKind, Lock, Parking, Place, PlaceId, PlaceKind, Site,
+  Steps, Way,
 }
 import /src/slope { Slope }
 import ./samples { county_limits, county_remedies, level, ramp, site_with }
@@ -153,16 +154,11 @@ fn Dice.reread(edit self, edit slope: Slope) {
 
 fn Dice.reread_way(edit self, edit way: Way) {
   if edit way.cross_slope is some(it) { @reread(edit it) }
-  rise = way.rise else return
+  some(:rise(rise)) = way.incline else return
   if @rng.chance(0.25) { return }
   var given = Slope { rise, run: way.run else @between(1, 30) }
   @reread(edit given)
-  way.slope = given
-  way.rise = none
-  if edit way.run is some(run) {
-    run += @between(0, 1)
-    way.rise = (given.rise * run).ceil_div(given.run)
-  }
+  way = Way { ..way, incline: :slope(given), run: way.run.map(run => run + @between(0, 1)) }
 }
 
 fn Dice.gain(edit self) -> slope.Length { @between(0, 5) }
@@ -170,7 +166,7 @@ fn Dice.gain(edit self) -> slope.Length { @between(0, 5) }
 fn Dice.ramp(edit self, rise: Int, limits: Limits) -> LinkKind {
   steepest = limits.ramp.max_slope
   run = max((rise * steepest.run).ceil_div(steepest.rise), 1)
-  :ramp(Way { ..@way(limits.ramp, limits.rise), rise, run })
+  :ramp(Way { ..@way(limits.ramp, limits.rise), incline: :rise(rise), run })
 }
 
 fn Dice.between(edit self, low: Int, high: Int) -> Int { @rng.between(low, high) }
@@ -318,7 +314,7 @@ fn Dice.way(edit self, limits: WayLimits, rise_limits: RiseLimits) -> Way {
   run = (rise * aim.run).ceil_div(aim.rise) - Int(@is_unlucky())
   Way {
     width: @at_least(limits.min_width),
-    rise: @measured(rise),
+    incline: @measured(Incline.rise(rise)),
     run: @measured(max(run, 1)),
     cross_slope: @no_steeper(limits.max_cross_slope),
   }

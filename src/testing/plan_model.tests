@@ -50,7 +50,7 @@ fn link_state(id: LinkId, used: [Remedy], case: Case) -> State {
   match edit link.kind {
     :path(way) | :ramp(way) => {
       grow(edit way.width, :width, feature, used)
-      height = way.rise
+      height = way.rise()
     }
     :door(door) => {
       grow(edit door.width, :width, feature, used)

@@ -4,7 +4,7 @@ import /src/faults { Fault, Measure }
 import /src/plan { Item }
 import /src/planner { Outlook }
 import /src/route { Route }
-import /src/site { LinkId, LinkKind, PlaceId, Site, Spot, Steps }
+import /src/site { LinkId, LinkKind, PlaceId, Site, Spot, Steps, Way }
 import /src/slope { Slope }
 import /src/verdict { Verdict }
 import ./drawn { Case }
@@ -144,10 +144,10 @@ fn could_get_a_remedy(barrier: Barrier, case: Case) -> Bool {
 fn as_measured(take kind: LinkKind, width: Int, size: Int) -> LinkKind {
   match edit kind {
     :steps(steps) => steps = Steps { width: steps.width else width, rise: steps.rise else size }
-    :path(way) | :ramp(way) => {
-      run = way.run else (size + 1)
-      (way.width, way.run) = (way.width else width, run)
-      if way.slope is some(given) { way.rise = (given.rise * run).ceil_div(given.run) }
+    :path(way) | :ramp(way) => way = Way {
+      ..way,
+      width: way.width else width,
+      run: way.run else (size + 1),
     }
     :door(door) => door.width = door.width else width
   }

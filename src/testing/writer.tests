@@ -138,8 +138,8 @@ fn link_row(link: Link, site: Site) -> Row {
 fn way_fields(way: Way) -> List<Field> {
   [
     length("width", way.width),
-    length("rise", if way.slope is none { way.rise } else { none }),
-    ratio("slope", way.slope),
+    length("rise", if way.incline is some(:rise(rise)) { rise } else { none }),
+    ratio("slope", if way.incline is some(:slope(given)) { given } else { none }),
     length("run", way.run),
     ratio("cross_slope", way.cross_slope),
   ]
