@@ -13,7 +13,7 @@ import ./remedies { Remedy }
 import ./report
 import ./site { Site }
 import ./survey
-import ./verdict
+import ./verdict { Verdict }
 
 // Checks polling places for a continuous wheelchair route from arrival to the booth and back.
 data Options {
@@ -30,18 +30,18 @@ Options is cli.Cli {
   limits as "--limits FILE", remedies as "--remedies FILE", surveys as "SURVEY"
 }
 
-// A file that can't be read, or that has a mistake in it.
-data BadFile { message: Text }
+// A file that wasn't used, or a survey that gets no report.
+data Refusal { file: Text, reason: Reason }
+
+type Reason = unreadable(io.Error) | mistake(InputError) | verdict_unsettled | plan_unsettled
 
 type County { limits: Limits, remedies: List<Remedy> }
+type Checked { site: Site, outcome: Verdict, outlook: Outlook? }
 type Tally { passed: Int = 0, failed: Int = 0, unchecked: Int = 0, outlooks: List<Outlook> = [] }
 
 fn load<T: Owned>(file: cli.File, parse: fn(Str) -> T fails InputError) -> T {
-  text = io.read_text(file.path()) catch e { fail BadFile { message: "{e.unquoted()}" } }
-  parse(text) catch e {
-    line = if e.line_number is some(number) { ":{number}" } else { "" }
-    fail BadFile { message: "{file.text()}{line}: {e.message}" }
-  }
+  text = io.read_text(file.path()) catch e { fail Refusal(file, :unreadable(e)) }
+  parse(text) catch e { fail Refusal(file, :mistake(e)) }
 }
 
 fn load_county(options: Options) -> County {
@@ -51,15 +51,29 @@ fn load_county(options: Options) -> County {
   }
 }
 
-fn complain(problem: BadFile) -> u8 {
-  io.report(2, "pollcheck: {system.unquoted_line(problem.message)}")
+fn Refusal.new(file: cli.File, take reason: Reason) -> Refusal {
+  Refusal { file: file.text(), reason }
 }
 
-fn too_many_routes(file: cli.File, question: Str) -> BadFile {
-  BadFile {
-    message: "{file.text()}: there are too many routes to tell whether {question}. "
-      + "--exhaustive tries them all, which can take very long",
+fn Refusal.message(self) -> Text {
+  match @reason {
+    :unreadable(e) => "{e.unquoted()}"
+    :mistake(e) => {
+      line = if e.line_number is some(number) { ":{number}" } else { "" }
+      "{@file}{line}: {e.message}"
+    }
+    :verdict_unsettled => "{@file}: {too_many_routes("it passes")}"
+    :plan_unsettled => "{@file}: {too_many_routes("there's a plan")}"
   }
+}
+
+fn too_many_routes(question: Str) -> Text {
+  "there are too many routes to tell whether {question}. "
+    + "--exhaustive tries them all, which can take very long"
+}
+
+fn complain(refusal: Refusal) -> u8 {
+  io.report(2, "pollcheck: {system.unquoted_line(refusal.message())}")
 }
 
 // Leaves out each name that has come before.
@@ -84,7 +98,21 @@ fn first_mentions(files: [cli.File]) -> List<cli.File> {
   firsts
 }
 
-// One bad survey doesn't stop the others from being checked.
+fn check_one(file: cli.File, county: County, effort: Effort, should_plan: Bool) -> Checked {
+  site = load(file, survey.parse)
+  outcome = verdict.of(site, county.limits, county.remedies, effort) catch Unsettled(_) {
+    fail Refusal(file, :verdict_unsettled)
+  }
+
+  if not should_plan or outcome is :passes(_) { return Checked { site, outcome, outlook: none } }
+  outlook = planner.best_plan(site, county.limits, county.remedies, effort) catch Unsettled(_) {
+    fail Refusal(file, :plan_unsettled)
+  }
+
+  Checked { site, outcome, outlook }
+}
+
+// A survey that's refused doesn't stop the others from being checked.
 fn check_all(surveys: [cli.File], county: County, effort: Effort, should_plan: Bool) -> Tally {
   proved require surveys.all_distinct(file => file.text())
 
@@ -140,6 +168,9 @@ fn check_all(surveys: [cli.File], county: County, effort: Effort, should_plan: B
   claim result.passed + result.failed + result.unchecked == surveys.size
   claim (result.failed == 0)
     == every report.text(_, _, outcome) returned _ { outcome is :passes(_) }
+
+  // That counts the failures that are reported, but the exit code answers for every verdict. The
+  // two differ only when a site fails and is then refused, because its plan can't be settled.
   claim if result.unchecked == 0 {
     (result.failed == 0) == every verdict.of(_) returned outcome { outcome is :passes(_) }
   }
@@ -149,25 +180,12 @@ fn check_all(surveys: [cli.File], county: County, effort: Effort, should_plan: B
 
   var tally = Tally {}
   for file in surveys {
-    site = load(file, survey.parse) catch problem {
-      _ = complain(problem)
+    Checked { site, outcome, outlook } = check_one(
+      file, county, effort, should_plan,
+    ) catch refusal {
+      _ = complain(refusal)
       tally.unchecked += 1
       continue
-    }
-
-    outcome = verdict.of(site, county.limits, county.remedies, effort) catch Unsettled(_) {
-      _ = complain(too_many_routes(file, "it passes"))
-      tally.unchecked += 1
-      continue
-    }
-
-    var outlook: Outlook? = none
-    if should_plan and outcome is not :passes(_) {
-      outlook = planner.best_plan(site, county.limits, county.remedies, effort) catch Unsettled(_) {
-        _ = complain(too_many_routes(file, "there's a plan"))
-        tally.unchecked += 1
-        continue
-      }
     }
 
     if outcome is :passes(_) { tally.passed += 1 } else { tally.failed += 1 }
@@ -223,7 +241,7 @@ fn main() -> u8 {
 
   options = cli.read<Options>("pollcheck", reject_repeats: true) catch e { return cli.report(e) }
   surveys = first_mentions(options.surveys)
-  county = load_county(options) catch problem { return complain(problem) }
+  county = load_county(options) catch refusal { return complain(refusal) }
   effort: Effort = if options.exhaustive { :exhaustive } else { usual_effort }
   tally = check_all(surveys, county, effort, options.plan)
   unchecked = if tally.unchecked > 0 { ", {tally.unchecked} couldn't be checked" } else { "" }
