@@ -49,7 +49,7 @@ pub fn rise_on_ramp(id: LinkId, remedy: Remedy, site: Site, limits: Limits) -> L
   :ramp(ramp) = remedy.kind else return none
   found = faults.of_link(link, limits)
   fault = try found.first_where(fault => remedy.removes(fault, :link(id), site, limits))
-  slope = Slope { rise: try ramp.rise_over(link, fault), run: ramp.run }
+  slope = Slope { rise: try ramp.rise_over(link.kind, fault), run: ramp.run }
   if limits.rise.exempt_up_to is some(gentle) and slope.is_within(gentle) { 0 } else { slope.rise }
 }
 

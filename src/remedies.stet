@@ -3,7 +3,7 @@ import ./faults { Fault, Measure }
 import ./limits { Limits }
 import ./lines { Line }
 import ./rules
-import ./site { Feature, Floor, Link, Place, Site, Spot, Steps, Way }
+import ./site { Feature, Floor, LinkKind, Place, Site, Spot, Steps, Way }
 import ./slope { Length, Run, Slope }
 import ./written
 
@@ -137,9 +137,7 @@ pub fn Remedy.removes(self, fault: Fault, spot: Spot, site: Site, limits: Limits
   }
 
   match @kind {
-    :ramp(ramp) => spot is :link(id)
-      and ramp.rise_over(site.links[id], fault) is some(rise)
-      and ramp.can_climb(rise, limits)
+    :ramp(ramp) => spot is :link(id) and ramp.bridges(site.links[id].kind, fault, limits)
     :unlock => fault is :locked | :wrong_way
     :enlarge(enlargement) => fault is :too_small(measure, actual, limit)
       and site.feature_at(spot) == enlargement.feature
@@ -148,22 +146,18 @@ pub fn Remedy.removes(self, fault: Fault, spot: Spot, site: Site, limits: Limits
   }
 }
 
-// Whether this is a ramp that removes the steps, if what wasn't measured turns out for the best.
-pub fn Remedy.could_fit(self, steps: Steps, limits: Limits) -> Bool {
-  claim result == rules.could_fit(self, steps, limits)
+// Whether this is a ramp that removes the link's fault, if what wasn't measured turns out for the
+// best.
+pub fn Remedy.could_bridge(self, link: LinkKind, fault: Fault, limits: Limits) -> Bool {
+  claim if link is :steps(steps) and fault is :steps {
+    result == rules.could_fit_steps(self, steps, limits)
+  }
 
-  :ramp(ramp) = @kind else return false
-  (width, rise) = (steps.width else ramp.width, steps.rise else 0)
-  ramp.fits_in(width) and ramp.can_climb(rise, limits)
-}
+  claim if (link is :path(way) | :ramp(way)) and fault is :too_steep(:slope, _, _) {
+    result == rules.could_cover_slope(self, way, limits)
+  }
 
-// The same for a way's slope. The shortest run is the best, since it rises least.
-pub fn Remedy.could_cover(self, way: Way, limits: Limits) -> Bool {
-  claim result == rules.could_cover(self, way, limits)
-
-  :ramp(ramp) = @kind else return false
-  at_best = Way { ..way, width: way.width else ramp.width, run: way.run else 1 }
-  ramp.covers(at_best) and at_best.rise() is some(rise) and ramp.can_climb(rise, limits)
+  @kind is :ramp(ramp) and ramp.bridges(ramp.best_case(link), fault, limits)
 }
 
 // Whether this is a room that the remedy makes big enough to be a landing.
@@ -184,9 +178,29 @@ fn Enlargement.added_to(self, size: Length?, measure: Measure) -> Length? {
   (try size).saturating_add(@gains.get(measure) else 0)
 }
 
+// Fills in each measurement that's missing, as would suit the ramp best. The shortest run is the
+// best for a slope, since it rises least.
+fn PortableRamp.best_case(self, take link: LinkKind) -> LinkKind {
+  match edit link {
+    :steps(steps) => steps = Steps { width: steps.width else @width, rise: steps.rise else 0 }
+    :path(way) | :ramp(way) => way = Way {
+      ..way,
+      width: way.width else @width,
+      run: way.run else 1,
+    }
+    :door(_) => {}
+  }
+
+  link
+}
+
+fn PortableRamp.bridges(self, link: LinkKind, fault: Fault, limits: Limits) -> Bool {
+  @rise_over(link, fault) is some(rise) and @can_climb(rise, limits)
+}
+
 // How far the ramp would have to rise, if it's the answer to this fault and is known to fit there.
-pub fn PortableRamp.rise_over(self, link: Link, fault: Fault) -> Length? {
-  match (link.kind, fault) {
+pub fn PortableRamp.rise_over(self, link: LinkKind, fault: Fault) -> Length? {
+  match (link, fault) {
     (:steps(steps), :steps) => if @fits_in(steps.width) { steps.rise } else { none }
     (:path(way) | :ramp(way), :too_steep(:slope, _, _)) => if @covers(way) {
       way.rise()

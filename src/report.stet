@@ -1,11 +1,10 @@
 // Words a verdict for the people who will act on it.
-import ./barriers { Barrier }
+import ./advice { Advice }
 import ./faults { Fault, Measure }
 import ./limits { Limits }
 import ./planner { Outlook }
 import ./remedies { Remedy }
 import ./route { Leg, Route }
-import ./rules
 import ./site { Site, Spot }
 import ./supplies
 import ./verdict { Blocked, Verdict }
@@ -43,7 +42,8 @@ fn blocked_text(site: Site, blocked: Blocked, limits: Limits, remedies: [Remedy]
   for index, barrier in blocked.barriers {
     text.add("    {index + 1}. {spot_text(site, barrier.spot)}: {fault_text(barrier.fault)}\n")
     if remedies.is_empty() { continue }
-    for line in advice(site, barrier, limits, remedies) { text.add("       {line}\n") }
+    given = advice.for_barrier(barrier, site, limits, remedies)
+    for line in advice_lines(given) { text.add("       {line}\n") }
   }
 
   text
@@ -58,34 +58,17 @@ fn route_heading(blocked: Blocked) -> Text {
 const measure_steps = "Measure their width and rise, to see whether a portable ramp would do."
 const measure_slope = "Measure its width and run, to see whether a portable ramp would do."
 
-fn advice(site: Site, barrier: Barrier, limits: Limits, remedies: [Remedy]) -> List<Text> {
-  claim if rules.can_have(barrier.spot, barrier.fault, site, limits) {
-    result.has(measure_steps) == rules.is_worth_measuring(barrier, remedies, site, limits)
-  }
+fn advice_lines(given: Advice) -> List<Text> {
+  claim result.has(measure_steps) == (given is :measure_steps)
+  claim result.has(measure_slope) == (given is :measure_slope)
 
-  claim if rules.can_have(barrier.spot, barrier.fault, site, limits) {
-    result.has(measure_slope) == rules.is_slope_worth_measuring(barrier, remedies, site, limits)
+  match given {
+    :survey_it => ["Survey this, and check again."]
+    :use_one_of(names) => names.map(name => "Remedy: {name}")
+    :measure_steps => [measure_steps]
+    :measure_slope => [measure_slope]
+    :no_remedy => ["No listed remedy applies."]
   }
-
-  if barrier.fault is :unmeasured(_) | :lock_unknown { return ["Survey this, and check again."] }
-  if barrier.spot is :link(id)
-      and site.links[id].kind is :steps(steps)
-      and (steps.width is none or steps.rise is none)
-      and remedies.any(remedy => remedy.could_fit(steps, limits)) {
-    return [measure_steps]
-  }
-
-  if barrier.fault is :too_steep(:slope, _, _)
-      and barrier.spot is :link(id)
-      and (site.links[id].kind is :path(way) | :ramp(way))
-      and (way.width is none or way.run is none)
-      and remedies.any(remedy => remedy.could_cover(way, limits)) {
-    return [measure_slope]
-  }
-
-  applicable = remedies.filter(remedy => remedy.removes(barrier.fault, barrier.spot, site, limits))
-  if applicable.is_empty() { return ["No listed remedy applies."] }
-  applicable.map(remedy => "Remedy: {remedy.name}")
 }
 
 fn plan_text(site: Site, outlook: Outlook) -> Text {

@@ -384,7 +384,7 @@ spec fn ramp_fits(width: Int, run: Int, link: Link) -> Bool {
 }
 
 // The barrier is steps that lack a measurement, and it could turn out so that a listed ramp does.
-pub spec fn is_worth_measuring(
+pub spec fn are_steps_worth_measuring(
   barrier: Barrier,
   remedies: [Remedy],
   site: Site,
@@ -393,17 +393,17 @@ pub spec fn is_worth_measuring(
   barrier.spot is :link(id)
     and site.links[id].kind is :steps(steps)
     and (steps.width is none or steps.rise is none)
-    and any remedy in remedies { could_fit(remedy, steps, limits) }
+    and any remedy in remedies { could_fit_steps(remedy, steps, limits) }
 }
 
-pub spec fn could_fit(remedy: Remedy, steps: Steps, limits: Limits) -> Bool {
+pub spec fn could_fit_steps(remedy: Remedy, steps: Steps, limits: Limits) -> Bool {
   remedy.kind is :ramp(ramp) and any width: Length {
-    any rise: Length { would_fit(ramp, steps, width, rise, limits) }
+    any rise: Length { would_fit_steps(ramp, steps, width, rise, limits) }
   }
 }
 
 // The steps may have this width and rise, and the ramp would then remove them.
-pub spec fn would_fit(
+pub spec fn would_fit_steps(
   ramp: PortableRamp,
   steps: Steps,
   width: Length,
@@ -428,19 +428,19 @@ pub spec fn is_slope_worth_measuring(
     and barrier.spot is :link(id)
     and (site.links[id].kind is :path(way) | :ramp(way))
     and (way.width is none or way.run is none)
-    and any remedy in remedies { could_cover(remedy, way, limits) }
+    and any remedy in remedies { could_cover_slope(remedy, way, limits) }
 }
 
-pub spec fn could_cover(remedy: Remedy, way: Way, limits: Limits) -> Bool {
+pub spec fn could_cover_slope(remedy: Remedy, way: Way, limits: Limits) -> Bool {
   remedy.kind is :ramp(ramp) and any width: Length {
     any run: Run {
-      any rise: Length { would_cover(ramp, way, width, run, rise, limits) }
+      any rise: Length { would_cover_slope(ramp, way, width, run, rise, limits) }
     }
   }
 }
 
 // The way may have this width and run. It would then have this rise, and the ramp would do.
-pub spec fn would_cover(
+pub spec fn would_cover_slope(
   ramp: PortableRamp,
   way: Way,
   width: Length,
