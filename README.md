@@ -1,120 +1,134 @@
 # pollcheck
 
-Checks surveyed polling places for a continuous wheelchair route from arrival to check-in, to the
-booth and back. For a site that fails, it shows the route with the fewest barriers, and the
-temporary remedies that would remove them. With `--plan`, it also says which of those sites the
-remedies can open, and what to bring.
+pollcheck tells county staff whether a voter in a wheelchair can use a polling place. Staff measure
+the site's parking, paths, ramps, doors and rooms, and write them down in a survey. The program
+holds the survey against the county's limits, and looks for one continuous route from arrival to
+check-in, on to the booth, and back.
 
-    stet release -o out/pollcheck
-    out/pollcheck --limits examples/county.limits --remedies examples/county.remedies examples/grange.survey
+A site passes if it has such a route. If it fails, the program shows the route with the fewest
+barriers, and the temporary remedies, such as portable ramps, that would remove them.
+
+## Checking a site
+
+Build the program once, by running `stet release -o out/pollcheck` in this folder.
+
+A survey is a text file that lists a site's places and the links between them. Here's a short one.
 
 ```
-FAIL Grange Hall (examples/grange.survey)
+$ cat examples/firehouse.survey
+site "Old Firehouse"
+
+# Where voters arrive, check in and vote.
+arrive    lot
+check_in  hall
+vote      hall
+
+# The places. Lengths are in millimeters.
+parking  lot    width=2600  aisle=1600   slope=1:50
+landing  porch  width=1600  length=1600  slope=1.5%
+room     hall   width=6000  length=9000  slope=0%
+
+# The links. Each has a name, and then the two places that it joins.
+steps  curb          lot porch   width=1500  rise=150
+door   "front door"  porch hall  width=790   threshold=10  voting_day=unlocked
+```
+
+To check it, name the county's limits, its list of remedies if it has one, and the survey.
+
+```
+$ out/pollcheck --limits examples/county.limits --remedies examples/county.remedies examples/firehouse.survey
+FAIL Old Firehouse (examples/firehouse.survey)
   Route with the fewest barriers:
     Arrive at parking "lot"
-      steps "front step" to landing "porch"
+      steps "curb" to landing "porch"
       door "front door" to room "hall"
     Check in
     Vote
       door "front door" to landing "porch"
-      steps "front step" to parking "lot"
+      steps "curb" to parking "lot"
     Leave
-  4 barriers:
-    1. parking "lot": aisle is 900 mm, under the minimum of 1525 mm
-       Remedy: Cone off the next space
-    2. steps "front step": a wheelchair can't use steps
+  2 barriers:
+    1. steps "curb": a wheelchair can't use steps
        Remedy: 6 ft portable ramp
        Remedy: 12 ft portable ramp
-    3. door "front door": width is 790 mm, under the minimum of 815 mm
+    2. door "front door": width is 790 mm, under the minimum of 815 mm
        Remedy: Offset hinges
-    4. door "front door": threshold wasn't measured
-       Survey this, and check again.
 
 0 passed, 1 failed
 ```
 
-Name as many surveys as you like. A name that's repeated exactly is checked, reported and counted
-once, where it first comes. Copies and other spellings, such as `a` and `./a`, count separately.
+A remedy doesn't make a site pass. Staff put it in place, measure again, and check the new survey.
+There are two longer surveys to try: examples/library.survey passes, and examples/grange.survey
+fails.
 
-`--remedies` is optional. It exits with 0 if every site passes, 1 if some fail, and 2 if a file
-can't be read or has a mistake in it, or a site can't be settled. Any other code means that it
-didn't finish, or that its output was lost.
+You can name as many surveys as you like. A name that's repeated exactly is checked, reported and
+counted once, where it first comes. **Copies and other spellings, such as `a` and `./a`, count
+separately.**
 
-A landing has to be on the way. A route has three parts: to check-in, to the booth, and back. No
-place comes twice within a part, so going out to a landing and back, or round a loop, doesn't help.
+The program exits with 0 if every site passes, and with 1 if some fail. It exits with 2 if a file
+can't be read or has a mistake in it, or if a site has [too many routes](#limits-on-size-and-effort)
+to settle. A survey that's refused doesn't stop the others from being checked, but bad limits or
+remedies stop the run. Any other code means that the program didn't finish, or that its output was
+lost.
 
-A site with very many loops and barriers can have too many routes to try. Its report then says so,
-and gives the best route found and the fewest barriers that any route could have. `--exhaustive`
-tries them all, which can take very long. Pass or fail is the same either way. **This can happen on
-just 16 places,** as in a row of 14 ramps with no landings and steps beside each, which is shown 17
-barriers where 13 would do. It can also happen in a mesh of paths with landings off to the side.
+## Planning what to bring
 
-### The limit on effort
-
-Without `--exhaustive`, the search for a usable route gets **two tries, of 3 billion steps each.**
-With `--plan`, the search for whether there's a plan gets two more. Steps are counted and not timed,
-so the outcome is the same on every run and every machine. A try takes 1 to 4 s on a small site. On
-one with thousands of places or arrivals, it can take 10 s or more, and gigabytes of memory.
-
-The first try looks for the shortest usable route, and the second for any. If neither settles it,
-the survey **couldn't be checked.** It gets no report, standard error names it and `--exhaustive`,
-later surveys are checked, and the exit code is 2. `--exhaustive` has no limit, and can take hours.
-
-What can be refused is a mesh of paths that the route has to cross, between ramps that need a
-landing, where side trips reach one but a way through is hard to find or to rule out. A plaza of 6
-by 6 crossings with two patios was settled for each of 600 random layouts, most of them at once. At
-7 by 7 and above, some layouts are refused. So is a site that fails and has 3,000 arrivals, though
-it's instant with 200.
-
-A garden off to the side is quick, even with 10,000 places. If it's that large and also sloped, with
-several arrivals, it can take half a minute and 8 GB.
-
-## Plans
-
-`--plan` needs `--remedies`. After each failing site's report, it prints the fewest items that give
-the site a usable route, and that route, which needn't be the one with the fewest barriers. An item
-is one remedy at one place or link. In a tie, remedies that come earlier in the list win, and then
-the shorter route. PASS, FAIL and the exit code don't change. With Grange Hall's threshold measured
-as 20 mm, and `stock=0` on the threshold ramp, the output ends:
+Add `--plan` to learn which failing sites the remedies can open. It needs `--remedies`. After each
+failing site's report, the program prints the fewest items that give the site a usable route. An
+item is one remedy at one place or link. The output ends with what to bring for all the sites
+together.
 
 ```
-  Plan, 4 items:
-    1. parking "lot": Cone off the next space
-    2. steps "front step": 6 ft portable ramp
-    3. door "front door": Threshold ramp
-    4. door "front door": Offset hinges
+$ out/pollcheck --limits examples/county.limits --remedies examples/county.remedies --plan examples/firehouse.survey
+FAIL Old Firehouse (examples/firehouse.survey)
+  Route with the fewest barriers:
+    Arrive at parking "lot"
+      steps "curb" to landing "porch"
+      door "front door" to room "hall"
+    Check in
+    Vote
+      door "front door" to landing "porch"
+      steps "curb" to parking "lot"
+    Leave
+  2 barriers:
+    1. steps "curb": a wheelchair can't use steps
+       Remedy: 6 ft portable ramp
+       Remedy: 12 ft portable ramp
+    2. door "front door": width is 790 mm, under the minimum of 815 mm
+       Remedy: Offset hinges
+  Plan, 2 items:
+    1. steps "curb": 6 ft portable ramp
+    2. door "front door": Offset hinges
   Route with the plan:
     Arrive at parking "lot"
-      ...
+      steps "curb" to landing "porch"
+      door "front door" to room "hall"
+    Check in
+    Vote
+      door "front door" to landing "porch"
+      steps "curb" to parking "lot"
     Leave
 
 0 passed, 1 failed
 With remedies, 1 can be opened and 0 can't
 To bring:
-  1 x Threshold ramp (1 short)
   1 x 6 ft portable ramp
   1 x Offset hinges
-  1 x Cone off the next space
 ```
 
-Enlargements on one thing don't add up, and a portable ramp adds the height that it climbs to the
-rise between landings unless it's gentle enough to be exempt. NOTES.md has all the rules.
+A plan doesn't change PASS, FAIL or the exit code, and its route needn't be the one with the fewest
+barriers. In a tie, remedies that come earlier in the list win, and then the shorter route. If the
+county owns too few of a remedy, its line ends with a note such as `(1 short)`.
 
-If there are too many routes to try, the heading says `(a better one may exist)`. That plan still
-works and needs all of its items, but on a very large site it can be far from the best. This can
-happen with 17 sets of steps in a row and no landing, or a mesh of some hundreds of places that the
-route has to cross and that's full of barriers. `--exhaustive` finds the best, which can take very
-long. A garden off to the side is quick, even with 10,000 places.
+A site that no items can open gets "No plan". That can happen even if each barrier has a remedy,
+since a portable ramp can add to the rise between landings. [NOTES.md](NOTES.md) has all the rules
+for plans.
 
-"No plan" is always exact. It's like pass or fail for the site with every remedy in place, so if the
-limit on effort leaves that unsettled, the survey couldn't be checked, even if it's known to fail. A
-mesh of 40,000 places, all joined by low steps and ramps, took 15 s and 2 GB to get a plan.
+## Writing the files
 
-## The files
-
-They're UTF-8 text, and examples/ has each kind. A line has a keyword, names and `field=value`
-pairs, and ends with LF or CR LF. The last line needs no line end, so a file that's cut off inside a
-number isn't noticed. Put a name in quotes if it has spaces.
+All three kinds of file are UTF-8 text. A line has a keyword, names and `field=value` pairs, and
+ends with LF or CR LF. Put a name in quotes if it has spaces. The last line needs no line end, so
+**a file that's cut off inside a number isn't noticed.**
 
 A line that begins with `#`, even indented, is a comment. After other words, a `#` that begins a
 comment needs a space, a tab or the line's end after it. So `"lobby #2"` and `lobby#2` are names,
@@ -124,8 +138,10 @@ and `lobby #2` is a mistake in the file. **`lobby # 2` still has a comment,** an
 two decimals, such as `2.5%` or `0.75%`. A barrier shows it in the form that it was written in. A
 rise or a slope has no sign, whichever way it goes.
 
-**A survey** describes one site as places, and links that each join two places. Leave out a
-measurement that wasn't taken, or write it as `?`. It's then a barrier.
+### Surveys
+
+A survey describes one site. Leave out a measurement that wasn't taken, or write it as `?`. It's
+then a barrier.
 
 | Line | Fields | |
 |-|-|-|
@@ -141,25 +157,71 @@ measurement that wasn't taken, or write it as `?`. It's then a barrier.
 
 With a `slope`, a path or a ramp rises by that share of its run, **rounded up** to a whole
 millimeter. So `slope=8% run=5000` rises 400 mm, and `slope=8% run=5001` rises 401 mm. The slope
-itself is judged exactly as it's written, even if the run wasn't measured.
+itself is judged exactly as it's written, even if the run wasn't measured. Rounding can fail a
+stretch of such links by under 1 mm for each, or turn down a portable ramp by under 1 mm.
 
 Any one arrival will do, even a junction. So a county that requires usable parking lists only
 parking spaces as arrivals.
 
-**The limits** need every line and field that [examples/county.limits](examples/county.limits) has,
+### Limits
+
+The limits need every line and field that [examples/county.limits](examples/county.limits) has,
 except `exempt_up_to`. Rises add up, both up and down, until the route reaches a landing, or a room
 that meets the limits for one. With `exempt_up_to=1:20`, a path or ramp that's no steeper than that
 adds nothing. A slope in the limits that's steeper than 1:1 (100%) is a mistake in the file, since
 it was probably written run first. A survey may have any slope.
 
-**The remedies** are of three kinds, and each needs a name of its own. Any may have `stock`, the
-whole number that the county owns. That only says what's short, and never changes a plan.
+A landing has to be on the way. A route has three parts: to check-in, to the booth, and back. No
+place comes twice within a part, so going out to a landing and back, or round a loop, doesn't help.
+
+### Remedies
+
+There are three kinds of remedy, and [examples/county.remedies](examples/county.remedies) has each.
+Every remedy needs a name of its own. Any may have `stock`, the whole number that the county owns.
+That only says what's short, and never changes a plan.
 
 | Line | Fields | Applies to |
 |-|-|-|
 | `ramp NAME` | `width` `run` | Steps, a high threshold or a short steep slope, if it fits and would meet the limits for ramps |
 | `unlock NAME` | | A door that's locked, or that opens only from the other side |
 | `enlarge NAME` | `for`, and the gain in `width`, `length` or `aisle` | Something of that kind that's too small by no more than the gain, or a room that needs a landing and would then be one |
+
+## Limits on size and effort
+
+There's no cap on a site's size, and ordinary sites are checked at once. But a site with many loops
+can have too many routes to try, so the search limits its effort. Work is counted and not timed, so
+the outcome is the same on every run and every machine. `--exhaustive` removes the limits, and can
+then take hours.
+
+**A failing site may be shown a route that isn't its best.** Its report then says so, and gives the
+fewest barriers that any route could have. Pass or fail is the same either way. This can happen on
+just 16 places, as in a row of 14 ramps with no landings and steps beside each, which is shown 17
+barriers where 13 would do. It can also happen in a mesh of paths with landings off to the side.
+
+**A plan may not be the best.** Its heading then says `(a better one may exist)`. That plan still
+works and needs all of its items, but on a very large site it can be far from the best. This can
+happen with 17 sets of steps in a row and no landing, or with a mesh of some hundreds of places that
+the route has to cross and that's full of barriers. "No plan" is always exact.
+
+**A site may be refused.** The search for a usable route gets two tries, of 3 billion units of work
+each. The first looks for the shortest usable route, and the second for any. If neither settles it,
+the survey couldn't be checked. It gets no report, standard error names it and `--exhaustive`, and
+the exit code is 2. With `--plan`, the search for whether there's a plan gets two more tries. If
+those run out, the survey is refused in the same way, even though it's known to fail. It isn't
+counted as failed, or among those that can or can't be opened.
+
+What can be refused is a mesh of paths that the route has to cross, between ramps that need a
+landing, where side trips reach one but a way through is hard to find or to rule out. A plaza of 6
+by 6 crossings with two patios was settled for each of 600 random layouts, most of them at once. At
+7 by 7 and above, some layouts are refused. So is a site that fails and has 3,000 arrivals, though
+it's instant with 200.
+
+**Huge sites take time and memory.**
+- One try takes 1 to 4 s on a small site. On one with thousands of places or arrivals, it can take
+  10 s or more, and gigabytes of memory.
+- A garden off to the side is quick, even with 10,000 places and with `--plan`. If it's that large
+  and also sloped, with several arrivals, it can take half a minute and 8 GB.
+- A mesh of 40,000 places, all joined by low steps and ramps, took 15 s and 2 GB to get a plan.
 
 ## What's proved, and what's tested
 
@@ -218,28 +280,31 @@ are. It's proved that they can't be skipped. If one fails, the program crashes w
 - A site gets "No plan" only if no set of items would open it, even when the search is cut short.
 
 **Only tested**
-- That the route shown has the fewest barriers, and wins the ties in NOTES.md. That each new landing
-  is needed given the others, and reports the highest rise through it. The order of the barriers.
-  That a site is called unconnected only if it is, and that a search that's cut short says so and
-  gives a true lower bound. These are compared with a slow model on 3,200 random sites of up to 14
-  places, each with its own limits and remedies, and on 1,500 with landings off to the side. So is
-  that a passing route has the fewest links. The number of barriers is also compared on 3,000 sites
-  under the sample limits. Another 1,000 sites have percents, and slopes in place of rises.
-- That the second try agrees with the model or with `--exhaustive`, wherever the steps run out, on
-  7,000 random sites and for 2,000 plans. That plazas of up to 20 by 20 crossings get an answer or a
+- Verdicts are compared with a slow model on 3,200 random sites of up to 14 places, each with its
+  own limits and remedies, on 1,500 with landings off to the side, and on 1,000 with percents and
+  slopes in place of rises. The number of barriers is also compared on 3,000 sites under the sample
+  limits. Only these tests show that:
+  - a passing route has the fewest links, and a failing one has the fewest barriers, wins the ties
+    in NOTES.md and lists its barriers in order;
+  - each new landing is needed given the others, and reports the highest rise through it;
+  - a site is called unconnected only if it is;
+  - a search that's cut short says so, and gives a true lower bound.
+- The second try is compared with the model or with `--exhaustive`, wherever the effort runs out, on
+  7,000 random sites and for 2,000 plans. Plazas of up to 20 by 20 crossings get an answer or a
   refusal within 30 s, and pass if they have a walkway.
-- That a plan has the fewest items and wins its ties, or says that it may not. That it needs each of
-  its items, and their order. These are compared with a slow model on 12,000 random sites of up to
-  10 places, both in full and with very little effort. Of those, 1,500 have percents and slopes.
-- That a barrier is gone when its remedy is put in place and that spot is measured again, and that
-  no enlargement that would remove one is left out. That the landings that are named are just those
-  still needed once the rooms are brought up to their limits.
-- Loading the files and splitting them into lines, names, fields and comments, that a good file is
-  accepted, and which other mistakes are refused. Generated files are written in many styles, and
-  read back.
-- The rest of the report: the route, barriers, numbers and advice as they're printed, and the
-  totals. The output for 800 random counties is read back and compared with the verdicts. So are
-  the plans and the list of what to bring, as they're printed, for 300 more.
-- Size: 5,000 surveys in one run, and a grid of 10,000 places with one arrival, on the way or off
-  to the side, each take a few seconds at most. So does `--plan`, on as many surveys and on four
+- Plans are compared with a slow model on 12,000 random sites of up to 10 places, both in full and
+  with very little effort. Of those, 1,500 have percents and slopes. Only these tests show that a
+  plan has the fewest items and wins its ties, or says that it may not, and that it needs each of
+  its items and lists them in order.
+- A barrier is gone when its remedy is put in place and that spot is measured again, and no
+  enlargement that would remove one is left out. The landings that are named are just those still
+  needed once the rooms are brought up to their limits.
+- Generated files are written in many styles and read back, to test that good files are accepted and
+  are split into the right lines, names, fields and comments. Other tests cover which mistakes are
+  refused.
+- The output for 800 random counties is read back and compared with the verdicts, to test the
+  routes, barriers, numbers, advice and totals as they're printed. So are the plans and the list of
+  what to bring, for 300 more.
+- A run of 5,000 surveys takes a few seconds at most, and so does a grid of 10,000 places with one
+  arrival, on the way or off to the side. The same goes for `--plan`, on as many surveys and on four
   such grids. Other sites can take far more, as is said above.

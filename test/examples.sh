@@ -20,3 +20,14 @@ printf 'site \377\n' > binary.survey
 run binary.survey
 expect_exit 2
 expect_text "0 passed, 0 failed, 1 couldn't be checked"
+
+# Each block in README.md that begins with "$ " has a command, and then just what that prints.
+cp -R "$examples" examples
+awk '/^```/ { shown = "" }
+  shown { print > shown }
+  /^\$ / { print substr($0, 3) > ("typed-" ++n); shown = "shown-" n }' "$examples/../README.md"
+for typed in typed-*; do
+  command=$(cat "$typed")
+  sed 's|^out/pollcheck|"$PROGRAM"|' "$typed" | sh > out 2> errors || true
+  diff "shown-${typed#typed-}" out || fail 'expected what README.md shows'
+done
