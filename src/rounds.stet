@@ -84,7 +84,7 @@ pub fn Search.round(edit self, is_direct: Bool = false, ceiling: Ceiling = :any_
     @waiting.push(trip, (a, b) => @tactics.order.prefers(a, b))
   }
 
-  while @waiting.pop((a, b) => @tactics.order.prefers(a, b)) is some(trip) {
+  while @next_trip() is some(trip) {
     if not ceiling.allows(trip.cost()) { break }
     position = trip.position
     if position.leg is :back and position.place == position.arrival { return trip }
@@ -96,6 +96,14 @@ pub fn Search.round(edit self, is_direct: Bool = false, ceiling: Ceiling = :any_
   }
 
   none
+}
+
+// It's faster to choose the order here than in each of the queue's comparisons.
+fn Search.next_trip(edit self) -> Trip? {
+  match @tactics.order {
+    :shortest_first => @waiting.pop((a, b) => Order.shortest_first.prefers(a, b))
+    :furthest_first => @waiting.pop((a, b) => Order.furthest_first.prefers(a, b))
+  }
 }
 
 // The round's best trip has a side trip, but another often does as well without one. Once too much
@@ -163,21 +171,20 @@ fn Search.has_come_back(edit self, trip: Trip) -> Bool {
   false
 }
 
-fn Search.extend(edit self, trip: Trip) {
+fn Search.extend(edit self, take trip: Trip) {
   index = @kept.size
   @kept.push(trip)
   @kept_at.get_or_insert(trip.position, []).push(index)
 
-  var ready = trip
   landing = @network.nodes[trip.position.place].landing
   if landing is :lacking(no_landing) and trip.risen > 0 {
     // A landing here is tried even if the next link fits, since the way back may need it here.
     @queue_moves(trip, index)
-    ready.meet(no_landing)
+    trip.meet(no_landing)
   }
 
-  if landing is not :impossible { ready.risen = 0 }
-  @queue_moves(ready, index)
+  if landing is not :impossible { trip.risen = 0 }
+  @queue_moves(trip, index)
 }
 
 fn Search.queue_moves(edit self, trip: Trip, index: Size) {

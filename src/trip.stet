@@ -78,12 +78,14 @@ pub type Order = shortest_first | furthest_first
 
 // Whether `a` is extended before `b`.
 pub fn Order.prefers(self, a: Trip, b: Trip) -> Bool {
-  if self is :furthest_first { return a.promise() < b.promise() }
-
-  // In a tie, the trip that's nearer to its end goes first, so that the others needn't be tried.
-  (a.cost(), a.links_left) < (b.cost(), b.links_left)
+  if a.toll != b.toll { return a.toll < b.toll }
+  match self {
+    // In a tie, the trip that's nearer to its end goes first, so that the others needn't be tried.
+    :shortest_first => (a.cost().links, a.links_left) < (b.cost().links, b.links_left)
+    :furthest_first => a.promise() < b.promise()
+  }
 }
 
 // If length doesn't matter, the trip that has got furthest goes first, and then the one that's
 // likely to beat the most others.
-fn Trip.promise(self) -> (Toll, Int, Int, Int) { (@toll, -Int(@position.leg), @risen, @link_count) }
+fn Trip.promise(self) -> (Int, Int, Int) { (-Int(@position.leg), @risen, @link_count) }
