@@ -57,7 +57,7 @@ fn score_of(plan: Plan, case: Case) -> Score {
 }
 
 // Tries the case in full, and with very little effort. Returns the kinds of answer that it got.
-fn expect_model_agrees(case: Case, seed: Int) -> List<Text> {
+fn expect_plan_matches_model(case: Case, seed: Int) -> List<Text> {
   best = plan_model.best_score(case)
   var kinds = List<Text>()
   for effort in [Effort.exhaustive, :limited(Budget { choosing: seed % 8 * 2000 })] {
@@ -96,7 +96,7 @@ test "a plan is the model's best, or says that it may not be, and needs all of i
   var kinds = Map<Text, Int>()
   for seed in 0..6000 {
     case = drawn.run_down(seed, most_places: 9)
-    for kind in expect_model_agrees(case, seed) { kinds.increment(kind) }
+    for kind in expect_plan_matches_model(case, seed) { kinds.increment(kind) }
   }
 
   expect kinds.size == 5 and kinds.all((_, count) => count >= 20)
@@ -105,10 +105,10 @@ test "a plan is the model's best, or says that it may not be, and needs all of i
 test "plans match the model's with missing measurements, few remedies or landings off to the side" {
   set_time_limit(120s)
   for seed in 0..1500 {
-    _ = expect_model_agrees(drawn.case(seed, most_places: 8), seed)
+    _ = expect_plan_matches_model(drawn.case(seed, most_places: 8), seed)
     hill = drawn.hillside(seed, most_places: 7)
-    _ = expect_model_agrees(hill, seed)
-    _ = expect_model_agrees(Case { ..hill, remedies: drawn.run_down(seed, 7).remedies }, seed)
+    _ = expect_plan_matches_model(hill, seed)
+    _ = expect_plan_matches_model(Case { ..hill, remedies: drawn.run_down(seed, 7).remedies }, seed)
   }
 }
 
@@ -117,7 +117,7 @@ test "plans match the model's on sites that were read with a digital level" {
   var ramps_on_slopes = 0
   for seed in 0..1500 {
     case = drawn.with_levels(drawn.run_down(seed, most_places: 9), seed)
-    _ = expect_model_agrees(case, seed)
+    _ = expect_plan_matches_model(case, seed)
     :opens(planned) = best_plan(case.site, case.limits, case.remedies, :exhaustive) else continue
     ramps_on_slopes += planned.plan.items.count(item => {
       item.spot is :link(id)

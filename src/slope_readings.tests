@@ -88,7 +88,7 @@ test "the rise that a slope gives counts between landings, unless it's exempt" w
   })
 }
 
-fn two_ramps(lower_run: Int, upper_run: Int) -> List<Text> {
+fn eight_percent_ramps(lower_run: Int, upper_run: Int) -> List<Text> {
   [
     "junction bend",
     "ramp lower lot bend width=1000 slope=8% run={lower_run} cross_slope=0%",
@@ -98,8 +98,8 @@ fn two_ramps(lower_run: Int, upper_run: Int) -> List<Text> {
 
 test "each link's rise is rounded up before they're added" with scenarios {
   with_tool(() => {
-    write_file("even", from_junction("Even", two_ramps(4750, 4750)))
-    write_file("uneven", from_junction("Uneven", two_ramps(4740, 4760)))
+    write_file("even", from_junction("Even", eight_percent_ramps(4750, 4750)))
+    write_file("uneven", from_junction("Uneven", eight_percent_ramps(4740, 4760)))
     stdout = """
       PASS Even (even)
         Route:

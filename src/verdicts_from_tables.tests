@@ -98,7 +98,7 @@ fn Sketch.world(self) -> World {
 
 fn Sketch.fewest_barriers(self) -> Int? { @world().least_cost().map(cost => cost.0) }
 
-fn expect_model_agrees(sketch: Sketch, effort: Effort) {
+fn expect_count_matches_model(sketch: Sketch, effort: Effort) {
   expected = sketch.fewest_barriers()
   match verdict.of(survey.parse(sketch.survey_text()), county_limits(), county_remedies(), effort) {
     :passes(_) => expect expected == 0
@@ -116,13 +116,13 @@ fn expect_model_agrees(sketch: Sketch, effort: Effort) {
 
 test "the verdict and the number of barriers match the model's" {
   set_time_limit(120s)
-  for seed in 0..3000 { expect_model_agrees(random_sketch(seed), :exhaustive) }
+  for seed in 0..3000 { expect_count_matches_model(random_sketch(seed), :exhaustive) }
 }
 
 test "a search that runs out of effort has the same verdict, and a true lower bound" {
   set_time_limit(120s)
   for seed in 0..1500 {
-    expect_model_agrees(random_sketch(seed), :limited(Budget { choosing: seed % 5 * 2000 }))
+    expect_count_matches_model(random_sketch(seed), :limited(Budget { choosing: seed % 5 * 2000 }))
   }
 }
 

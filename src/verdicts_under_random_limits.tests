@@ -125,7 +125,7 @@ fn expect_no_side_trip(route: Route) {
 
 fn has_no_first_try(effort: Effort) -> Bool { effort is :limited(Budget { first_try: 0, .. }) }
 
-fn expect_model_agrees(case: Case, effort: Effort) {
+fn expect_verdict_matches_model(case: Case, effort: Effort) {
   model = case.world()
   best = model.least_cost()
   outcome = case.verdict(effort)
@@ -157,28 +157,31 @@ fn expect_model_agrees(case: Case, effort: Effort) {
 test "the route, its barriers and the ties between routes match the model's" {
   set_time_limit(120s)
   for seed in 0..3000 {
-    expect_model_agrees(drawn.case(seed, most_places: 8), :exhaustive)
+    expect_verdict_matches_model(drawn.case(seed, most_places: 8), :exhaustive)
   }
 }
 
 test "verdicts match the model's on sites of up to 14 places" {
   set_time_limit(120s)
   for seed in 0..200 {
-    expect_model_agrees(drawn.case(seed, most_places: 14), :exhaustive)
+    expect_verdict_matches_model(drawn.case(seed, most_places: 14), :exhaustive)
   }
 }
 
 test "verdicts match the model's on sites that were read with a digital level" {
   set_time_limit(120s)
   for seed in 0..1000 {
-    expect_model_agrees(drawn.with_levels(drawn.case(seed, most_places: 8), seed), :exhaustive)
+    expect_verdict_matches_model(
+      drawn.with_levels(drawn.case(seed, most_places: 8), seed),
+      :exhaustive,
+    )
   }
 }
 
 test "a search that runs out of effort names true barriers, and claims no more than it knows" {
   set_time_limit(120s)
   for seed in 0..3000 {
-    expect_model_agrees(
+    expect_verdict_matches_model(
       drawn.case(seed, most_places: 8),
       :limited(Budget { choosing: seed % 8 * 2000 }),
     )
@@ -190,8 +193,8 @@ test "no side trip helps a site, or hides its best route, however little effort 
   var helped_to_pass = 0, helped_otherwise = 0
   for seed in 0..1500 {
     case = drawn.hillside(seed, most_places: 7)
-    expect_model_agrees(case, :exhaustive)
-    expect_model_agrees(case, :limited(Budget { choosing: seed % 8 * 8000 }))
+    expect_verdict_matches_model(case, :exhaustive)
+    expect_verdict_matches_model(case, :limited(Budget { choosing: seed % 8 * 8000 }))
 
     model = case.world()
     with_side_trips = World { ..model, allows_side_trips: true }.least_cost()
@@ -207,8 +210,8 @@ test "the second try has the same verdict, and claims no more than it knows" {
   for seed in 0..1500 {
     choosing = [0, 4000, 1_000_000][seed % 3]
     effort = Effort.limited(Budget { choosing, first_try: 0 })
-    expect_model_agrees(drawn.case(seed, most_places: 8), effort)
-    expect_model_agrees(drawn.hillside(seed, most_places: 7), effort)
+    expect_verdict_matches_model(drawn.case(seed, most_places: 8), effort)
+    expect_verdict_matches_model(drawn.hillside(seed, most_places: 7), effort)
   }
 }
 
